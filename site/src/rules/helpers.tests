@@ -1,0 +1,31 @@
+import time { Date }
+import ./invoice { invoice_id }
+import ./ledger { Bill, Ledger }
+import ./money { Amount }
+import ./receipt { Payment, Share }
+
+// The day that's this many after 1 March 2027, which the tests take for today.
+pub fn day(offset: Int) -> Date {
+  Date { year: 2027, month: 3, day: 1 }.plus_days(offset) else panic("the offset is small")
+}
+
+pub fn bill(number: Str, customer: Str, due: Int, amount: Amount) -> Bill {
+  Bill { number, customer, due: day(due), amount }
+}
+
+pub fn payment(payer: Str, reference: Str, amount: Amount, on_day: Int = 0) -> Payment {
+  Payment { date: day(on_day), payer, reference, amount }
+}
+
+pub fn share(number: Str, amount: Amount) -> Share { Share { invoice: invoice_id(number), amount } }
+
+// Acme has three overdue invoices and one that isn't due yet, and Birch has one that's overdue.
+pub fn small_ledger() -> Ledger {
+  var made = Ledger()
+  made.add_invoice(bill("INV-102", "Acme Tools Ltd", -20, 250.50))
+  made.add_invoice(bill("INV-101", "Acme Tools Ltd", -40, 100))
+  made.add_invoice(bill("INV-103", "Acme Tools Ltd", -1, 75.25))
+  made.add_invoice(bill("INV-104", "Acme Tools Ltd", 10, 900))
+  made.add_invoice(bill("INV-201", "Birch Café", -5, 60))
+  made
+}

@@ -1,0 +1,37 @@
+import json { Json }
+import time { Date }
+import unicode
+import ./money { Amount, Money }
+
+// Both ids come from what was pasted, so "ACME" and "Acme" are one customer, and an invoice that's
+// pasted twice is one invoice.
+pub type CustomerId = distinct Text
+pub type InvoiceId = distinct Text
+
+pub fn customer_id(name: Str) -> CustomerId { CustomerId(key_of(name)) }
+pub fn invoice_id(number: Str) -> InvoiceId { InvoiceId(key_of(number)) }
+
+fn key_of(text: Str) -> Text { unicode.name_key(text.words().list().join(" ")) }
+
+pub data Invoice {
+  key id: InvoiceId,
+  number: Text,
+  customer: CustomerId,
+  due: Date,
+  amount: Amount,
+  paid: Money = 0,
+  // The customer's objection, for as long as the invoice is disputed.
+  dispute: Text? = none,
+} where 0 <= paid <= amount
+
+pub Invoice is Json
+
+pub fn Invoice.balance(self) -> Money { @amount - @paid }
+pub fn Invoice.is_open(self) -> Bool { @paid < @amount }
+pub fn Invoice.is_disputed(self) -> Bool { @dispute is not none }
+pub fn Invoice.days_late(self, today: Date) -> Int { time.days_between(@due, today) }
+
+// Whether the invoice is really overdue, so that a letter may ask for it.
+pub fn Invoice.is_overdue(self, today: Date) -> Bool {
+  @is_open() and not @is_disputed() and @due < today
+}

@@ -1,0 +1,138 @@
+// The invoices, the receipts, and which pays which.
+import json { Json }
+import time { Date }
+import ./invoice { CustomerId, Invoice, InvoiceId, customer_id, invoice_id }
+import ./money { Amount, Money }
+import ./receipt { Closing, Payment, Receipt, ReceiptId, Share }
+import ./refusal { Refusal }
+
+pub data Customer { name: Text, email: Text = "" }
+
+// An invoice as it's pasted.
+pub data Bill { number: Text, customer: Text, due: Date, amount: Amount, email: Text = "" }
+
+pub type Ledger {
+  pub readonly customers: Map<CustomerId, Customer> = Map(),
+  pub readonly invoices: Map<InvoiceId, Invoice> = Map(),
+  pub readonly receipts: Map<ReceiptId, Receipt> = Map(),
+  next_receipt: ReceiptId = 1,
+}
+  claim every id, invoice in @invoices { invoice.id == id }
+  claim every id, _ in @receipts { id < @next_receipt }
+  // What an invoice shows as paid is just what the receipts have applied to it.
+  claim every id, invoice in @invoices {
+    invoice.paid.units
+      == @receipts.values().sum(receipt => receipt.shares.sum(share => share.cents_for(id)))
+  }
+  // Money only goes to an invoice that exists, and the receipt remembers whose that is.
+  claim every _, receipt in @receipts {
+    every share in receipt.shares {
+      @invoices.get(share.invoice) is some(invoice) and receipt.customers.has(invoice.customer)
+    }
+  }
+
+pub Ledger is Json
+
+pub fn Ledger.new() -> Ledger { Ledger {} }
+
+pub fn Ledger.name_of(self, customer: CustomerId) -> Text {
+  @customers.get(customer)?.name else Text(customer)
+}
+
+// A customer's unpaid invoices, disputed or not, with the oldest first.
+pub fn Ledger.open_invoices(self, customer: CustomerId) -> List<Invoice> {
+  var found = List<Invoice>()
+  for _, invoice in @invoices {
+    if invoice.customer == customer and invoice.is_open() { found.push(invoice) }
+  }
+
+  found.sort_by(invoice => invoice.due.day_number())
+  found
+}
+
+pub fn Ledger.set_email(edit self, customer: CustomerId, email: Str) {
+  if edit @customers.get(customer) is some(found) { found.email = email }
+}
+
+pub fn Ledger.add_invoice(edit self, bill: Bill) {
+  (id, customer) = (invoice_id(bill.number), customer_id(bill.customer))
+  if @invoices.has(id) { fail Refusal.duplicate_invoice }
+
+  @invoices[id] = Invoice { id, number: bill.number, customer, due: bill.due, amount: bill.amount }
+  edit known = @customers.get_or_insert(customer, Customer { name: bill.customer })
+  if known.email.is_empty() { known.email = bill.email }
+}
+
+// Corrects an invoice, as after a credit note or an extension.
+pub fn Ledger.amend_invoice(edit self, id: InvoiceId, due: Date, amount: Amount) {
+  edit invoice = @invoices.get(id) else fail Refusal.gone
+  if amount < invoice.paid { fail Refusal.below_paid }
+  invoice.due = due
+  invoice.amount = amount
+}
+
+// A dispute of none says that it's been settled.
+pub fn Ledger.set_dispute(edit self, id: InvoiceId, dispute: Text?) {
+  claim if succeeds {
+    @invoices.get(id) is some(changed) and changed.dispute == dispute
+  }
+
+  edit invoice = @invoices.get(id) else fail Refusal.gone
+  invoice.dispute = dispute
+}
+
+pub fn Ledger.remove_invoice(edit self, id: InvoiceId) {
+  if @receipts.any((_, receipt) => receipt.shares.any(share => share.invoice == id)) {
+    fail Refusal.invoice_in_use
+  }
+
+  _ = @invoices.swap_remove(id) else fail Refusal.gone
+}
+
+pub fn Ledger.add_receipt(edit self, payment: Payment) -> ignorable ReceiptId {
+  id = @next_receipt
+  @next_receipt += 1
+  @receipts[id] = Receipt(payment)
+  id
+}
+
+// Applies part of a receipt to an invoice.
+pub fn Ledger.apply(edit self, id: ReceiptId, share: Share) {
+  claim if fails { identical(self, old self) }
+  claim if succeeds {
+    @receipts[id].unapplied + share.amount == (old @receipts)[id].unapplied
+      and @invoices[share.invoice].paid == (old @invoices)[share.invoice].paid + share.amount
+  }
+
+  receipt = @receipts.get(id) else fail Refusal.gone
+  invoice = @invoices.get(share.invoice) else fail Refusal.gone
+  if receipt.closing is not none { fail Refusal.receipt_closed }
+  if share.amount > receipt.unapplied { fail Refusal.over_receipt }
+  if share.amount > invoice.balance() { fail Refusal.over_invoice }
+
+  @receipts[id].apply(invoice.customer, share)
+  @invoices[share.invoice].paid += share.amount
+}
+
+pub fn Ledger.close_receipt(edit self, id: ReceiptId, closing: Closing) {
+  edit receipt = @receipts.get(id) else fail Refusal.gone
+  if not receipt.is_unmatched() { fail Refusal.receipt_closed }
+  if closing == :unrelated and not receipt.shares.is_empty() { fail Refusal.receipt_in_use }
+  receipt.close(closing)
+}
+
+// Takes a receipt's money back off its invoices, and reopens it.
+pub fn Ledger.unmatch(edit self, id: ReceiptId) {
+  receipt = copy (@receipts.get(id) else fail Refusal.gone)
+  for invoice_key, edit invoice in @invoices {
+    invoice.paid -= Money.units(receipt.shares.sum(share => share.cents_for(invoice_key)))
+  }
+
+  @receipts[id].reopen()
+}
+
+pub fn Ledger.remove_receipt(edit self, id: ReceiptId) {
+  receipt = @receipts.get(id) else fail Refusal.gone
+  if not receipt.shares.is_empty() { fail Refusal.receipt_in_use }
+  _ = @receipts.swap_remove(id)
+}

@@ -1,0 +1,64 @@
+import json { Json }
+import time { Date }
+import ./invoice { CustomerId, InvoiceId }
+import ./money { Amount, Money }
+
+pub type ReceiptId = Int
+
+// A line of the bank statement.
+pub data Payment { date: Date, payer: Text, reference: Text, amount: Amount }
+
+// The part of a receipt that pays one invoice.
+pub data Share { invoice: InvoiceId, amount: Amount }
+
+pub fn Share.cents_for(self, invoice: InvoiceId) -> Int {
+  if @invoice == invoice { @amount.units } else { 0 }
+}
+
+// Why a receipt's unapplied part will never go to an invoice.
+pub table Closing | label: Str {
+  refunded        | "Refunded"
+  unrelated       | "Not for an invoice"
+}
+
+pub type Receipt {
+  pub readonly payment: Payment,
+  // Everyone whose invoices it has ever paid. A parent company may pay for several customers.
+  pub readonly customers: List<CustomerId> = [],
+  pub readonly shares: List<Share> = [],
+  pub readonly unapplied: Money,
+  pub readonly closing: Closing? = none,
+}
+  // The applied and unapplied parts equal the amount, to the cent.
+  claim @shares.sum(share => share.amount.units) + @unapplied.units == @payment.amount.units
+  // No more is applied than came in.
+  claim 0 <= @unapplied <= @payment.amount
+
+pub Receipt is Json
+
+pub fn Receipt.new(payment: Payment) -> Receipt { Receipt { payment, unapplied: payment.amount } }
+
+pub fn Receipt.applied(self) -> Money {
+  claim result + @unapplied == @payment.amount
+
+  Money.units(@shares.sum(share => share.amount.units))
+}
+
+// A single cent that hasn't been accounted for leaves a receipt unmatched.
+pub fn Receipt.is_unmatched(self) -> Bool { @unapplied > 0 and @closing is none }
+
+pub fn Receipt.apply(edit self, customer: CustomerId, share: Share) {
+  require share.amount <= @unapplied
+
+  if not @customers.has(customer) { @customers.push(customer) }
+  @unapplied -= share.amount
+  @shares.push(share)
+}
+
+pub fn Receipt.close(edit self, closing: Closing) { @closing = closing }
+
+pub fn Receipt.reopen(edit self) {
+  @shares.clear()
+  @unapplied = @payment.amount
+  @closing = none
+}

@@ -1,0 +1,11 @@
+// Why a change to the books wasn't made, in words for the bookkeeper.
+pub table Refusal   | message: Str {
+  gone              | "That's no longer in the books."
+  duplicate_invoice | "There's already an invoice with that number."
+  over_receipt      | "That's more than is left of the receipt."
+  over_invoice      | "That's more than is left to pay on the invoice."
+  receipt_closed    | "That receipt has already been dealt with."
+  receipt_in_use    | "Part of that receipt is applied to invoices. Unmatch it first."
+  invoice_in_use    | "A receipt is applied to that invoice. Unmatch it first."
+  below_paid        | "The amount can't be less than what has been paid."
+}
