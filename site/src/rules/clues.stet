@@ -1,0 +1,134 @@
+// Works out whose each unmatched receipt may be. It errs toward naming too many customers, since
+// a letter that waits a day does less harm than one to someone who has paid.
+import ./invoice { CustomerId, Invoice }
+import ./ledger { Ledger }
+import ./receipt { Receipt, ReceiptId }
+import ./spelling { Name, tokens, ways_to_quote }
+
+pub data Clues {
+  // The invoices that the receipt quotes, paid or not, in the order that it quotes them.
+  quoted: List<Invoice>,
+  // The customers who have the payer's name.
+  same_name: List<CustomerId>,
+  // Those whose name is like it, or whose invoices this payer has paid before.
+  like_name: List<CustomerId>,
+  // Those who owe just this sum, on one invoice or on a run of their oldest.
+  same_amount: List<CustomerId>,
+}
+
+pub data Unmatched { key id: ReceiptId, receipt: Receipt, clues: Clues }
+
+// An amount or a likeness only counts while nothing better says whose the receipt is.
+pub fn Unmatched.may_be_from(self, customer: CustomerId) -> Bool {
+  is_unnamed = @clues.same_name.is_empty() and @receipt.shares.is_empty()
+  @receipt.customers.has(customer)
+    or @clues.same_name.has(customer)
+    or @clues.quoted.any(invoice => invoice.customer == customer)
+    or (is_unnamed and (@clues.like_name.has(customer) or @clues.same_amount.has(customer)))
+}
+
+pub fn unmatched_receipts(ledger: Ledger) -> List<Unmatched> {
+  // None is left out.
+  claim every id, receipt in ledger.receipts {
+    if receipt.is_unmatched() {
+      any found in result { found.id == id and found.receipt == receipt }
+    }
+  }
+
+  index = Index(ledger)
+  var all = List<Unmatched>()
+  for id, receipt in ledger.receipts {
+    if receipt.is_unmatched() {
+      all.push(Unmatched { id, receipt, clues: index.clues(receipt) })
+    }
+  }
+
+  all
+}
+
+// What the ledger knows, arranged so that each receipt needn't search every invoice.
+type Index {
+  by_number: Map<Text, List<Invoice>> = Map(),
+  longest_number: Int = 1,
+  by_cents: Map<Int, Set<CustomerId>> = Map(),
+  by_earlier_payer: Map<List<Text>, Set<CustomerId>> = Map(),
+  names: List<(CustomerId, Name)> = [],
+}
+
+fn Index.new(ledger: Ledger) -> Index {
+  var index = Index {}
+  for id, customer in ledger.customers { index.names.push((id, Name(customer.name))) }
+  for _, invoice in ledger.invoices { index.add_number(invoice) }
+  for _, receipt in ledger.receipts { index.add_payer(ledger, receipt) }
+
+  open = ledger.invoices.values().filter(it => it.is_open()).sorted_by(it => it.due.day_number())
+  index.add_amounts(open)
+  index.add_amounts(open.filter(it => not it.is_disputed()))
+  index
+}
+
+fn Index.add_number(edit self, invoice: Invoice) {
+  for way in ways_to_quote(invoice.number) {
+    @by_number.get_or_insert(way, []).push(invoice)
+    @longest_number = max(@longest_number, way.count(" ") + 1)
+  }
+}
+
+fn Index.add_payer(edit self, ledger: Ledger, receipt: Receipt) {
+  payer = tokens(receipt.payment.payer)
+  if payer.is_empty() { return }
+  for share in receipt.shares {
+    @by_earlier_payer.get_or_insert(payer, Set()).add(ledger.invoices[share.invoice].customer)
+  }
+}
+
+fn Index.add_amounts(edit self, oldest_first: [Invoice]) {
+  var totals = Map<CustomerId, Int>()
+  for invoice in oldest_first {
+    totals.get_or_insert(invoice.customer, 0) += invoice.balance().units
+    for cents in [invoice.balance().units, totals[invoice.customer]] {
+      @by_cents.get_or_insert(cents, Set()).add(invoice.customer)
+    }
+  }
+}
+
+fn Index.clues(self, receipt: Receipt) -> Clues {
+  payment = receipt.payment
+  (payer, reference) = (Name(payment.payer), Name(payment.reference))
+  var clues = Clues {
+    quoted: @quoted_in("{payment.reference} {payment.payer}"),
+    same_name: [],
+    like_name: [],
+    same_amount: [],
+  }
+
+  paid_before = @by_earlier_payer.get(tokens(payment.payer)) else Set()
+  owing = @by_cents.get(receipt.unapplied.units) else Set()
+  for (id, name) in @names {
+    if name.is_same(payer) { clues.same_name.push(id) }
+    if name.shows_in(payer) or name.shows_in(reference) or paid_before.has(id) {
+      clues.like_name.push(id)
+    }
+
+    if owing.has(id) { clues.same_amount.push(id) }
+  }
+
+  clues
+}
+
+// Reads the longest number at each place, so that "INV-101" doesn't also quote "CN-101".
+fn Index.quoted_in(self, text: Str) -> List<Invoice> {
+  parts = tokens(text)
+  var quoted = List<Invoice>(), start = 0
+  while start < parts.size {
+    var end = min(start + @longest_number, parts.size)
+    while end > start + 1 and not @by_number.has(parts[start..end].join(" ")) { end -= 1 }
+    for invoice in @by_number.get(parts[start..end].join(" ")) else [] {
+      if not quoted.has(invoice) { quoted.push(invoice) }
+    }
+
+    start = end
+  }
+
+  quoted
+}
