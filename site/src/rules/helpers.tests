@@ -1,5 +1,6 @@
 import time { Date }
-import ./invoice { invoice_id }
+import ./book { Book }
+import ./invoice { CustomerId, customer_id, invoice_id }
 import ./ledger { Bill, Ledger }
 import ./money { Amount }
 import ./receipt { Payment, Share }
@@ -28,4 +29,21 @@ pub fn small_ledger() -> Ledger {
   made.add_invoice(bill("INV-104", "Acme Tools Ltd", 10, 900))
   made.add_invoice(bill("INV-201", "Birch Café", -5, 60))
   made
+}
+
+pub fn acme() -> CustomerId { customer_id("Acme Tools Ltd") }
+pub fn birch() -> CustomerId { customer_id("Birch Café") }
+
+pub fn small_book() -> Book {
+  var made = Book()
+  made.set_ledger(small_ledger(), day(0))
+  made
+}
+
+// Adds a receipt, and applies all of it to one invoice.
+pub fn pay(edit books: Book, number: Str, amount: Amount, on_day: Int = 0) {
+  books.change_ledger(day(on_day), it => {
+    id = it.add_receipt(payment("", "", amount, on_day))
+    it.apply(id, share(number, amount))
+  })
 }

@@ -50,6 +50,26 @@ pub fn Ledger.open_invoices(self, customer: CustomerId) -> List<Invoice> {
   found
 }
 
+// What may be demanded of a customer, with the oldest first.
+pub fn Ledger.overdue(self, customer: CustomerId, today: Date) -> List<Invoice> {
+  var found = List<Invoice>()
+  for _, invoice in @invoices {
+    if invoice.customer == customer and invoice.is_overdue(today) { found.push(invoice) }
+  }
+
+  found.sort_by(invoice => invoice.due.day_number())
+  found
+}
+
+// How much of a receipt has gone to this customer's invoices.
+pub fn Ledger.applied_for(self, receipt: Receipt, customer: CustomerId) -> Money {
+  receipt.shares.filter(it => @invoices[it.invoice].customer == customer).sum(it => it.amount)
+}
+
+pub fn Ledger.receipts_from(self, customer: CustomerId) -> List<ReceiptId> {
+  @receipts.keys().filter(id => @applied_for(@receipts[id], customer) > 0)
+}
+
 pub fn Ledger.set_email(edit self, customer: CustomerId, email: Str) {
   if edit @customers.get(customer) is some(found) { found.email = email }
 }

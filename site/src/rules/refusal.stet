@@ -8,4 +8,8 @@ pub table Refusal   | message: Str {
   receipt_in_use    | "Part of that receipt is applied to invoices. Unmatch it first."
   invoice_in_use    | "A receipt is applied to that invoice. Unmatch it first."
   below_paid        | "The amount can't be less than what has been paid."
+  nothing_overdue   | "This customer has nothing overdue to chase."
+  held              | "This customer may already have paid. Match their receipt first."
+  promise_in_past   | "The promised date can't be in the past."
+  promise_too_large | "That's more than is overdue."
 }

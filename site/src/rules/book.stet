@@ -1,0 +1,128 @@
+// Everything that the bookkeeper keeps, and the rules for moving a customer's card.
+import json { Json }
+import time { Date }
+import ./chase { Chase, Entry, Event, Promise, Stage }
+import ./clues { unmatched_receipts }
+import ./invoice { CustomerId }
+import ./ledger { Ledger }
+import ./refusal { Refusal }
+
+pub type Book {
+  pub readonly ledger: Ledger = Ledger(),
+  pub readonly chases: Map<CustomerId, Chase> = Map(),
+  pub readonly history: Map<CustomerId, List<Entry>> = Map(),
+}
+
+pub Book is Json
+
+pub fn Book.new() -> Book { Book {} }
+
+// The column that a customer's card is in.
+pub fn Book.stage(self, customer: CustomerId, today: Date) -> Stage {
+  // A card waits under its promise to the end of that day, and then comes back for attention.
+  claim if @chases.get(customer) is some(known) and known.promise is some(promise) {
+    result == (if today <= promise.pay_by { Stage.promised } else { Stage.attention })
+  }
+
+  chase = @chases.get(customer) else return :attention
+  if chase.is_broken(today) { :attention } else { chase.stage }
+}
+
+// Whether an unmatched receipt is this customer's, or may be.
+pub fn Book.is_held(self, customer: CustomerId) -> Bool {
+  // Whatever the clues say, a receipt that has paid any of their invoices is theirs.
+  claim every _, receipt in @ledger.receipts {
+    every share in receipt.shares {
+      if receipt.unapplied > 0
+          and receipt.closing is none
+          and @ledger.invoices[share.invoice].customer == customer {
+        result
+      }
+    }
+  }
+
+  unmatched_receipts(@ledger).any(it => it.may_be_from(customer))
+}
+
+// `promise` is given for a move to :promised, and for no other.
+pub fn Book.move(
+  edit self,
+  customer: CustomerId,
+  to: Stage,
+  today: Date,
+  promise: Promise? = none,
+) {
+  require (to == :promised) == (promise is not none)
+  spec from = old @stage(customer, today)
+  spec was_held = old @is_held(customer)
+
+  // A customer with an unmatched receipt never ends up at a harsher stage.
+  claim if was_held { Int(@stage(customer, today)) <= Int(from) }
+
+  // Anyone else who's overdue can be moved.
+  claim if not was_held and promise is none and old @ledger.overdue(customer, today).size > 0 {
+    succeeds
+  }
+
+  claim if fails { identical(self, old self) } else { @stage(customer, today) == to }
+  claim identical(@ledger, old @ledger)
+  claim every other: CustomerId {
+    other == customer or identical(@chases.get(other), (old @chases).get(other))
+  }
+
+  overdue = @ledger.overdue(customer, today)
+  if overdue.is_empty() { fail Refusal.nothing_overdue }
+  if @is_barred(customer, to, today) { fail Refusal.held }
+  if promise is some(made) {
+    if made.pay_by < today { fail Refusal.promise_in_past }
+    if made.amount > overdue.sum(it => it.balance()) { fail Refusal.promise_too_large }
+  }
+
+  if @chases.get(customer)?.promise is some(earlier) and earlier.pay_by < today {
+    @record(customer, today, :promise_broken(earlier))
+  }
+
+  @record(customer, today, if promise is some(made) { :promised(made) } else { :moved(to) })
+  @chases[customer] = Chase {
+    stage: to,
+    since: today,
+    promise,
+    invoices: overdue.map(it => it.id),
+    earlier_receipts: @ledger.receipts_from(customer),
+  }
+}
+
+pub fn Book.is_barred(self, customer: CustomerId, to: Stage, today: Date) -> Bool {
+  to.harshness > @stage(customer, today).harshness and @is_held(customer)
+}
+
+// Takes in a changed ledger, and ends the chases that it settles. So a customer who has paid up
+// starts afresh if they're ever late again.
+pub fn Book.set_ledger(edit self, take changed: Ledger, today: Date) {
+  // This never moves a card, except back to the start.
+  claim every customer, chase in @chases { (old @chases).get(customer) == chase }
+
+  @ledger = changed
+  for customer, chase in copy @chases {
+    invariant every id, kept in @chases { (old @chases).get(id) == kept }
+
+    ending = chase.ending(@ledger, customer) else continue
+    _ = @chases.swap_remove(customer)
+    @record(customer, today, ending)
+  }
+}
+
+// Makes the whole of a change to the ledger, or none of it.
+pub fn Book.change_ledger(edit self, today: Date, change: fn(edit Ledger) fails Refusal) {
+  var changed = @ledger
+  change(edit changed)
+  @set_ledger(changed, today)
+}
+
+pub fn Book.add_note(edit self, customer: CustomerId, today: Date, note: Str) {
+  @record(customer, today, :note(note))
+}
+
+fn Book.record(edit self, customer: CustomerId, date: Date, take event: Event) {
+  @history.get_or_insert(customer, []).push(Entry { date, event })
+}

@@ -1,0 +1,95 @@
+import ./helpers { acme, bill, birch, day, pay, payment, small_book }
+import ./invoice { invoice_id }
+import ./money { Amount }
+
+fn promised_book(amount: Amount) -> Book {
+  var books = small_book()
+  books.move(acme(), :promised, day(0), promise: Promise { amount, pay_by: day(5) })
+  books
+}
+
+test "an unmatched receipt bars every harsher stage, and no other" (from: Stage, to: Stage) {
+  terms = Promise { amount: 10, pay_by: day(5) }
+  var books = small_book()
+  books.move(acme(), from, day(0), promise: if from == :promised { terms } else { none })
+  books.change_ledger(day(0), it => { it.add_receipt(payment("ACME TOOLS", "", 0.01)) })
+
+  promise: Promise? = if to == :promised { terms } else { none }
+  if Int(to) > Int(from) {
+    expect books.move(acme(), to, day(0), promise) fails Refusal.held
+  } else {
+    books.move(acme(), to, day(0), promise)
+  }
+
+  books.move(birch(), to, day(0), promise)
+}
+
+test "a customer is held until the last cent is matched" {
+  var books = small_book()
+  books.change_ledger(day(0), it => {
+    id = it.add_receipt(payment("Someone", "", 100.01))
+    it.apply(id, helpers.share("INV-101", 100))
+  })
+
+  expect books.move(acme(), :reminded, day(0)) fails Refusal.held
+  books.change_ledger(day(0), it => it.apply(1, helpers.share("INV-102", 0.01)))
+  books.move(acme(), :reminded, day(0))
+
+  books.change_ledger(day(0), it => it.unmatch(1))
+  expect books.move(acme(), :called, day(0)) fails Refusal.held
+}
+
+test "nobody is chased on the day that their invoice falls due" {
+  var books = small_book()
+  expect books.move(birch(), :reminded, day(-5)) fails Refusal.nothing_overdue
+  books.move(birch(), :reminded, day(-4))
+}
+
+test "a promise can't be in the past, or for more than is overdue" {
+  var books = small_book()
+  late = Promise { amount: 60, pay_by: day(-1) }
+  large = Promise { amount: 60.01, pay_by: day(0) }
+  expect books.move(birch(), :promised, day(0), promise: late) fails Refusal.promise_in_past
+  expect books.move(birch(), :promised, day(0), promise: large) fails Refusal.promise_too_large
+}
+
+test "a promise that's a cent short is broken the day after it was due" {
+  var books = promised_book(100)
+  pay(edit books, "INV-101", 99.99, on_day: 2)
+  expect books.stage(acme(), day(5)) == :promised and books.stage(acme(), day(6)) == :attention
+
+  books.move(acme(), :final_notice, day(6))
+  expect books.history[acme()][1].event is :promise_broken(_)
+}
+
+test "a promise that's kept ends the chase" {
+  var books = promised_book(100)
+  pay(edit books, "INV-101", 60, on_day: 0)
+  pay(edit books, "INV-102", 40, on_day: 3)
+  expect not books.chases.has(acme()) and books.history[acme()][1].event is :promise_kept(_)
+}
+
+test "only the customer's own new money keeps a promise" {
+  var books = small_book()
+  pay(edit books, "INV-102", 50, on_day: 0)
+  books.move(acme(), :promised, day(0), promise: Promise { amount: 50, pay_by: day(5) })
+  pay(edit books, "INV-102", 50, on_day: -1)
+  pay(edit books, "INV-201", 50, on_day: 1)
+  expect books.stage(acme(), day(1)) == :promised
+}
+
+test "a customer who paid up starts afresh with their next late invoice" {
+  var books = small_book()
+  books.change_ledger(day(0), it => it.add_invoice(bill("INV-202", "Birch Café", 3, 5)))
+  books.move(birch(), :final_notice, day(0))
+  pay(edit books, "INV-201", 60)
+  expect books.stage(birch(), day(9)) == :attention
+}
+
+test "disputing all that was chased ends the chase" {
+  var books = small_book()
+  books.move(birch(), :called, day(0))
+  books.change_ledger(day(0), it => it.set_dispute(invoice_id("INV-201"), "Damaged"))
+  expect books.stage(birch(), day(0)) == :attention
+  expect books.move(birch(), :reminded, day(0)) fails Refusal.nothing_overdue
+}

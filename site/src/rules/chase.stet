@@ -1,0 +1,73 @@
+// How far one customer has been chased, and what has happened so far.
+import json { Json }
+import time { Date }
+import ./invoice { CustomerId, InvoiceId }
+import ./ledger { Ledger }
+import ./money { Amount, Money }
+import ./receipt { ReceiptId }
+
+// The board's columns. Each is harsher than the one before it.
+pub table Stage | harshness: Int | label: Str {
+  attention     | 0              | "Needs attention"
+  reminded      | 1              | "Reminded"
+  called        | 2              | "Called"
+  promised      | 3              | "Promised to pay"
+  final_notice  | 4              | "Final notice"
+}
+
+pub data Promise { amount: Amount, pay_by: Date }
+
+pub data Chase {
+  stage: Stage,
+  since: Date,
+  promise: Promise?,
+  // What was overdue at the last move. The chase is over once none of it can be asked for.
+  invoices: List<InvoiceId>,
+  // These had been matched by the last move, so they don't count toward its promise.
+  earlier_receipts: List<ReceiptId>,
+} where (stage == :promised) == (promise is not none)
+
+pub Chase is Json
+
+pub type Event =
+  | moved(Stage)
+  | promised(Promise)
+  | promise_kept(Promise)
+  | promise_broken(Promise)
+  | cleared
+  | letter_sent(title: Text, total: Money, numbers: List<Text>)
+  | note(Text)
+
+pub data Entry { date: Date, event: Event }
+
+pub Entry is Json
+
+// A promise that's kept ends its chase, so one that's still here after its day is broken.
+pub fn Chase.is_broken(self, today: Date) -> Bool {
+  @promise is some(promise) and promise.pay_by < today
+}
+
+fn Chase.has_debt(self, ledger: Ledger) -> Bool {
+  @invoices.any(id => ledger.invoices.get(id) is some(it) and it.is_open() and not it.is_disputed())
+}
+
+// What the customer has paid since the last move, as far as it's been matched.
+pub fn Chase.paid_since(self, ledger: Ledger, customer: CustomerId) -> Money {
+  var paid: Money = 0
+  for id, receipt in ledger.receipts {
+    if receipt.payment.date >= @since and not @earlier_receipts.has(id) {
+      paid += ledger.applied_for(receipt, customer)
+    }
+  }
+
+  paid
+}
+
+// How the chase has ended, or none while it goes on.
+pub fn Chase.ending(self, ledger: Ledger, customer: CustomerId) -> Event? {
+  if @promise is some(promise) and @paid_since(ledger, customer) >= promise.amount {
+    return :promise_kept(promise)
+  }
+
+  if @has_debt(ledger) { none } else { :cleared }
+}
