@@ -5,12 +5,14 @@ import ./chase { Chase, Entry, Event, Promise, Stage }
 import ./clues { unmatched_receipts }
 import ./invoice { CustomerId }
 import ./ledger { Ledger }
+import ./letterhead { Letterhead }
 import ./refusal { Refusal }
 
 pub type Book {
   pub readonly ledger: Ledger = Ledger(),
   pub readonly chases: Map<CustomerId, Chase> = Map(),
   pub readonly history: Map<CustomerId, List<Entry>> = Map(),
+  pub letterhead: Letterhead = Letterhead {},
 }
 
 pub Book is Json
@@ -119,10 +121,6 @@ pub fn Book.change_ledger(edit self, today: Date, change: fn(edit Ledger) fails 
   @set_ledger(changed, today)
 }
 
-pub fn Book.add_note(edit self, customer: CustomerId, today: Date, note: Str) {
-  @record(customer, today, :note(note))
-}
-
-fn Book.record(edit self, customer: CustomerId, date: Date, take event: Event) {
+pub fn Book.record(edit self, customer: CustomerId, date: Date, take event: Event) {
   @history.get_or_insert(customer, []).push(Entry { date, event })
 }

@@ -12,4 +12,5 @@ pub table Refusal   | message: Str {
   held              | "This customer may already have paid. Match their receipt first."
   promise_in_past   | "The promised date can't be in the past."
   promise_too_large | "That's more than is overdue."
+  no_letter         | "The books have changed, and that letter should no longer be sent."
 }

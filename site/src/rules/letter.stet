@@ -1,0 +1,107 @@
+// What a letter asks for. A draft is never saved: it's worked out from the books each time it's
+// shown, so it can't go on listing an invoice that has since been paid or disputed.
+import time { Date }
+import ./book { Book }
+import ./invoice { CustomerId, Invoice }
+import ./money { Money }
+import ./refusal { Refusal }
+
+pub type Occasion =
+  | statement
+  | reminder
+  | call(on_day: Date)
+  | promise(still_to_pay: Money, pay_by: Date)
+  | broken_promise(pay_by: Date)
+  | final_notice
+
+pub type Letter {
+  pub readonly to: Text,
+  pub readonly date: Date,
+  pub readonly occasion: Occasion,
+  pub readonly invoices: List<Invoice>,
+  pub readonly total: Money,
+}
+  // No letter has an invoice that's disputed, paid or not yet late.
+  claim every it in @invoices {
+    it.dispute is none and it.paid < it.amount and it.due < @date
+  }
+  // Nor does it ask for a cent beyond what's left to pay on those that it lists.
+  claim @total.units == @invoices.sum(it => it.amount.units - it.paid.units)
+  claim if @occasion is :promise(still_to_pay, _) { still_to_pay <= @total }
+
+// There's no letter for a customer who has nothing overdue, or who may already have paid.
+pub fn draft(books: Book, customer: CustomerId, today: Date) -> Letter? {
+  claim if books.is_held(customer) { result is none }
+  claim if result is some(made) {
+    made.date == today and every it in made.invoices {
+      it.customer == customer and books.ledger.invoices.get(it.id) == it
+    }
+  }
+
+  // Nothing that's really overdue is left out.
+  claim every _, it in books.ledger.invoices {
+    if it.customer == customer and it.dispute is none and it.paid < it.amount and it.due < today {
+      books.is_held(customer) or (result is some(made) and made.invoices.has(it))
+    }
+  }
+
+  invoices = books.ledger.overdue(customer, today)
+  if books.is_held(customer) or invoices.is_empty() { return none }
+
+  total = Money.units(invoices.sum(it => it.balance().units))
+  occasion = occasion_for(books, customer, today, total)
+  Letter { to: books.ledger.name_of(customer), date: today, occasion, invoices, total }
+}
+
+fn occasion_for(books: Book, customer: CustomerId, today: Date, total: Money) -> Occasion {
+  chase = books.chases.get(customer) else return :statement
+  if chase.promise is some(promise) {
+    if chase.is_broken(today) { return :broken_promise(promise.pay_by) }
+
+    // Part of what was promised may have been disputed since.
+    unpaid = promise.amount - chase.paid_since(books.ledger, customer)
+    return :promise(min(unpaid, total), promise.pay_by)
+  }
+
+  match chase.stage {
+    :attention | :promised => :statement
+    :reminded => :reminder
+    :called => :call(chase.since)
+    :final_notice => :final_notice
+  }
+}
+
+pub fn Letter.title(self) -> Str {
+  match @occasion {
+    :statement => "Statement of overdue invoices"
+    :reminder => "Payment reminder"
+    :call(_) => "Following our call"
+    :promise(_, _) => "Your promise to pay"
+    :broken_promise(_) => "Missed payment"
+    :final_notice => "Final notice"
+  }
+}
+
+// Notes in the customer's history that today's draft has gone out.
+pub fn mark_sent(edit books: Book, customer: CustomerId, today: Date) {
+  sent = draft(books, customer, today) else fail Refusal.no_letter
+  books.record(
+    customer,
+    today,
+    :letter_sent(sent.title(), sent.total, sent.invoices.map(it => it.number)),
+  )
+}
+
+// When the letter for the card's present stage last went out, if it has.
+pub fn sent_on(books: Book, customer: CustomerId, today: Date) -> Date? {
+  entries = try books.history.get(customer)
+  latest = try entries.last_where(it => it.event is not :note(_))
+  if latest.event is not :letter_sent(_, _, _) { return none }
+
+  // A promise that has been broken since calls for a new letter.
+  if books.chases.get(customer)?.promise is some(it) and latest.date <= it.pay_by < today {
+    return none
+  }
+
+  latest.date
+}

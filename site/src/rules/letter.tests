@@ -1,0 +1,74 @@
+import messages { Intl }
+import ./chase { Promise }
+import ./helpers { acme, birch, day, pay, payment, small_book }
+import ./invoice { invoice_id }
+import ./letterhead { Letterhead }
+import ./wording
+
+fn drafted(books: Book, on_day: Int) -> Letter {
+  draft(books, acme(), day(on_day)) else panic("Acme should have a letter")
+}
+
+test "a draft follows the payments and disputes that come after the move" {
+  var books = small_book()
+  books.move(acme(), :reminded, day(0))
+  expect drafted(books, 0).total == 425.75
+
+  pay(edit books, "INV-101", 40)
+  books.change_ledger(day(0), it => it.set_dispute(invoice_id("INV-102"), ""))
+  from = Letterhead { business: "Fern & Co", how_to_pay: "Pay to account 123." }
+  with Intl = messages.English {} {
+    expect wording.plain_text(drafted(books, 0), from) == """
+      Dear Acme Tools Ltd,
+
+      This is a friendly reminder that the following is now overdue. It may simply have been overlooked.
+
+      - INV-101, due Jan 20, 2027: $60.00 (after $40.00 received)
+      - INV-103, due Feb 28, 2027: $75.25
+
+      Total overdue: $135.25
+
+      Please arrange payment, or tell us when we can expect it.
+
+      Pay to account 123.
+
+      If you've paid in the last few days, thank you, and please disregard this letter.
+
+      Sincerely,
+      Fern & Co
+      """
+  }
+}
+
+test "there's no letter for someone who has paid, or may have" {
+  var books = small_book()
+  books.move(acme(), :final_notice, day(0))
+  books.change_ledger(day(0), it => { it.add_receipt(payment("", "INV-101", 5)) })
+  pay(edit books, "INV-201", 60)
+  expect draft(books, acme(), day(0)) is none and draft(books, birch(), day(0)) is none
+  expect mark_sent(edit books, acme(), day(0)) fails Refusal.no_letter
+}
+
+test "a promised sum isn't asked for once it's disputed" {
+  var books = small_book()
+  books.move(acme(), :promised, day(0), promise: Promise { amount: 400, pay_by: day(5) })
+  pay(edit books, "INV-101", 100)
+  expect drafted(books, 0).occasion == :promise(300, day(5))
+  books.change_ledger(day(0), it => it.set_dispute(invoice_id("INV-102"), "Wrong price"))
+  expect drafted(books, 0).occasion == :promise(75.25, day(5))
+}
+
+test "a letter counts as sent until the card moves, or its promise is broken" {
+  var books = small_book()
+  books.move(acme(), :promised, day(0), promise: Promise { amount: 400, pay_by: day(5) })
+  expect sent_on(books, acme(), day(0)) is none
+  mark_sent(edit books, acme(), day(1))
+  books.record(acme(), day(2), :note("Spoke to Sam."))
+  expect sent_on(books, acme(), day(5)) == day(1) and sent_on(books, acme(), day(6)) is none
+  expect drafted(books, 6).occasion == :broken_promise(day(5))
+
+  mark_sent(edit books, acme(), day(6))
+  expect sent_on(books, acme(), day(7)) == day(6)
+  books.move(acme(), :called, day(7))
+  expect sent_on(books, acme(), day(7)) is none
+}
