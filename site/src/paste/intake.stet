@@ -1,0 +1,163 @@
+// Decides what becomes of each pasted line. No line is dropped without a reason.
+import time { Date }
+import ../rules/invoice { InvoiceId, customer_id, invoice_id }
+import ../rules/ledger { Bill, Ledger }
+import ../rules/money { Amount, Money }
+import ../rules/receipt { Payment }
+import ../rules/spelling { tokens }
+import ./cells { DateOrder, read_date, read_money }
+import ./sheet { Columns, Field, Kind, Row, Sheet }
+
+// A line that's skipped needs no attention, and one that's a problem does.
+pub type Outcome = invoice(Bill) | receipt(Payment) | skipped(Text) | problem(Text)
+
+pub data Reading { sheet: Sheet, columns: Columns, order: DateOrder }
+
+type Unreadable { why: Text }
+
+pub fn Outcome.is_new(self) -> Bool { self is :invoice(_) | :receipt(_) }
+
+// Gives an outcome for each of the sheet's rows.
+pub fn Reading.outcomes(self, kind: Kind, ledger: Ledger) -> List<Outcome> {
+  var seen = Seen(ledger), all = List<Outcome>()
+  for row in @sheet.rows {
+    outcome = @read_row(row, kind, ledger) catch e { Outcome.problem(e.why) }
+    all.push(match outcome {
+      :invoice(bill) => seen.check_invoice(ledger, bill)
+      :receipt(payment) => seen.check_receipt(payment)
+      :skipped(_) | :problem(_) => outcome
+    })
+  }
+
+  all
+}
+
+pub fn add_all(edit ledger: Ledger, outcomes: [Outcome]) {
+  for outcome in outcomes {
+    match outcome {
+      :invoice(bill) => ledger.add_invoice(bill)
+      :receipt(payment) => ledger.add_receipt(payment)
+      :skipped(_) | :problem(_) => {}
+    }
+  }
+}
+
+pub fn Reading.cell(self, row: Row, field: Field) -> Text {
+  index = @columns.get(field) else return ""
+  (row.cells.get(index) else return "").words().list().join(" ")
+}
+
+fn Reading.read_row(self, row: Row, kind: Kind, ledger: Ledger) -> Outcome {
+  match kind {
+    :invoices => @read_invoice(row, ledger)
+    :receipts => @read_receipt(row)
+  }
+}
+
+fn Reading.read_invoice(self, row: Row, ledger: Ledger) -> Outcome {
+  (number, customer) = (@required(row, :number), @required(row, :customer))
+  owed = @money(row, :owed)
+  status = @cell(row, :status).lower_ascii()
+  if owed == 0 or status is "paid" | "void" | "voided" | "draft" {
+    if ledger.invoices.get(invoice_id(number)) is some(known) and known.is_open() {
+      return :problem("Settled here, but open in the books. Match its receipt, or delete it")
+    }
+
+    return :skipped("Nothing to pay")
+  }
+
+  if owed < 0 {
+    return :problem("Paste a credit note as a receipt, without its minus sign")
+  }
+
+  email = if @cell(row, :email).has('@') { @cell(row, :email) } else { "" }
+  :invoice(Bill { number, customer, due: @date(row, :due), amount: as_amount(owed), email })
+}
+
+fn Reading.read_receipt(self, row: Row) -> Outcome {
+  date = @date(row, :date)
+  if @is_blank_in_full_row(row, :received) or @money(row, :received) <= 0 {
+    return :skipped("No money came in")
+  }
+
+  amount = as_amount(@money(row, :received))
+  :receipt(Payment { date, payer: @cell(row, :payer), reference: @cell(row, :reference), amount })
+}
+
+// A bank leaves its "Paid in" cell empty on a line for money that went out.
+fn Reading.is_blank_in_full_row(self, row: Row, field: Field) -> Bool {
+  @sheet.header?.size == row.cells.size and @columns.has(field) and @cell(row, field).is_empty()
+}
+
+fn Reading.required(self, row: Row, field: Field) -> Text {
+  text = @cell(row, field)
+  if text.is_empty() {
+    fail Unreadable { why: "The {field.label.lower_ascii()} is missing" }
+  }
+
+  text
+}
+
+fn Reading.date(self, row: Row, field: Field) -> Date {
+  read_date(@required(row, field), @order) else fail Unreadable { why: "The date can't be read" }
+}
+
+fn Reading.money(self, row: Row, field: Field) -> Money {
+  text = @required(row, field)
+  if @has_split_cell(row, @columns[field]) {
+    fail Unreadable { why: "A cell seems to be split in two. Put it in quotes" }
+  }
+
+  read_money(text) else fail Unreadable { why: "The amount can't be read" }
+}
+
+// Between commas, 1,250.00 would otherwise be read as 1.
+fn Reading.has_split_cell(self, row: Row, amount_at: Int) -> Bool {
+  if @sheet.header is some(header) {
+    return row.cells[min(header.size, row.cells.size)..].any(it => not it.is_blank())
+  }
+
+  next = row.cells.get(amount_at + 1)?.get(0) else return false
+  @sheet.is_split_at_commas and next.is_digit() and not row.cells[amount_at].has('.')
+}
+
+fn as_amount(money: Money) -> Amount {
+  Amount.of(money) else fail Unreadable { why: "The amount is too large" }
+}
+
+// Catches what's already in the books, so that pasting an export twice does no harm.
+type Seen { invoices: Set<InvoiceId>, unclaimed_receipts: Map<Text, Int> }
+
+fn Seen.new(ledger: Ledger) -> Seen {
+  var counts = Map<Text, Int>()
+  for _, receipt in ledger.receipts { counts.get_or_insert(fingerprint(receipt.payment), 0) += 1 }
+
+  Seen { invoices: Set(), unclaimed_receipts: counts }
+}
+
+fn fingerprint(payment: Payment) -> Text {
+  words = tokens("{payment.payer} {payment.reference}").join(" ")
+  "{payment.date} {payment.amount} {words}"
+}
+
+fn Seen.check_invoice(edit self, ledger: Ledger, bill: Bill) -> Outcome {
+  id = invoice_id(bill.number)
+  if not @invoices.add(id) { return :problem("An earlier line has the same number") }
+  known = ledger.invoices.get(id) else return :invoice(bill)
+  agrees = known.customer == customer_id(bill.customer)
+    and known.due == bill.due
+    and (known.amount == bill.amount or known.balance() == bill.amount)
+  if agrees {
+    :skipped("Already in the books")
+  } else {
+    :problem("In the books with other details")
+  }
+}
+
+// Two equal lines may be two real payments, so each receipt in the books accounts for just one.
+fn Seen.check_receipt(edit self, payment: Payment) -> Outcome {
+  edit count = @unclaimed_receipts.get_or_insert(fingerprint(payment), 0)
+  if count == 0 { return :receipt(payment) }
+  count -= 1
+  :skipped("Already in the books")
+}

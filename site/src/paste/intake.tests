@@ -1,0 +1,79 @@
+import ../rules/helpers { small_ledger }
+import ./sheet { read_sheet }
+
+// Adds the text to the books, and describes what became of each line.
+fn paste(edit books: Ledger, kind: Kind, lines: [Text]) -> List<Text> {
+  pasted = read_sheet(lines.join("\n"))
+  reading = Reading { sheet: pasted, columns: pasted.guess_columns(kind), order: :day_first }
+  outcomes = reading.outcomes(kind, books)
+  add_all(edit books, outcomes)
+  outcomes.map(outcome => match outcome {
+    :invoice(it) => "{it.number}|{it.customer}|{it.due}|{it.amount}|{it.email}"
+    :receipt(it) => "{it.date}|{it.payer}|{it.reference}|{it.amount}"
+    :skipped(why) => "skipped: {why}"
+    :problem(why) => "problem: {why}"
+  })
+}
+
+test "columns are found by their headings, and the balance is preferred to the total" {
+  var books = Ledger()
+  expect paste(edit books, :invoices, [
+    "Client\tDate\tDue Date\tInvoice #\tTotal\tAmount due (USD)\tE-mail\tStatus",
+    "Oak, Ash & Co\t1/1/27\t1/2/27\tA1\t2,000.00\t1,250.00\tap@oak.example\tOpen",
+    "Elm\t1/1/27\t1/2/27\tA2\t50.00\t0.00\t\t",
+    "Elm\t1/1/27\t1/2/27\tA3\t50.00\t50.00\t\tVoid",
+  ])
+    == [
+      "A1|Oak, Ash & Co|2027-02-01|1250.00|ap@oak.example",
+      "skipped: Nothing to pay",
+      "skipped: Nothing to pay",
+    ]
+}
+
+test "each line that can't be used says why" {
+  var books = small_ledger()
+  expect paste(edit books, :invoices, [
+    `A1, "Oak, Ash", 1/2/27, 10`,
+    "a1, Oak, 1/2/27, 10",
+    "A2, Oak, 31/2/27, 10",
+    "A3, Oak, 1/2/27, ten",
+    "A4, , 1/2/27, 10",
+    "A5, Oak, 1/2/27, 1,250.00",
+    "A6, Oak, 1/2/27, -10",
+    "A7, Oak, 1/2/27, 999999999999",
+    "INV-201, BIRCH CAFÉ, 24/2/27, 60",
+    "INV-101, Acme Tools Ltd, 20/1/27, 90",
+    "INV-102, Acme Tools Ltd, 9/2/27, 0",
+  ])
+    == [
+      "A1|Oak, Ash|2027-02-01|10.00|",
+      "problem: An earlier line has the same number",
+      "problem: The date can't be read",
+      "problem: The amount can't be read",
+      "problem: The customer is missing",
+      "problem: A cell seems to be split in two. Put it in quotes",
+      "problem: Paste a credit note as a receipt, without its minus sign",
+      "problem: The amount is too large",
+      "skipped: Already in the books",
+      "problem: In the books with other details",
+      "problem: Settled here, but open in the books. Match its receipt, or delete it",
+    ]
+  expect books.invoices.size == 6
+}
+
+test "only the money that came in is taken from a bank statement" {
+  var books = Ledger()
+  expect paste(edit books, :receipts, [
+    "Date;Description;Paid out;Paid in;Balance",
+    "1.2.2027;OAK A1;;1.250,00;9.000,00",
+    "2.2.2027;RENT;800,00;;8.200,00",
+  ]) == ["2027-02-01|OAK A1||1250.00", "skipped: No money came in"]
+}
+
+test "a statement that overlaps the last one adds only what's new" {
+  var books = Ledger()
+  (line, added, skipped) =
+    ("1/2/27,Oak,A1,10", "2027-02-01|Oak|A1|10.00", "skipped: Already in the books")
+  expect paste(edit books, :receipts, [line, line]) == [added, added]
+  expect paste(edit books, :receipts, [line, line, line]) == [skipped, skipped, added]
+}

@@ -1,0 +1,85 @@
+// Splits pasted text into cells, and guesses what each column holds.
+import csv
+import ../rules/spelling { tokens }
+import ./cells { read_date, read_money }
+
+// The headings that each field goes by, with the best first. What's left to pay comes before an
+// invoice's total, so that an export's paid invoices aren't chased.
+pub table Field | label: Str  | is_required: Bool | headings: Str {
+  number        | "Invoice"   | true              | "invoicenumber invoiceno invoice number num no reference ref"
+  customer      | "Customer"  | true              | "customer customername client contactname contact company name"
+  due           | "Due date"  | true              | "duedate datedue dueon due date"
+  owed          | "Amount"    | true              | "amountdue invoiceamountdue balancedue openbalance balance outstanding amount total"
+  email         | "Email"     | false             | "email emailaddress"
+  status        | "Status"    | false             | "status"
+  date          | "Date"      | true              | "date transactiondate paymentdate postingdate valuedate received"
+  payer         | "Payer"     | false             | "payer from name customer counterparty payee description"
+  reference     | "Reference" | false             | "reference ref memo details narrative description"
+  received      | "Amount"    | true              | "paidin moneyin credit creditamount deposit amount"
+}
+
+pub type Kind = invoices | receipts
+
+// With no header, the columns are taken to be in this order.
+pub fn Kind.fields(self) -> List<Field> {
+  match self {
+    :invoices => [:number, :customer, :due, :owed, :email, :status]
+    :receipts => [:date, :payer, :reference, :received]
+  }
+}
+
+pub data Row { line: Int, cells: List<Text> }
+pub data Sheet { header: List<Text>?, rows: List<Row>, is_split_at_commas: Bool }
+
+// Where each field is, for those that the sheet has.
+pub type Columns = Map<Field, Int>
+
+pub fn read_sheet(text: Str) -> Sheet {
+  separator = if text.trim().has('\t') { '\t' } else { csv.guess_separator(text) }
+  leniency = csv.Leniency { quotes: :allow_stray, trim_around_quotes: true }
+  repaired = csv.repair(text, separator, leniency)
+  var reader = csv.reader(repaired, separator), rows = List<Row>()
+  while reader.next() {
+    if reader.row.any(it => not it.is_blank()) {
+      rows.push(Row { line: reader.line, cells: reader.row })
+    }
+  }
+
+  has_header = rows.first() is some(first) and is_header(first.cells)
+  header: List<Text>? = if has_header { rows.remove(0).cells } else { none }
+  Sheet { header, rows, is_split_at_commas: separator == ',' }
+}
+
+fn is_header(cells: [Text]) -> Bool {
+  cells.size > 1 and cells.all(it => read_money(it) is none and read_date(it, :day_first) is none)
+}
+
+pub fn Sheet.column_names(self) -> List<Text> {
+  width = @header?.size else @rows.map(it => it.cells.size).max() else 0
+  List.filled_by(width, index => {
+    if @header is some(header) and not header[index].is_blank() { return header[index].trim() }
+    "Column {index + 1}"
+  })
+}
+
+pub fn Sheet.guess_columns(self, kind: Kind) -> Columns {
+  var columns = Columns()
+  header = @header else {
+    width = @column_names().size
+    for index, field in kind.fields() {
+      if index < width { columns[field] = index }
+    }
+
+    return columns
+  }
+
+  names = header.map(it => tokens(it.cut('(').0).join(""))
+  for field in kind.fields() {
+    found =
+      field.headings.words().list().filter_map(heading => names.find_where(it => it == heading))
+    taken = columns.values()
+    if found.first_where(it => not taken.has(it)) is some(index) { columns[field] = index }
+  }
+
+  columns
+}
