@@ -13,6 +13,7 @@ pub type Book {
   pub readonly chases: Map<CustomerId, Chase> = Map(),
   pub readonly history: Map<CustomerId, List<Entry>> = Map(),
   pub letterhead: Letterhead = Letterhead {},
+  pub is_sample: Bool = false,
 }
 
 pub Book is Json
@@ -119,6 +120,11 @@ pub fn Book.change_ledger(edit self, today: Date, change: fn(edit Ledger) fails 
   var changed = @ledger
   change(edit changed)
   @set_ledger(changed, today)
+}
+
+// The last thing in a customer's history, other than a note.
+pub fn Book.latest_step(self, customer: CustomerId) -> Entry? {
+  (try @history.get(customer)).last_where(it => it.event is not :note(_))
 }
 
 pub fn Book.record(edit self, customer: CustomerId, date: Date, take event: Event) {

@@ -94,8 +94,7 @@ pub fn mark_sent(edit books: Book, customer: CustomerId, today: Date) {
 
 // When the letter for the card's present stage last went out, if it has.
 pub fn sent_on(books: Book, customer: CustomerId, today: Date) -> Date? {
-  entries = try books.history.get(customer)
-  latest = try entries.last_where(it => it.event is not :note(_))
+  latest = try books.latest_step(customer)
   if latest.event is not :letter_sent(_, _, _) { return none }
 
   // A promise that has been broken since calls for a new letter.

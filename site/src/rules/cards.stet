@@ -1,0 +1,85 @@
+// What the board shows: a card for each customer who's overdue, and the totals above them.
+import time { Date }
+import ./book { Book }
+import ./chase { Promise, Stage }
+import ./clues { Unmatched, unmatched_receipts }
+import ./invoice { CustomerId, Invoice }
+import ./letter { sent_on }
+import ./money { Money }
+
+pub type Standing = waiting(Promise, unpaid: Money) | broken(Promise, unpaid: Money) | kept(Promise)
+
+pub data Card {
+  key customer: CustomerId,
+  name: Text,
+  stage: Stage,
+  overdue: Money,
+  invoice_count: Int,
+  days_late: Int,
+  // The unmatched money that may be theirs. While there's any, they're on hold.
+  unmatched: Money,
+  promise: Standing?,
+  letter_sent_on: Date?,
+}
+
+// Broken promises come first, and then the largest debts.
+pub fn cards(books: Book, today: Date) -> List<Card> {
+  var debts = Map<CustomerId, List<Invoice>>()
+  for _, invoice in books.ledger.invoices {
+    if invoice.is_overdue(today) { debts.get_or_insert(invoice.customer, []).push(invoice) }
+  }
+
+  receipts = unmatched_receipts(books.ledger)
+  all = debts.map((customer, overdue) => Card {
+    customer,
+    name: books.ledger.name_of(customer),
+    stage: books.stage(customer, today),
+    overdue: overdue.sum(it => it.balance()),
+    invoice_count: overdue.size,
+    days_late: overdue.map(it => it.days_late(today)).max() else 0,
+    unmatched: receipts.filter(it => it.may_be_from(customer)).sum(it => it.receipt.unapplied),
+    promise: standing(books, customer, today),
+    letter_sent_on: sent_on(books, customer, today),
+  })
+
+  all.sorted_by(card => (card.promise is not some(:broken(_, _)), -card.overdue.units))
+}
+
+fn standing(books: Book, customer: CustomerId, today: Date) -> Standing? {
+  chase = books.chases.get(customer) else {
+    :promise_kept(kept) = (try books.latest_step(customer)).event else return none
+    return :kept(kept)
+  }
+
+  promise = try chase.promise
+  unpaid = promise.amount - chase.paid_since(books.ledger, customer)
+  if chase.is_broken(today) { :broken(promise, unpaid) } else { :waiting(promise, unpaid) }
+}
+
+// What's still expected on a promise that hasn't run out.
+pub fn Card.expected(self) -> Money {
+  if @promise is some(:waiting(_, unpaid)) { min(unpaid, @overdue) } else { 0 }
+}
+
+pub fn disputed_invoices(books: Book) -> List<Invoice> {
+  books.ledger.invoices.values().filter(it => it.is_disputed() and it.is_open())
+}
+
+pub table Age  | label: Str {
+  one_month    | "1–30 days"
+  two_months   | "31–60"
+  three_months | "61–90"
+  older        | "Over 90"
+}
+
+pub fn age_of(days_late: Int) -> Age { Age.all[((days_late - 1) / 30).clamp(0, 3)] }
+
+expect [1, 30, 31, 60, 61, 90, 91, 999].map(it => Int(age_of(it))) == [0, 0, 1, 1, 2, 2, 3, 3]
+
+// How much is overdue at each age.
+pub fn aging(books: Book, today: Date) -> List<(Age, Money)> {
+  overdue = books.ledger.invoices.values().filter(it => it.is_overdue(today))
+  Age.all.map(
+    age => (age, overdue.filter(it => age_of(it.days_late(today)) == age).sum(it => it.balance()))
+  )
+}
