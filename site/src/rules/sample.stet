@@ -61,6 +61,10 @@ const promises: List<(Int, Text, Amount, Int)> = [
 ]
 
 pub fn sample(today: Date) -> Book {
+  play_out(today) catch _ { panic("the sample keeps the rules") }
+}
+
+fn play_out(today: Date) -> Book {
   var books = Book()
   books.is_sample = true
   books.letterhead = Letterhead {

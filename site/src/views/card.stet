@@ -1,0 +1,48 @@
+import icons { Icon }
+import locale
+import ../desk { money }
+import ../rules/cards { Card, Standing, age_of }
+
+pub view CustomerCard(card: Card) {
+  <article
+    class="customer-card age-{Int(age_of(card.days_late))}"
+    class.held={card.unmatched > 0}
+    aria-label={card.name}
+  >
+    <header>
+      <h3>{card.name}</h3>
+    </header>
+    <p class="figure">{money(card.overdue)}</p>
+    <p class="lateness">
+      "{card.days_late.with_noun("day", "days")} late · {card.invoice_count.with_noun("invoice", "invoices")}"
+    </p>
+    if card.promise is some(standing) { <PromiseFlag standing={standing}/> }
+    if card.unmatched > 0 {
+      <p class="flag amber">
+        <Icon name={icons.hand}/>"On hold: may have paid {money(card.unmatched)}"
+      </p>
+    } else if card.letter_sent_on is some(date) {
+      <p class="flag">
+        <Icon name={icons.mail_check}/>"Letter sent {locale.date(date, :month_and_day)}"
+      </p>
+    } else if card.stage != :attention {
+      <p class="flag green"><Icon name={icons.mail}/>"Letter ready to send"</p>
+    }
+  </article>
+}
+
+view PromiseFlag(standing: Standing) {
+  match standing {
+    :waiting(promise, unpaid) => <p class="flag green">
+      <Icon name={icons.handshake}/>
+      "{money(unpaid)} by {locale.date(promise.pay_by, :month_and_day)}"
+    </p>
+    :broken(promise, unpaid) => <p class="flag red">
+      <Icon name={icons.calendar_x}/>
+      "Broken promise: {money(unpaid)} was due {locale.date(promise.pay_by, :month_and_day)}"
+    </p>
+    :kept(promise) => <p class="flag green">
+      <Icon name={icons.check}/>"Paid the {money(promise.amount)} promised"
+    </p>
+  }
+}
