@@ -14,6 +14,7 @@ html, body { background: var(--desk); }
 
 .masthead { display: flex; flex-wrap: wrap; align-items: center; gap: 0.5rem 2rem; padding: 0.625rem 1.5rem; border-bottom: 1px solid var(--border); background: var(--background); }
 .masthead h1 { display: flex; align-items: center; gap: 0.5rem; margin: 0; color: var(--primary-text); font-size: 1.25rem; }
+.tools { display: flex; gap: 0.25rem; margin-inline-start: auto; }
 main { display: grid; grid-template-columns: minmax(0, 1fr); gap: 1.25rem; max-width: 100rem; margin-inline: auto; padding: 1.25rem 1.5rem; }
 
 .figure { font-family: var(--font-heading); font-weight: 600; font-variant-numeric: lining-nums tabular-nums; }

@@ -1,11 +1,20 @@
-import icons { Icon }
+import widgets/toasts
+import ./screen
 import ./views/board { Board }
+import ./views/masthead { Masthead }
+import ./views/promise_form { PromiseForm }
 
 view Page() {
   <div class="app">
-    <header class="masthead">
-      <h1><Icon name={icons.stamp}/>"Overdue Invoice Board"</h1>
-    </header>
+    <Masthead/>
     <main><Board/></main>
+    if screen.form is some(form) { <OpenForm form={form}/> }
+    <toasts.ToastList/>
   </div>
+}
+
+view OpenForm(form: screen.Form) {
+  match form {
+    :promise(customer) => <PromiseForm customer={customer}/>
+  }
 }

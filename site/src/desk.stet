@@ -2,15 +2,19 @@
 import locale
 import storage
 import time { Date }
+import extra/undo
+import widgets/toasts
 import ./rules/book { Book }
 import ./rules/cards
 import ./rules/matching { waiting_receipts }
-import ./rules/money { Money }
+import ./rules/amounts { Money }
+import ./rules/refusal { Refusal }
 import ./rules/sample { sample }
 
 pub var today = local_today()
+pub var history = undo.History<Book>.new(max_steps: 50)
 
-live saved = storage.slot("books", Book(), area: :unsent)
+live saved = storage.slot("books", Book(), area: :unsent, on.outside_change: @history.clear())
 
 // The sample shows until something has been saved.
 pub live books = if @saved.found is none and not @saved.is_unreadable {
@@ -23,6 +27,34 @@ pub live board = cards.cards(@books, @today)
 pub live waiting = waiting_receipts(@books.ledger)
 
 pub fn money(amount: Money) -> Text { @books.letterhead.currency.show(amount) }
+
+// Makes a change as one step that can be undone, and says `done`. If it's refused, this says why,
+// changes nothing and returns false.
+pub fn change(done: Str, make: fn(edit Book) fails Refusal) -> ignorable Bool {
+  @saved.read_again()
+  var changed = copy @books
+  make(edit changed) catch refusal {
+    toasts.show(refusal.message, kind: :warning)
+    return false
+  }
+
+  if changed != @books { @history.record(@books) }
+  @saved.set(changed)
+  toasts.show(done, kind: :success, duration: 3s)
+  true
+}
+
+pub fn step_back() {
+  @saved.read_again()
+  var shown = copy @books
+  if @history.undo(edit shown) { @saved.set(shown) }
+}
+
+pub fn step_forward() {
+  @saved.read_again()
+  var shown = copy @books
+  if @history.redo(edit shown) { @saved.set(shown) }
+}
 
 fn local_today() -> Date { locale.local_date(Clock.now()) else time.date(Clock.now()) }
 

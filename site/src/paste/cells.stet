@@ -1,6 +1,6 @@
 // Reads amounts and dates as spreadsheets and banks write them.
 import time { Date }
-import ../rules/money { Money }
+import ../rules/amounts { Money }
 import ../rules/spelling { tokens }
 
 const currency_marks: List<Text> = [

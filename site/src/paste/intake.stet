@@ -2,7 +2,7 @@
 import time { Date }
 import ../rules/invoice { InvoiceId, customer_id, invoice_id }
 import ../rules/ledger { Bill, Ledger }
-import ../rules/money { Amount, Money }
+import ../rules/amounts { Amount, Money }
 import ../rules/receipt { Payment }
 import ../rules/spelling { tokens }
 import ./cells { DateOrder, read_date, read_money }

@@ -1,6 +1,6 @@
 import ./helpers { acme, bill, birch, day, pay, payment, small_book }
 import ./invoice { invoice_id }
-import ./money { Amount }
+import ./amounts { Amount }
 
 fn promised_book(amount: Amount) -> Book {
   var books = small_book()

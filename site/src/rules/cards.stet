@@ -5,7 +5,7 @@ import ./chase { Promise, Stage }
 import ./clues { Unmatched, unmatched_receipts }
 import ./invoice { CustomerId, Invoice }
 import ./letter { sent_on }
-import ./money { Money }
+import ./amounts { Money }
 
 pub type Standing = waiting(Promise, unpaid: Money) | broken(Promise, unpaid: Money) | kept(Promise)
 
@@ -54,6 +54,10 @@ fn standing(books: Book, customer: CustomerId, today: Date) -> Standing? {
   promise = try chase.promise
   unpaid = promise.amount - chase.paid_since(books.ledger, customer)
   if chase.is_broken(today) { :broken(promise, unpaid) } else { :waiting(promise, unpaid) }
+}
+
+pub fn Card.is_barred_from(self, to: Stage) -> Bool {
+  @unmatched > 0 and to.harshness > @stage.harshness
 }
 
 // What's still expected on a promise that hasn't run out.

@@ -3,7 +3,7 @@ import json { Json }
 import time { Date }
 import ./invoice { CustomerId, InvoiceId }
 import ./ledger { Ledger }
-import ./money { Amount, Money }
+import ./amounts { Amount, Money }
 import ./receipt { ReceiptId }
 
 // The board's columns. Each is harsher than the one before it.

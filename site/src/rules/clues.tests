@@ -1,5 +1,5 @@
 import ./helpers { bill, payment, share, small_ledger }
-import ./money { Amount }
+import ./amounts { Amount }
 
 // The names of those whom a new receipt may be from.
 fn suspects(take books: Ledger, payer: Str, reference: Str, amount: Amount) -> List<Text> {

@@ -2,7 +2,7 @@ import time { Date }
 import ./book { Book }
 import ./invoice { CustomerId, customer_id, invoice_id }
 import ./ledger { Bill, Ledger }
-import ./money { Amount }
+import ./amounts { Amount }
 import ./receipt { Payment, Share }
 
 // The day that's this many after 1 March 2027, which the tests take for today.

@@ -1,7 +1,7 @@
 import json { Json }
 import time { Date }
 import unicode
-import ./money { Amount, Money }
+import ./amounts { Amount, Money }
 
 // Both ids come from what was pasted, so "ACME" and "Acme" are one customer, and an invoice that's
 // pasted twice is one invoice.

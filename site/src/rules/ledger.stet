@@ -2,7 +2,7 @@
 import json { Json }
 import time { Date }
 import ./invoice { CustomerId, Invoice, InvoiceId, customer_id, invoice_id }
-import ./money { Amount, Money }
+import ./amounts { Amount, Money }
 import ./receipt { Closing, Payment, Receipt, ReceiptId, Share }
 import ./refusal { Refusal }
 

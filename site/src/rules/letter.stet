@@ -3,7 +3,7 @@
 import time { Date }
 import ./book { Book }
 import ./invoice { CustomerId, Invoice }
-import ./money { Money }
+import ./amounts { Money }
 import ./refusal { Refusal }
 
 pub type Occasion =

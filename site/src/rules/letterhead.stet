@@ -1,5 +1,5 @@
 import locale
-import ./money { Money }
+import ./amounts { Money }
 
 // Each of these has a hundred cents. The choice changes the symbol, and converts nothing.
 pub table Currency | code: Str {

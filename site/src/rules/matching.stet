@@ -2,7 +2,7 @@
 import ./clues { Unmatched, unmatched_receipts }
 import ./invoice { CustomerId, Invoice, InvoiceId }
 import ./ledger { Ledger }
-import ./money { Money }
+import ./amounts { Money }
 import ./receipt { Share }
 import ./spread { exact_sets, spread }
 

@@ -1,6 +1,6 @@
 import ./helpers { bill, payment, share, small_ledger }
 import ./invoice { invoice_id }
-import ./money { Amount }
+import ./amounts { Amount }
 
 // Describes what's proposed for a new receipt.
 fn proposed(take books: Ledger, payer: Str, reference: Str, amount: Amount) -> Text {

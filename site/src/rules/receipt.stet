@@ -1,7 +1,7 @@
 import json { Json }
 import time { Date }
 import ./invoice { CustomerId, InvoiceId }
-import ./money { Amount, Money }
+import ./amounts { Amount, Money }
 
 pub type ReceiptId = Int
 

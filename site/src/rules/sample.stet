@@ -6,7 +6,7 @@ import ./invoice { customer_id, invoice_id }
 import ./ledger { Bill, Ledger }
 import ./letter { mark_sent }
 import ./letterhead { Letterhead }
-import ./money { Amount }
+import ./amounts { Amount }
 import ./receipt { Payment, Share }
 import ./spelling { tokens }
 

@@ -1,6 +1,6 @@
 // Ways to divide a lump sum among invoices.
 import ./invoice { Invoice }
-import ./money { Amount, Money }
+import ./amounts { Amount, Money }
 import ./receipt { Share }
 
 // Every combination of this many invoices can be tried without the page pausing.

@@ -4,6 +4,7 @@ p { margin: 0; font-size: 0.8125rem; }
 .lanes { position: relative; display: grid; grid-template-columns: repeat(5, minmax(14.5rem, 1fr)); gap: 0.625rem; overflow-x: auto; }
 .lane { display: flex; flex-direction: column; padding: 0.5rem; border-top: 3px solid var(--stage); border-radius: 3px 3px 10px 10px; background: var(--tray); }
 .lane > header { display: flex; flex-wrap: wrap; align-items: center; gap: 0 0.375rem; padding: 0.25rem 0.25rem 0.625rem; }
+.barred { background: repeating-linear-gradient(135deg, var(--tray) 0 10px, var(--desk) 10px 20px); }
 .lane-total { margin-inline-start: auto; color: var(--muted-foreground); font-size: 0.8125rem; }
 .hint { padding: 0.5rem 0.25rem; color: var(--muted-foreground); }
 

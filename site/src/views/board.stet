@@ -1,8 +1,11 @@
 import icons { Icon }
 import extra/sortable
+import widgets/toasts
 import ../desk { money }
 import ../rules/cards { disputed_invoices }
 import ../rules/chase { Stage }
+import ../rules/invoice { CustomerId }
+import ../screen
 import ./card { CustomerCard }
 import ./totals { Totals }
 
@@ -16,12 +19,23 @@ table when_empty(stage: Stage) -> Str {
 
 pub view Board() {
   live lists = Stage.all.map(stage => desk.board.filter(card => card.stage == stage))
-  live lanes = sortable.board(@lists, card => card.customer, card => card.name)
+  live lanes =
+    sortable.board(@lists, card => card.customer, card => card.name, on.move: drop(value))
+  live dragged = desk.board.first_where(it => it.customer == @lanes.planned?.id)
+
+  fn drop(move: sortable.Move<CustomerId>) {
+    if move.to.list == move.from.list {
+      toasts.show("A column keeps its own order, with the most pressing first.")
+    } else {
+      screen.ask_to_move(move.id, Stage.all[move.to.list])
+    }
+  }
 
   <Totals/>
   <div class="lanes">
     for index, stage in Stage.all key stage {
-      <section class="lane" data-stage={stage.name}>
+      is_barred = @dragged is some(card) and card.is_barred_from(stage)
+      <section class="lane" class.barred={is_barred} data-stage={stage.name}>
         <header>
           <h2>{stage.label}</h2>
           <span class="badge">"{@lists[index].size}"</span>

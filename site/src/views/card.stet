@@ -1,7 +1,10 @@
 import icons { Icon }
 import locale
+import widgets/menus
 import ../desk { money }
 import ../rules/cards { Card, Standing, age_of }
+import ../rules/chase { Stage }
+import ../screen
 
 pub view CustomerCard(card: Card) {
   <article
@@ -11,6 +14,7 @@ pub view CustomerCard(card: Card) {
   >
     <header>
       <h3>{card.name}</h3>
+      <StageMenu card={card}/>
     </header>
     <p class="figure">{money(card.overdue)}</p>
     <p class="lateness">
@@ -29,6 +33,18 @@ pub view CustomerCard(card: Card) {
       <p class="flag green"><Icon name={icons.mail}/>"Letter ready to send"</p>
     }
   </article>
+}
+
+view StageMenu(card: Card) {
+  <menus.Menu class="ghost icon small stage-menu" aria-label="Choose a stage for {card.name}">
+    view label() { <Icon name={icons.circle_arrow_right}/> }
+    for stage in Stage.all.filter(it => it != card.stage) {
+      <menus.MenuItem on.click={screen.ask_to_move(card.customer, stage)}>
+        {stage.label}
+        if card.is_barred_from(stage) { <Icon name={icons.lock}/> }
+      </menus.MenuItem>
+    }
+  </menus.Menu>
 }
 
 view PromiseFlag(standing: Standing) {

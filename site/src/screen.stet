@@ -1,0 +1,29 @@
+// What's open on the screen. None of it is saved.
+import widgets/toasts
+import ./desk
+import ./rules/chase { Promise, Stage }
+import ./rules/invoice { CustomerId }
+
+pub type Form = promise(CustomerId)
+
+pub var form: Form? = none
+
+pub fn open(opened: Form) { @form = opened }
+pub fn close_form() { @form = none }
+
+// Moves a card, or first asks for what the move needs.
+pub fn ask_to_move(customer: CustomerId, to: Stage) {
+  if desk.books.is_barred(customer, to, desk.today) {
+    name = desk.books.ledger.name_of(customer)
+    toasts.show("{name} may already have paid. Match their receipt first.", kind: :warning)
+  } else if to == :promised {
+    open(:promise(customer))
+  } else {
+    move(customer, to, none)
+  }
+}
+
+pub fn move(customer: CustomerId, to: Stage, promise: Promise?) {
+  done = "Moved {desk.books.ledger.name_of(customer)} to {to.label}."
+  if desk.change(done, it => it.move(customer, to, desk.today, promise)) { close_form() }
+}

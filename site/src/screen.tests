@@ -1,0 +1,57 @@
+import test_tabs { css, open_tab, wait }
+import ./views/steps { card_of, move_card, names_in }
+
+with test_tabs
+
+test "a move is saved, and can be undone and redone" {
+  tab = open_tab("/")
+  move_card(tab, "Northgate Cycles", :called)
+  expect card_of(tab, "Northgate Cycles")
+    == ["$1,034.60", "6 days late · 1 invoice", "Letter ready to send"]
+  tab.click("Undo")
+  expect names_in(tab, :attention).has("Northgate Cycles") and tab.is_disabled("Undo")
+  tab.click("Redo")
+  tab.reload()
+  expect names_in(tab, :called) == ["Bluebird Brewing", "Okafor & Reed Law", "Northgate Cycles"]
+}
+
+test "a card that's on hold can be dragged back, but not forward" {
+  tab = open_tab("/")
+  tab.resize(1400, 900)
+  tab.drag("Move Bluebird Brewing", css("[data-stage=final_notice] .cards"))
+  expect names_in(tab, :final_notice) == ["Granite Peak Outfitters"]
+  expect tab.is_visible("Bluebird Brewing may already have paid. Match their receipt first.")
+  tab.drag("Move Bluebird Brewing", css("[data-stage=reminded] .cards"))
+  expect names_in(tab, :reminded) == ["Bluebird Brewing", "Marlowe Books", "Juniper Dental"]
+}
+
+test "a promise that's canceled or refused moves nothing" {
+  tab = open_tab("/")
+  move_card(tab, "Juniper Dental", :promised)
+  tab.type("Amount", "701.21")
+  tab.click("Record the promise")
+  expect tab.is_visible("That's more than is overdue.")
+  tab.click("Cancel")
+  expect names_in(tab, :promised) == ["Tidewater Realty"] and tab.is_disabled("Undo")
+}
+
+test "a broken promise brings its card back, even if the page was left open" {
+  tab = open_tab("/")
+  move_card(tab, "Juniper Dental", :promised)
+  tab.type("Amount", "500")
+  tab.type("To be paid by", "2027-03-01")
+  tab.click("Record the promise")
+  expect names_in(tab, :promised) == ["Tidewater Realty", "Juniper Dental"]
+  wait(24h)
+  expect names_in(tab, :attention)[..2] == ["Harbor Light Hotel", "Juniper Dental"]
+  expect card_of(tab, "Juniper Dental")[2] == "Broken promise: $500.00 was due Mar 1"
+}
+
+test "two tabs keep each other's moves, and Undo can't erase them" {
+  (first, second) = (open_tab("/"), open_tab("/"))
+  move_card(first, "Northgate Cycles", :final_notice)
+  move_card(second, "Juniper Dental", :final_notice)
+  expect names_in(first, :final_notice)
+    == ["Granite Peak Outfitters", "Northgate Cycles", "Juniper Dental"]
+  expect first.is_disabled("Undo")
+}

@@ -1,0 +1,6 @@
+.form-dialog { width: min(30rem, 100vw - 1rem); max-width: none; }
+.form-dialog.roomy { width: min(56rem, 100vw - 1rem); }
+form { display: grid; grid-template-columns: minmax(0, 1fr); gap: 1rem; max-width: none; }
+form > :global(*) { margin: 0; }
+h2 { font-size: 1.375rem; }
+footer { justify-content: end; }
