@@ -1,13 +1,24 @@
+import widgets/tabs
 import widgets/toasts
 import ./screen
+import ./views/account { Account }
 import ./views/board { Board }
 import ./views/masthead { Masthead }
 import ./views/promise_form { PromiseForm }
+import ./views/to_match { ToMatch }
 
 view Page() {
   <div class="app">
     <Masthead/>
-    <main><Board/></main>
+    <tabs.Panel id="screens" class="panel">
+      <main>
+        match screen.current_tab {
+          :board => <Board/>
+          :to_match => <ToMatch/>
+        }
+      </main>
+    </tabs.Panel>
+    if screen.account is some(customer) { <Account key={customer} customer={customer}/> }
     if screen.form is some(form) { <OpenForm form={form}/> }
     <toasts.ToastList/>
   </div>

@@ -22,5 +22,5 @@ test "the totals keep overdue, unmatched, promised and disputed money apart" {
   ]
   expect tab.texts(css(".aging b")) == ["$5,344.25", "$7,406.95", "$2,585.50", "$3,180.00"]
   expect tab.attribute(css(".bar .age-1"), "style") == "width: 40%;"
-  expect tab.texts(css(".set-aside b")) == ["Okafor & Reed Law", "Saltmarsh Theater"]
+  expect tab.texts(css(".set-aside .name")) == ["Okafor & Reed Law", "Saltmarsh Theater"]
 }

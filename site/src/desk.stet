@@ -6,6 +6,7 @@ import extra/undo
 import widgets/toasts
 import ./rules/book { Book }
 import ./rules/cards
+import ./rules/ledger { Ledger }
 import ./rules/matching { waiting_receipts }
 import ./rules/amounts { Money }
 import ./rules/refusal { Refusal }
@@ -42,6 +43,10 @@ pub fn change(done: Str, make: fn(edit Book) fails Refusal) -> ignorable Bool {
   @saved.set(changed)
   toasts.show(done, kind: :success, duration: 3s)
   true
+}
+
+pub fn change_ledger(done: Str, make: fn(edit Ledger) fails Refusal) -> ignorable Bool {
+  change(done, it => it.change_ledger(@today, make))
 }
 
 pub fn step_back() {

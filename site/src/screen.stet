@@ -4,12 +4,22 @@ import ./desk
 import ./rules/chase { Promise, Stage }
 import ./rules/invoice { CustomerId }
 
+pub table Tab | label: Str {
+  board       | "Board"
+  to_match    | "To match"
+}
+
 pub type Form = promise(CustomerId)
 
+pub var current_tab = Tab.board
 pub var form: Form? = none
+pub var account: CustomerId? = none
 
+pub fn show(shown: Tab) { @current_tab = shown }
 pub fn open(opened: Form) { @form = opened }
 pub fn close_form() { @form = none }
+pub fn open_account(customer: CustomerId) { @account = customer }
+pub fn close_account() { @account = none }
 
 // Moves a card, or first asks for what the move needs.
 pub fn ask_to_move(customer: CustomerId, to: Stage) {
@@ -23,7 +33,11 @@ pub fn ask_to_move(customer: CustomerId, to: Stage) {
   }
 }
 
+// Moves a card, and shows the letter for its new stage.
 pub fn move(customer: CustomerId, to: Stage, promise: Promise?) {
   done = "Moved {desk.books.ledger.name_of(customer)} to {to.label}."
-  if desk.change(done, it => it.move(customer, to, desk.today, promise)) { close_form() }
+  if desk.change(done, it => it.move(customer, to, desk.today, promise)) {
+    close_form()
+    open_account(customer)
+  }
 }

@@ -41,6 +41,7 @@ test "a broken promise brings its card back, even if the page was left open" {
   tab.type("Amount", "500")
   tab.type("To be paid by", "2027-03-01")
   tab.click("Record the promise")
+  tab.click("Close")
   expect names_in(tab, :promised) == ["Tidewater Realty", "Juniper Dental"]
   wait(24h)
   expect names_in(tab, :attention)[..2] == ["Harbor Light Hotel", "Juniper Dental"]

@@ -15,7 +15,7 @@ pub table Confidence | label: Str {
 pub table Basis        | confidence: Confidence | reason: Str {
   reference_and_amount | :sure                  | "The reference and the amount both agree."
   reference            | :likely                | "The reference agrees, but the amount differs."
-  amount               | :likely                | "The amount is just what's owed on this."
+  amount               | :likely                | "No open invoice of theirs is quoted, but the amount fits."
   one_of_several       | :guess                 | "The amount fits, but it fits other invoices too."
   oldest_first         | :guess                 | "Nothing fits exactly, so this pays the oldest first."
 }

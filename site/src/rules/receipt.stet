@@ -8,6 +8,10 @@ pub type ReceiptId = Int
 // A line of the bank statement.
 pub data Payment { date: Date, payer: Text, reference: Text, amount: Amount }
 
+pub fn Payment.payer_name(self) -> Str {
+  if @payer == "" { "Unnamed payer" } else { @payer }
+}
+
 // The part of a receipt that pays one invoice.
 pub data Share { invoice: InvoiceId, amount: Amount }
 

@@ -64,7 +64,9 @@ view SetAside() {
       for invoice in @disputed {
         <li>
           <div>
-            <b>{desk.books.ledger.name_of(invoice.customer)}</b>
+            <button class="plain name" on.click={screen.open_account(invoice.customer)}>
+              {desk.books.ledger.name_of(invoice.customer)}
+            </button>
             <p>"{invoice.number} · {money(invoice.balance())}"</p>
             <p class="muted">{invoice.dispute else ""}</p>
           </div>

@@ -1,6 +1,6 @@
 .customer-card { flex: 1; min-width: 0; }
 header { padding-inline-end: 1.5rem; }
-.stage-menu { position: absolute; inset: 2.125rem 0.3rem auto auto; color: var(--muted-foreground); }
+.stage-menu { position: absolute; inset: 2.25rem 0.45rem auto auto; color: var(--muted-foreground); }
 h3 { margin: 0; font: 600 0.9375rem/1.3 var(--font-sans); letter-spacing: 0; overflow-wrap: anywhere; }
 p { margin: 0; }
 .figure { margin-top: 0.25rem; font-size: 1.375rem; }

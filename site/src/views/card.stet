@@ -13,7 +13,11 @@ pub view CustomerCard(card: Card) {
     aria-label={card.name}
   >
     <header>
-      <h3>{card.name}</h3>
+      <h3>
+        <button class="plain name" on.click={screen.open_account(card.customer)}>
+          {card.name}
+        </button>
+      </h3>
       <StageMenu card={card}/>
     </header>
     <p class="figure">{money(card.overdue)}</p>

@@ -2,5 +2,5 @@
 .form-dialog.roomy { width: min(56rem, 100vw - 1rem); }
 form { display: grid; grid-template-columns: minmax(0, 1fr); gap: 1rem; max-width: none; }
 form > :global(*) { margin: 0; }
-h2 { font-size: 1.375rem; }
+h2 { font: 600 1.5rem var(--font-heading); }
 footer { justify-content: end; }

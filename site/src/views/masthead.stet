@@ -1,9 +1,25 @@
 import icons { Icon }
+import widgets/tabs
 import ../desk
+import ../screen { Tab }
 
 pub view Masthead() {
   <header class="masthead">
     <h1><Icon name={icons.stamp}/>"Overdue Invoice Board"</h1>
+    <tabs.Tabs
+      id="screens"
+      aria-label="Screens"
+      items={Tab.all}
+      selected={screen.current_tab}
+      on.select={screen.show(value)}
+    >
+      view label(tab) {
+        <span data-tab={tab.name}>{tab.label}</span>
+        if tab == :to_match and not desk.waiting.is_empty() {
+          <span class="badge warning">"{desk.waiting.size}"</span>
+        }
+      }
+    </tabs.Tabs>
     <div class="tools">
       <button class="ghost" disabled={not desk.history.can_undo()} on.click={desk.step_back()}>
         <Icon name={icons.undo_2}/>"Undo"

@@ -1,6 +1,7 @@
 // What the page tests share. They all start from the sample, on 1 March 2027.
 import test_tabs { BrowserTab, css, role }
 import ../rules/chase { Stage }
+import ../screen { Tab }
 
 pub fn names_in(tab: BrowserTab, stage: Stage) -> List<Text> {
   tab.texts(css(".lane[data-stage={stage.name}] h3"))
@@ -11,7 +12,21 @@ pub fn card_of(tab: BrowserTab, name: Str) -> List<Text> {
   tab.texts(css(".customer-card[aria-label=\"{name}\"] > :not(header)"))
 }
 
+// Moves a card and closes its letter, or for a promise, leaves the form open.
 pub fn move_card(tab: BrowserTab, name: Str, to: Stage) {
   tab.click("Choose a stage for {name}")
   tab.click(role(:menuitem, to.label))
+  if to != :promised { tab.click("Close") }
+}
+
+pub fn open_account(tab: BrowserTab, name: Str) { tab.click(css("h3 button", text: name)) }
+
+// The cells of the open letter's table, which end with its total.
+pub fn demand(tab: BrowserTab) -> List<Text> { tab.texts(css(".paper td")) }
+
+pub fn show(tab: BrowserTab, shown: Tab) { tab.click(css("[data-tab={shown.name}]")) }
+
+// A button on an unmatched receipt's card.
+pub fn on_receipt(payer: Str, label: Str) -> Text {
+  css(".match[aria-label=\"Receipt from {payer}\"] button", text: label)
 }

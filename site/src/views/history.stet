@@ -1,0 +1,45 @@
+import locale
+import ../desk { money }
+import ../rules/chase { Event, Promise }
+import ../rules/invoice { CustomerId }
+
+pub view History(customer: CustomerId) {
+  var note = ""
+
+  fn add_note() {
+    if @note.is_blank() { return }
+    desk.change("Added the note.", it => it.record(customer, desk.today, :note(@note.trim())))
+    @note = ""
+  }
+
+  entries = desk.books.history.get(customer) else []
+
+  <form on.submit={add_note()}>
+    <input aria-label="Note" placeholder="Who you spoke to, and what they said" value={edit @note}/>
+    <button disabled={@note.is_blank()}>"Add note"</button>
+  </form>
+  if entries.is_empty() { <p class="muted">"They haven't been chased yet."</p> }
+  <ol class="history">
+    for index, entry in entries.reversed() key index {
+      <li>
+        <span class="muted">{locale.date(entry.date)}</span>
+        <p class.danger={entry.event is :promise_broken(_)}>{describe(entry.event)}</p>
+      </li>
+    }
+  </ol>
+}
+
+fn describe(happened: Event) -> Text {
+  match happened {
+    :moved(stage) => "Moved to {stage.label}"
+    :promised(promise) => "Promised {terms(promise)}"
+    :promise_kept(promise) => "Paid the {money(promise.amount)} promised"
+    :promise_broken(promise) => "Broke a promise of {terms(promise)}"
+    :cleared => "All that was chased is settled or set aside"
+    :letter_sent(title, total, numbers) =>
+      "Sent “{title}” for {money(total)} ({numbers.join(", ")})"
+    :note(text) => text
+  }
+}
+
+fn terms(promise: Promise) -> Text { "{money(promise.amount)} by {locale.date(promise.pay_by)}" }

@@ -1,0 +1,90 @@
+import icons { Icon }
+import locale
+import ../desk { money }
+import ../rules/matching { Confidence, Proposal, Waiting }
+import ../rules/receipt { Receipt }
+
+table tone(confidence: Confidence) -> Literal {
+  :sure   => "success"
+  :likely => "hue-1"
+  :guess  => "warning"
+}
+
+// An unmatched receipt, beside what it probably pays.
+pub view MatchCard(waiting: Waiting) {
+  receipt = waiting.unmatched.receipt
+  held = desk.board.filter(it => waiting.unmatched.may_be_from(it.customer)).map(it => it.name)
+
+  <article class="match" aria-label="Receipt from {receipt.payment.payer_name()}">
+    <Slip receipt={receipt}/>
+    <div class="proposal">
+      if waiting.proposal is some(proposal) {
+        <Proposed proposal={proposal} receipt={receipt}/>
+      } else {
+        <p><b>"No match to propose"</b></p>
+        <p class="muted">"Nothing on it points to one customer with an invoice to pay."</p>
+      }
+    </div>
+    <footer class="row">
+      if not held.is_empty() {
+        <p class="holds warning"><Icon name={icons.hand}/>" Holding {locale.list(held)}"</p>
+      }
+      <div class="row end">
+        if waiting.proposal is not none {
+          <button class="accept green" on.click={accept([waiting])}>
+            <Icon name={icons.check}/>"Accept"
+          </button>
+        }
+      </div>
+    </footer>
+  </article>
+}
+
+pub fn accept(chosen: [Waiting]) {
+  desk.change_ledger("Accepted {chosen.size.with_noun("match", "matches")}.", ledger => {
+    for waiting in chosen {
+      for share in waiting.proposal?.shares else [] { ledger.apply(waiting.unmatched.id, share) }
+    }
+  })
+}
+
+view Slip(receipt: Receipt) {
+  payment = receipt.payment
+
+  <div class="slip">
+    <p class="figure">{money(receipt.unapplied)}</p>
+    if not receipt.shares.is_empty() { <p class="muted">"left of {money(payment.amount)}"</p> }
+    <p><b>{payment.payer_name()}</b></p>
+    <p class="muted">
+      {locale.date(payment.date)}
+      if payment.reference != "" { " · “{payment.reference}”" }
+    </p>
+  </div>
+}
+
+view Proposed(proposal: Proposal, receipt: Receipt) {
+  left = receipt.unapplied - proposal.shares.sum(it => it.amount)
+
+  <p>
+    <b>"{desk.books.ledger.name_of(proposal.customer)} "</b>
+    <span class="badge {tone(proposal.confidence())}">{proposal.confidence().label}</span>
+  </p>
+  <p class="muted">{proposal.basis.reason}</p>
+  for doubt in proposal.doubts { <p class="warning">{doubt.warning}</p> }
+  <ul>
+    for share in proposal.shares key share.invoice {
+      invoice = desk.books.ledger.invoices.get(share.invoice) else continue
+      rest = invoice.balance() - share.amount
+      <li>
+        <span>"{invoice.number} "</span>
+        <span class="muted">
+          if rest == 0 { "in full " } else { "leaving {money(rest)} " }
+        </span>
+        <b>{money(share.amount)}</b>
+      </li>
+    }
+    if left > 0 {
+      <li class="warning"><span>"Stays unapplied "</span><b>{money(left)}</b></li>
+    }
+  </ul>
+}

@@ -1,0 +1,29 @@
+import icons { Icon }
+import ../desk
+import ./match_card { MatchCard, accept }
+
+pub view ToMatch() {
+  live sure = desk.waiting.filter(it => it.is_sure())
+
+  <section class="screen to-match" tabindex="-1">
+    <header>
+      <hgroup>
+        <h2>"Receipts to match"</h2>
+        <p>"Nobody gets a letter while one of these may be theirs."</p>
+      </hgroup>
+      if not @sure.is_empty() {
+        <button class="primary" on.click={accept(@sure)}>
+          <Icon name={icons.check_check}/>
+          "Accept {@sure.size.with_noun("sure match", "sure matches")}"
+        </button>
+      }
+    </header>
+    for waiting in desk.waiting key waiting.unmatched.id { <MatchCard waiting={waiting}/> }
+    if desk.waiting.is_empty() {
+      <div class="verdict green">
+        <p class="stamp">"All matched"</p>
+        <p>"No receipt is waiting. Paste the latest from the bank before you chase anyone."</p>
+      </div>
+    }
+  </section>
+}
