@@ -4,6 +4,7 @@ import ./screen
 import ./views/account { Account }
 import ./views/board { Board }
 import ./views/masthead { Masthead }
+import ./views/match_form { MatchForm }
 import ./views/promise_form { PromiseForm }
 import ./views/to_match { ToMatch }
 
@@ -26,6 +27,7 @@ view Page() {
 
 view OpenForm(form: screen.Form) {
   match form {
+    :matching(waiting) => <MatchForm waiting={waiting}/>
     :promise(customer) => <PromiseForm customer={customer}/>
   }
 }

@@ -3,13 +3,14 @@ import widgets/toasts
 import ./desk
 import ./rules/chase { Promise, Stage }
 import ./rules/invoice { CustomerId }
+import ./rules/matching { Waiting }
 
 pub table Tab | label: Str {
   board       | "Board"
   to_match    | "To match"
 }
 
-pub type Form = promise(CustomerId)
+pub type Form = promise(CustomerId) | matching(Waiting)
 
 pub var current_tab = Tab.board
 pub var form: Form? = none

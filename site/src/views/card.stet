@@ -26,9 +26,9 @@ pub view CustomerCard(card: Card) {
     </p>
     if card.promise is some(standing) { <PromiseFlag standing={standing}/> }
     if card.unmatched > 0 {
-      <p class="flag amber">
+      <button class="plain flag amber" on.click={screen.open_account(card.customer)}>
         <Icon name={icons.hand}/>"On hold: may have paid {money(card.unmatched)}"
-      </p>
+      </button>
     } else if card.letter_sent_on is some(date) {
       <p class="flag">
         <Icon name={icons.mail_check}/>"Letter sent {locale.date(date, :month_and_day)}"

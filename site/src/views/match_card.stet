@@ -3,6 +3,8 @@ import locale
 import ../desk { money }
 import ../rules/matching { Confidence, Proposal, Waiting }
 import ../rules/receipt { Receipt }
+import ../screen
+import ./receipt_menu { ReceiptMenu }
 
 table tone(confidence: Confidence) -> Literal {
   :sure   => "success"
@@ -30,8 +32,11 @@ pub view MatchCard(waiting: Waiting) {
         <p class="holds warning"><Icon name={icons.hand}/>" Holding {locale.list(held)}"</p>
       }
       <div class="row end">
+        <ReceiptMenu id={waiting.unmatched.id} receipt={receipt}/>
+        <button on.click={screen.open(:matching(waiting))}>"Match by hand"</button>
         if waiting.proposal is not none {
-          <button class="accept green" on.click={accept([waiting])}>
+          // The second click of a pair would land on the next receipt, which has moved up.
+          <button class="accept green" on.click={if event.click_count < 2 { accept([waiting]) }}>
             <Icon name={icons.check}/>"Accept"
           </button>
         }

@@ -44,3 +44,11 @@ test "a letter warns of a receipt that points to nobody" {
   expect tab.texts(css(".stray"))
     == ["$4.12 has come in from someone unknown. Check that it isn't theirs."]
 }
+
+test "a double click doesn't accept the receipt that slides under the pointer" {
+  tab = open_tab("/")
+  show(tab, :to_match)
+  expect not tab.overflows_horizontally(css("html"))
+  tab.double_click(on_receipt("BLUEBIRD BREWING LLC", "Accept"))
+  expect tab.count(css(".match")) == 3
+}

@@ -1,0 +1,143 @@
+import locale
+import text_search
+import widgets/combobox
+import ../desk { money }
+import ../paste/cells { read_money }
+import ../rules/amounts { Amount, Money }
+import ../rules/invoice { CustomerId, Invoice, customer_id }
+import ../rules/matching { Waiting }
+import ../rules/receipt { Receipt, Share }
+import ../screen
+import ./form_dialog { FormDialog }
+
+// An invoice, and what's been typed beside it.
+data Line { invoice: Invoice, typed: Text }
+
+// This is none if what's typed isn't a sum that the invoice could take.
+fn Line.sum(self) -> Money? {
+  if @typed.is_blank() { return 0 }
+  sum = try read_money(@typed)
+  if 0 <= sum <= @invoice.balance() { sum } else { none }
+}
+
+fn Line.share(self) -> Share? {
+  Share { invoice: @invoice.id, amount: try Amount.of(try @sum()) }
+}
+
+// A customer's open invoices, filled in with whatever was proposed for them.
+fn lines_for(name: Str, waiting: Waiting) -> List<Line> {
+  proposed = waiting.proposal?.shares else []
+  desk.books.ledger.open_invoices(customer_id(name)).map(invoice => {
+    share = proposed.first_where(it => it.invoice == invoice.id)
+    Line { invoice, typed: share?.amount.text() else "" }
+  })
+}
+
+pub view MatchForm(waiting: Waiting) {
+  var name: Text = if waiting.proposal is some(it) {
+    desk.books.ledger.name_of(it.customer)
+  } else {
+    ""
+  }
+
+  var lines = lines_for(@name, waiting)
+  live shares = @lines.filter_map(it => it.share())
+  live left = waiting.unmatched.receipt.unapplied - @shares.sum(it => it.amount)
+  live is_ready = not @shares.is_empty() and @left >= 0 and @lines.all(it => it.sum() is not none)
+
+  fn choose(chosen: Text) {
+    @lines = lines_for(chosen, waiting)
+    @name = chosen
+  }
+
+  fn apply() {
+    is_done = desk.change_ledger("Applied the receipt.", ledger => {
+      for share in @shares { ledger.apply(waiting.unmatched.id, share) }
+    })
+
+    if is_done { screen.close_form() }
+  }
+
+  receipt = waiting.unmatched.receipt
+
+  <FormDialog
+    title="Match {money(receipt.unapplied)} from {receipt.payment.payer_name()}"
+    submit="Apply"
+    is_ready={@is_ready}
+    on.submit={apply()}
+  >
+    if receipt.payment.reference != "" {
+      <p class="muted">"Its reference is “{receipt.payment.reference}”."</p>
+    }
+    <CustomerField name={@name} on.choose={choose(value)}/>
+    if @lines.is_empty() {
+      <p class="muted">"Choose a customer who has an invoice to pay."</p>
+    }
+    for index, line in @lines key line.invoice.id {
+      <LineField line={edit @lines[index]} left={@left}/>
+    }
+    <Tally receipt={receipt} left={@left}/>
+  </FormDialog>
+}
+
+view CustomerField(name: Str, on.choose: Text) {
+  live names = desk.books.ledger.customers.map((_, it) => it.name).sorted()
+  live fitting = @names.filter(it => text_search.contains(it, name))
+
+  <label>
+    "Customer"
+    <combobox.Combobox
+      aria-label="Customer"
+      text={name}
+      options={@fitting[..min(@fitting.size, 50)]}
+      mode={:auto_highlight}
+      on.input={on.choose(value)}
+      on.pick={on.choose(value)}
+    >
+      view row(option) { {option} }
+    </combobox.Combobox>
+  </label>
+}
+
+view LineField(edit line: Line, left: Money) {
+  invoice = @line.invoice
+  most = min(invoice.balance(), left + (@line.sum() else 0))
+
+  <div class="line">
+    <div>
+      <b>"{invoice.number} "</b>
+      if invoice.is_disputed() { <span class="badge">"Disputed"</span> }
+      <small class="muted">"{money(invoice.balance())}, due {locale.date(invoice.due)}"</small>
+      if @line.sum() is none {
+        <small class="danger">"Enter an amount up to {money(invoice.balance())}."</small>
+      }
+    </div>
+    <input inputmode="decimal" aria-label="Apply to {invoice.number}" value={edit @line.typed}/>
+    <button
+      type="button"
+      aria-label="Fill {invoice.number}"
+      disabled={most <= 0}
+      on.click={@line.typed = most.text()}
+    >
+      "Fill"
+    </button>
+  </div>
+}
+
+view Tally(receipt: Receipt, left: Money) {
+  whole = receipt.payment.amount
+
+  <p
+    class="tally"
+    class.red={left < 0}
+    class.green={left == 0}
+    class.amber={left > 0}
+    role="status"
+  >
+    if left < 0 {
+      "That's {money(left.abs())} more than came in."
+    } else {
+      "{money(whole - left)} applied + {money(left)} unapplied = {money(whole)}"
+    }
+  </p>
+}
