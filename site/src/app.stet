@@ -3,9 +3,12 @@ import widgets/toasts
 import ./screen
 import ./views/account { Account }
 import ./views/board { Board }
+import ./views/invoice_form { AmendForm, DisputeForm }
+import ./views/invoices { Invoices }
 import ./views/masthead { Masthead }
 import ./views/match_form { MatchForm }
 import ./views/promise_form { PromiseForm }
+import ./views/receipts { Receipts }
 import ./views/to_match { ToMatch }
 
 view Page() {
@@ -16,6 +19,8 @@ view Page() {
         match screen.current_tab {
           :board => <Board/>
           :to_match => <ToMatch/>
+          :invoices => <Invoices/>
+          :receipts => <Receipts/>
         }
       </main>
     </tabs.Panel>
@@ -28,6 +33,8 @@ view Page() {
 view OpenForm(form: screen.Form) {
   match form {
     :matching(waiting) => <MatchForm waiting={waiting}/>
+    :dispute(invoice) => <DisputeForm invoice={invoice}/>
+    :amend(invoice) => <AmendForm key={invoice.id} invoice={invoice}/>
     :promise(customer) => <PromiseForm customer={customer}/>
   }
 }

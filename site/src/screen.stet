@@ -2,15 +2,19 @@
 import widgets/toasts
 import ./desk
 import ./rules/chase { Promise, Stage }
-import ./rules/invoice { CustomerId }
+import ./rules/invoice { CustomerId, Invoice }
+import ./rules/ledger { Ledger }
 import ./rules/matching { Waiting }
+import ./rules/refusal { Refusal }
 
 pub table Tab | label: Str {
   board       | "Board"
   to_match    | "To match"
+  invoices    | "Invoices"
+  receipts    | "Receipts"
 }
 
-pub type Form = promise(CustomerId) | matching(Waiting)
+pub type Form = promise(CustomerId) | matching(Waiting) | dispute(Invoice) | amend(Invoice)
 
 pub var current_tab = Tab.board
 pub var form: Form? = none
@@ -21,6 +25,11 @@ pub fn open(opened: Form) { @form = opened }
 pub fn close_form() { @form = none }
 pub fn open_account(customer: CustomerId) { @account = customer }
 pub fn close_account() { @account = none }
+
+// Makes a form's change, and closes the form unless that's refused.
+pub fn submit(done: Str, make: fn(edit Ledger) fails Refusal) {
+  if desk.change_ledger(done, make) { close_form() }
+}
 
 // Moves a card, or first asks for what the move needs.
 pub fn ask_to_move(customer: CustomerId, to: Stage) {

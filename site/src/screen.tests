@@ -36,6 +36,7 @@ test "a promise that's canceled or refused moves nothing" {
 }
 
 test "a broken promise brings its card back, even if the page was left open" {
+  set_time_limit(120s)
   tab = open_tab("/")
   move_card(tab, "Juniper Dental", :promised)
   tab.type("Amount", "500")

@@ -6,6 +6,7 @@ import ../rules/chase { Stage }
 import ../rules/invoice { CustomerId }
 import ../screen
 import ./history { History }
+import ./invoices { OpenInvoices }
 import ./letter_pane { LetterPane }
 
 // One customer's letter, with what the bookkeeper needs beside it.
@@ -29,6 +30,8 @@ pub view Account(customer: CustomerId) {
       <LetterPane customer={customer}/>
       <aside>
         <EmailField customer={customer}/>
+        <h3>"Unpaid invoices"</h3>
+        <OpenInvoices customer={customer}/>
         <h3>"History"</h3>
         <History customer={customer}/>
       </aside>

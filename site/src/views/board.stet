@@ -7,6 +7,7 @@ import ../rules/chase { Stage }
 import ../rules/invoice { CustomerId }
 import ../screen
 import ./card { CustomerCard }
+import ./invoice_form { DisputeButton }
 import ./totals { Totals }
 
 table when_empty(stage: Stage) -> Str {
@@ -70,6 +71,7 @@ view SetAside() {
             <p>"{invoice.number} · {money(invoice.balance())}"</p>
             <p class="muted">{invoice.dispute else ""}</p>
           </div>
+          <DisputeButton invoice={invoice}/>
         </li>
       }
     </ul>

@@ -35,8 +35,7 @@ pub view MatchCard(waiting: Waiting) {
         <ReceiptMenu id={waiting.unmatched.id} receipt={receipt}/>
         <button on.click={screen.open(:matching(waiting))}>"Match by hand"</button>
         if waiting.proposal is not none {
-          // The second click of a pair would land on the next receipt, which has moved up.
-          <button class="accept green" on.click={if event.click_count < 2 { accept([waiting]) }}>
+          <button class="accept green" on.click={accept([waiting])}>
             <Icon name={icons.check}/>"Accept"
           </button>
         }

@@ -51,11 +51,9 @@ pub view MatchForm(waiting: Waiting) {
   }
 
   fn apply() {
-    is_done = desk.change_ledger("Applied the receipt.", ledger => {
+    screen.submit("Applied the receipt.", ledger => {
       for share in @shares { ledger.apply(waiting.unmatched.id, share) }
     })
-
-    if is_done { screen.close_form() }
   }
 
   receipt = waiting.unmatched.receipt

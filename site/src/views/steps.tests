@@ -1,5 +1,5 @@
 // What the page tests share. They all start from the sample, on 1 March 2027.
-import test_tabs { BrowserTab, css, role }
+import test_tabs { BrowserTab, css, role, wait }
 import ../rules/chase { Stage }
 import ../screen { Tab }
 
@@ -29,4 +29,11 @@ pub fn show(tab: BrowserTab, shown: Tab) { tab.click(css("[data-tab={shown.name}
 // A button on an unmatched receipt's card.
 pub fn on_receipt(payer: Str, label: Str) -> Text {
   css(".match[aria-label=\"Receipt from {payer}\"] button", text: label)
+}
+
+// Searches the table on the screen, and gives the cells that are left.
+pub fn find_row(tab: BrowserTab, words: Str) -> List<Text> {
+  tab.type(css("input[type=search]"), words)
+  wait(1s)
+  tab.texts(css("tbody tr > *"))
 }

@@ -1,0 +1,69 @@
+import time { Date }
+import ../desk { money }
+import ../rules/amounts { Amount }
+import ../rules/invoice { Invoice }
+import ../screen
+import ./form_dialog { FormDialog }
+
+pub view DisputeButton(invoice: Invoice) {
+  fn resolve() {
+    desk.change_ledger(
+      "{invoice.number} can be chased again.",
+      it => it.set_dispute(invoice.id, none),
+    )
+  }
+
+  if not invoice.is_open() { return }
+  if invoice.is_disputed() {
+    <button class="small" aria-label="Resolve {invoice.number}" on.click={resolve()}>
+      "Resolve"
+    </button>
+  } else {
+    <button
+      class="small"
+      aria-label="Dispute {invoice.number}"
+      on.click={screen.open(:dispute(invoice))}
+    >
+      "Dispute"
+    </button>
+  }
+}
+
+pub view DisputeForm(invoice: Invoice) {
+  var reason = ""
+
+  fn set_aside() {
+    screen.submit("Set {invoice.number} aside.", it => it.set_dispute(invoice.id, @reason.trim()))
+  }
+
+  <FormDialog title="{invoice.number} is disputed" submit="Set it aside" on.submit={set_aside()}>
+    <p class="muted">
+      "Its {money(invoice.balance())} is left out of every letter until you resolve it."
+    </p>
+    <label>"What do they object to?" <input value={edit @reason}/></label>
+  </FormDialog>
+}
+
+pub view AmendForm(invoice: Invoice) {
+  var amount: Amount? = invoice.amount
+  var due: Date? = invoice.due
+
+  fn save() {
+    (new_due, new_amount) = (@due else return, @amount else return)
+    screen.submit(
+      "Saved {invoice.number}.",
+      it => it.amend_invoice(invoice.id, new_due, new_amount),
+    )
+  }
+
+  fn delete() {
+    screen.submit("Deleted {invoice.number}.", it => it.remove_invoice(invoice.id))
+  }
+
+  <FormDialog title="Correct {invoice.number}" submit="Save" on.submit={save()}>
+    <p class="muted">"{money(invoice.paid)} has been paid on it so far."</p>
+    <label>"Full amount" <input inputmode="decimal" required value={edit @amount}/></label>
+    <label>"Due date" <input type="date" required value={edit @due}/></label>
+    <p><button type="button" class="link" on.click={delete()}>"Delete this invoice"</button></p>
+  </FormDialog>
+}

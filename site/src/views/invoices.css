@@ -1,0 +1,1 @@
+.invoice-buttons { display: flex; justify-content: end; gap: 0.25rem; }

@@ -1,0 +1,55 @@
+import test_tabs { css, open_tab }
+import ./steps { card_of, demand, find_row, names_in, open_account, show }
+
+with test_tabs
+
+test "the table has each invoice's status, and what's left to pay" {
+  tab = open_tab("/")
+  show(tab, :invoices)
+  expect find_row(tab, "2019")[..6]
+    == ["INV-2019", "Harbor Light Hotel", "Dec 20, 2026", "Overdue", "$2,640.00", "$1,640.00"]
+  expect find_row(tab, "2038")[3] == "Disputed"
+  expect find_row(tab, "2055")[3] == "Not yet late"
+}
+
+test "a dispute takes its invoice out of the letter that's already open" {
+  tab = open_tab("/")
+  open_account(tab, "Granite Peak Outfitters")
+  tab.click("Dispute INV-2011")
+  tab.type("What do they object to?", "Never delivered")
+  tab.click("Set it aside")
+  expect demand(tab) == ["INV-2023", "Dec 25, 2026", "$945.50", "$945.50"]
+
+  // A dispute counts even if no reason is given.
+  tab.click("Dispute INV-2023")
+  tab.click("Set it aside")
+  expect tab.texts(css(".stamp")) == ["Nothing to chase"]
+  tab.click("Close")
+  expect names_in(tab, :final_notice) == [] and tab.is_visible("Never delivered")
+}
+
+test "a dispute that's resolved brings its customer back for attention" {
+  tab = open_tab("/")
+  tab.click("Resolve INV-2047")
+  expect names_in(tab, :attention)[1] == "Saltmarsh Theater"
+  expect tab.texts(css(".set-aside .name")) == ["Okafor & Reed Law"]
+}
+
+test "an invoice can be corrected or deleted, but not out from under a receipt" {
+  tab = open_tab("/")
+  show(tab, :invoices)
+  tab.click("Edit INV-2019")
+  tab.click("Delete this invoice")
+  expect tab.is_visible("A receipt is applied to that invoice. Unmatch it first.")
+  tab.type("Full amount", "999.99")
+  tab.click("Save")
+  expect tab.is_visible("The amount can't be less than what has been paid.")
+  tab.type("Full amount", "2000")
+  tab.type("Due date", "2027-02-27")
+  tab.click("Save")
+
+  tab.click("Edit INV-2031")
+  tab.click("Delete this invoice")
+  show(tab, :board)
+  expect card_of(tab, "Harbor Light Hotel")[..2] == ["$1,000.00", "2 days late · 1 invoice"]
+}
