@@ -7,6 +7,7 @@ import ./views/invoice_form { AmendForm, DisputeForm }
 import ./views/invoices { Invoices }
 import ./views/masthead { Masthead }
 import ./views/match_form { MatchForm }
+import ./views/paste_form { PasteForm }
 import ./views/promise_form { PromiseForm }
 import ./views/receipts { Receipts }
 import ./views/to_match { ToMatch }
@@ -32,6 +33,7 @@ view Page() {
 
 view OpenForm(form: screen.Form) {
   match form {
+    :paste(kind) => <PasteForm key={kind} first_kind={kind}/>
     :matching(waiting) => <MatchForm waiting={waiting}/>
     :dispute(invoice) => <DisputeForm invoice={invoice}/>
     :amend(invoice) => <AmendForm key={invoice.id} invoice={invoice}/>

@@ -1,20 +1,26 @@
 // What's open on the screen. None of it is saved.
 import widgets/toasts
 import ./desk
+import ./paste/sheet { Kind }
 import ./rules/chase { Promise, Stage }
 import ./rules/invoice { CustomerId, Invoice }
 import ./rules/ledger { Ledger }
 import ./rules/matching { Waiting }
 import ./rules/refusal { Refusal }
 
-pub table Tab | label: Str {
-  board       | "Board"
-  to_match    | "To match"
-  invoices    | "Invoices"
-  receipts    | "Receipts"
+pub table Tab | label: Str | pastes: Kind {
+  board       | "Board"    | :invoices
+  to_match    | "To match" | :receipts
+  invoices    | "Invoices" | :invoices
+  receipts    | "Receipts" | :receipts
 }
 
-pub type Form = promise(CustomerId) | matching(Waiting) | dispute(Invoice) | amend(Invoice)
+pub type Form =
+  | paste(Kind)
+  | promise(CustomerId)
+  | matching(Waiting)
+  | dispute(Invoice)
+  | amend(Invoice)
 
 pub var current_tab = Tab.board
 pub var form: Form? = none

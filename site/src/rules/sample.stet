@@ -10,6 +10,12 @@ import ./amounts { Amount }
 import ./receipt { Payment, Share }
 import ./spelling { tokens }
 
+const print_shop = Letterhead {
+  business: "Alder Street Press",
+  sender: "Nora Quinn",
+  how_to_pay: "You can pay by transfer to account 0000-1234, quoting the invoice numbers.",
+}
+
 const invoices: List<(Int, Text, Int, Amount)> = [
   (2011, "Granite Peak Outfitters", -104, 3180),
   (2019, "Harbor Light Hotel", -71, 2640),
@@ -64,14 +70,21 @@ pub fn sample(today: Date) -> Book {
   play_out(today) catch _ { panic("the sample keeps the rules") }
 }
 
+// Empty books, which keep whatever the bookkeeper herself has put on the letterhead.
+pub fn emptied(books: Book) -> Book {
+  var empty = Book()
+  empty.letterhead = books.letterhead
+  edit kept = empty.letterhead
+  if kept.business == print_shop.business { kept.business = "" }
+  if kept.sender == print_shop.sender { kept.sender = "" }
+  if kept.how_to_pay == print_shop.how_to_pay { kept.how_to_pay = "" }
+  empty
+}
+
 fn play_out(today: Date) -> Book {
   var books = Book()
   books.is_sample = true
-  books.letterhead = Letterhead {
-    business: "Alder Street Press",
-    sender: "Nora Quinn",
-    how_to_pay: "You can pay by transfer to account 0000-1234, quoting the invoice numbers.",
-  }
+  books.letterhead = print_shop
 
   books.change_ledger(today, it => add_invoices(edit it, today))
   add_chases(edit books, today)

@@ -1,0 +1,160 @@
+import icons { Icon }
+import locale
+import uploads
+import widgets/toasts
+import ../desk
+import ../paste/cells { DateOrder, guess_order }
+import ../paste/intake { Reading, add_all }
+import ../paste/sheet { Columns, Field, Kind, Sheet, read_sheet }
+import ../rules/book { Book }
+import ../rules/sample { emptied }
+import ../screen
+import ./form_dialog { FormDialog }
+import ./paste_preview { Preview }
+
+table example(kind: Kind) -> Str {
+  :invoices => "Invoice, Customer, Due date, Amount\nINV-1042, Acme Tools, 2027-01-15, 1250.00"
+  :receipts => "Date, Payer, Reference, Amount\n2027-02-03, ACME TOOLS, INV-1042, 1250.00"
+}
+
+pub view PasteForm(first_kind: Kind) {
+  var kind = first_kind
+  var text = ""
+  var clears_sample = true
+
+  // These are none for as long as the guess stands.
+  var columns: Columns? = none
+  var order: DateOrder? = none
+
+  live pasted: Sheet? = read_sheet(@text) catch _ { none }
+  live names = @pasted?.column_names() else []
+  live reading = @pasted.map(it => read(it, @columns else it.guess_columns(@kind), @order))
+  live starts_afresh = desk.books.is_sample and @clears_sample
+  live target = if @starts_afresh { Book() } else { desk.books }
+  live outcomes = @reading?.outcomes(@kind, @target.ledger) else []
+  live what = @outcomes.count(it => it.is_new()).with_noun(@kind.name.trim_suffix("s"), @kind.name)
+
+  task guess_again {
+    restart on @kind, @names
+
+    (@columns, @order) = (none, none)
+  }
+
+  action open_file(file: File) {
+    restart if running
+
+    @text = await Files.read_text(file) else {
+      toasts.show("That file isn't plain text. Save it as CSV in UTF-8.", kind: :error)
+      return
+    }
+  }
+
+  // The form stays open while there are lines to mend.
+  fn add() {
+    accepted = copy @outcomes
+    is_done = desk.change("Added {@what}.", it => {
+      if @starts_afresh { it = emptied(it) }
+
+      // With real rows in them, the books mustn't be cleared as a sample later.
+      it.is_sample = false
+      it.change_ledger(desk.today, ledger => add_all(edit ledger, accepted))
+    })
+
+    if not is_done { return }
+    screen.show(if desk.waiting.is_empty() { :board } else { :to_match })
+    if not accepted.any(it => it is :problem(_)) { screen.close_form() }
+  }
+
+  <FormDialog
+    title="Paste from a spreadsheet or your bank"
+    submit="Add {@what}"
+    is_ready={@outcomes.any(it => it.is_new())}
+    is_wide={true}
+    on.submit={add()}
+  >
+    <div class="row">
+      <div class="segmented" role="group" aria-label="What this is">
+        for kind in Kind.all {
+          <button type="button" aria-pressed={kind == @kind} on.click={@kind = kind}>
+            "These are {kind.name}"
+          </button>
+        }
+      </div>
+      <uploads.FileButton
+        class="ghost end"
+        accept=".csv,.tsv,.txt"
+        multiple={false}
+        on.files={for file in value { open_file(file) }}
+      >
+        <Icon name={icons.file_up}/>"Open a CSV file"
+      </uploads.FileButton>
+    </div>
+    <textarea
+      aria-label="Rows"
+      autofocus
+      spellcheck="false"
+      placeholder={example(@kind)}
+      value={edit @text}
+    ></textarea>
+    if @reading is some(reading) and not @outcomes.is_empty() {
+      <Choices
+        kind={@kind}
+        reading={reading}
+        on.columns={@columns = value}
+        on.order={@order = value}
+      />
+      <Preview reading={reading} outcomes={@outcomes}/>
+    } else if @pasted is none {
+      <p class="alert danger">
+        "That can't be split into rows. Look for a quotation mark that isn't closed."
+      </p>
+    } else {
+      <p class="muted">
+        "Include the header row if there is one. Whatever's already in the books is skipped."
+      </p>
+    }
+    if desk.books.is_sample {
+      <label><input type="checkbox" checked={edit @clears_sample}/>"Clear the sample first"</label>
+    }
+  </FormDialog>
+}
+
+fn read(pasted: Sheet, columns: Columns, order: DateOrder?) -> Reading {
+  usual: DateOrder = if locale.is_month_first() { :month_first } else { :day_first }
+  var reading = Reading { sheet: pasted, columns, order: usual }
+  dates = pasted.rows.map(row => reading.cell(row, if columns.has(:due) { :due } else { :date }))
+  reading.order = order else guess_order(dates, usual)
+  reading
+}
+
+view Choices(kind: Kind, reading: Reading, on.columns: Columns, on.order: DateOrder) {
+  fn choose(field: Field, index: Int?) {
+    var changed = copy reading.columns
+    if index is some(chosen) { changed[field] = chosen } else { _ = changed.swap_remove(field) }
+    on.columns(changed)
+  }
+
+  <div class="choices">
+    for field in kind.fields() {
+      <label>
+        {field.label}
+        <select
+          aria-label="{field.label} column"
+          value={reading.columns.get(field)}
+          on.change={choose(field, value)}
+        >
+          <option value="">"None"</option>
+          for index, name in reading.sheet.column_names() key index {
+            <option value="{index}">{name}</option>
+          }
+        </select>
+      </label>
+    }
+    <label>
+      "Dates are"
+      <select value={reading.order} on.change={on.order(value)}>
+        for order in DateOrder.all { <option value={order.name}>{order.label}</option> }
+      </select>
+    </label>
+  </div>
+}

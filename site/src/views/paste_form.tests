@@ -1,0 +1,89 @@
+import test_tabs { BrowserTab, css, open_tab }
+import ./steps { card_of, demand, names_in, open_account, show }
+
+with test_tabs
+
+fn paste(tab: BrowserTab, pasted_kind: Kind, lines: [Text]) {
+  tab.click("Paste")
+  tab.click("These are {pasted_kind.name}")
+  tab.type("Rows", lines.join("\n"))
+}
+
+test "from pasted invoices and a lump payment to a letter for the rest" {
+  set_time_limit(120s)
+  tab = open_tab("/")
+  paste(tab, :invoices, [
+    "Customer\tInvoice\tDue\tAmount",
+    "Oak Joinery\tA-101\t13/1/2027\t1,200.00",
+    "OAK JOINERY\tA-102\t1/2/2027\t300.10",
+    "Elm Farm\tA-103\t1/3/2027\t80",
+  ])
+  expect tab.texts(css(".paste-summary")) == ["3 new, totaling $1,580.10."]
+  tab.click("Add 3 invoices")
+  expect tab.texts(css(".lane h3")) == ["Oak Joinery"]
+
+  paste(tab, :receipts, ["2027-02-27, OAK JOINERY LTD, A101 A102, 1400"])
+  tab.click("Add 1 receipt")
+  expect tab.texts(css(".proposal li"))
+    == ["A-101 in full $1,200.00", "A-102 leaving $100.10 $200.00"]
+  tab.click("Accept")
+  expect tab.texts(css(".stamp")) == ["All matched"]
+
+  tab.reload()
+  open_account(tab, "Oak Joinery")
+  expect demand(tab) == ["A-102 after $200.00 received", "Feb 1, 2027", "$100.10", "$100.10"]
+  expect not tab.has_text(css(".paper"), "0000-1234")
+}
+
+test "a bad line keeps the form open, and mending it adds nothing twice" {
+  tab = open_tab("/")
+  paste(tab, :invoices, ["1, Oak, 2027-01-01, 10", "2, Oak, someday, 20"])
+  expect tab.is_visible("The date can't be read")
+  tab.click("Add 1 invoice")
+  expect tab.texts(css(".paste-summary")) == ["0 new, totaling $0.00. 1 skipped. 1 can't be added."]
+  expect tab.is_disabled("Add 0 invoices")
+  tab.type("Rows", "1, Oak, 2027-01-01, 10\n2, Oak, 2027-01-02, 20")
+  tab.click("Add 1 invoice")
+  expect card_of(tab, "Oak") == ["$30.00", "59 days late · 2 invoices"]
+}
+
+test "the guesses about a file's columns and dates can be overruled" {
+  tab = open_tab("/")
+  tab.click("Paste")
+  tab.add_file("export.csv", "text/csv", "No,Client,Due,Total,Gross\n7,Oak,1/2/27,10,12".bytes)
+  tab.type(css("dialog input[type=file]"), "export.csv")
+  expect tab.is_visible("7 · Oak · due Jan 2, 2027")
+  tab.type("Amount column", "Gross")
+  tab.type("Dates are", "Day first")
+  tab.click("Add 1 invoice")
+  expect card_of(tab, "Oak") == ["$12.00", "28 days late · 1 invoice"]
+}
+
+test "text that can't be split says so" {
+  tab = open_tab("/")
+  paste(tab, :invoices, [`1,"Oak,2027-01-01,10`])
+  expect tab.has_text(css("dialog .alert"), "quotation mark") and tab.is_disabled("Add 0 invoices")
+}
+
+test "the rest of a promised sum mends a broken promise" {
+  tab = open_tab("/")
+  paste(tab, :receipts, ["2027-02-26, Harbor Light Hotel, INV-2019, 1640"])
+  tab.click("Clear the sample first")
+  tab.click("Add 1 receipt")
+  tab.click("Accept 2 sure matches")
+  show(tab, :board)
+  expect card_of(tab, "Harbor Light Hotel")
+    == ["$1,515.75", "44 days late · 1 invoice", "Paid the $2,640.00 promised"]
+}
+
+test "a receipt that's pasted in another tab withdraws a letter, and stops a move under way" {
+  (first, second) = (open_tab("/"), open_tab("/"))
+  open_account(first, "Juniper Dental")
+  first.click(css(".stages button", text: "Promised to pay"))
+  paste(second, :receipts, ["2027-03-01, JUNIPER DENTAL, , 215"])
+  second.click("Clear the sample first")
+  second.click("Add 1 receipt")
+  first.click("Record the promise")
+  expect first.is_visible("This customer may already have paid. Match their receipt first.")
+  expect demand(first) == [] and names_in(first, :promised) == ["Tidewater Realty"]
+}

@@ -1,0 +1,76 @@
+import fields
+import locale
+import extra/data_table { column }
+import ../desk { money }
+import ../paste/intake { Outcome, Reading }
+import ../paste/sheet { Row }
+import ../rules/amounts { Money }
+
+// Problems sort first, so that none is hidden on a later page.
+table Verdict | tone: Literal {
+  problem     | "danger"
+  added       | "success"
+  skipped     | "muted"
+}
+
+data Line {
+  number: Int,
+  read_as: Text,
+  amount: Money? = none,
+  verdict: Verdict,
+  remark: Text = "New",
+}
+
+Line is fields.Fields
+
+fn line_for(row: Row, outcome: Outcome) -> Line {
+  line = Line { number: row.line, read_as: joined(row.cells), verdict: :added }
+  match outcome {
+    :invoice(it) => Line {
+      ..line,
+      read_as: joined([it.number, it.customer, "due {locale.date(it.due)}"]),
+      amount: it.amount,
+    }
+    :receipt(it) => Line {
+      ..line,
+      read_as: joined([locale.date(it.date), it.payer, it.reference]),
+      amount: it.amount,
+    }
+    :skipped(remark) => Line { ..line, verdict: :skipped, remark }
+    :problem(remark) => Line { ..line, verdict: :problem, remark }
+  }
+}
+
+fn joined(parts: [Text]) -> Text { parts.filter(it => not it.is_blank()).join(" · ") }
+
+pub view Preview(reading: Reading, outcomes: [Outcome]) {
+  live lines = List
+    .filled_by(outcomes.size, it => line_for(reading.sheet.rows[it], outcomes[it]))
+    .sorted_by(it => Int(it.verdict))
+  live columns = [
+    column("number", "Line", width: 80),
+    column("read_as", "Read as", cell_class: "wrap"),
+    column("amount", "Amount"),
+    column("remark", "Result", cell_class: "wrap"),
+  ]
+  live table = data_table.table(@lines, line => "{line.number}", @columns, is_paged: false)
+
+  total = @lines.sum(it => it.amount else 0)
+  [problems, added, skipped] =
+    Verdict.all.map(kind => @lines.count(it => it.verdict == kind)) else return
+
+  <data_table.Table table={@table} label="Preview" style.max-height="15rem" cards={false}>
+    view cell(line, field) {
+      match field {
+        "amount" => if line.amount is some(amount) { {money(amount)} }
+        "remark" => <span class={line.verdict.tone}>{line.remark}</span>
+        else => "{@table.cell_text(line, field)}"
+      }
+    }
+  </data_table.Table>
+  <p class="paste-summary" role="status">
+    "{added} new, totaling {money(total)}."
+    if skipped > 0 { " {skipped} skipped." }
+    if problems > 0 { <b class="danger">" {problems} can't be added."</b> }
+  </p>
+}
