@@ -24,6 +24,8 @@ pub live books = if @saved.found is none and not @saved.is_unreadable {
   @saved.value
 }
 
+pub live is_unreadable = @saved.is_unreadable
+pub live is_unsaved = @saved.has_failed
 pub live board = cards.cards(@books, @today)
 pub live waiting = waiting_receipts(@books.ledger)
 

@@ -17,6 +17,7 @@ pub table Tab | label: Str | pastes: Kind {
 
 pub type Form =
   | paste(Kind)
+  | settings
   | promise(CustomerId)
   | matching(Waiting)
   | dispute(Invoice)

@@ -9,7 +9,8 @@ import ./letterhead { Letterhead }
 import ./refusal { Refusal }
 
 pub type Book {
-  pub readonly ledger: Ledger = Ledger(),
+  // This has no default, so that just any JSON file can't be restored as empty books.
+  pub readonly ledger: Ledger,
   pub readonly chases: Map<CustomerId, Chase> = Map(),
   pub readonly history: Map<CustomerId, List<Entry>> = Map(),
   pub letterhead: Letterhead = Letterhead {},
@@ -18,7 +19,7 @@ pub type Book {
 
 pub Book is Json
 
-pub fn Book.new() -> Book { Book {} }
+pub fn Book.new() -> Book { Book { ledger: Ledger() } }
 
 // The column that a customer's card is in.
 pub fn Book.stage(self, customer: CustomerId, today: Date) -> Stage {

@@ -66,25 +66,30 @@ const promises: List<(Int, Text, Amount, Int)> = [
   (-4, "Tidewater Realty", 2210, 5),
 ]
 
-pub fn sample(today: Date) -> Book {
-  play_out(today) catch _ { panic("the sample keeps the rules") }
+// The print shop's details only fill in what `own` leaves blank.
+pub fn sample(today: Date, own: Letterhead = Letterhead {}) -> Book {
+  var books = play_out(today) catch _ { panic("the sample keeps the rules") }
+  books.is_sample = true
+  books.letterhead = exchanged(own, Letterhead {}, print_shop)
+  books
 }
 
 // Empty books, which keep whatever the bookkeeper herself has put on the letterhead.
 pub fn emptied(books: Book) -> Book {
   var empty = Book()
-  empty.letterhead = books.letterhead
-  edit kept = empty.letterhead
-  if kept.business == print_shop.business { kept.business = "" }
-  if kept.sender == print_shop.sender { kept.sender = "" }
-  if kept.how_to_pay == print_shop.how_to_pay { kept.how_to_pay = "" }
+  empty.letterhead = exchanged(books.letterhead, print_shop, Letterhead {})
   empty
+}
+
+fn exchanged(take details: Letterhead, from: Letterhead, to: Letterhead) -> Letterhead {
+  if details.business == from.business { details.business = to.business }
+  if details.sender == from.sender { details.sender = to.sender }
+  if details.how_to_pay == from.how_to_pay { details.how_to_pay = to.how_to_pay }
+  details
 }
 
 fn play_out(today: Date) -> Book {
   var books = Book()
-  books.is_sample = true
-  books.letterhead = print_shop
 
   books.change_ledger(today, it => add_invoices(edit it, today))
   add_chases(edit books, today)

@@ -5,6 +5,7 @@ import ../desk { money }
 import ../rules/invoice { CustomerId }
 import ../rules/letter { Letter, draft, mark_sent, sent_on }
 import ../rules/wording
+import ../screen
 import ./match_card { MatchCard }
 
 pub view LetterPane(customer: CustomerId) {
@@ -15,6 +16,11 @@ pub view LetterPane(customer: CustomerId) {
       <LetterTools customer={customer} ready={ready}/>
       <StrayWarning/>
       <Paper ready={ready}/>
+      if desk.books.letterhead.business == "" {
+        <button class="link letter-tools" on.click={screen.open(:settings)}>
+          "Add your business's name, and how to pay you"
+        </button>
+      }
     } else if desk.books.is_held(customer) {
       <div class="verdict amber">
         <p class="stamp">"On hold"</p>

@@ -27,6 +27,9 @@ pub view Masthead() {
       <button class="ghost" disabled={not desk.history.can_redo()} on.click={desk.step_forward()}>
         <Icon name={icons.redo_2}/>"Redo"
       </button>
+      <button class="ghost icon" aria-label="Settings" on.click={screen.open(:settings)}>
+        <Icon name={icons.settings}/>
+      </button>
       <button class="primary" on.click={screen.open(:paste(screen.current_tab.pastes))}>
         <Icon name={icons.clipboard_paste}/>"Paste"
       </button>

@@ -1,0 +1,62 @@
+import test_tabs { BrowserTab, css, open_tab, role }
+import ./steps { demand, names_in, open_account }
+
+with test_tabs
+
+fn choose_backup(tab: BrowserTab, text: Str) {
+  tab.add_file("backup.json", "application/json", text.bytes)
+  tab.type(css("dialog input[type=file]"), "backup.json")
+}
+
+test "the letterhead and the currency reach the letter, once they're saved" {
+  tab = open_tab("/")
+  tab.click("Settings")
+  tab.type("Your business", "Never saved")
+  tab.click("Cancel")
+  tab.click("Settings")
+  expect tab.value("Your business") == "Alder Street Press"
+  tab.type("Your business", "Fern & Co")
+  tab.type("Show amounts as", "GBP")
+  tab.click("Save")
+  tab.click("start your own")
+  tab.click("Try the sample")
+  open_account(tab, "Northgate Cycles")
+  expect tab.texts(css(".paper header b")) == ["Fern & Co"] and demand(tab)[3] == "£1,034.60"
+}
+
+test "a backup brings back books that were erased" {
+  tab = open_tab("/")
+  before = tab.texts(css(".lane"))
+  tab.click("Settings")
+  tab.click("Back up")
+  tab.click("Erase the books")
+  tab.click("Erase")
+  tab.reload()
+  expect tab.is_visible("Paste your invoices") and tab.count(css(".lane")) == 0
+
+  tab.click("Settings")
+  choose_backup(tab, tab.downloads()[0].text())
+  tab.click("Replace")
+  expect tab.texts(css(".lane")) == before
+}
+
+test "a file that isn't a backup is refused" {
+  tab = open_tab("/")
+  tab.click("Settings")
+  choose_backup(tab, each("not JSON", `{"name": "something else"}`))
+  expect tab.is_visible("That file isn't a backup from this page, or it's damaged.")
+}
+
+test "saved books that are damaged aren't passed off as the sample" {
+  tab = open_tab("/")
+  tab.store(:unsent, "books", "damaged")
+  expect tab.has_text(css("p.alert"), "can't be read") and tab.count(css(".lane")) == 0
+}
+
+test "changes that can't be saved stay on the page, under a warning" {
+  tab = open_tab("/")
+  tab.set_storage_full(true)
+  tab.click("Resolve INV-2047")
+  tab.click("Resolve INV-2038")
+  expect tab.has_text(css("p.alert"), "couldn't save") and tab.count(css(".set-aside")) == 0
+}
