@@ -4,9 +4,9 @@
 
 :root {
   --font-heading: "Iowan Old Style", Charter, "Bitstream Charter", Cambria, "Liberation Serif", serif;
-  --desk: light-dark(#f8f5ee, #171614);
-  --tray: light-dark(#efeadf, #211f1c);
-  --slip: light-dark(#fff, #2d2a26);
+  --desk: light-dark(#f8f5ee, #100f0e);
+  --tray: light-dark(#efeadf, #191815);
+  --slip: light-dark(#fff, #24221e);
 }
 
 html, body { background: var(--desk); }
@@ -21,6 +21,7 @@ main { display: grid; grid-template-columns: minmax(0, 1fr); gap: 1.25rem; max-w
 .screen { display: grid; grid-template-columns: minmax(0, 1fr); gap: 0.875rem; width: 100%; max-width: 72rem; margin-inline: auto; outline: none; }
 .screen > header { display: flex; flex-wrap: wrap; align-items: center; justify-content: space-between; gap: 0.5rem 1rem; }
 .screen h2 { font: 600 1.75rem var(--font-heading); }
+.ledger { padding: 1.25rem 1.5rem; border: 1px solid var(--border); border-radius: 10px; background: var(--background); }
 .to-match { max-width: 54rem; }
 
 button.name { display: inline; width: auto; font-weight: 600; text-align: start; text-decoration: underline 1px color-mix(in srgb, currentColor 25%, transparent); text-underline-offset: 3px; }
@@ -44,6 +45,14 @@ button.name:hover { color: var(--primary-text); text-decoration-color: currentCo
 .verdict { display: grid; justify-items: center; gap: 1.25rem; padding: 2.25rem 1.5rem 1.5rem; border-radius: 10px; background: var(--tint); color: var(--ink); text-align: center; }
 .verdict p { max-width: 24rem; margin: 0; }
 .stamp { padding: 0.25rem 1rem; border: 4px double; border-radius: 6px; color: var(--ink); font: 700 1.5rem var(--font-heading); letter-spacing: 0.12em; text-transform: uppercase; rotate: -4deg; }
+
+@media (max-width: 40rem) {
+  main, .ledger { padding: 0.875rem; }
+  .masthead { gap: 0.25rem; padding: 0.5rem 0.875rem 0; }
+  .masthead h1 { flex: 1; font-size: 1rem; line-height: 1.05; }
+  .masthead [role="tablist"] { order: 1; width: 100%; }
+  .tools { gap: 0; }
+}
 
 @media print {
   html, body { background: none; }

@@ -1,4 +1,5 @@
 import widgets/dialog
+import widgets/shortcuts
 import widgets/tabs
 import widgets/toasts
 import ./desk
@@ -16,8 +17,24 @@ import ./views/settings { Settings }
 import ./views/to_match { ToMatch }
 import ./views/welcome { Notices, Welcome }
 
+type Shortcut = undo | redo
+
 view Page() {
-  <div class="app">
+  live commands = [
+    shortcuts.Command { id: Shortcut.undo, label: "Undo", keys: "mod+z" },
+    shortcuts.Command { id: Shortcut.redo, label: "Redo", keys: "mod+shift+z" },
+  ]
+  var listener = shortcuts.Listener()
+
+  fn press(key: KeyEvent) {
+    shortcut = @listener.press(key, @commands) else return
+    match shortcut {
+      :undo => desk.step_back()
+      :redo => desk.step_forward()
+    }
+  }
+
+  <div class="app" on.keydown={press(event)}>
     <Masthead/>
     <Notices/>
     <tabs.Panel id="screens" class="panel">

@@ -1,4 +1,5 @@
 import test_tabs { css, open_tab }
+import ./views/steps { open_account, show }
 
 with test_tabs
 
@@ -23,4 +24,31 @@ test "the totals keep overdue, unmatched, promised and disputed money apart" {
   expect tab.texts(css(".aging b")) == ["$5,344.25", "$7,406.95", "$2,585.50", "$3,180.00"]
   expect tab.attribute(css(".bar .age-1"), "style") == "width: 40%;"
   expect tab.texts(css(".set-aside .name")) == ["Okafor & Reed Law", "Saltmarsh Theater"]
+}
+
+test "the usual keys undo and redo" {
+  tab = open_tab("/")
+  tab.click("Resolve INV-2047")
+  tab.press("ctrl+z")
+  expect tab.count(css(".set-aside li")) == 2
+  tab.press("ctrl+shift+z")
+  expect tab.count(css(".set-aside li")) == 1
+}
+
+test "every screen fits a phone" {
+  set_time_limit(120s)
+  tab = open_tab("/")
+  tab.resize(390, 800)
+  for shown in screen.Tab.all.reversed() {
+    show(tab, shown)
+    expect not tab.overflows_horizontally(css("html"))
+  }
+
+  open_account(tab, "Harbor Light Hotel")
+  expect not tab.overflows_horizontally(css(".account"))
+}
+
+test "clicking and typing at random never makes the page panic" {
+  set_time_limit(240s)
+  open_tab("/").run_random_steps(150)
 }

@@ -19,4 +19,5 @@ p { margin: 0; font-size: 0.8125rem; }
 .set-aside { display: flex; flex-wrap: wrap; gap: 0.75rem 1.5rem; padding: 0.75rem; border: 1px dashed var(--input); border-radius: 10px; }
 .set-aside header { flex: 0 1 13rem; display: grid; align-content: center; gap: 0.25rem; }
 .set-aside ul { flex: 1 1 18rem; display: grid; grid-template-columns: repeat(auto-fill, minmax(min(21rem, 100%), 1fr)); gap: 0.625rem; margin: 0; padding: 0; }
+.set-aside li > :global(button) { border: 1px solid var(--border); background: var(--slip); }
 .set-aside li { display: flex; align-items: center; justify-content: space-between; gap: 0.5rem; padding: 0.5rem 0.75rem; border-radius: 8px; background: var(--tray); overflow-wrap: anywhere; }

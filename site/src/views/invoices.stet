@@ -49,7 +49,7 @@ pub view Invoices() {
   ]
   live table = data_table.table(@rows, row => row.number, @columns, default_sort: "due")
 
-  <section class="screen">
+  <section class="screen ledger">
     <header><h2>"Invoices"</h2></header>
     <DataTable
       table={@table}

@@ -10,8 +10,13 @@
 table { width: 100%; margin: 1rem 0; font: inherit; }
 th, td { height: auto; padding: 0.375rem 0; background: none; color: inherit; font: inherit; }
 th, tfoot td { font-weight: 700; }
-tr > :last-child { text-align: end; white-space: nowrap; }
+tr > :not(:first-child) { padding-inline-start: 0.75rem; white-space: nowrap; }
+tr > :last-child { text-align: end; }
 tfoot tr { border-top: 1px solid; }
+
+@media (max-width: 40rem) {
+  .letter-tools > * { flex: 1 1 30%; }
+}
 
 @media print {
   .letter-tools, .stray { display: none; }

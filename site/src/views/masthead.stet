@@ -21,11 +21,21 @@ pub view Masthead() {
       }
     </tabs.Tabs>
     <div class="tools">
-      <button class="ghost" disabled={not desk.history.can_undo()} on.click={desk.step_back()}>
-        <Icon name={icons.undo_2}/>"Undo"
+      <button
+        class="ghost"
+        aria-label="Undo"
+        disabled={not desk.history.can_undo()}
+        on.click={desk.step_back()}
+      >
+        <Icon name={icons.undo_2}/><span class="wide-only">"Undo"</span>
       </button>
-      <button class="ghost" disabled={not desk.history.can_redo()} on.click={desk.step_forward()}>
-        <Icon name={icons.redo_2}/>"Redo"
+      <button
+        class="ghost icon"
+        aria-label="Redo"
+        disabled={not desk.history.can_redo()}
+        on.click={desk.step_forward()}
+      >
+        <Icon name={icons.redo_2}/>
       </button>
       <button class="ghost icon" aria-label="Settings" on.click={screen.open(:settings)}>
         <Icon name={icons.settings}/>

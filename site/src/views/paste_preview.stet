@@ -49,8 +49,8 @@ pub view Preview(reading: Reading, outcomes: [Outcome]) {
     .sorted_by(it => Int(it.verdict))
   live columns = [
     column("number", "Line", width: 80),
-    column("read_as", "Read as", cell_class: "wrap"),
-    column("amount", "Amount"),
+    column("read_as", "Read as", width: 380, cell_class: "wrap"),
+    column("amount", "Amount", width: 130),
     column("remark", "Result", cell_class: "wrap"),
   ]
   live table = data_table.table(@lines, line => "{line.number}", @columns, is_paged: false)

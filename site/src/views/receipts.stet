@@ -56,7 +56,7 @@ pub view Receipts() {
   ]
   live table = data_table.table(@rows, row => "{row.id}", @columns, default_sort: "-date")
 
-  <section class="screen">
+  <section class="screen ledger">
     <header><h2>"Receipts"</h2></header>
     <DataTable
       table={@table}
