@@ -72,6 +72,7 @@ pub view MatchForm(waiting: Waiting) {
       <p class="muted">"Choose a customer who has an invoice to pay."</p>
     }
     for index, line in @lines key line.invoice.id {
+      // allow(old-index): the lines are only ever replaced whole, and nothing here waits.
       <LineField line={edit @lines[index]} left={@left}/>
     }
     <Tally receipt={receipt} left={@left}/>

@@ -87,3 +87,18 @@ test "a receipt that's pasted in another tab withdraws a letter, and stops a mov
   expect first.is_visible("This customer may already have paid. Match their receipt first.")
   expect demand(first) == [] and names_in(first, :promised) == ["Tidewater Realty"]
 }
+
+test "a long statement is shown a batch at a time, and accepted all at once" {
+  set_time_limit(120s)
+  tab = open_tab("/")
+  paste(tab, :invoices, List.filled_by(40, n => "{100 + n},Oak,2027-01-01,10"))
+  tab.click("Add 40 invoices")
+  paste(tab, :receipts, List.filled_by(39, n => "2027-02-01,Oak,{100 + n},10"))
+  tab.click("Add 39 receipts")
+  expect tab.count(css(".match")) == 30
+  tab.click("Show more of the other 9")
+  expect tab.count(css(".match")) == 39
+  tab.click("Accept 39 sure matches")
+  show(tab, :board)
+  expect card_of(tab, "Oak") == ["$10.00", "59 days late · 1 invoice"]
+}

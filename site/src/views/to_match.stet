@@ -2,7 +2,11 @@ import icons { Icon }
 import ../desk
 import ./match_card { MatchCard, accept }
 
+// Drawing a year's receipts at once would take seconds.
+const batch_size = 30
+
 pub view ToMatch() {
+  var limit = batch_size
   live sure = desk.waiting.filter(it => it.is_sure())
 
   <section class="screen to-match" tabindex="-1">
@@ -18,7 +22,14 @@ pub view ToMatch() {
         </button>
       }
     </header>
-    for waiting in desk.waiting key waiting.unmatched.id { <MatchCard waiting={waiting}/> }
+    for waiting in desk.waiting[..min(@limit, desk.waiting.size)] key waiting.unmatched.id {
+      <MatchCard waiting={waiting}/>
+    }
+    if desk.waiting.size > @limit {
+      <button on.click={@limit += batch_size}>
+        "Show more of the other {desk.waiting.size - @limit}"
+      </button>
+    }
     if desk.waiting.is_empty() {
       <div class="verdict green">
         <p class="stamp">"All matched"</p>
