@@ -1,4 +1,5 @@
-// Reads amounts and dates as spreadsheets and banks write them.
+// Reads amounts, dates and addresses as spreadsheets and banks write them.
+import email { Email }
 import time { Date }
 import ../rules/amounts { Money }
 import ../rules/spelling { tokens }
@@ -90,4 +91,9 @@ pub fn guess_order(dates: [Text], usual: DateOrder) -> DateOrder {
   gain = dates.count(it => read_date(it, other) is not none)
     - dates.count(it => read_date(it, usual) is not none)
   if gain > 0 { other } else { usual }
+}
+
+// The first address in a cell, which may also hold a name or other addresses, or else "".
+pub fn read_email(cell: Str) -> Text {
+  cell.split_in(ascii_set(" ,;<>")).first_where(it => Email.read(it) is not none) else ""
 }

@@ -5,7 +5,7 @@ import ../rules/ledger { Bill, Ledger }
 import ../rules/amounts { Amount, Money }
 import ../rules/receipt { Payment }
 import ../rules/spelling { tokens }
-import ./cells { DateOrder, read_date, read_money }
+import ./cells { DateOrder, read_date, read_email, read_money }
 import ./sheet { Columns, Field, Kind, Row, Sheet }
 
 // A line that's skipped needs no attention, and one that's a problem does.
@@ -70,7 +70,7 @@ fn Reading.read_invoice(self, row: Row, ledger: Ledger) -> Outcome {
     return :problem("Paste a credit note as a receipt, without its minus sign")
   }
 
-  email = if @cell(row, :email).has('@') { @cell(row, :email) } else { "" }
+  email = read_email(@cell(row, :email))
   :invoice(Bill { number, customer, due: @date(row, :due), amount: as_amount(owed), email })
 }
 

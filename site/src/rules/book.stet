@@ -120,7 +120,19 @@ pub fn Book.set_ledger(edit self, take changed: Ledger, today: Date) {
 pub fn Book.change_ledger(edit self, today: Date, change: fn(edit Ledger) fails Refusal) {
   var changed = @ledger
   change(edit changed)
+  for customer in paid_less(@ledger, changed) { @record(customer, today, :payment_unmatched) }
+
   @set_ledger(changed, today)
+}
+
+// The customers who've had money taken back off an invoice.
+fn paid_less(before: Ledger, after: Ledger) -> Set<CustomerId> {
+  var customers = Set<CustomerId>()
+  for id, invoice in after.invoices {
+    if invoice.paid < (before.invoices.get(id)?.paid else 0) { customers.add(invoice.customer) }
+  }
+
+  customers
 }
 
 // The last thing in a customer's history, other than a note.

@@ -38,7 +38,7 @@ pub fn cards(books: Book, today: Date) -> List<Card> {
     invoice_count: overdue.size,
     days_late: overdue.map(it => it.days_late(today)).max() else 0,
     unmatched: receipts.filter(it => it.may_be_from(customer)).sum(it => it.receipt.unapplied),
-    promise: standing(books, customer, today),
+    promise: standing(books, customer, today) else kept_promise(books, customer, overdue),
     letter_sent_on: sent_on(books, customer, today),
   })
 
@@ -46,14 +46,17 @@ pub fn cards(books: Book, today: Date) -> List<Card> {
 }
 
 fn standing(books: Book, customer: CustomerId, today: Date) -> Standing? {
-  chase = books.chases.get(customer) else {
-    :promise_kept(kept) = (try books.latest_step(customer)).event else return none
-    return :kept(kept)
-  }
-
+  chase = try books.chases.get(customer)
   promise = try chase.promise
   unpaid = promise.amount - chase.paid_since(books.ledger, customer)
   if chase.is_broken(today) { :broken(promise, unpaid) } else { :waiting(promise, unpaid) }
+}
+
+// A promise that was kept is worth showing while some of the debt from that time is left.
+fn kept_promise(books: Book, customer: CustomerId, overdue: [Invoice]) -> Standing? {
+  latest = try books.latest_step(customer)
+  :promise_kept(promise) = latest.event else return none
+  if overdue.any(it => it.due < latest.date) { :kept(promise) } else { none }
 }
 
 pub fn Card.is_barred_from(self, to: Stage) -> Bool {

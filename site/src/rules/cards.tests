@@ -16,3 +16,19 @@ test "the sample's cards leave out what's paid, disputed or not yet due" {
     "Juniper Dental reminded 701.20 38 0.00",
   ]
 }
+
+test "a kept promise stops showing if its payment bounces, or once the debt is a new one" {
+  var books = helpers.small_book()
+  promise = Promise { amount: 100, pay_by: day(5) }
+  books.move(helpers.acme(), :promised, day(0), promise)
+  helpers.pay(edit books, "INV-101", 100)
+  expect cards(books, day(0))[0].promise == :kept(promise)
+
+  var bounced = copy books
+  bounced.change_ledger(day(1), it => it.unmatch(1))
+  expect cards(bounced, day(1))[0].promise is none
+
+  helpers.pay(edit books, "INV-102", 250.50)
+  helpers.pay(edit books, "INV-103", 75.25)
+  expect cards(books, day(11))[0].promise is none
+}

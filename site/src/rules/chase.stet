@@ -35,6 +35,7 @@ pub type Event =
   | promise_kept(Promise)
   | promise_broken(Promise)
   | cleared
+  | payment_unmatched
   | letter_sent(title: Text, total: Money, numbers: List<Text>)
   | note(Text)
 

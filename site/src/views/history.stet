@@ -35,6 +35,7 @@ fn describe(happened: Event) -> Text {
     :promised(promise) => "Promised {terms(promise)}"
     :promise_kept(promise) => "Paid the {money(promise.amount)} promised"
     :promise_broken(promise) => "Broke a promise of {terms(promise)}"
+    :payment_unmatched => "A payment was unmatched"
     :cleared => "All that was chased is settled or set aside"
     :letter_sent(title, total, numbers) =>
       "Sent “{title}” for {money(total)} ({numbers.join(", ")})"

@@ -6,7 +6,7 @@ with test_tabs
 fn paste(tab: BrowserTab, pasted_kind: Kind, lines: [Text]) {
   tab.click("Paste")
   tab.click("These are {pasted_kind.name}")
-  tab.type("Rows", lines.join("\n"))
+  tab.paste("Rows", lines.join("\n"))
 }
 
 test "from pasted invoices and a lump payment to a letter for the rest" {
@@ -101,4 +101,16 @@ test "a long statement is shown a batch at a time, and accepted all at once" {
   tab.click("Accept 39 sure matches")
   show(tab, :board)
   expect card_of(tab, "Oak") == ["$10.00", "59 days late · 1 invoice"]
+}
+
+test "an odd email cell doesn't break the letter, or its link" {
+  set_time_limit(120s)
+  tab = open_tab("/")
+  cell =
+    each("ap@oak.example; sam@oak.example", "Sam <ap@oak.example>", "ap@oak.example, b@oak.example")
+  paste(tab, :invoices, ["1\tOak\t2027-01-01\t10\t{cell}"])
+  tab.click("Add 1 invoice")
+  open_account(tab, "Oak")
+  link = (tab.attribute(css(".letter-tools a"), "href") else "").percent_decode() else ""
+  expect link.starts_with("mailto:ap@oak.example?subject=")
 }
