@@ -52,6 +52,9 @@ pub fn Ledger.open_invoices(self, customer: CustomerId) -> List<Invoice> {
 
 // What may be demanded of a customer, with the oldest first.
 pub fn Ledger.overdue(self, customer: CustomerId, today: Date) -> List<Invoice> {
+  claim result.is_empty()
+    == (every _, it in @invoices { it.customer != customer or not it.is_overdue(today) })
+
   var found = List<Invoice>()
   for _, invoice in @invoices {
     if invoice.customer == customer and invoice.is_overdue(today) { found.push(invoice) }

@@ -1,8 +1,10 @@
 import messages { Intl }
-import ./chase { Promise }
+import ./cards { cards }
+import ./chase { Promise, Stage }
 import ./helpers { acme, birch, day, pay, payment, small_book }
 import ./invoice { invoice_id }
 import ./letterhead { Letterhead }
+import ./matching { waiting_receipts }
 import ./wording
 
 fn drafted(books: Book, on_day: Int) -> Letter {
@@ -71,4 +73,50 @@ test "a letter counts as sent until the card moves, or its promise is broken" {
   expect sent_on(books, acme(), day(7)) == day(6)
   books.move(acme(), :called, day(7))
   expect sent_on(books, acme(), day(7)) is none
+}
+
+type Number = Int where 101 <= it <= 104
+type Cents = Int where 1 <= it <= 30_000
+type Step = receive(Cents) | accept | unmatch | dispute(Number) | resolve(Number) | move(Stage)
+
+fn take_step(edit books: Book, step: Step, today: Date) {
+  var ledger = books.ledger
+  match step {
+    :receive(cents) => ledger.add_receipt(payment("Acme Tools", "", Money.units(cents)))
+    :accept => if waiting_receipts(ledger).first() is some(first) {
+      for share in first.proposal?.shares else [] { ledger.apply(first.unmatched.id, share) }
+    }
+    :unmatch => ledger.unmatch(1)
+    :dispute(number) => ledger.set_dispute(invoice_id("INV-{number}"), "")
+    :resolve(number) => ledger.set_dispute(invoice_id("INV-{number}"), none)
+    :move(:promised) =>
+      books.move(acme(), :promised, today, promise: Promise { amount: 50, pay_by: today })
+    :move(to) => books.move(acme(), to, today)
+  }
+
+  books.set_ledger(ledger, today)
+}
+
+test "through any run of days, the card and the letter's text agree with the books" (
+  steps: List<Step>,
+) {
+  var books = small_book()
+  for offset, step in steps {
+    today = day(offset)
+    take_step(edit books, step, today) catch _ { continue }
+    card = cards(books, today).first_where(it => it.customer == acme()) else continue
+    is_waiting = books.ledger.receipts.any((_, it) => it.unapplied > 0)
+    expect (card.unmatched > 0) == is_waiting
+    expect (draft(books, acme(), today) is none) == is_waiting
+    if is_waiting { continue }
+
+    expect drafted(books, offset).total == card.overdue
+    with Intl = messages.English {} {
+      text = wording.plain_text(drafted(books, offset), Letterhead {})
+      for _, it in books.ledger.invoices {
+        is_owed = it.customer == acme() and it.dispute is none and it.paid < it.amount
+        expect text.contains(it.number) == (is_owed and it.due < today)
+      }
+    }
+  }
 }
