@@ -75,3 +75,15 @@ test "sent letters and notes go into the history, and the address can be changed
   tab.click("Close")
   expect card_of(tab, "Northgate Cycles")[2] == "Letter sent Mar 1"
 }
+
+test "a promise's new terms reach its letter, its card and the total" {
+  tab = open_tab("/")
+  open_account(tab, "Tidewater Realty")
+  tab.click(css(".stages button", text: "Promised to pay"))
+  tab.type("Amount", "800")
+  tab.click("Record the promise")
+  expect tab.has_text(css(".paper"), "receiving $800.00 by March 8, 2027")
+  tab.click("Close")
+  expect card_of(tab, "Tidewater Realty")[2..] == ["$800.00 by Mar 8", "Letter ready to send"]
+  expect tab.texts(css(".totals .figure"))[2] == "$800.00"
+}

@@ -53,3 +53,15 @@ test "an invoice can be corrected or deleted, but not out from under a receipt" 
   show(tab, :board)
   expect card_of(tab, "Harbor Light Hotel")[..2] == ["$1,000.00", "2 days late · 1 invoice"]
 }
+
+test "a part-paid invoice is listed and set aside for just what's left of it" {
+  tab = open_tab("/")
+  open_account(tab, "Harbor Light Hotel")
+  expect tab.texts(css(".open-invoices small"))
+    == ["$1,640.00, due Dec 20, 2026", "$1,515.75, due Jan 16, 2027"]
+  tab.click("Dispute INV-2019")
+  tab.click("Set it aside")
+  tab.click("Close")
+  expect tab.is_visible("INV-2019 · $1,640.00")
+  expect tab.texts(css(".totals .figure")) == ["$16,876.70", "$3,461.52", "$2,210.00", "$4,090.00"]
+}

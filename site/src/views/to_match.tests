@@ -52,3 +52,16 @@ test "a double click doesn't accept the receipt that slides under the pointer" {
   tab.double_click(on_receipt("BLUEBIRD BREWING LLC", "Accept"))
   expect tab.count(css(".match")) == 3
 }
+
+test "an overpayment's remainder is shown, and then proposed for the next invoice" {
+  tab = open_tab("/")
+  open_account(tab, "Bluebird Brewing")
+  tab.click("Edit INV-2040")
+  tab.type("Full amount", "800")
+  tab.click("Save")
+  expect tab.texts(css(".proposal li"))[1..]
+    == ["INV-2040 in full $800.00", "Stays unapplied $64.40"]
+  tab.click("Accept")
+  expect tab.texts(css(".slip p"))[..2] == ["$64.40", "left of $2,184.40"]
+  expect tab.texts(css(".proposal li")) == ["INV-2044 leaving $465.60 $64.40"] and demand(tab) == []
+}
