@@ -12,21 +12,83 @@
 html, body { background: var(--desk); }
 :root:has(:modal) { overflow: hidden; }
 
-.masthead { display: flex; flex-wrap: wrap; align-items: center; gap: 0.5rem 2rem; padding: 0.625rem 1.5rem; border-bottom: 1px solid var(--border); background: var(--background); }
-.masthead h1 { display: flex; align-items: center; gap: 0.5rem; margin: 0; color: var(--primary-text); font-size: 1.25rem; }
+.masthead {
+  display: flex;
+  flex-wrap: wrap;
+  align-items: center;
+  gap: 0.5rem 2rem;
+  padding: 0.625rem 1.5rem;
+  border-bottom: 1px solid var(--border);
+  background: var(--background);
+}
+
+.masthead h1 {
+  display: flex;
+  align-items: center;
+  gap: 0.5rem;
+  margin: 0;
+  color: var(--primary-text);
+  font-size: 1.25rem;
+}
+
 .tools { display: flex; gap: 0.25rem; margin-inline-start: auto; }
-main { display: grid; grid-template-columns: minmax(0, 1fr); gap: 1.25rem; max-width: 100rem; margin-inline: auto; padding: 1.25rem 1.5rem; }
+
+main {
+  display: grid;
+  grid-template-columns: minmax(0, 1fr);
+  gap: 1.25rem;
+  max-width: 100rem;
+  margin-inline: auto;
+  padding: 1.25rem 1.5rem;
+}
+
 .panel { margin: 0; padding: 0; }
 
-.screen { display: grid; grid-template-columns: minmax(0, 1fr); gap: 0.875rem; width: 100%; max-width: 72rem; margin-inline: auto; outline: none; }
-.screen > header { display: flex; flex-wrap: wrap; align-items: center; justify-content: space-between; gap: 0.5rem 1rem; }
+.screen {
+  display: grid;
+  grid-template-columns: minmax(0, 1fr);
+  gap: 0.875rem;
+  width: 100%;
+  max-width: 72rem;
+  margin-inline: auto;
+  outline: none;
+}
+
+.screen > header {
+  display: flex;
+  flex-wrap: wrap;
+  align-items: center;
+  justify-content: space-between;
+  gap: 0.5rem 1rem;
+}
+
 .screen h2 { font: 600 1.75rem var(--font-heading); }
-.ledger { padding: 1.25rem 1.5rem; border: 1px solid var(--border); border-radius: 10px; background: var(--background); }
+
+.ledger {
+  padding: 1.25rem 1.5rem;
+  border: 1px solid var(--border);
+  border-radius: 10px;
+  background: var(--background);
+}
+
 .to-match { max-width: 54rem; }
 
-button.name { display: inline; width: auto; font-weight: 600; text-align: start; text-decoration: underline 1px color-mix(in srgb, currentColor 25%, transparent); text-underline-offset: 3px; }
+button.name {
+  display: inline;
+  width: auto;
+  font-weight: 600;
+  text-align: start;
+  text-decoration: underline 1px color-mix(in srgb, currentColor 25%, transparent);
+  text-underline-offset: 3px;
+}
+
 button.name:hover { color: var(--primary-text); text-decoration-color: currentColor; }
-.figure { font-family: var(--font-heading); font-weight: 600; font-variant-numeric: lining-nums tabular-nums; }
+
+.figure {
+  font-family: var(--font-heading);
+  font-weight: 600;
+  font-variant-numeric: lining-nums tabular-nums;
+}
 
 /* These only set variables, and each view decides what to color with them. */
 .amber { --tint: light-dark(#fdf0cf, #433416); --ink: light-dark(#744a00, #f5cf7d); }
@@ -42,9 +104,29 @@ button.name:hover { color: var(--primary-text); text-decoration-color: currentCo
 [data-stage="promised"] { --stage: #2f9474; }
 [data-stage="final_notice"] { --stage: #c0402f; }
 
-.verdict { display: grid; justify-items: center; gap: 1.25rem; padding: 2.25rem 1.5rem 1.5rem; border-radius: 10px; background: var(--tint); color: var(--ink); text-align: center; }
+.verdict {
+  display: grid;
+  justify-items: center;
+  gap: 1.25rem;
+  padding: 2.25rem 1.5rem 1.5rem;
+  border-radius: 10px;
+  background: var(--tint);
+  color: var(--ink);
+  text-align: center;
+}
+
 .verdict p { max-width: 24rem; margin: 0; }
-.stamp { padding: 0.25rem 1rem; border: 4px double; border-radius: 6px; color: var(--ink); font: 700 1.5rem var(--font-heading); letter-spacing: 0.12em; text-transform: uppercase; rotate: -4deg; }
+
+.stamp {
+  padding: 0.25rem 1rem;
+  border: 4px double;
+  border-radius: 6px;
+  color: var(--ink);
+  font: 700 1.5rem var(--font-heading);
+  letter-spacing: 0.12em;
+  text-transform: uppercase;
+  rotate: -4deg;
+}
 
 @media (max-width: 40rem) {
   main, .ledger { padding: 0.875rem; }

@@ -4,9 +4,31 @@ h2 { margin: 0; font: 600 1.875rem var(--font-heading); overflow-wrap: anywhere;
 h3 { margin: 0.75rem 0 0; font: 600 0.875rem var(--font-sans); }
 
 .stages { display: flex; gap: 3px; margin: 0.75rem 0 1.25rem; }
-.stages button { flex: 1; display: flex; flex-wrap: wrap; align-items: center; justify-content: center; gap: 0 0.375rem; min-width: 0; padding: 0.5rem 0.125rem; border-top: 3px solid var(--stage); border-radius: 2px 2px 6px 6px; background: var(--tray); font-size: 0.8125rem; text-align: center; white-space: normal; }
+
+.stages button {
+  flex: 1;
+  display: flex;
+  flex-wrap: wrap;
+  align-items: center;
+  justify-content: center;
+  gap: 0 0.375rem;
+  min-width: 0;
+  padding: 0.5rem 0.125rem;
+  border-top: 3px solid var(--stage);
+  border-radius: 2px 2px 6px 6px;
+  background: var(--tray);
+  font-size: 0.8125rem;
+  text-align: center;
+  white-space: normal;
+}
+
 .stages button:hover:enabled { background: color-mix(in srgb, var(--stage) 14%, var(--slip)); }
-.stages button[aria-pressed="true"]:enabled { background: color-mix(in srgb, var(--stage) 75%, #000); color: #fff; font-weight: 600; }
+
+.stages button[aria-pressed="true"]:enabled {
+  background: color-mix(in srgb, var(--stage) 75%, #000);
+  color: #fff;
+  font-weight: 600;
+}
 
 .halves { display: grid; grid-template-columns: minmax(0, 3fr) minmax(0, 2fr); gap: 1.75rem; }
 aside { display: grid; grid-template-columns: minmax(0, 1fr); align-content: start; gap: 0.625rem; }

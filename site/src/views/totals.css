@@ -9,7 +9,16 @@ dd.figure { font-size: 1.375rem; line-height: 1.35; }
 .bar { display: flex; gap: 2px; height: 0.75rem; overflow: hidden; border-radius: 1rem; }
 .bar:empty { background: var(--border); }
 .bar span { flex-grow: 1; min-width: 3px; background: var(--age); }
-ul { display: flex; flex-wrap: wrap; justify-content: space-between; gap: 0.5rem; margin: 0.5rem 0 0; padding: 0; }
+
+ul {
+  display: flex;
+  flex-wrap: wrap;
+  justify-content: space-between;
+  gap: 0.5rem;
+  margin: 0.5rem 0 0;
+  padding: 0;
+}
+
 li { display: grid; font-size: 0.8125rem; }
 li b { font-weight: 600; }
 li span { color: var(--muted-foreground); }
