@@ -59,7 +59,7 @@ pub view Preview(reading: Reading, outcomes: [Outcome]) {
   [problems, added, skipped] =
     Verdict.all.map(kind => @lines.count(it => it.verdict == kind)) else return
 
-  <data_table.Table table={@table} label="Preview" style.max-height="15rem" cards={false}>
+  <data_table.Table table={@table} label="Preview" style.max-height="15rem">
     view cell(line, field) {
       match field {
         "amount" => if line.amount is some(amount) { {money(amount)} }
