@@ -52,6 +52,14 @@ pub fn Ledger.open_invoices(self, customer: CustomerId) -> List<Invoice> {
 
 // What may be demanded of a customer, with the oldest first.
 pub fn Ledger.overdue(self, customer: CustomerId, today: Date) -> List<Invoice> {
+  claim every it in result {
+    it.customer == customer and it.is_overdue(today) and @invoices.get(it.id) == it
+  }
+
+  claim every _, it in @invoices {
+    if it.customer == customer and it.is_overdue(today) { result.has(it) }
+  }
+
   claim result.is_empty()
     == (every _, it in @invoices { it.customer != customer or not it.is_overdue(today) })
 
