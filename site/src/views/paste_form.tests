@@ -1,5 +1,5 @@
 import test_tabs { BrowserTab, css, open_tab }
-import ./steps { card_of, demand, names_in, open_account, show }
+import ./steps { card_of, demand, move_card, names_in, open_account, show }
 
 with test_tabs
 
@@ -113,4 +113,109 @@ test "an odd email cell doesn't break the letter, or its link" {
   open_account(tab, "Oak")
   link = (tab.attribute(css(".letter-tools a"), "href") else "").percent_decode() else ""
   expect link.starts_with("mailto:ap@oak.example?subject=")
+}
+
+const ash_list: List<Text> = [
+  "B-1,Ash,2027-01-20,10,Disputed",
+  "B-2,Ash,2027-01-20,20,Paid in full",
+  "B-3,Ash,2027-01-20,30,Cancelled",
+  "B-4,Ash,2027-01-20,40,Paid",
+  "B-5,Ash,2027-01-20,50,Open",
+  "B-6,Ash,2027-01-20,60,Closed",
+  "B-7,Ash,2027-01-20,70,Written off",
+  "B-8,Ash,2027-01-20,80,Partially paid",
+]
+
+fn open_empty_books() -> BrowserTab {
+  tab = open_tab("/")
+  tab.click("start your own")
+  tab
+}
+
+fn paste_with_status(tab: BrowserTab, lines: [Text]) {
+  paste(tab, :invoices, ["Invoice,Customer,Due date,Amount,Status", lines.join("\n")])
+}
+
+test "a final notice leaves out what the list marks as disputed or paid" {
+  set_time_limit(120s)
+  tab = open_empty_books()
+  paste_with_status(tab, ash_list)
+  expect tab.texts(css(".paste-summary")) == ["3 new, totaling $140.00. 5 skipped."]
+  expect tab.texts(css("dialog td .success")) == ["New, set aside as disputed", "New", "New"]
+  tab.click("Add 3 invoices")
+  expect tab.texts(css(".set-aside li p")) == ["B-1 · $10.00", "Marked as disputed in your list"]
+  expect tab.texts(css(".totals .figure")) == ["$130.00", "$0.00", "$0.00", "$10.00"]
+  expect card_of(tab, "Ash") == ["$130.00", "40 days late · 2 invoices"]
+
+  move_card(tab, "Ash", :final_notice)
+  open_account(tab, "Ash")
+  expect tab.has_text(css(".paper"), "Final notice")
+  expect demand(tab)
+    == ["B-5", "Jan 20, 2027", "$50.00", "B-8", "Jan 20, 2027", "$80.00", "$130.00"]
+  tab.click("Close")
+
+  paste_with_status(tab, ash_list)
+  expect tab.texts(css(".paste-summary")) == ["0 new, totaling $0.00. 8 skipped."]
+}
+
+test "a dispute that's been resolved is flagged when it's pasted again, and stays resolved" {
+  set_time_limit(120s)
+  tab = open_empty_books()
+  paste_with_status(tab, ash_list)
+  tab.click("Add 3 invoices")
+  tab.click("Resolve B-1")
+  open_account(tab, "Ash")
+  expect demand(tab).last() == "$140.00"
+  tab.click("Close")
+
+  paste_with_status(tab, ash_list)
+  expect tab.texts(css(".paste-summary")) == ["0 new, totaling $0.00. 7 skipped. 1 can't be added."]
+  expect tab.texts(css("dialog tbody tr > *"))[..4] == [
+    "2",
+    "B-1 · Ash · 2027-01-20 · 10 · Disputed",
+    "",
+    "Disputed here, but not in the books. Dispute it from Invoices",
+  ]
+  expect tab.is_disabled("Add 0 invoices")
+  tab.click("Cancel")
+  expect card_of(tab, "Ash") == ["$140.00", "40 days late · 3 invoices"]
+}
+
+test "a status counts by its whole text, whatever its capitals and hyphens" {
+  tab = open_empty_books()
+  paste_with_status(tab, [
+    "C-1,Elm,2027-01-20,10,WRITTEN-OFF",
+    "C-2,Elm,2027-01-20,20,Unpaid",
+    "C-3,Elm,2027-01-20,40,Not Paid",
+    "C-4,Elm,2027-01-20,80,",
+  ])
+  expect tab.texts(css(".paste-summary")) == ["3 new, totaling $140.00. 1 skipped."]
+  tab.click("Add 3 invoices")
+  expect card_of(tab, "Elm") == ["$140.00", "40 days late · 3 invoices"]
+}
+
+test "a status that isn't known is refused, and keeps the form open" {
+  tab = open_empty_books()
+  paste_with_status(tab, ["D-1,Oak,2027-01-20,10,Paid 3 Feb", "D-2,Oak,2027-01-20,20,Overdue"])
+  expect tab.texts(css("dialog td .danger")) == ["The status “Paid 3 Feb” isn't known"]
+  tab.click("Add 1 invoice")
+  expect tab.texts(css(".paste-summary")) == ["0 new, totaling $0.00. 1 skipped. 1 can't be added."]
+  tab.click("Cancel")
+  expect card_of(tab, "Oak") == ["$20.00", "40 days late · 1 invoice"]
+}
+
+test "an invoice that arrives disputed is undone in one step, and survives a reload" {
+  tab = open_empty_books()
+  paste_with_status(tab, ["E-1,Yew,2027-01-20,500,in dispute", "E-2,Yew,2027-01-20,0,Archived"])
+  expect tab.texts(css("dialog td .muted")) == ["Nothing to pay"]
+  tab.click("Add 1 invoice")
+  expect tab.count(css(".customer-card")) == 0
+  tab.click("Undo")
+  expect tab.is_visible("Paste your invoices")
+  tab.click("Redo")
+
+  tab.reload()
+  expect tab.is_visible("E-1 · $500.00") and tab.count(css(".customer-card")) == 0
+  tab.click("Yew")
+  expect tab.texts(css(".stamp")) == ["Nothing to chase"] and demand(tab) == []
 }
