@@ -7,6 +7,7 @@ import ../rules/receipt { Payment }
 import ../rules/spelling { tokens }
 import ./cells { DateOrder, read_date, read_email, read_money }
 import ./sheet { Columns, Field, Kind, Row, Sheet }
+import ./status { Status, read_status }
 
 // A line that's skipped needs no attention, and one that's a problem does.
 pub type Outcome = invoice(Bill) | receipt(Payment) | skipped(Text) | problem(Text)
@@ -19,6 +20,16 @@ pub fn Outcome.is_new(self) -> Bool { self is :invoice(_) | :receipt(_) }
 
 // Gives an outcome for each of the sheet's rows.
 pub fn Reading.outcomes(self, kind: Kind, ledger: Ledger) -> List<Outcome> {
+  claim result.size == @sheet.rows.size
+
+  // A line only becomes a debt if its status says that it's to be paid, or else as a disputed one.
+  claim every at, row in @sheet.rows {
+    if result[at] is :invoice(bill) {
+      read_status(@cell(row, :status))
+        == (if bill.dispute is none { Status.to_be_paid } else { Status.disputed })
+    }
+  }
+
   var seen = Seen(ledger), all = List<Outcome>()
   for row in @sheet.rows {
     outcome = @read_row(row, kind, ledger) catch e { Outcome.problem(e.why) }
@@ -33,6 +44,16 @@ pub fn Reading.outcomes(self, kind: Kind, ledger: Ledger) -> List<Outcome> {
 }
 
 pub fn add_all(edit ledger: Ledger, outcomes: [Outcome]) {
+  // A paste changes no invoice that's in the books, so it can't resolve a dispute.
+  claim every id, known in old ledger.invoices { ledger.invoices.get(id) == known }
+
+  // Any other comes from a line that was accepted, and is disputed if that line is.
+  claim every id, added in ledger.invoices {
+    (old ledger.invoices).has(id) or any outcome in outcomes {
+      outcome is :invoice(bill) and invoice_id(bill.number) == id and bill.dispute == added.dispute
+    }
+  }
+
   for outcome in outcomes {
     match outcome {
       :invoice(bill) => ledger.add_invoice(bill)

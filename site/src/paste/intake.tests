@@ -1,4 +1,6 @@
-import ../rules/helpers { small_ledger }
+import ../rules/book { Book }
+import ../rules/helpers { day, small_ledger }
+import ../rules/letter { draft }
 import ./sheet { read_sheet }
 
 // Adds the text to the books, and describes what became of each line.
@@ -76,4 +78,63 @@ test "a statement that overlaps the last one adds only what's new" {
     ("1/2/27,Oak,A1,10", "2027-02-01|Oak|A1|10.00", "skipped: Already in the books")
   expect paste(edit books, :receipts, [line, line]) == [added, added]
   expect paste(edit books, :receipts, [line, line, line]) == [skipped, skipped, added]
+}
+
+const with_status = "Invoice,Customer,Due date,Amount,Status"
+
+type Meaning = no_debt | set_aside | debt | unknown
+
+// The owner's lists, kept apart from those in status.stet so that a slip in one shows.
+fn examples(meaning: Meaning) -> List<Text> {
+  match meaning {
+    :no_debt => [
+      "paid", "paid in full", "fully paid", "settled", "closed", "void", "voided", "cancelled",
+      "canceled", "written off", "draft",
+    ]
+    :set_aside => ["disputed", "in dispute"]
+    :debt => [
+      "", "open", "unpaid", "not paid", "outstanding", "due", "not due", "overdue", "past due",
+      "late", "sent", "viewed", "approved", "authorised", "awaiting payment", "partial",
+      "part paid", "partially paid",
+    ]
+    :unknown => [
+      "Paid 3 Feb", "Paid?", "Open?", "?", "✓", "0", "Not disputed", "Open/Disputed", "Archived",
+    ]
+  }
+}
+
+type Spelling = plain | capitals | hyphens | dashes | joined | no_break_spaces | padded
+
+fn spelled(words: Str, spelling: Spelling) -> Text {
+  match spelling {
+    :plain => words
+    :capitals => words.upper_ascii()
+    :hyphens => words.replace(" ", "-").replace("un", "Un-")
+    :dashes => words.replace(" ", " – ")
+    :joined => words.replace(" ", "")
+    :no_break_spaces => "{words} ".replace(" ", "\u{a0}")
+    :padded => " {words} ".replace(" ", "  ")
+  }
+}
+
+test "a letter only asks for the lines that are to be paid" (drawn: [(Meaning, u8, Spelling)]) {
+  var lines: List<Text> = [with_status], debts = List<Text>(), disputes = List<Text>()
+  for at, (meaning, pick, spelling) in drawn {
+    words = examples(meaning)[Int(pick) % examples(meaning).size]
+    lines.push("A{at},Ash,2027-01-20,10,{spelled(words, spelling)}")
+    if meaning == :debt { debts.push("A{at}") }
+    if meaning == :set_aside { disputes.push("A{at}") }
+  }
+
+  // Pasting the list a second time mustn't change the answer.
+  var books = Book()
+  for _ in 0..2 {
+    var changed = books.ledger
+    _ = paste(edit changed, :invoices, lines)
+    books.set_ledger(changed, day(0))
+    demanded = draft(books, customer_id("Ash"), day(0))?.invoices else []
+    expect demanded.map(it => it.number) == debts
+    kept = books.ledger.invoices.values()
+    expect kept.filter(it => it.is_disputed()).map(it => it.number) == disputes
+  }
 }

@@ -9,7 +9,14 @@ import ./refusal { Refusal }
 pub data Customer { name: Text, email: Text = "" }
 
 // An invoice as it's pasted.
-pub data Bill { number: Text, customer: Text, due: Date, amount: Amount, email: Text = "" }
+pub data Bill {
+  number: Text,
+  customer: Text,
+  due: Date,
+  amount: Amount,
+  email: Text = "",
+  dispute: Text? = none,
+}
 
 pub type Ledger {
   pub readonly customers: Map<CustomerId, Customer> = Map(),

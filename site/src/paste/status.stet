@@ -1,0 +1,30 @@
+// Reads what a list's Status column says of an invoice.
+import unicode
+
+pub type Status = nothing_to_pay | disputed | to_be_paid
+
+// The whole text has to be known, since "Paid?" and "Paid 3 Feb" may or may not leave a debt.
+pub fn read_status(cell: Str) -> Status? {
+  status_named(unicode.split_where(cell, is_gap).join("").lower_ascii())
+}
+
+// A spreadsheet may have put a soft hyphen or a dash in place of a plain hyphen.
+fn is_gap(character: Char) -> Bool {
+  character.is_space() or character is '-' | '\u{ad}' | '\u{2010}'..='\u{2015}'
+}
+
+// README.md lists these too.
+table status_named(without_gaps: Str) -> Status? {
+  "paid" or "paidinfull" or "fullypaid"      => :nothing_to_pay
+  "settled" or "closed" or "writtenoff"      => :nothing_to_pay
+  "void" or "voided" or "draft"              => :nothing_to_pay
+  "cancelled" or "canceled"                  => :nothing_to_pay
+  "disputed" or "indispute"                  => :disputed
+  "" or "open" or "unpaid" or "notpaid"      => :to_be_paid
+  "outstanding" or "due" or "notdue"         => :to_be_paid
+  "overdue" or "pastdue" or "late"           => :to_be_paid
+  "sent" or "viewed" or "approved"           => :to_be_paid
+  "authorised" or "awaitingpayment"          => :to_be_paid
+  "partial" or "partpaid" or "partiallypaid" => :to_be_paid
+  else                                       => none
+}
