@@ -78,8 +78,15 @@ fn Reading.read_row(self, row: Row, kind: Kind, ledger: Ledger) -> Outcome {
 fn Reading.read_invoice(self, row: Row, ledger: Ledger) -> Outcome {
   (number, customer) = (@required(row, :number), @required(row, :customer))
   owed = @money(row, :owed)
-  status = @cell(row, :status).lower_ascii()
-  if owed == 0 or status is "paid" | "void" | "voided" | "draft" {
+  written = @cell(row, :status)
+
+  // A credit note goes by a shorter list of statuses than a debt does.
+  if owed < 0 and written.lower_ascii() is not "paid" | "void" | "voided" | "draft" {
+    return :problem("Paste a credit note as a receipt, without its minus sign")
+  }
+
+  status = read_status(written)
+  if owed <= 0 or status == :nothing_to_pay {
     if ledger.invoices.get(invoice_id(number)) is some(known) and known.is_open() {
       return :problem("Settled here, but open in the books. Match its receipt, or delete it")
     }
@@ -87,12 +94,20 @@ fn Reading.read_invoice(self, row: Row, ledger: Ledger) -> Outcome {
     return :skipped("Nothing to pay")
   }
 
-  if owed < 0 {
-    return :problem("Paste a credit note as a receipt, without its minus sign")
+  if status is none {
+    fail Unreadable { why: "The status “{written}” isn't known" }
   }
 
+  dispute: Text? = if status == :disputed { "Marked as disputed in your list" } else { none }
   email = read_email(@cell(row, :email))
-  :invoice(Bill { number, customer, due: @date(row, :due), amount: as_amount(owed), email })
+  :invoice(Bill {
+    number,
+    customer,
+    due: @date(row, :due),
+    amount: as_amount(owed),
+    email,
+    dispute,
+  })
 }
 
 fn Reading.read_receipt(self, row: Row) -> Outcome {
@@ -163,7 +178,15 @@ fn fingerprint(payment: Payment) -> Text {
 
 fn Seen.check_invoice(edit self, ledger: Ledger, bill: Bill) -> Outcome {
   id = invoice_id(bill.number)
-  if not @invoices.add(id) { return :problem("An earlier line has the same number") }
+  is_first = @invoices.add(id)
+  is_undisputed_debt = ledger.invoices.get(id) is some(it) and it.is_open() and not it.is_disputed()
+
+  // This comes before any other difference, since it's what keeps the invoice out of a letter.
+  if bill.dispute is not none and is_undisputed_debt {
+    return :problem("Disputed here, but not in the books. Dispute it from Invoices")
+  }
+
+  if not is_first { return :problem("An earlier line has the same number") }
   known = ledger.invoices.get(id) else return :invoice(bill)
   agrees = known.customer == customer_id(bill.customer)
     and known.due == bill.due

@@ -1,5 +1,5 @@
 import ../rules/book { Book }
-import ../rules/helpers { day, small_ledger }
+import ../rules/helpers { day, payment, share, small_ledger }
 import ../rules/letter { draft }
 import ./sheet { read_sheet }
 
@@ -136,5 +136,84 @@ test "a letter only asks for the lines that are to be paid" (drawn: [(Meaning, u
     expect demanded.map(it => it.number) == debts
     kept = books.ledger.invoices.values()
     expect kept.filter(it => it.is_disputed()).map(it => it.number) == disputes
+  }
+}
+
+const settled_here = "problem: Settled here, but open in the books. Match its receipt, or delete it"
+const disputed_here = "problem: Disputed here, but not in the books. Dispute it from Invoices"
+
+test "no status changes an invoice that's in the books" (meaning: Meaning, spelling: Spelling) {
+  for words in examples(meaning) {
+    var books = small_ledger()
+    written = spelled(words, spelling)
+    expected = match meaning {
+      :no_debt => settled_here
+      :set_aside => disputed_here
+      :debt => "skipped: Already in the books"
+      :unknown => "problem: The status “{written.trim().replace("  ", " ")}” isn't known"
+    }
+
+    line = "INV-201,Birch Café,24/2/27,60,{written}"
+    expect paste(edit books, :invoices, [with_status, line]) == [expected]
+    expect books == small_ledger()
+  }
+}
+
+test "a disputed line asks for a dispute just where the books would chase its invoice" {
+  var books = small_ledger()
+  books.set_dispute(invoice_id("INV-101"), "Never delivered")
+  books.apply(books.add_receipt(payment("Birch", "", 60)), share("INV-201", 60))
+  expect paste(edit books, :invoices, [
+    with_status,
+    "INV-101,Acme Tools Ltd,20/1/27,100,Disputed",
+    "INV-201,Birch Café,24/2/27,60,Disputed",
+    "INV-102,Acme Tools Ltd,9/2/27,1,Disputed",
+    "INV-102,Acme Tools Ltd,9/2/27,250.50,Open",
+  ])
+    == [
+      "skipped: Already in the books",
+      "skipped: Already in the books",
+      disputed_here,
+      "problem: An earlier line has the same number",
+    ]
+
+  expect paste(edit books, :invoices, [with_status, "INV-101,Acme Tools Ltd,20/1/27,100,Open"])
+    == ["skipped: Already in the books"]
+  expect books.invoices[invoice_id("INV-101")].dispute == "Never delivered"
+}
+
+test "of two lines with one number, the first is taken and the second is flagged" {
+  var books = Ledger()
+  lines: List<Text> = [
+    with_status,
+    "A1,Ash,1/2/27,10,Disputed",
+    "A1,Ash,1/2/27,10,Open",
+    "A2,Ash,1/2/27,20,Open",
+    "A2,Ash,1/2/27,20,Disputed",
+  ]
+  twice = "problem: An earlier line has the same number"
+  expect paste(edit books, :invoices, lines)
+    == ["A1|Ash|2027-02-01|10.00|", twice, "A2|Ash|2027-02-01|20.00|", twice]
+  expect books.invoices.values().map(it => it.is_disputed()) == [true, false]
+
+  // The form stays open, and then shows this.
+  expect paste(edit books, :invoices, lines)[3] == disputed_here
+}
+
+test "zero is nothing to pay, and less is a credit note" (meaning: Meaning) {
+  for words in examples(meaning) {
+    var books = small_ledger()
+    credit = match words {
+      "paid" | "void" | "voided" | "draft" => "skipped: Nothing to pay"
+      else => "problem: Paste a credit note as a receipt, without its minus sign"
+    }
+
+    expect paste(edit books, :invoices, [
+      with_status,
+      "A1,Ash,1/2/27,0,{words}",
+      "INV-201,Birch Café,24/2/27,0,{words}",
+      "A2,Ash,1/2/27,-10,{words}",
+    ]) == ["skipped: Nothing to pay", settled_here, credit]
+    expect books == small_ledger()
   }
 }

@@ -219,3 +219,12 @@ test "an invoice that arrives disputed is undone in one step, and survives a rel
   tab.click("Yew")
   expect tab.texts(css(".stamp")) == ["Nothing to chase"] and demand(tab) == []
 }
+
+test "with no header the sixth column is the status, unless that's overruled" {
+  tab = open_empty_books()
+  paste(tab, :invoices, ["1,Oak,2027-01-20,10,,Net 30"])
+  expect tab.is_visible("The status “Net 30” isn't known") and tab.is_disabled("Add 0 invoices")
+  tab.type("Status column", "None")
+  tab.click("Add 1 invoice")
+  expect card_of(tab, "Oak") == ["$10.00", "40 days late · 1 invoice"]
+}

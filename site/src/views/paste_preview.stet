@@ -30,6 +30,7 @@ fn line_for(row: Row, outcome: Outcome) -> Line {
       ..line,
       read_as: joined([it.number, it.customer, "due {locale.date(it.due)}"]),
       amount: it.amount,
+      remark: if it.dispute is none { "New" } else { "New, set aside as disputed" },
     }
     :receipt(it) => Line {
       ..line,
