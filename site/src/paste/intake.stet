@@ -54,6 +54,15 @@ pub fn add_all(edit ledger: Ledger, outcomes: [Outcome]) {
     }
   }
 
+  // None of those lines is left out.
+  claim if succeeds {
+    every outcome in outcomes {
+      if outcome is :invoice(bill) {
+        ledger.invoices.get(invoice_id(bill.number)) is some(it) and it.dispute == bill.dispute
+      }
+    }
+  }
+
   for outcome in outcomes {
     match outcome {
       :invoice(bill) => ledger.add_invoice(bill)

@@ -96,7 +96,15 @@ pub fn Ledger.add_invoice(edit self, bill: Bill) {
   (id, customer) = (invoice_id(bill.number), customer_id(bill.customer))
   if @invoices.has(id) { fail Refusal.duplicate_invoice }
 
-  @invoices[id] = Invoice { id, number: bill.number, customer, due: bill.due, amount: bill.amount, dispute: bill.dispute }
+  @invoices[id] = Invoice {
+    id,
+    number: bill.number,
+    customer,
+    due: bill.due,
+    amount: bill.amount,
+    dispute: bill.dispute,
+  }
+
   edit known = @customers.get_or_insert(customer, Customer { name: bill.customer })
   if known.email.is_empty() { known.email = bill.email }
 }
