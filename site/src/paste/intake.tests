@@ -94,8 +94,8 @@ fn examples(meaning: Meaning) -> List<Text> {
     :set_aside => ["disputed", "in dispute"]
     :debt => [
       "", "open", "unpaid", "not paid", "outstanding", "due", "not due", "overdue", "past due",
-      "late", "sent", "viewed", "approved", "authorised", "awaiting payment", "partial",
-      "part paid", "partially paid",
+      "late", "sent", "viewed", "approved", "authorised", "authorized", "awaiting payment",
+      "partial", "part paid", "partially paid",
     ]
     :unknown => [
       "Paid 3 Feb", "Paid?", "Open?", "?", "✓", "0", "Not disputed", "Open/Disputed", "Archived",

@@ -24,7 +24,8 @@ table status_named(without_gaps: Str) -> Status? {
   "outstanding" or "due" or "notdue"         => :to_be_paid
   "overdue" or "pastdue" or "late"           => :to_be_paid
   "sent" or "viewed" or "approved"           => :to_be_paid
-  "authorised" or "awaitingpayment"          => :to_be_paid
+  "authorised" or "authorized"               => :to_be_paid
+  "awaitingpayment"                          => :to_be_paid
   "partial" or "partpaid" or "partiallypaid" => :to_be_paid
   else                                       => none
 }
