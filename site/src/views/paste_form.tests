@@ -228,3 +228,87 @@ test "with no header the sixth column is the status, unless that's overruled" {
   tab.click("Add 1 invoice")
   expect card_of(tab, "Oak") == ["$10.00", "40 days late · 1 invoice"]
 }
+
+fn paste_under(tab: BrowserTab, heading: Str) {
+  paste(tab, :invoices, [
+    "Invoice,Customer,Due date,Amount,{heading}",
+    "B-1,Ash,2027-01-20,10,Disputed",
+    "B-2,Ash,2027-01-20,20,Paid",
+    "B-3,Ash,2027-01-20,40,Unpaid",
+  ])
+}
+
+fn warnings(tab: BrowserTab) -> List<Text> { tab.texts(css("dialog .alert.warning")) }
+
+const risk = "Paid or disputed invoices may be chased unless the right Status column is chosen."
+
+fn expect_only_b3_is_chased(tab: BrowserTab) {
+  expect tab.texts(css(".paste-summary")) == ["2 new, totaling $50.00. 1 skipped."]
+  tab.click("Add 2 invoices")
+  expect tab.texts(css(".set-aside li p")) == ["B-1 · $10.00", "Marked as disputed in your list"]
+  move_card(tab, "Ash", :final_notice)
+  open_account(tab, "Ash")
+  expect tab.has_text(css(".paper"), "Final notice")
+  expect demand(tab) == ["B-3", "Jan 20, 2027", "$40.00", "$40.00"]
+}
+
+test "a payment status or an invoice status is read, with no warning" {
+  set_time_limit(120s)
+  tab = open_empty_books()
+  paste_under(tab, each("Payment status", "INVOICE_STATUS", "PaymentStatus"))
+  expect warnings(tab) == []
+  expect_only_b3_is_chased(tab)
+}
+
+test "an invoice status is told apart from an invoice's number and date" {
+  tab = open_empty_books()
+  paste(tab, :invoices, [
+    "Invoice Date,Invoice Number,Invoice Status,Customer Name,Due Date,Total,Balance",
+    "2026-12-20,C-1,Void,Elm,2027-01-20,10,10",
+    "2026-12-20,C-2,Overdue,Elm,2027-01-20,50,20",
+    "2026-12-20,C-3,Authorized,Elm,2027-01-20,40,40",
+  ])
+  expect tab.texts(css(".paste-summary")) == ["2 new, totaling $60.00. 1 skipped."]
+  tab.click("Add 2 invoices")
+  expect card_of(tab, "Elm") == ["$60.00", "40 days late · 2 invoices"]
+}
+
+test "of two status columns, the payment's is read and the other is warned of" {
+  tab = open_empty_books()
+  paste(tab, :invoices, [
+    "Invoice,Customer,Due date,Amount,Invoice status,Payment status",
+    "D-1,Oak,2027-01-20,10,Sent,Paid",
+    "D-2,Oak,2027-01-20,20,Sent,Unpaid",
+  ])
+  expect warnings(tab) == ["“Invoice status” isn't being read. {risk}"]
+  tab.click("Add 1 invoice")
+  expect card_of(tab, "Oak") == ["$20.00", "40 days late · 1 invoice"]
+}
+
+test "any other status heading is warned of until its column is chosen" {
+  set_time_limit(120s)
+  tab = open_empty_books()
+  paste_under(tab, "Current status")
+  expect tab.value("Status column") == ""
+  expect tab.texts(css(".paste-summary")) == ["3 new, totaling $70.00."]
+  expect warnings(tab) == ["“Current status” isn't being read. {risk}"]
+  tab.type("Status column", "Current status")
+  expect warnings(tab) == []
+  expect_only_b3_is_chased(tab)
+}
+
+test "setting the status to None brings a warning, and the lines can still be added" {
+  tab = open_empty_books()
+  paste_under(tab, "Payment status")
+  tab.type("Status column", "None")
+  expect warnings(tab) == ["“Payment status” isn't being read. {risk}"]
+  tab.click("Add 3 invoices")
+  expect card_of(tab, "Ash") == ["$70.00", "40 days late · 3 invoices"]
+}
+
+test "a receipt's status gets no warning" {
+  tab = open_empty_books()
+  paste(tab, :receipts, ["Date,Payer,Amount,Status", "2027-02-01,Ash,40,Cleared"])
+  expect tab.texts(css(".paste-summary")) == ["1 new, totaling $40.00."]
+  expect warnings(tab) == []
+}
