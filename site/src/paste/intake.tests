@@ -217,3 +217,44 @@ test "zero is nothing to pay, and less is a credit note" (meaning: Meaning) {
     expect books == small_ledger()
   }
 }
+
+// The owner's headings, with the best first.
+table Heading | words: Str {
+  status      | "Status"
+  payment     | "Payment status"
+  invoice     | "Invoice status"
+}
+
+// Puts the status columns among the others, after the first `place` of those.
+fn line_with(others: [Text], place: Int, statuses: [Text]) -> Text {
+  (others[..place] + statuses + others[place..]).join(",")
+}
+
+test "the best status heading gives the same books as Status, and the rest are named" (
+  drawn: [(Heading, Spelling)],
+  meanings: [Meaning],
+  pick: u8,
+) {
+  best = drawn.find_where(it => drawn.all(other => Int(it.0) <= Int(other.0))) else return
+  headings = drawn.map(((heading, spelling)) => spelled(heading.words, spelling))
+  place = Int(pick) % 5
+  var usual: List<Text> = [with_status]
+  var varied: List<Text> = [
+    line_with(["Invoice", "Customer", "Due date", "Amount"], place, headings),
+  ]
+  for at, meaning in meanings {
+    words = examples(meaning)[Int(pick) % examples(meaning).size]
+    usual.push("A{at},Ash,2027-01-20,10,{words}")
+    var statuses = List<Text>.filled(headings.size, "Sent")
+    statuses[best] = words
+    varied.push(line_with(["A{at}", "Ash", "2027-01-20", "10"], place, statuses))
+  }
+
+  var expected = Ledger(), books = Ledger()
+  expect paste(edit books, :invoices, varied) == paste(edit expected, :invoices, usual)
+  expect books == expected
+
+  pasted = read_sheet(varied.join("\n"))
+  expect pasted.unread_statuses(:invoices, pasted.guess_columns(:invoices))
+    == headings[..best] + headings[best + 1..]
+}

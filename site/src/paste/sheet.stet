@@ -83,3 +83,26 @@ pub fn Sheet.guess_columns(self, kind: Kind) -> Columns {
 
   columns
 }
+
+// The headings to warn of, since their columns may say that an invoice is paid or disputed.
+pub fn Sheet.unread_statuses(self, kind: Kind, columns: Columns) -> List<Text> {
+  // In a list of invoices, a column whose heading contains "status" is either read or named.
+  claim if kind == :invoices and @header is some(headings) {
+    every at, heading in headings {
+      if heading.lower_ascii().contains("status") {
+        result.has(heading) or any field in kind.fields() { columns.get(field) == at }
+      }
+    }
+  }
+
+  // Nothing else is named.
+  claim every named in result {
+    kind == :invoices and @header is some(headings) and any at, heading in headings {
+      heading == named
+        and heading.lower_ascii().contains("status")
+        and every field in kind.fields() { columns.get(field) != at }
+    }
+  }
+
+  []
+}
