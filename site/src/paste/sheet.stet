@@ -11,7 +11,7 @@ pub table Field | label: Str  | is_required: Bool | headings: Str {
   due           | "Due date"  | true              | "duedate datedue dueon due date"
   owed          | "Amount"    | true              | "amountdue invoiceamountdue balancedue openbalance balance outstanding amount total"
   email         | "Email"     | false             | "email emailaddress"
-  status        | "Status"    | false             | "status"
+  status        | "Status"    | false             | "status paymentstatus invoicestatus"
   date          | "Date"      | true              | "date transactiondate paymentdate postingdate valuedate received"
   payer         | "Payer"     | false             | "payer from name customer counterparty payee description"
   reference     | "Reference" | false             | "reference ref memo details narrative description"
@@ -104,5 +104,13 @@ pub fn Sheet.unread_statuses(self, kind: Kind, columns: Columns) -> List<Text> {
     }
   }
 
-  []
+  if kind != :invoices { return [] }
+  header = @header else return []
+  var unread = List<Text>()
+  for index, heading in header {
+    is_read = kind.fields().any(field => columns.get(field) == index)
+    if heading.lower_ascii().contains("status") and not is_read { unread.push(heading) }
+  }
+
+  unread
 }

@@ -103,6 +103,7 @@ pub view PasteForm(first_kind: Kind) {
         on.columns={@columns = value}
         on.order={@order = value}
       />
+      <StatusWarning headings={reading.sheet.unread_statuses(@kind, reading.columns)}/>
       <Preview reading={reading} outcomes={@outcomes}/>
     } else if @pasted is none {
       <p class="alert danger">
@@ -157,4 +158,16 @@ view Choices(kind: Kind, reading: Reading, on.columns: Columns, on.order: DateOr
       </select>
     </label>
   </div>
+}
+
+view StatusWarning(headings: [Text]) {
+  quoted = locale.list(headings.map(it => "“{it.trim()}”"))
+  verb = if headings.size == 1 { "isn't" } else { "aren't" }
+
+  if not headings.is_empty() {
+    <p class="alert warning" role="alert">
+      "{quoted} {verb} being read. "
+      "Paid or disputed invoices may be chased unless the right Status column is chosen."
+    </p>
+  }
 }

@@ -306,6 +306,26 @@ test "setting the status to None brings a warning, and the lines can still be ad
   expect card_of(tab, "Ash") == ["$70.00", "40 days late · 3 invoices"]
 }
 
+test "the warning quotes each status heading that isn't being read as anything" {
+  tab = open_empty_books()
+  paste(tab, :invoices, [
+    "Invoice, Customer, Due date, Amount, Status, SUBSTATUS, Notes (status)",
+    "1, Oak, 2027-01-20, 10, Open, Paid, Called",
+  ])
+  expect warnings(tab) == ["“SUBSTATUS” and “Notes (status)” aren't being read. {risk}"]
+  tab.type("Status column", "SUBSTATUS")
+  expect warnings(tab) == ["“Status” and “Notes (status)” aren't being read. {risk}"]
+  tab.type("Email column", "Notes (status)")
+  expect warnings(tab) == ["“Status” isn't being read. {risk}"]
+}
+
+test "a paste with no header gets no warning" {
+  tab = open_empty_books()
+  paste(tab, :invoices, ["1,Oak,2027-01-20,10,,Open,Ask about status"])
+  expect tab.texts(css(".paste-summary")) == ["1 new, totaling $10.00."]
+  expect warnings(tab) == []
+}
+
 test "a receipt's status gets no warning" {
   tab = open_empty_books()
   paste(tab, :receipts, ["Date,Payer,Amount,Status", "2027-02-01,Ash,40,Cleared"])
