@@ -14,3 +14,5 @@ textarea {
 }
 
 .choices label, select { min-width: 0; width: 100%; font-size: 0.8125rem; }
+
+.alert { overflow-wrap: anywhere; }

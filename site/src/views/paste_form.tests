@@ -332,3 +332,10 @@ test "a receipt's status gets no warning" {
   expect tab.texts(css(".paste-summary")) == ["1 new, totaling $40.00."]
   expect warnings(tab) == []
 }
+
+test "a warning that quotes a long heading fits a phone" {
+  tab = open_empty_books()
+  tab.resize(390, 800)
+  paste_under(tab, "customer_account_delivery_and_approval_status_code")
+  expect warnings(tab).size == 1 and not tab.overflows_horizontally(css("dialog"))
+}
