@@ -1,6 +1,6 @@
 // Works out whose each unmatched receipt may be. It errs toward naming too many customers, since
 // a letter that waits a day does less harm than one to someone who has paid.
-import ./invoice { CustomerId, Invoice }
+import ./invoice { CustomerId, Invoice, customer_id }
 import ./ledger { Ledger }
 import ./receipt { Receipt, ReceiptId }
 import ./spelling { Name, tokens, ways_to_quote }
@@ -102,10 +102,11 @@ fn Index.clues(self, receipt: Receipt) -> Clues {
     same_amount: [],
   }
 
+  payer_id = customer_id(payment.payer)
   paid_before = @by_earlier_payer.get(tokens(payment.payer)) else Set()
   owing = @by_cents.get(receipt.unapplied.units) else Set()
   for (id, name) in @names {
-    if name.is_same(payer) { clues.same_name.push(id) }
+    if id == payer_id or name.is_same(payer) { clues.same_name.push(id) }
     if name.shows_in(payer) or name.shows_in(reference) or paid_before.has(id) {
       clues.like_name.push(id)
     }

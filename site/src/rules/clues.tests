@@ -43,3 +43,17 @@ test "a number is only quoted by the whole of it" {
   expect suspects(books, "", "job 101", 1) == ["Cedar"]
   expect suspects(books, "", "101", 1) == ["Acme Tools Ltd", "Cedar"]
 }
+
+test "a name that's all filler words, or all symbols, still holds its customer" {
+  (name, payer) = each(
+    ("The Limited", "The Limited"),
+    ("The Limited", "THE LIMITED."),
+    ("The Limited", "THE LIMITED INC"),
+    ("And Co", "ANDCO"),
+    ("+++", "+++"),
+  )
+  var books = small_ledger()
+  books.add_invoice(bill("X-9", name, -3, 7))
+  expect suspects(books, payer, "", 1) == [name]
+  expect suspects(books, "Cedar and Co Limited", "", 1) == [] and suspects(books, "", "", 1) == []
+}

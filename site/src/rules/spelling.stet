@@ -48,8 +48,11 @@ pub fn ways_to_quote(number: Str) -> List<Text> {
 
 pub type Name { words: List<Text>, joined: Text }
 
+// A name that's all filler, such as "The Limited", has nothing else to be known by.
 pub fn Name.new(text: Str) -> Name {
-  words = tokens(text).filter(word => not filler.has(word))
+  all = tokens(text)
+  telling = all.filter(word => not filler.has(word))
+  words = if telling.is_empty() { all } else { telling }
   Name { joined: words.join(""), words }
 }
 
