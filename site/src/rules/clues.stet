@@ -95,12 +95,11 @@ fn Index.add_amounts(edit self, oldest_first: [Invoice]) {
 fn Index.clues(self, receipt: Receipt) -> Clues {
   payment = receipt.payment
   (payer, reference) = (Name(payment.payer), Name(payment.reference))
-  var clues = Clues {
-    quoted: @quoted_in("{payment.reference} {payment.payer}"),
-    same_name: [],
-    like_name: [],
-    same_amount: [],
-  }
+  var clues = Clues { quoted: [], same_name: [], like_name: [], same_amount: [] }
+
+  // These are read apart, or "INV-201" from "A Smith" could be taken for "INV-201-A".
+  @find_quoted(tokens(payment.reference), edit clues.quoted)
+  @find_quoted(tokens(payment.payer), edit clues.quoted)
 
   payer_id = customer_id(payment.payer)
   paid_before = @by_earlier_payer.get(tokens(payment.payer)) else Set()
@@ -118,9 +117,8 @@ fn Index.clues(self, receipt: Receipt) -> Clues {
 }
 
 // Reads the longest number at each place, so that "INV-101" doesn't also quote "CN-101".
-fn Index.quoted_in(self, text: Str) -> List<Invoice> {
-  parts = tokens(text)
-  var quoted = List<Invoice>(), start = 0
+fn Index.find_quoted(self, parts: [Text], edit quoted: List<Invoice>) {
+  var start = 0
   while start < parts.size {
     var end = min(start + @longest_number, parts.size)
     while end > start + 1 and not @by_number.has(parts[start..end].join(" ")) { end -= 1 }
@@ -130,6 +128,4 @@ fn Index.quoted_in(self, text: Str) -> List<Invoice> {
 
     start = end
   }
-
-  quoted
 }

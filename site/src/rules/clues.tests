@@ -57,3 +57,11 @@ test "a name that's all filler words, or all symbols, still holds its customer" 
   expect suspects(books, payer, "", 1) == [name]
   expect suspects(books, "Cedar and Co Limited", "", 1) == [] and suspects(books, "", "", 1) == []
 }
+
+test "a reference doesn't run on into the payer's name" {
+  var books = small_ledger()
+  books.add_invoice(bill("INV-201-A", "Cedar", -3, 7))
+  expect suspects(books, "A Smith", "INV-201", 1) == ["Birch Café"]
+  expect suspects(books, "J Smith", "INV-201-A", 1) == ["Cedar"]
+  expect suspects(books, "TRANSFER INV-201", "", 1) == ["Birch Café"]
+}
