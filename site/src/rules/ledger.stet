@@ -57,6 +57,13 @@ pub fn Ledger.open_invoices(self, customer: CustomerId) -> List<Invoice> {
   found
 }
 
+// All that a customer is really late in paying, for claims to compare a total with.
+pub spec fn Ledger.overdue_cents(self, customer: CustomerId, today: Date) -> Int {
+  @invoices.values()
+    .filter(it => it.customer == customer and it.dispute is none and it.due < today)
+    .sum(it => it.amount.units - it.paid.units)
+}
+
 // What may be demanded of a customer, with the oldest first.
 pub fn Ledger.overdue(self, customer: CustomerId, today: Date) -> List<Invoice> {
   claim every it in result {
@@ -69,6 +76,13 @@ pub fn Ledger.overdue(self, customer: CustomerId, today: Date) -> List<Invoice> 
 
   claim result.is_empty()
     == (every _, it in @invoices { it.customer != customer or not it.is_overdue(today) })
+
+  // Each is there once.
+  claim result.all_distinct(it => it.id)
+  claim is_permutation(
+    result,
+    @invoices.values().filter(it => it.customer == customer and it.is_overdue(today)),
+  )
 
   var found = List<Invoice>()
   for _, invoice in @invoices {

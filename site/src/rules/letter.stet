@@ -25,6 +25,8 @@ pub type Letter {
   claim every it in @invoices {
     it.dispute is none and it.paid < it.amount and it.due < @date
   }
+  // It lists none twice.
+  claim @invoices.all_distinct(it => it.id)
   // Nor does it ask for a cent beyond what's left to pay on those that it lists.
   claim @total.units == @invoices.sum(it => it.amount.units - it.paid.units)
   claim if @occasion is :promise(still_to_pay, _) { still_to_pay <= @total }
@@ -43,6 +45,11 @@ pub fn draft(books: Book, customer: CustomerId, today: Date) -> Letter? {
     if it.customer == customer and it.dispute is none and it.paid < it.amount and it.due < today {
       books.is_held(customer) or (result is some(made) and made.invoices.has(it))
     }
+  }
+
+  // The total is the ledger's own, which counts each invoice once.
+  claim if result is some(made) {
+    made.total.units == books.ledger.overdue_cents(customer, today)
   }
 
   invoices = books.ledger.overdue(customer, today)
