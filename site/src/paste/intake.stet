@@ -44,8 +44,9 @@ pub fn Reading.outcomes(self, kind: Kind, ledger: Ledger) -> List<Outcome> {
 }
 
 pub fn add_all(edit ledger: Ledger, outcomes: [Outcome]) {
-  // A paste changes no invoice that's in the books, so it can't resolve a dispute.
+  // A paste changes no invoice or receipt that's in the books, so it can't resolve a dispute.
   claim every id, known in old ledger.invoices { ledger.invoices.get(id) == known }
+  claim every id, known in old ledger.receipts { ledger.receipts.get(id) == known }
 
   // Any other comes from a line that was accepted, and is disputed if that line is.
   claim every id, added in ledger.invoices {
@@ -59,6 +60,17 @@ pub fn add_all(edit ledger: Ledger, outcomes: [Outcome]) {
     every outcome in outcomes {
       if outcome is :invoice(bill) {
         ledger.invoices.get(invoice_id(bill.number)) is some(it) and it.dispute == bill.dispute
+      }
+    }
+  }
+
+  // Nor is a receipt, which arrives unmatched.
+  claim if succeeds {
+    every outcome in outcomes {
+      if outcome is :receipt(payment) {
+        any id, it in ledger.receipts {
+          not (old ledger.receipts).has(id) and it.payment == payment and it.is_unmatched()
+        }
       }
     }
   }

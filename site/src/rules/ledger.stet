@@ -37,10 +37,53 @@ pub type Ledger {
       @invoices.get(share.invoice) is some(invoice) and receipt.customers.has(invoice.customer)
     }
   }
+  // The rest say what a change leaves alone, and cover any method that's added later. Each
+  // exception has claims of its own.
+  claim every method {
+    if fails { identical(self, old self) }
+  }
+  claim every method except [set_dispute] {
+    every id, was in old @invoices {
+      if @invoices.get(id) is some(now) { now.dispute == was.dispute }
+    }
+  }
+  claim every method except [amend_invoice, remove_invoice] {
+    every id, was in old @invoices {
+      @invoices.get(id) is some(now)
+        and (now.number, now.customer) == (was.number, was.customer)
+        and (now.due, now.amount) == (was.due, was.amount)
+    }
+  }
+  // Nothing alters what the bank said: a receipt's amount, date, payer or reference.
+  claim every method {
+    every id, was in old @receipts {
+      if @receipts.get(id) is some(now) { now.payment == was.payment }
+    }
+  }
+  claim every method except [apply, close_receipt, unmatch, remove_receipt] {
+    every id, was in old @receipts { @receipts.get(id) == was }
+  }
+  // A chase remembers receipts by their ids, so none is used again.
+  claim every method {
+    @next_receipt >= old @next_receipt
+      and every id, _ in @receipts { (old @receipts).has(id) or id >= old @next_receipt }
+  }
 
 pub Ledger is Json
 
 pub fn Ledger.new() -> Ledger { Ledger {} }
+
+spec fn keeps_other_invoices(was: Ledger, now: Ledger, id: InvoiceId) -> Bool {
+  every other: InvoiceId {
+    other == id or now.invoices.get(other) == was.invoices.get(other)
+  }
+}
+
+spec fn keeps_other_receipts(was: Ledger, now: Ledger, id: ReceiptId) -> Bool {
+  every other: ReceiptId {
+    other == id or now.receipts.get(other) == was.receipts.get(other)
+  }
+}
 
 pub fn Ledger.name_of(self, customer: CustomerId) -> Text {
   @customers.get(customer)?.name else Text(customer)
@@ -125,6 +168,11 @@ pub fn Ledger.add_invoice(edit self, bill: Bill) {
 
 // Corrects an invoice, as after a credit note or an extension.
 pub fn Ledger.amend_invoice(edit self, id: InvoiceId, due: Date, amount: Amount) {
+  claim keeps_other_invoices(old self, self, id)
+  claim if succeeds {
+    @invoices.get(id) == Invoice { ..(old @invoices)[id], due, amount }
+  }
+
   edit invoice = @invoices.get(id) else fail Refusal.gone
   if amount < invoice.paid { fail Refusal.below_paid }
   invoice.due = due
@@ -133,6 +181,8 @@ pub fn Ledger.amend_invoice(edit self, id: InvoiceId, due: Date, amount: Amount)
 
 // A dispute of none says that it's been settled.
 pub fn Ledger.set_dispute(edit self, id: InvoiceId, dispute: Text?) {
+  claim keeps_other_invoices(old self, self, id)
+  claim succeeds == (old @invoices).has(id)
   claim if succeeds {
     @invoices.get(id) is some(changed) and changed.dispute == dispute
   }
@@ -142,6 +192,9 @@ pub fn Ledger.set_dispute(edit self, id: InvoiceId, dispute: Text?) {
 }
 
 pub fn Ledger.remove_invoice(edit self, id: InvoiceId) {
+  claim keeps_other_invoices(old self, self, id)
+  claim if succeeds { not @invoices.has(id) }
+
   if @receipts.any((_, receipt) => receipt.shares.any(share => share.invoice == id)) {
     fail Refusal.invoice_in_use
   }
@@ -150,6 +203,13 @@ pub fn Ledger.remove_invoice(edit self, id: InvoiceId) {
 }
 
 pub fn Ledger.add_receipt(edit self, payment: Payment) -> ignorable ReceiptId {
+  // It arrives unmatched, for the whole of its amount.
+  claim not (old @receipts).has(result) and keeps_other_receipts(old self, self, result)
+  claim @receipts.get(result) is some(added)
+    and added.payment == payment
+    and added.unapplied == payment.amount
+    and added.closing is none
+
   id = @next_receipt
   @next_receipt += 1
   @receipts[id] = Receipt(payment)
@@ -158,7 +218,14 @@ pub fn Ledger.add_receipt(edit self, payment: Payment) -> ignorable ReceiptId {
 
 // Applies part of a receipt to an invoice.
 pub fn Ledger.apply(edit self, id: ReceiptId, share: Share) {
-  claim if fails { identical(self, old self) }
+  claim keeps_other_receipts(old self, self, id)
+  claim keeps_other_invoices(old self, self, share.invoice)
+  claim succeeds
+    == ((old @receipts).get(id) is some(from)
+      and (old @invoices).get(share.invoice) is some(to)
+      and from.closing is none
+      and share.amount <= from.unapplied
+      and share.amount <= to.amount - to.paid)
   claim if succeeds {
     @receipts[id].unapplied + share.amount == (old @receipts)[id].unapplied
       and @invoices[share.invoice].paid == (old @invoices)[share.invoice].paid + share.amount
@@ -175,6 +242,13 @@ pub fn Ledger.apply(edit self, id: ReceiptId, share: Share) {
 }
 
 pub fn Ledger.close_receipt(edit self, id: ReceiptId, closing: Closing) {
+  claim keeps_other_receipts(old self, self, id)
+  claim if succeeds {
+    @receipts.get(id) is some(it)
+      and it.closing == closing
+      and it.shares == (old @receipts)[id].shares
+  }
+
   edit receipt = @receipts.get(id) else fail Refusal.gone
   if not receipt.is_unmatched() { fail Refusal.receipt_closed }
   if closing == :unrelated and not receipt.shares.is_empty() { fail Refusal.receipt_in_use }
@@ -183,6 +257,16 @@ pub fn Ledger.close_receipt(edit self, id: ReceiptId, closing: Closing) {
 
 // Takes a receipt's money back off its invoices, and reopens it.
 pub fn Ledger.unmatch(edit self, id: ReceiptId) {
+  claim keeps_other_receipts(old self, self, id)
+
+  // It still knows whom it paid for, and so holds them again.
+  claim if succeeds {
+    @receipts.get(id) is some(it)
+      and it.unapplied == it.payment.amount
+      and it.closing is none
+      and it.customers == (old @receipts)[id].customers
+  }
+
   receipt = copy (@receipts.get(id) else fail Refusal.gone)
   for invoice_key, edit invoice in @invoices {
     invoice.paid -= Money.units(receipt.shares.sum(share => share.cents_for(invoice_key)))
@@ -192,6 +276,9 @@ pub fn Ledger.unmatch(edit self, id: ReceiptId) {
 }
 
 pub fn Ledger.remove_receipt(edit self, id: ReceiptId) {
+  claim keeps_other_receipts(old self, self, id)
+  claim if succeeds { not @receipts.has(id) }
+
   receipt = @receipts.get(id) else fail Refusal.gone
   if not receipt.shares.is_empty() { fail Refusal.receipt_in_use }
   _ = @receipts.swap_remove(id)

@@ -61,3 +61,22 @@ test "saved books that don't add up aren't read" {
   expect json.try_decode<Ledger>(saved.replace(`"unapplied":30.00`, `"unapplied":30.01`)) is none
   expect json.try_decode<Ledger>(saved.replace(`"paid":50.00`, `"paid":49.00`)) is none
 }
+
+test "a change to what another tab has deleted or dealt with is refused" {
+  var books = small_ledger()
+  (id, first) = (books.add_receipt(payment("Acme", "", 80)), invoice_id("INV-101"))
+  books.close_receipt(id, :refunded)
+  expect books.close_receipt(id, :unrelated) fails Refusal.receipt_closed
+
+  books.remove_receipt(id)
+  expect books.add_receipt(payment("Birch", "", 60)) != id
+  expect books.apply(id, share("INV-101", 1)) fails Refusal.gone
+  expect books.close_receipt(id, :refunded) fails Refusal.gone
+  expect books.unmatch(id) fails Refusal.gone
+  expect books.remove_receipt(id) fails Refusal.gone
+
+  books.remove_invoice(first)
+  expect books.amend_invoice(first, day(0), 1) fails Refusal.gone
+  expect books.set_dispute(first, "Damaged") fails Refusal.gone
+  expect books.remove_invoice(first) fails Refusal.gone
+}
