@@ -16,6 +16,16 @@ pub type Book {
   pub letterhead: Letterhead = Letterhead {},
   pub is_sample: Bool = false,
 }
+  // Only a move starts or alters a chase, so nothing can go around its check for a hold.
+  claim every method except [move] {
+    every customer, chase in @chases { (old @chases).get(customer) == chase }
+  }
+  // No chase is dropped unless its promise was kept, or its debt is settled.
+  claim every method {
+    every customer, chase in old @chases {
+      @chases.has(customer) or chase.is_kept(@ledger, customer) or chase.is_settled(@ledger)
+    }
+  }
 
 pub Book is Json
 
@@ -103,8 +113,18 @@ pub fn Book.is_barred(self, customer: CustomerId, to: Stage, today: Date) -> Boo
 // Takes in a changed ledger, and ends the chases that it settles. So a customer who has paid up
 // starts afresh if they're ever late again.
 pub fn Book.set_ledger(edit self, take changed: Ledger, today: Date) {
-  // This never moves a card, except back to the start.
-  claim every customer, chase in @chases { (old @chases).get(customer) == chase }
+  claim identical(@ledger, old changed)
+
+  // Nobody stays under a promise that they've kept, or is chased for a debt that's settled.
+  claim every customer, chase in @chases {
+    not chase.is_kept(@ledger, customer) and not chase.is_settled(@ledger)
+  }
+
+  // The history says how each chase ended.
+  claim every customer, chase in old @chases {
+    @chases.has(customer)
+      or @history.get(customer)?.last()?.event == chase.ending(@ledger, customer)
+  }
 
   @ledger = changed
   for customer, chase in copy @chases {
@@ -118,6 +138,13 @@ pub fn Book.set_ledger(edit self, take changed: Ledger, today: Date) {
 
 // Makes the whole of a change to the ledger, or none of it.
 pub fn Book.change_ledger(edit self, today: Date, change: fn(edit Ledger) fails Refusal) {
+  claim if fails { identical(self, old self) }
+  claim if succeeds {
+    every customer, chase in @chases {
+      not chase.is_kept(@ledger, customer) and not chase.is_settled(@ledger)
+    }
+  }
+
   var changed = @ledger
   change(edit changed)
   for customer in paid_less(@ledger, changed) { @record(customer, today, :payment_unmatched) }

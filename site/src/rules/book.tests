@@ -93,3 +93,22 @@ test "disputing all that was chased ends the chase" {
   expect books.stage(birch(), day(0)) == :attention
   expect books.move(birch(), :reminded, day(0)) fails Refusal.nothing_overdue
 }
+
+test "a promise that's paid late is kept, and other customers' chases go on" {
+  var books = promised_book(100)
+  books.move(birch(), :final_notice, day(0))
+  pay(edit books, "INV-101", 100, on_day: 9)
+  expect books.latest_step(acme())?.event is some(:promise_kept(_))
+  expect books.stage(birch(), day(9)) == :final_notice
+}
+
+test "only the customer's part of a shared receipt counts toward their promise" {
+  var books = promised_book(100)
+  books.change_ledger(day(1), it => {
+    id = it.add_receipt(payment("Parent Holdings", "", 100, on_day: 1))
+    it.apply(id, helpers.share("INV-101", 40))
+    it.apply(id, helpers.share("INV-201", 60))
+  })
+
+  expect books.chases[acme()].paid_since(books.ledger, acme()) == 40
+}

@@ -43,6 +43,25 @@ pub data Entry { date: Date, event: Event }
 
 pub Entry is Json
 
+// The cents that new receipts, dated from the day of the last move, have put on this customer's
+// invoices. This and the next two say what the rules are, and only claims use them.
+pub spec fn Chase.new_cents(self, ledger: Ledger, customer: CustomerId) -> Int {
+  ledger.receipts.entry_list()
+    .filter(it => it.value.payment.date >= @since and not @earlier_receipts.has(it.key))
+    .sum(it => ledger.cents_paid_for(it.value, customer))
+}
+
+pub spec fn Chase.is_kept(self, ledger: Ledger, customer: CustomerId) -> Bool {
+  @promise is some(promise) and @new_cents(ledger, customer) >= promise.amount.units
+}
+
+// All that it was about is paid, disputed or deleted.
+pub spec fn Chase.is_settled(self, ledger: Ledger) -> Bool {
+  every id in @invoices {
+    if ledger.invoices.get(id) is some(it) { it.paid == it.amount or it.dispute is not none }
+  }
+}
+
 // A promise that's kept ends its chase, so one that's still here after its day is broken.
 pub fn Chase.is_broken(self, today: Date) -> Bool {
   @promise is some(promise) and promise.pay_by < today
@@ -54,6 +73,8 @@ fn Chase.has_debt(self, ledger: Ledger) -> Bool {
 
 // What the customer has paid since the last move, as far as it's been matched.
 pub fn Chase.paid_since(self, ledger: Ledger, customer: CustomerId) -> Money {
+  claim result.units == @new_cents(ledger, customer)
+
   var paid: Money = 0
   for id, receipt in ledger.receipts {
     if receipt.payment.date >= @since and not @earlier_receipts.has(id) {
@@ -66,6 +87,14 @@ pub fn Chase.paid_since(self, ledger: Ledger, customer: CustomerId) -> Money {
 
 // How the chase has ended, or none while it goes on.
 pub fn Chase.ending(self, ledger: Ledger, customer: CustomerId) -> Event? {
+  claim if @promise is some(promise) and @is_kept(ledger, customer) {
+    result == :promise_kept(promise)
+  } else if @is_settled(ledger) {
+    result == :cleared
+  } else {
+    result is none
+  }
+
   if @promise is some(promise) and @paid_since(ledger, customer) >= promise.amount {
     return :promise_kept(promise)
   }

@@ -136,8 +136,16 @@ pub fn Ledger.overdue(self, customer: CustomerId, today: Date) -> List<Invoice> 
   found
 }
 
+pub spec fn Ledger.cents_paid_for(self, receipt: Receipt, customer: CustomerId) -> Int {
+  receipt.shares
+    .filter(it => @invoices.get(it.invoice)?.customer == customer)
+    .sum(it => it.amount.units)
+}
+
 // How much of a receipt has gone to this customer's invoices.
 pub fn Ledger.applied_for(self, receipt: Receipt, customer: CustomerId) -> Money {
+  claim result.units == @cents_paid_for(receipt, customer)
+
   receipt.shares.filter(it => @invoices[it.invoice].customer == customer).sum(it => it.amount)
 }
 
