@@ -38,6 +38,11 @@ pub fn Book.stage(self, customer: CustomerId, today: Date) -> Stage {
     result == (if today <= promise.pay_by { Stage.promised } else { Stage.attention })
   }
 
+  // Any other stays where it was put.
+  claim if @chases.get(customer)?.promise is none {
+    result == (@chases.get(customer)?.stage else :attention)
+  }
+
   chase = @chases.get(customer) else return :attention
   if chase.is_broken(today) { :attention } else { chase.stage }
 }
@@ -69,13 +74,24 @@ pub fn Book.move(
   require (to == :promised) == (promise is not none)
   spec from = old @stage(customer, today)
   spec was_held = old @is_held(customer)
+  spec owed = old @ledger.overdue_cents(customer, today)
 
   // A customer with an unmatched receipt never ends up at a harsher stage.
   claim if was_held { Int(@stage(customer, today)) <= Int(from) }
 
-  // Anyone else who's overdue can be moved.
-  claim if not was_held and promise is none and old @ledger.overdue(customer, today).size > 0 {
-    succeeds
+  // Any other move of someone who's overdue is made, unless its promise is too old or too large.
+  spec is_bad = promise is some(it) and (it.pay_by < today or it.amount.units > owed)
+  claim fails == (owed == 0 or is_bad or (was_held and Int(to) > Int(from)))
+
+  // The chase is about all that's overdue, and no money that was matched before counts toward it.
+  claim if succeeds {
+    @chases.get(customer) is some(chase)
+      and (chase.since, chase.promise) == (today, promise)
+      and chase.new_cents(@ledger, customer) == 0
+      and chase.invoices == @ledger.overdue(customer, today).map(it => it.id)
+      and every id in chase.earlier_receipts {
+        @ledger.receipts.get(id) is some(it) and @ledger.cents_paid_for(it, customer) > 0
+      }
   }
 
   claim if fails { identical(self, old self) } else { @stage(customer, today) == to }

@@ -150,6 +150,12 @@ pub fn Ledger.applied_for(self, receipt: Receipt, customer: CustomerId) -> Money
 }
 
 pub fn Ledger.receipts_from(self, customer: CustomerId) -> List<ReceiptId> {
+  claim every id in result {
+    @receipts.get(id) is some(it) and @cents_paid_for(it, customer) > 0
+  }
+
+  claim every id, it in @receipts { result.has(id) or @cents_paid_for(it, customer) == 0 }
+
   @receipts.keys().filter(id => @applied_for(@receipts[id], customer) > 0)
 }
 

@@ -2,6 +2,7 @@
 // shown, so it can't go on listing an invoice that has since been paid or disputed.
 import time { Date }
 import ./book { Book }
+import ./chase { Stage }
 import ./invoice { CustomerId, Invoice }
 import ./amounts { Money }
 import ./refusal { Refusal }
@@ -13,6 +14,16 @@ pub type Occasion =
   | promise(still_to_pay: Money, pay_by: Date)
   | broken_promise(pay_by: Date)
   | final_notice
+
+spec fn column_of(occasion: Occasion) -> Stage {
+  match occasion {
+    :statement | :broken_promise(_) => :attention
+    :reminder => :reminded
+    :call(_) => :called
+    :promise(_, _) => :promised
+    :final_notice => :final_notice
+  }
+}
 
 pub type Letter {
   pub readonly to: Text,
@@ -51,6 +62,9 @@ pub fn draft(books: Book, customer: CustomerId, today: Date) -> Letter? {
   claim if result is some(made) {
     made.total.units == books.ledger.overdue_cents(customer, today)
   }
+
+  // It's the letter for the column that the card is in, and never a harsher one.
+  claim if result is some(made) { column_of(made.occasion) == books.stage(customer, today) }
 
   invoices = books.ledger.overdue(customer, today)
   if books.is_held(customer) or invoices.is_empty() { return none }
