@@ -2,7 +2,7 @@
 import json { Json }
 import time { Date }
 import ./chase { Chase, Entry, Event, Promise, Stage }
-import ./clues { unmatched_receipts }
+import ./clues { has_name_of, unmatched_receipts }
 import ./invoice { CustomerId }
 import ./ledger { Ledger }
 import ./letterhead { Letterhead }
@@ -58,6 +58,18 @@ pub fn Book.is_held(self, customer: CustomerId) -> Bool {
         result
       }
     }
+  }
+
+  // So is one that has their name, or that paid for them until it was unmatched.
+  claim every _, receipt in @ledger.receipts {
+    if receipt.unapplied > 0 and receipt.closing is none {
+      if has_name_of(@ledger, receipt, customer) or receipt.customers.has(customer) { result }
+    }
+  }
+
+  // Nobody is held once every cent is accounted for.
+  claim if result {
+    any _, receipt in @ledger.receipts { receipt.unapplied > 0 and receipt.closing is none }
   }
 
   unmatched_receipts(@ledger).any(it => it.may_be_from(customer))

@@ -27,11 +27,28 @@ pub fn Unmatched.may_be_from(self, customer: CustomerId) -> Bool {
     or (is_unnamed and (@clues.like_name.has(customer) or @clues.same_amount.has(customer)))
 }
 
+// Whether the payer is this customer, as the books key a name or as a bank may spell it.
+pub spec fn has_name_of(ledger: Ledger, receipt: Receipt, customer: CustomerId) -> Bool {
+  payer = receipt.payment.payer
+  ledger.customers.get(customer) is some(known)
+    and (customer_id(payer) == customer or Name(known.name).is_same(Name(payer)))
+}
+
 pub fn unmatched_receipts(ledger: Ledger) -> List<Unmatched> {
   // None is left out.
   claim every id, receipt in ledger.receipts {
     if receipt.is_unmatched() {
       any found in result { found.id == id and found.receipt == receipt }
+    }
+  }
+
+  claim every found in result {
+    ledger.receipts.get(found.id) == found.receipt and found.receipt.is_unmatched()
+  }
+
+  claim every found in result {
+    every id, _ in ledger.customers {
+      if has_name_of(ledger, found.receipt, id) { found.clues.same_name.has(id) }
     }
   }
 
@@ -56,6 +73,8 @@ type Index {
 }
 
 fn Index.new(ledger: Ledger) -> Index {
+  claim every id, customer in ledger.customers { result.names.has((id, Name(customer.name))) }
+
   var index = Index {}
   for id, customer in ledger.customers { index.names.push((id, Name(customer.name))) }
   for _, invoice in ledger.invoices { index.add_number(invoice) }
@@ -93,6 +112,13 @@ fn Index.add_amounts(edit self, oldest_first: [Invoice]) {
 }
 
 fn Index.clues(self, receipt: Receipt) -> Clues {
+  claim every entry in @names {
+    if entry.0 == customer_id(receipt.payment.payer)
+        or entry.1.is_same(Name(receipt.payment.payer)) {
+      result.same_name.has(entry.0)
+    }
+  }
+
   payment = receipt.payment
   (payer, reference) = (Name(payment.payer), Name(payment.reference))
   var clues = Clues { quoted: [], same_name: [], like_name: [], same_amount: [] }

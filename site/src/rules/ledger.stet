@@ -54,6 +54,13 @@ pub type Ledger {
         and (now.due, now.amount) == (was.due, was.amount)
     }
   }
+  // Whoever is invoiced stays among the customers, whose names a receipt is compared with.
+  claim every method {
+    every id, was in old @customers { @customers.get(id)?.name == was.name }
+  }
+  claim every method {
+    every id, it in @invoices { (old @invoices).has(id) or @customers.has(it.customer) }
+  }
   // Nothing alters what the bank said: a receipt's amount, date, payer or reference.
   claim every method {
     every id, was in old @receipts {
