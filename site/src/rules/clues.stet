@@ -2,8 +2,9 @@
 // a letter that waits a day does less harm than one to someone who has paid.
 import ./invoice { CustomerId, Invoice, customer_id }
 import ./ledger { Ledger }
+import ./numbers { Numbers }
 import ./receipt { Receipt, ReceiptId }
-import ./spelling { Name, tokens, ways_to_quote }
+import ./spelling { Name, tokens }
 
 pub data Clues {
   // The invoices that the receipt quotes, paid or not, in the order that it quotes them.
@@ -65,8 +66,7 @@ pub fn unmatched_receipts(ledger: Ledger) -> List<Unmatched> {
 
 // What the ledger knows, arranged so that each receipt needn't search every invoice.
 type Index {
-  by_number: Map<Text, List<Invoice>> = Map(),
-  longest_number: Int = 1,
+  numbers: Numbers,
   by_cents: Map<Int, Set<CustomerId>> = Map(),
   by_earlier_payer: Map<List<Text>, Set<CustomerId>> = Map(),
   names: List<(CustomerId, Name)> = [],
@@ -75,22 +75,14 @@ type Index {
 fn Index.new(ledger: Ledger) -> Index {
   claim every id, customer in ledger.customers { result.names.has((id, Name(customer.name))) }
 
-  var index = Index {}
+  var index = Index { numbers: Numbers(ledger) }
   for id, customer in ledger.customers { index.names.push((id, Name(customer.name))) }
-  for _, invoice in ledger.invoices { index.add_number(invoice) }
   for _, receipt in ledger.receipts { index.add_payer(ledger, receipt) }
 
   open = ledger.invoices.values().filter(it => it.is_open()).sorted_by(it => it.due.day_number())
   index.add_amounts(open)
   index.add_amounts(open.filter(it => not it.is_disputed()))
   index
-}
-
-fn Index.add_number(edit self, invoice: Invoice) {
-  for way in ways_to_quote(invoice.number) {
-    @by_number.get_or_insert(way, []).push(invoice)
-    @longest_number = max(@longest_number, way.count(" ") + 1)
-  }
 }
 
 fn Index.add_payer(edit self, ledger: Ledger, receipt: Receipt) {
@@ -124,8 +116,8 @@ fn Index.clues(self, receipt: Receipt) -> Clues {
   var clues = Clues { quoted: [], same_name: [], like_name: [], same_amount: [] }
 
   // These are read apart, or "INV-201" from "A Smith" could be taken for "INV-201-A".
-  @find_quoted(tokens(payment.reference), edit clues.quoted)
-  @find_quoted(tokens(payment.payer), edit clues.quoted)
+  @numbers.find_quoted(payment.reference, edit clues.quoted)
+  @numbers.find_quoted(payment.payer, edit clues.quoted)
 
   payer_id = customer_id(payment.payer)
   paid_before = @by_earlier_payer.get(tokens(payment.payer)) else Set()
@@ -140,18 +132,4 @@ fn Index.clues(self, receipt: Receipt) -> Clues {
   }
 
   clues
-}
-
-// Reads the longest number at each place, so that "INV-101" doesn't also quote "CN-101".
-fn Index.find_quoted(self, parts: [Text], edit quoted: List<Invoice>) {
-  var start = 0
-  while start < parts.size {
-    var end = min(start + @longest_number, parts.size)
-    while end > start + 1 and not @by_number.has(parts[start..end].join(" ")) { end -= 1 }
-    for invoice in @by_number.get(parts[start..end].join(" ")) else [] {
-      if not quoted.has(invoice) { quoted.push(invoice) }
-    }
-
-    start = end
-  }
 }

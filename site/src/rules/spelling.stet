@@ -39,11 +39,11 @@ pub fn tokens(text: Str) -> List<Text> {
 }
 
 // The ways in which a reference may quote an invoice: INV-1042 as "inv 1042", or just as "1042".
-pub fn ways_to_quote(number: Str) -> List<Text> {
+pub fn ways_to_quote(number: Str) -> List<List<Text>> {
   parts = tokens(number)
   last = parts.last() else return []
   is_enough_alone = last.size >= shortest_bare_number and last[0].is_digit()
-  if is_enough_alone and parts.size > 1 { [parts.join(" "), last] } else { [parts.join(" ")] }
+  if is_enough_alone and parts.size > 1 { [parts, [last]] } else { [parts] }
 }
 
 pub type Name { words: List<Text>, joined: Text }
@@ -67,8 +67,8 @@ pub fn Name.shows_in(self, text: Name) -> Bool {
 }
 
 expect tokens("INV–001042/43, Café") == ["inv", "1042", "43", "cafe"]
-expect ways_to_quote("INV-1042") == ["inv 1042", "1042"]
-expect ways_to_quote("A-07") == ["a 7"]
+expect ways_to_quote("INV-1042") == [["inv", "1042"], ["1042"]]
+expect ways_to_quote("A-07") == [["a", "7"]]
 expect ways_to_quote("--") == []
 expect Name("The Birch Café Ltd.").is_same(Name("BIRCHCAFE"))
 expect not Name("The Company").is_same(Name(""))
