@@ -2,7 +2,7 @@
 import json { Json }
 import time { Date }
 import ./chase { Chase, Entry, Event, Promise, Stage }
-import ./clues { has_name_of, unmatched_receipts }
+import ./clues { has_name_of, has_number_of, unmatched_receipts }
 import ./invoice { CustomerId }
 import ./ledger { Ledger }
 import ./letterhead { Letterhead }
@@ -64,6 +64,15 @@ pub fn Book.is_held(self, customer: CustomerId) -> Bool {
   claim every _, receipt in @ledger.receipts {
     if receipt.unapplied > 0 and receipt.closing is none {
       if has_name_of(@ledger, receipt, customer) or receipt.customers.has(customer) { result }
+    }
+  }
+
+  // And so is one that quotes any of their invoices, whoever it's from.
+  claim every _, receipt in @ledger.receipts {
+    every _, it in @ledger.invoices {
+      if receipt.unapplied > 0 and receipt.closing is none {
+        if it.customer == customer and has_number_of(@ledger, receipt, it) { result }
+      }
     }
   }
 

@@ -2,7 +2,7 @@
 // a letter that waits a day does less harm than one to someone who has paid.
 import ./invoice { CustomerId, Invoice, customer_id }
 import ./ledger { Ledger }
-import ./numbers { Numbers }
+import ./numbers { Numbers, quotes }
 import ./receipt { Receipt, ReceiptId }
 import ./spelling { Name, tokens }
 
@@ -35,6 +35,12 @@ pub spec fn has_name_of(ledger: Ledger, receipt: Receipt, customer: CustomerId) 
     and (customer_id(payer) == customer or Name(known.name).is_same(Name(payer)))
 }
 
+// Some banks put the reference in with the payer's name.
+pub spec fn has_number_of(ledger: Ledger, receipt: Receipt, invoice: Invoice) -> Bool {
+  payment = receipt.payment
+  quotes(ledger, payment.reference, invoice) or quotes(ledger, payment.payer, invoice)
+}
+
 pub fn unmatched_receipts(ledger: Ledger) -> List<Unmatched> {
   // None is left out.
   claim every id, receipt in ledger.receipts {
@@ -53,11 +59,17 @@ pub fn unmatched_receipts(ledger: Ledger) -> List<Unmatched> {
     }
   }
 
+  claim every found in result {
+    every _, it in ledger.invoices {
+      if has_number_of(ledger, found.receipt, it) { found.clues.quoted.has(it) }
+    }
+  }
+
   index = Index(ledger)
   var all = List<Unmatched>()
   for id, receipt in ledger.receipts {
     if receipt.is_unmatched() {
-      all.push(Unmatched { id, receipt, clues: index.clues(receipt) })
+      all.push(Unmatched { id, receipt, clues: index.clues(ledger, receipt) })
     }
   }
 
@@ -73,6 +85,7 @@ type Index {
 }
 
 fn Index.new(ledger: Ledger) -> Index {
+  claim result.numbers.is_of(ledger)
   claim every id, customer in ledger.customers { result.names.has((id, Name(customer.name))) }
 
   var index = Index { numbers: Numbers(ledger) }
@@ -103,7 +116,12 @@ fn Index.add_amounts(edit self, oldest_first: [Invoice]) {
   }
 }
 
-fn Index.clues(self, receipt: Receipt) -> Clues {
+fn Index.clues(self, ledger: Ledger, receipt: Receipt) -> Clues {
+  proved require @numbers.is_of(ledger)
+  claim every _, it in ledger.invoices {
+    if has_number_of(ledger, receipt, it) { result.quoted.has(it) }
+  }
+
   claim every entry in @names {
     if entry.0 == customer_id(receipt.payment.payer)
         or entry.1.is_same(Name(receipt.payment.payer)) {
@@ -116,8 +134,8 @@ fn Index.clues(self, receipt: Receipt) -> Clues {
   var clues = Clues { quoted: [], same_name: [], like_name: [], same_amount: [] }
 
   // These are read apart, or "INV-201" from "A Smith" could be taken for "INV-201-A".
-  @numbers.find_quoted(payment.reference, edit clues.quoted)
-  @numbers.find_quoted(payment.payer, edit clues.quoted)
+  @numbers.find_quoted(ledger, payment.reference, edit clues.quoted)
+  @numbers.find_quoted(ledger, payment.payer, edit clues.quoted)
 
   payer_id = customer_id(payment.payer)
   paid_before = @by_earlier_payer.get(tokens(payment.payer)) else Set()

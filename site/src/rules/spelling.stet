@@ -38,8 +38,17 @@ pub fn tokens(text: Str) -> List<Text> {
   runs.map(run => if run.parse_digits(10) is some(number) { "{number}" } else { run })
 }
 
+// Whether these tokens are all of an invoice's number, or the three or more digits that end it.
+pub spec fn spells(run: [Text], number: Str) -> Bool {
+  whole = tokens(number)
+  (run.size > 0 and run == whole)
+    or (run.size == 1 and whole.last() == run[0] and run[0].size >= 3 and run[0][0].is_digit())
+}
+
 // The ways in which a reference may quote an invoice: INV-1042 as "inv 1042", or just as "1042".
 pub fn ways_to_quote(number: Str) -> List<List<Text>> {
+  claim every run: List<Text> { result.has(run) == spells(run, number) }
+
   parts = tokens(number)
   last = parts.last() else return []
   is_enough_alone = last.size >= shortest_bare_number and last[0].is_digit()
