@@ -144,6 +144,8 @@ pub fn Book.move(
 }
 
 pub fn Book.is_barred(self, customer: CustomerId, to: Stage, today: Date) -> Bool {
+  claim result == (@is_held(customer) and Int(to) > Int(@stage(customer, today)))
+
   to.harshness > @stage(customer, today).harshness and @is_held(customer)
 }
 

@@ -4,6 +4,7 @@ import ./book { Book }
 import ./chase { Promise, Stage }
 import ./clues { Unmatched, unmatched_receipts }
 import ./invoice { CustomerId, Invoice }
+import ./ledger { Ledger }
 import ./letter { sent_on }
 import ./amounts { Money }
 
@@ -24,13 +25,56 @@ pub data Card {
 
 // Broken promises come first, and then the largest debts.
 pub fn cards(books: Book, today: Date) -> List<Card> {
-  var debts = Map<CustomerId, List<Invoice>>()
-  for _, invoice in books.ledger.invoices {
-    if invoice.is_overdue(today) { debts.get_or_insert(invoice.customer, []).push(invoice) }
+  // A card is on hold, and locks a stage, just when the books would refuse the move for that.
+  claim every card in result { (card.unmatched > 0) == books.is_held(card.customer) }
+  claim every card in result { card.stage == books.stage(card.customer, today) }
+  claim every card in result {
+    every to: Stage {
+      card.is_barred_from(to) == books.is_barred(card.customer, to, today)
+    }
+  }
+
+  // Whoever is really overdue has a card, so a broken promise can't drop out of sight.
+  claim every _, it in books.ledger.invoices {
+    if it.dispute is none and it.paid < it.amount and it.due < today {
+      any card in result { card.customer == it.customer }
+    }
+  }
+
+  // It's their only one, and shows the sum that their letter would ask for.
+  claim result.all_distinct(card => card.customer)
+  claim every card in result {
+    card.overdue > 0 and card.overdue.units == books.ledger.overdue_cents(card.customer, today)
   }
 
   receipts = unmatched_receipts(books.ledger)
-  all = debts.map((customer, overdue) => Card {
+  debts = overdue_by_customer(books.ledger, today)
+  var all = List<Card>()
+  for customer, overdue in debts {
+    invariant every card in all { not _rest.has(card.customer) }
+    invariant every id, _ in debts {
+      _rest.has(id) or any card in all { card.customer == id }
+    }
+
+    all.push(card_for(books, customer, today, overdue, receipts))
+  }
+
+  all.sorted_by(card => (card.promise is not some(:broken(_, _)), -card.overdue.units))
+}
+
+fn card_for(
+  books: Book,
+  customer: CustomerId,
+  today: Date,
+  overdue: [Invoice],
+  receipts: [Unmatched],
+) -> Card {
+  proved require every it in receipts { it.receipt.unapplied > 0 }
+  claim result.customer == customer and result.stage == books.stage(customer, today)
+  claim result.overdue.units == overdue.sum(it => it.balance().units)
+  claim (result.unmatched > 0) == any it in receipts { it.may_be_from(customer) }
+
+  Card {
     customer,
     name: books.ledger.name_of(customer),
     stage: books.stage(customer, today),
@@ -40,9 +84,34 @@ pub fn cards(books: Book, today: Date) -> List<Card> {
     unmatched: receipts.filter(it => it.may_be_from(customer)).sum(it => it.receipt.unapplied),
     promise: standing(books, customer, today) else kept_promise(books, customer, overdue),
     letter_sent_on: sent_on(books, customer, today),
-  })
+  }
+}
 
-  all.sorted_by(card => (card.promise is not some(:broken(_, _)), -card.overdue.units))
+fn overdue_by_customer(ledger: Ledger, today: Date) -> Map<CustomerId, List<Invoice>> {
+  claim every _, it in ledger.invoices {
+    if it.is_overdue(today) { result.has(it.customer) }
+  }
+
+  claim every _, overdue in result { overdue.sum(it => it.balance().units) > 0 }
+  claim every customer: CustomerId {
+    (result.get(customer) else []).sum(it => it.balance().units)
+      == ledger.overdue_cents(customer, today)
+  }
+
+  var debts = Map<CustomerId, List<Invoice>>()
+  invoices = ledger.invoices.values()
+  for at, invoice in invoices {
+    invariant every customer: CustomerId {
+      (debts.get(customer) else []).sum(it => it.balance().units)
+        == invoices[..at]
+          .filter(it => it.customer == customer and it.dispute is none and it.due < today)
+          .sum(it => it.amount.units - it.paid.units)
+    }
+
+    if invoice.is_overdue(today) { debts.get_or_insert(invoice.customer, []).push(invoice) }
+  }
+
+  debts
 }
 
 fn standing(books: Book, customer: CustomerId, today: Date) -> Standing? {
