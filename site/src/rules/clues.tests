@@ -1,5 +1,6 @@
 import ./helpers { bill, payment, share, small_ledger }
-import ./amounts { Amount }
+import ./amounts { Amount, Money }
+import ./invoice { invoice_id }
 
 // The names of those whom a new receipt may be from.
 fn suspects(take books: Ledger, payer: Str, reference: Str, amount: Amount) -> List<Text> {
@@ -64,4 +65,87 @@ test "a reference doesn't run on into the payer's name" {
   expect suspects(books, "A Smith", "INV-201", 1) == ["Birch Café"]
   expect suspects(books, "J Smith", "INV-201-A", 1) == ["Cedar"]
   expect suspects(books, "TRANSFER INV-201", "", 1) == ["Birch Café"]
+}
+
+table Firm | title: Str    | on_statement: Str | lookalike: Str {
+  acme     | "Acme Tools"  | "ACME TOOLS LTD"  | "BACS ACME"
+  birch    | "Birch Café"  | "BIRCHCAFE"       | "BIRCHC"
+  limited  | "The Limited" | "THE LIMITED"     | "THE LIMITED INC"
+}
+
+// With sums this small, a receipt often fits an invoice or a run of them.
+type Cents = Int where 1 <= it <= 4
+type Few = Int where 0 <= it <= 3
+type Payer = named(Firm) | like(Firm) | regular | stranger
+
+// Whatever is paid on it came from the regular payer.
+data Debt { firm: Firm, days_late: Few, left: Few, paid: Few, is_disputed: Bool }
+  where left + paid > 0
+
+type Debts = List<Debt> where it.size <= 6
+
+fn owes_just(cents: Int, debts: [Debt]) -> Bool {
+  sums = debts.filter(it => it.left > 0).sorted_by(it => -it.days_late).map(it => Int(it.left))
+  sums.has(cents) or any count in 1..=sums.size { sums[..count].sum() == cents }
+}
+
+test "a fresh receipt holds just those whom README.md says that it does" (
+  debts: Debts,
+  payer: Payer,
+  quoted: Few?,
+  cents: Cents,
+) {
+  var books = Ledger()
+  for at, debt in debts {
+    number = "INV-10{at}"
+    books.add_invoice(
+      bill(number, debt.firm.title, -debt.days_late, Money.units(debt.left + debt.paid))
+    )
+    if debt.is_disputed { books.set_dispute(invoice_id(number), "Damaged") }
+    if Amount.of(Money.units(debt.paid)) is some(paid) {
+      id = books.add_receipt(payment("Parent Holdings", "", paid))
+      books.apply(id, share(number, paid))
+    }
+  }
+
+  expected = Firm.all.filter(firm => {
+    theirs = debts.filter(it => it.firm == firm)
+    is_quoted = quoted is some(at) and debts.get(at)?.firm == firm
+    fits = owes_just(cents, theirs) or owes_just(cents, theirs.filter(it => not it.is_disputed))
+    is_suggested = match payer {
+      :named(other) => if debts.any(it => it.firm == other) { other == firm } else { fits }
+      :like(other) => other == firm or fits
+      :regular => theirs.any(it => it.paid > 0) or fits
+      :stranger => fits
+    }
+
+    not theirs.is_empty() and (is_quoted or is_suggested)
+  })
+
+  name = match payer {
+    :named(firm) => firm.on_statement
+    :like(firm) => firm.lookalike
+    :regular => "PARENT HOLDINGS"
+    :stranger => "J Smith"
+  }
+
+  reference: Text = if quoted is some(at) { "for no. 10{at}, thanks" } else { "" }
+  expect suspects(books, name, reference, Money.units(cents)).sorted()
+    == expected.map(it => Text(it.title))
+}
+
+test "a run of the oldest invoices holds its customer, with or without a disputed one" {
+  var books = small_ledger()
+  books.set_dispute(invoice_id("INV-102"), "Damaged")
+  expect suspects(books, "", "", 350.50) == ["Acme Tools Ltd"]
+  expect suspects(books, "", "", 175.25) == ["Acme Tools Ltd"]
+  expect suspects(books, "", "", 325.75) == []
+}
+
+test "once a receipt pays an invoice, what's left of it doesn't hold others by its amount" {
+  var books = small_ledger()
+  id = books.add_receipt(payment("J Smith", "", 160))
+  books.apply(id, share("INV-101", 100))
+  left = unmatched_receipts(books)[0]
+  expect left.may_be_from(helpers.acme()) and not left.may_be_from(helpers.birch())
 }
