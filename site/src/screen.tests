@@ -1,5 +1,5 @@
-import test_tabs { css, open_tab, wait }
-import ./views/steps { card_of, move_card, names_in }
+import test_tabs { BrowserTab, css, open_tab, wait }
+import ./views/steps { card_of, demand, move_card, names_in }
 
 with test_tabs
 
@@ -56,4 +56,56 @@ test "two tabs keep each other's moves, and Undo can't erase them" {
   expect names_in(first, :final_notice)
     == ["Granite Peak Outfitters", "Northgate Cycles", "Juniper Dental"]
   expect first.is_disabled("Undo")
+}
+
+fn paste_receipt(tab: BrowserTab, line: Str) {
+  tab.click("Paste")
+  tab.click("These are receipts")
+  tab.click("Clear the sample first")  // This unticks it.
+  tab.paste("Rows", line)
+  tab.click("Add 1 receipt")
+}
+
+test "a receipt that another tab pastes refuses the promise that's being typed" {
+  (first, second) = (open_tab("/"), open_tab("/"))
+  move_card(first, "Juniper Dental", :promised)
+  paste_receipt(second, "2027-03-01, JUNIPER DENTAL, thanks, 0.01")
+  first.click("Record the promise")
+  expect first.is_visible("This customer may already have paid. Match their receipt first.")
+  first.click("Cancel")
+  expect names_in(first, :promised) == ["Tidewater Realty"]
+  expect card_of(first, "Juniper Dental")[2] == "On hold: may have paid $0.01"
+}
+
+test "a letter that's open follows another tab's dispute, and goes when it pastes a receipt" {
+  (first, second) = (open_tab("/"), open_tab("/"))
+  steps.open_account(first, "Granite Peak Outfitters")
+  steps.open_account(second, "Granite Peak Outfitters")
+  second.click("Dispute INV-2011")
+  second.click("Set it aside")
+  second.click("Close")
+  expect demand(first) == ["INV-2023", "Dec 25, 2026", "$945.50", "$945.50"]
+
+  paste_receipt(second, "2027-03-01, J Smith, INV-2023, 900.00")
+  expect first.texts(css(".stamp")) == ["On hold"] and demand(first) == []
+}
+
+test "a promise that's paid and matched shows as kept, on the card and in the history" {
+  tab = open_tab("/")
+  move_card(tab, "Northgate Cycles", :promised)
+  tab.type("Amount", "500")
+  tab.click("Record the promise")
+  tab.click("Close")
+  paste_receipt(tab, "2027-03-01, NORTHGATE CYCLES, INV-2050, 500.00")
+  steps.show(tab, :board)
+  expect names_in(tab, :promised) == ["Tidewater Realty", "Northgate Cycles"]
+
+  steps.open_account(tab, "Northgate Cycles")
+  tab.click("Accept")
+  expect tab.texts(css(".history p"))
+    == ["Paid the $500.00 promised", "Promised $500.00 by Mar 8, 2027"]
+  tab.click("Close")
+  expect names_in(tab, :promised) == ["Tidewater Realty"]
+  expect card_of(tab, "Northgate Cycles")
+    == ["$534.60", "6 days late · 1 invoice", "Paid the $500.00 promised"]
 }
