@@ -70,6 +70,15 @@ pub type Ledger {
   claim every method except [apply, close_receipt, unmatch, remove_receipt] {
     every id, was in old @receipts { @receipts.get(id) == was }
   }
+  // No hold is lifted on the side, by closing a receipt or by forgetting whom it has paid for.
+  claim every method except [close_receipt] {
+    every id, now in @receipts { now.closing is none or (old @receipts).get(id) == now }
+  }
+  claim every method {
+    every id, was in old @receipts {
+      if @receipts.get(id) is some(now) { was.customers.all(it => now.customers.has(it)) }
+    }
+  }
   // A chase remembers receipts by their ids, so none is used again.
   claim every method {
     @next_receipt >= old @next_receipt
