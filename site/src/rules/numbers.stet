@@ -84,12 +84,12 @@ pub fn Numbers.find_quoted(self, ledger: Ledger, text: Str, edit quoted: List<In
   parts = tokens(text)
   var start = 0
   while start < parts.size {
-    invariant 0 <= start <= parts.size
-    invariant every it in old quoted { quoted.has(it) }
     invariant has_all_before(start, ledger, parts, quoted)
 
     end = @end_of_number(parts, start)
     add_missing(edit quoted, @invoices.get(parts[start..end]) else [])
+
+    // Every other run that starts in what's passed over is overlapped by this one.
     prove every from in start..end {
       every to in from + 1..=parts.size {
         if from > start or to < end { is_overlapped(ledger, parts, from, to) }
