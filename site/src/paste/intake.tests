@@ -78,6 +78,7 @@ test "a statement that overlaps the last one adds only what's new" {
     ("1/2/27,Oak,A1,10", "2027-02-01|Oak|A1|10.00", "skipped: Already in the books")
   expect paste(edit books, :receipts, [line, line]) == [added, added]
   expect paste(edit books, :receipts, [line, line, line]) == [skipped, skipped, added]
+  expect books.receipts.size == 3
 }
 
 const with_status = "Invoice,Customer,Due date,Amount,Status"
