@@ -149,3 +149,17 @@ test "once a receipt pays an invoice, what's left of it doesn't hold others by i
   left = unmatched_receipts(books)[0]
   expect left.may_be_from(helpers.acme()) and not left.may_be_from(helpers.birch())
 }
+
+test "a name holds its customer when a bank has joined or split its filler words" {
+  (name, payer) = each(
+    ("ABC L.L.C.", "ABC LLC"),
+    ("The Co-op", "COOP"),
+    ("Sun Co", "SUNCO"),
+    ("ABC Ltd", "ABCLTD"),
+    ("XYZ Corporation", "XYZ CORP"),
+    ("Zap™ Incorporated", "ZAP"),
+  )
+  var books = small_ledger()
+  books.add_invoice(bill("X-9", name, -3, 7))
+  expect suspects(books, payer, "", 1) == [name]
+}
