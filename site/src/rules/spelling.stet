@@ -3,9 +3,12 @@ import text_search
 
 // Words that say nothing about which business is meant.
 const filler: List<Text> = [
-  "the", "and", "co", "company", "corp", "gmbh", "inc", "limited", "llc", "llp", "ltd", "plc",
-  "pty",
+  "the", "and", "co", "company", "corp", "corporation", "gmbh", "inc", "incorporated", "limited",
+  "llc", "llp", "ltd", "plc", "pty",
 ]
+
+// Each filler word doubles a name's spellings, so any after the sixth is always left out.
+const most_spellings = 64
 
 // Shorter numbers and beginnings of names turn up too often by chance.
 const shortest_bare_number = 3
@@ -25,7 +28,9 @@ fn kind_of(character: Char) -> Kind {
 // Splits text into its runs of letters and of digits, without case, accents or leading zeros.
 pub fn tokens(text: Str) -> List<Text> {
   var runs = List<Text>(), previous = Kind.gap
-  for character in text_search.fold(text).chars {
+
+  // Folding would turn the sign into the letters "tm".
+  for character in text_search.fold(text.replace("™", " ")).chars {
     kind = kind_of(character)
     if kind != :gap {
       if kind != previous { runs.push("") }
@@ -55,17 +60,53 @@ pub fn ways_to_quote(number: Str) -> List<List<Text>> {
   if is_enough_alone and parts.size > 1 { [parts, [last]] } else { [parts] }
 }
 
-pub type Name { words: List<Text>, joined: Text }
+pub type Name {
+  // The words that aren't filler, apart and then run together.
+  words: List<Text>,
+  joined: Text,
+  // Its letters, with each filler word either kept or left out, since "Co-op" may be "COOP".
+  spellings: List<Text>,
+}
 
 // A name that's all filler, such as "The Limited", has nothing else to be known by.
 pub fn Name.new(text: Str) -> Name {
-  all = tokens(text)
-  telling = all.filter(word => not filler.has(word))
-  words = if telling.is_empty() { all } else { telling }
-  Name { joined: words.join(""), words }
+  all = words_of(text)
+  keeps_all = all.all(word => filler.has(word))
+  var words = List<Text>(), spellings: List<Text> = [""]
+  for word in all {
+    longer = spellings.map(it => it + word)
+    if keeps_all or not filler.has(word) {
+      words.push(word)
+      spellings = longer
+    } else if spellings.size < most_spellings {
+      spellings.append(longer)
+    }
+  }
+
+  Name { joined: words.join(""), words, spellings }
 }
 
-pub fn Name.is_same(self, other: Name) -> Bool { @joined != "" and @joined == other.joined }
+// The text's tokens, but with initials such as "L.L.C." as the filler word that they spell.
+fn words_of(text: Str) -> List<Text> {
+  var words = List<Text>()
+  for token in tokens(text) {
+    words.push(token)
+    for count in 3..=min(4, words.size) {
+      initials = words[words.size - count..].join("")
+      if initials.size == count and filler.has(initials) {
+        words.truncate(words.size - count)
+        words.push(initials)
+        break
+      }
+    }
+  }
+
+  words
+}
+
+pub fn Name.is_same(self, other: Name) -> Bool {
+  @joined != "" and @spellings.any(it => other.spellings.has(it))
+}
 
 // Whether a bank's text has this name in it, or its first word, or is the name cut short.
 pub fn Name.shows_in(self, text: Name) -> Bool {
@@ -80,6 +121,7 @@ expect ways_to_quote("INV-1042") == [["inv", "1042"], ["1042"]]
 expect ways_to_quote("A-07") == [["a", "7"]]
 expect ways_to_quote("--") == []
 expect Name("The Birch Café Ltd.").is_same(Name("BIRCHCAFE"))
+expect Name("A.B.C., L.L.C.").is_same(Name("ABC"))
 expect not Name("The Company").is_same(Name(""))
 expect Name("Acme Tools").shows_in(Name("BACS ACME 0042"))
 expect Name("Northwind Traders").shows_in(Name("NORTHW"))
