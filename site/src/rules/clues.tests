@@ -163,3 +163,11 @@ test "a name holds its customer when a bank has joined or split its filler words
   books.add_invoice(bill("X-9", name, -3, 7))
   expect suspects(books, payer, "", 1) == [name]
 }
+
+test "a number is still quoted when a bank has dropped its punctuation" {
+  (number, reference) =
+    each(("INV-2027-001", "INV2027001"), ("INV-2027-001", "2027001"), ("AB-C-12", "ABC12"))
+  var books = small_ledger()
+  books.add_invoice(bill(number, "Cedar", -3, 7))
+  expect suspects(books, "J Smith", reference, 1) == ["Cedar"]
+}
