@@ -45,3 +45,16 @@ test "filler words neither tell two names apart, nor make them the same" (
   (name, payer) = (written(ours.0, ours.1, ours.2), written(theirs.0, theirs.1, theirs.2))
   expect Name(name).is_same(Name(payer)) == (ours.1 == theirs.1)
 }
+
+table Part | written: Str {
+  prefix   | "INV"
+  series   | "B"
+  year     | "2027"
+  padded   | "001"
+  short    | "15"
+}
+
+test "a number is quoted whatever stands for its hyphens" (first: Part, rest: [Part], gap: Gap) {
+  parts = ([first] + rest).map(it => it.written)
+  expect ways_to_quote(parts.join("-")).has(tokens(parts.join(gap.mark)))
+}
