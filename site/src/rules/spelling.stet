@@ -27,6 +27,13 @@ fn kind_of(character: Char) -> Kind {
 
 // Splits text into its runs of letters and of digits, without case, accents or leading zeros.
 pub fn tokens(text: Str) -> List<Text> {
+  runs_of(text).map(run => if run.parse_digits(10) is some(number) { "{number}" } else { run })
+}
+
+// Many banks allow no punctuation in a reference.
+fn without_gaps(text: Str) -> Text { runs_of(text).join("") }
+
+fn runs_of(text: Str) -> List<Text> {
   var runs = List<Text>(), previous = Kind.gap
 
   // Folding would turn the sign into the letters "tm".
@@ -40,12 +47,16 @@ pub fn tokens(text: Str) -> List<Text> {
     previous = kind
   }
 
-  runs.map(run => if run.parse_digits(10) is some(number) { "{number}" } else { run })
+  runs
 }
 
-// Whether these tokens are all of an invoice's number, or the three or more digits that end it.
+// Whether these tokens quote an invoice's number, with its punctuation or without.
 pub spec fn spells(run: [Text], number: Str) -> Bool {
-  whole = tokens(number)
+  is_all_or_end(run, tokens(number)) or is_all_or_end(run, tokens(without_gaps(number)))
+}
+
+// Whether a run is all of a number, or the three or more digits that end it.
+spec fn is_all_or_end(run: [Text], whole: [Text]) -> Bool {
   (run.size > 0 and run == whole)
     or (run.size == 1 and whole.last() == run[0] and run[0].size >= 3 and run[0][0].is_digit())
 }
@@ -54,7 +65,11 @@ pub spec fn spells(run: [Text], number: Str) -> Bool {
 pub fn ways_to_quote(number: Str) -> List<List<Text>> {
   claim every run: List<Text> { result.has(run) == spells(run, number) }
 
-  parts = tokens(number)
+  (parts, closed_up) = (tokens(number), tokens(without_gaps(number)))
+  if parts == closed_up { all_and_end(parts) } else { all_and_end(parts) + all_and_end(closed_up) }
+}
+
+fn all_and_end(parts: [Text]) -> List<List<Text>> {
   last = parts.last() else return []
   is_enough_alone = last.size >= shortest_bare_number and last[0].is_digit()
   if is_enough_alone and parts.size > 1 { [parts, [last]] } else { [parts] }
