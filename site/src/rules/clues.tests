@@ -171,3 +171,10 @@ test "a number is still quoted when a bank has dropped its punctuation" {
   books.add_invoice(bill(number, "Cedar", -3, 7))
   expect suspects(books, "J Smith", reference, 1) == ["Cedar"]
 }
+
+test "a year that ends every invoice's number doesn't make finding the clues slow" {
+  var books = Ledger()
+  for n in 0..20_000 { books.add_invoice(bill("{n}/2026", "Cedar", -3, 7)) }
+  for _ in 0..20 { books.add_receipt(payment("Cedar", "December 2026", 7)) }
+  expect unmatched_receipts(books).all(it => it.clues.quoted.size == 20_000)
+}
