@@ -131,11 +131,12 @@ fn Index.clues(self, ledger: Ledger, receipt: Receipt) -> Clues {
 
   payment = receipt.payment
   (payer, reference) = (Name(payment.payer), Name(payment.reference))
-  var clues = Clues { quoted: [], same_name: [], like_name: [], same_amount: [] }
 
   // These are read apart, or "INV-201" from "A Smith" could be taken for "INV-201-A".
-  @numbers.find_quoted(ledger, payment.reference, edit clues.quoted)
-  @numbers.find_quoted(ledger, payment.payer, edit clues.quoted)
+  var quoted = Set<Invoice>()
+  @numbers.find_quoted(ledger, payment.reference, edit quoted)
+  @numbers.find_quoted(ledger, payment.payer, edit quoted)
+  var clues = Clues { quoted: quoted.into_list(), same_name: [], like_name: [], same_amount: [] }
 
   payer_id = customer_id(payment.payer)
   paid_before = @by_earlier_payer.get(tokens(payment.payer)) else Set()

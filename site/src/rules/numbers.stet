@@ -74,7 +74,7 @@ fn Numbers.add(edit self, invoice: Invoice) {
 
 // Reads the longest number at each place, so that "INV-101" doesn't also quote "CN-101". The ledger
 // is only here for the claims.
-pub fn Numbers.find_quoted(self, ledger: Ledger, text: Str, edit quoted: List<Invoice>) {
+pub fn Numbers.find_quoted(self, ledger: Ledger, text: Str, edit quoted: Set<Invoice>) {
   proved require @is_of(ledger)
   claim every it in old quoted { quoted.has(it) }
   claim every _, it in ledger.invoices {
@@ -87,7 +87,7 @@ pub fn Numbers.find_quoted(self, ledger: Ledger, text: Str, edit quoted: List<In
     invariant has_all_before(start, ledger, parts, quoted)
 
     end = @end_of_number(parts, start)
-    add_missing(edit quoted, @invoices.get(parts[start..end]) else [])
+    quoted.extend(@invoices.get(parts[start..end]) else [])
 
     // Every other run that starts in what's passed over is overlapped by this one.
     prove every from in start..end {
@@ -100,7 +100,7 @@ pub fn Numbers.find_quoted(self, ledger: Ledger, text: Str, edit quoted: List<In
   }
 }
 
-spec fn has_all_before(limit: Int, ledger: Ledger, parts: [Text], quoted: [Invoice]) -> Bool {
+spec fn has_all_before(limit: Int, ledger: Ledger, parts: [Text], quoted: Set<Invoice>) -> Bool {
   every start in 0..limit {
     every end in start + 1..=parts.size {
       is_overlapped(ledger, parts, start, end) or every _, it in ledger.invoices {
@@ -120,13 +120,4 @@ fn Numbers.end_of_number(self, parts: [Text], start: Int) -> Int {
   var end = min(start + @longest, parts.size)
   while end > start + 1 and not @invoices.has(parts[start..end]) { end -= 1 }
   end
-}
-
-fn add_missing(edit quoted: List<Invoice>, more: [Invoice]) {
-  claim every it in old quoted { quoted.has(it) }
-  claim every it in more { quoted.has(it) }
-
-  for invoice in more {
-    if not quoted.has(invoice) { quoted.push(invoice) }
-  }
 }

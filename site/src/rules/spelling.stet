@@ -52,6 +52,7 @@ fn runs_of(text: Str) -> List<Text> {
 
 // Whether these tokens quote an invoice's number, with its punctuation or without.
 pub spec fn spells(run: [Text], number: Str) -> Bool {
+  opaque
   is_all_or_end(run, tokens(number)) or is_all_or_end(run, tokens(without_gaps(number)))
 }
 
