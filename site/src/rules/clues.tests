@@ -1,3 +1,4 @@
+import json
 import ./helpers { bill, payment, share, small_ledger }
 import ./amounts { Amount, Money }
 import ./invoice { invoice_id }
@@ -177,4 +178,19 @@ test "a year that ends every invoice's number doesn't make finding the clues slo
   for n in 0..20_000 { books.add_invoice(bill("{n}/2026", "Cedar", -3, 7)) }
   for _ in 0..20 { books.add_receipt(payment("Cedar", "December 2026", 7)) }
   expect unmatched_receipts(books).all(it => it.clues.quoted.size == 20_000)
+}
+
+test "a name that was entered by mistake, and deleted, doesn't take another customer's receipt" {
+  var books = small_ledger()
+  books.add_invoice(bill("X-9", "Birch", -3, 7))
+  books.remove_invoice(invoice_id("X-9"))
+  expect suspects(books, "BIRCH", "", 60) == ["Birch Café"]
+}
+
+test "a customer is held by name, even if a backup has lost their entry" {
+  entry = `,"birch café":{"name":"Birch Café","email":""}`
+  var books = json.decode<Ledger>(json.encode(small_ledger()).replace(entry, ""))
+  expect books.customers.size == 1
+  books.add_receipt(payment("BIRCH CAFE", "", 1))
+  expect unmatched_receipts(books)[0].may_be_from(helpers.birch())
 }

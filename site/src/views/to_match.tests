@@ -65,3 +65,22 @@ test "an overpayment's remainder is shown, and then proposed for the next invoic
   expect tab.texts(css(".slip p"))[..2] == ["$64.40", "left of $2,184.40"]
   expect tab.texts(css(".proposal li")) == ["INV-2044 leaving $465.60 $64.40"] and demand(tab) == []
 }
+
+test "a letter warns of a receipt whose only customer has no invoices left" {
+  tab = open_tab("/")
+  open_account(tab, "Fieldstone Nursery")
+  tab.click("Accept")
+  tab.click("Close")
+  show(tab, :receipts)
+  tab.click("More for the receipt from D WHITCOMBE")
+  tab.click("Unmatch")
+
+  show(tab, :board)
+  open_account(tab, "Fieldstone Nursery")
+  tab.click("Edit INV-2049")
+  tab.click("Delete this invoice")
+  tab.click("Close")
+  open_account(tab, "Juniper Dental")
+  expect tab.texts(css(".stray"))
+    == ["$729.12 has come in from someone unknown. Check that it isn't theirs."]
+}
