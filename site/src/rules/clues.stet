@@ -31,8 +31,8 @@ pub fn Unmatched.may_be_from(self, customer: CustomerId) -> Bool {
 // Whether the payer is this customer, as the books key a name or as a bank may spell it.
 pub spec fn has_name_of(ledger: Ledger, receipt: Receipt, customer: CustomerId) -> Bool {
   payer = receipt.payment.payer
-  ledger.customers.get(customer) is some(known)
-    and (customer_id(payer) == customer or Name(known.name).is_same(Name(payer)))
+  ledger.is_invoiced(customer)
+    and (customer_id(payer) == customer or Name(ledger.name_of(customer)).is_same(Name(payer)))
 }
 
 // Some banks put the reference in with the payer's name.
@@ -53,9 +53,10 @@ pub fn unmatched_receipts(ledger: Ledger) -> List<Unmatched> {
     ledger.receipts.get(found.id) == found.receipt and found.receipt.is_unmatched()
   }
 
+  // An exact name silences the weaker clues, so one too many does as much harm as one too few.
   claim every found in result {
-    every id, _ in ledger.customers {
-      if has_name_of(ledger, found.receipt, id) { found.clues.same_name.has(id) }
+    every id: CustomerId {
+      found.clues.same_name.has(id) == has_name_of(ledger, found.receipt, id)
     }
   }
 

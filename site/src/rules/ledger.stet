@@ -105,6 +105,11 @@ pub fn Ledger.name_of(self, customer: CustomerId) -> Text {
   @customers.get(customer)?.name else Text(customer)
 }
 
+// A name and an address stay in the books when their last invoice is deleted.
+pub spec fn Ledger.is_invoiced(self, customer: CustomerId) -> Bool {
+  any _, it in @invoices { it.customer == customer }
+}
+
 // A customer's unpaid invoices, disputed or not, with the oldest first.
 pub fn Ledger.open_invoices(self, customer: CustomerId) -> List<Invoice> {
   var found = List<Invoice>()
