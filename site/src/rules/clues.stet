@@ -82,15 +82,32 @@ type Index {
   numbers: Numbers,
   by_cents: Map<Int, Set<CustomerId>> = Map(),
   by_earlier_payer: Map<List<Text>, Set<CustomerId>> = Map(),
-  names: List<(CustomerId, Name)> = [],
+  names: Map<CustomerId, Name> = Map(),
+}
+
+spec fn Index.has_names_of(self, ledger: Ledger) -> Bool {
+  every id: CustomerId {
+    if ledger.is_invoiced(id) {
+      @names.get(id) == Name(ledger.name_of(id))
+    } else {
+      not @names.has(id)
+    }
+  }
 }
 
 fn Index.new(ledger: Ledger) -> Index {
   claim result.numbers.is_of(ledger)
-  claim every id, customer in ledger.customers { result.names.has((id, Name(customer.name))) }
+  claim result.has_names_of(ledger)
 
   var index = Index { numbers: Numbers(ledger) }
-  for id, customer in ledger.customers { index.names.push((id, Name(customer.name))) }
+  invoiced = ledger.invoiced_customers()
+  for at, id in invoiced {
+    invariant every it: CustomerId { index.names.has(it) == invoiced[..at].has(it) }
+    invariant every it, name in index.names { name == Name(ledger.name_of(it)) }
+
+    index.names[id] = Name(ledger.name_of(id))
+  }
+
   for _, receipt in ledger.receipts { index.add_payer(ledger, receipt) }
 
   open = ledger.invoices.values().filter(it => it.is_open()).sorted_by(it => it.due.day_number())
@@ -118,17 +135,12 @@ fn Index.add_amounts(edit self, oldest_first: [Invoice]) {
 }
 
 fn Index.clues(self, ledger: Ledger, receipt: Receipt) -> Clues {
-  proved require @numbers.is_of(ledger)
+  proved require @numbers.is_of(ledger) and @has_names_of(ledger)
   claim every _, it in ledger.invoices {
     if has_number_of(ledger, receipt, it) { result.quoted.has(it) }
   }
 
-  claim every entry in @names {
-    if entry.0 == customer_id(receipt.payment.payer)
-        or entry.1.is_same(Name(receipt.payment.payer)) {
-      result.same_name.has(entry.0)
-    }
-  }
+  claim every id: CustomerId { result.same_name.has(id) == has_name_of(ledger, receipt, id) }
 
   payment = receipt.payment
   (payer, reference) = (Name(payment.payer), Name(payment.reference))
@@ -142,7 +154,7 @@ fn Index.clues(self, ledger: Ledger, receipt: Receipt) -> Clues {
   payer_id = customer_id(payment.payer)
   paid_before = @by_earlier_payer.get(tokens(payment.payer)) else Set()
   owing = @by_cents.get(receipt.unapplied.units) else Set()
-  for (id, name) in @names {
+  for id, name in @names {
     if id == payer_id or name.is_same(payer) { clues.same_name.push(id) }
     if name.shows_in(payer) or name.shows_in(reference) or paid_before.has(id) {
       clues.like_name.push(id)

@@ -54,7 +54,7 @@ pub type Ledger {
         and (now.due, now.amount) == (was.due, was.amount)
     }
   }
-  // Whoever is invoiced stays among the customers, whose names a receipt is compared with.
+  // Whoever is invoiced keeps the name that a receipt is compared with.
   claim every method {
     every id, was in old @customers { @customers.get(id)?.name == was.name }
   }
@@ -108,6 +108,12 @@ pub fn Ledger.name_of(self, customer: CustomerId) -> Text {
 // A name and an address stay in the books when their last invoice is deleted.
 pub spec fn Ledger.is_invoiced(self, customer: CustomerId) -> Bool {
   any _, it in @invoices { it.customer == customer }
+}
+
+pub fn Ledger.invoiced_customers(self) -> List<CustomerId> {
+  claim every customer: CustomerId { result.has(customer) == @is_invoiced(customer) }
+
+  Set.of(@invoices.map((_, it) => it.customer)).into_list()
 }
 
 // A customer's unpaid invoices, disputed or not, with the oldest first.

@@ -40,8 +40,8 @@ pub view LetterPane(customer: CustomerId) {
 
 // A receipt that points to nobody holds nobody, but it could still be anyone's.
 view StrayWarning() {
-  customers = desk.books.ledger.customers
-  strays = desk.waiting.filter(it => not customers.any((id, _) => it.unmatched.may_be_from(id)))
+  customers = desk.books.ledger.invoiced_customers()
+  strays = desk.waiting.filter(it => not customers.any(id => it.unmatched.may_be_from(id)))
   sum = strays.sum(it => it.unmatched.receipt.unapplied)
 
   if sum > 0 {

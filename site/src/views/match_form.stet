@@ -80,7 +80,8 @@ pub view MatchForm(waiting: Waiting) {
 }
 
 view CustomerField(name: Str, on.choose: Text) {
-  live names = desk.books.ledger.customers.map((_, it) => it.name).sorted()
+  live names =
+    desk.books.ledger.invoiced_customers().map(it => desk.books.ledger.name_of(it)).sorted()
   live fitting = @names.filter(it => text_search.contains(it, name))
 
   <label>
