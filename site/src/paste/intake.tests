@@ -259,3 +259,7 @@ test "the best status heading gives the same books as Status, and the rest are n
   expect pasted.unread_statuses(:invoices, pasted.guess_columns(:invoices))
     == headings[..best] + headings[best + 1..]
 }
+
+test "a first line with a date isn't taken for the header, whichever way round the date is" {
+  expect read_sheet("{each("27/2/2027", "2/27/2027")},ACME,INV-1,100.00 CR").header is none
+}

@@ -339,3 +339,20 @@ test "a warning that quotes a long heading fits a phone" {
   paste_under(tab, "customer_account_delivery_and_approval_status_code")
   expect warnings(tab).size == 1 and not tab.overflows_horizontally(css("dialog"))
 }
+
+test "the status is read under a title, or beside a heading that's a number" {
+  set_time_limit(120s)
+  tab = open_empty_books()
+  top = each(
+    "Open invoices\nInvoice,Customer,Due date,Amount,Status",
+    "Invoice,Customer,Due date,Amount,Status,30",
+  )
+  paste(tab, :invoices, [
+    top,
+    "B-1,Ash,2027-01-20,10,Disputed",
+    "B-2,Ash,2027-01-20,20,Paid",
+    "B-3,Ash,2027-01-20,40,Unpaid",
+  ])
+  tab.click(css("dialog .primary"))
+  expect card_of(tab, "Ash") == ["$40.00", "40 days late · 1 invoice"]
+}
