@@ -1,7 +1,7 @@
 // Splits pasted text into cells, and guesses what each column holds.
 import csv
 import ../rules/spelling { tokens }
-import ./cells { read_date, read_money }
+import ./cells { DateOrder, read_date, read_money }
 
 // The headings that each field goes by, with the best first. What's left to pay comes before an
 // invoice's total, so that an export's paid invoices aren't chased.
@@ -17,6 +17,9 @@ pub table Field | label: Str  | is_required: Bool | headings: Str {
   reference     | "Reference" | false             | "reference ref memo details narrative description"
   received      | "Amount"    | true              | "paidin moneyin credit creditamount deposit amount"
 }
+
+const known_headings: List<Text> =
+  Field.all.flat_map(field => field.headings.words().list().map(it => Text(it)))
 
 pub type Kind = invoices | receipts
 
@@ -45,14 +48,32 @@ pub fn read_sheet(text: Str) -> Sheet {
     }
   }
 
-  has_header = rows.first() is some(first) and is_header(first.cells)
-  header: List<Text>? = if has_header { rows.remove(0).cells } else { none }
+  header: List<Text>? = if find_header(rows) is some(at) { rows.remove(at).cells } else { none }
   Sheet { header, rows, is_split_at_commas: separator == ',' }
 }
 
-fn is_header(cells: [Text]) -> Bool {
-  cells.size > 1 and cells.all(it => read_money(it) is none and read_date(it, :day_first) is none)
+// A report may have titles above its header, and a heading such as "30". If its headings aren't
+// known, the header is the fullest line of words above the first entry.
+fn find_header(rows: [Row]) -> Int? {
+  known = rows.find_where(it => it.cells.count(is_known_heading) >= 3 and not it.is_entry())
+  if known is not none { return known }
+
+  top = rows[..rows.find_where(it => it.is_entry()) else rows.size]
+  fullest = try top
+    .filter(row => row.cells.size > 1 and not row.cells.any(it => is_number(it) or is_date(it)))
+    .min_by(row => (-row.cells.count(it => not it.is_blank()), row.line))
+  top.find(fullest)
 }
+
+fn Row.is_entry(self) -> Bool { @cells.any(is_number) and @cells.any(is_date) }
+fn is_number(cell: Str) -> Bool { read_money(cell) is not none }
+
+fn is_date(cell: Str) -> Bool {
+  DateOrder.all.any(order => read_date(cell, order) is not none)
+}
+
+fn is_known_heading(cell: Str) -> Bool { known_headings.has(plain_heading(cell)) }
+fn plain_heading(cell: Str) -> Text { tokens(cell.cut('(').0).join("") }
 
 pub fn Sheet.column_names(self) -> List<Text> {
   width = @header?.size else @rows.map(it => it.cells.size).max() else 0
@@ -73,7 +94,7 @@ pub fn Sheet.guess_columns(self, kind: Kind) -> Columns {
     return columns
   }
 
-  names = header.map(it => tokens(it.cut('(').0).join(""))
+  names = header.map(plain_heading)
   for field in kind.fields() {
     found =
       field.headings.words().list().filter_map(heading => names.find_where(it => it == heading))
