@@ -263,3 +263,18 @@ test "the best status heading gives the same books as Status, and the rest are n
 test "a first line with a date isn't taken for the header, whichever way round the date is" {
   expect read_sheet("{each("27/2/2027", "2/27/2027")},ACME,INV-1,100.00 CR").header is none
 }
+
+test "an invoice's own date isn't taken for its due date, or its total for its balance" {
+  var books = Ledger()
+  expect paste(edit books, :invoices, [
+    "Invoice,Customer,Date,Payment due,Amount,Amount outstanding",
+    "A1,Ash,2027-02-20,2027-03-22,100,40",
+    "A2,Ash,2026-12-20,2027-01-20,100,0",
+  ]) == ["A1|Ash|2027-03-22|40.00|", "skipped: Nothing to pay"]
+}
+
+test "a bank statement that's pasted as invoices doesn't turn payments into debts" {
+  var books = Ledger()
+  expect paste(edit books, :invoices, ["Date,Name,Reference,Amount", "2027-02-01,Oak,Thanks,100"])
+    == ["problem: The due date is missing"]
+}
