@@ -35,3 +35,37 @@ test "with no header, no line is taken for one" {
   odd = each("2027-02-02,Customer,Invoice,100,Credit", "Pending,Oak,see note,n/a")
   expect read_sheet("2027-02-01,Oak,A1,10\n{odd}").header is none
 }
+
+const other_dates: List<Text> = ["Date", "Invoice date", "Issued", "Date paid"]
+
+const due_dates: List<Text> = [
+  "Due", "Due date", "Date due", "Due on", "Due by", "Payment due", "Payment due date",
+  "Invoice due date", "Pay by",
+]
+
+const totals: List<Text> = ["Amount", "Total"]
+
+const balances: List<Text> = [
+  "Amount due", "Balance", "Balance due", "Open balance", "Outstanding", "Amount outstanding",
+  "Outstanding amount", "Outstanding balance", "Balance outstanding", "Remaining",
+  "Amount remaining", "Remaining amount", "Remaining balance", "Balance remaining", "Amount owed",
+  "Amount owing", "Due amount", "Total due",
+]
+
+// Which of two headings is read for a field, with each of them first in turn.
+fn guessed(field: Field, one: Text, other: Text) -> Text? {
+  pair = each([one, other], [other, one])
+  pasted = read_sheet("Invoice,Customer,{pair.join(",")}")
+  pasted.column_names()[try pasted.guess_columns(:invoices).get(field)]
+}
+
+test "the due date comes from a column that says so, or from none" {
+  other = other_dates[each(0..other_dates.size)]
+  due = due_dates.get(each(0..=due_dates.size))
+  expect guessed(:due, other, due else "Deadline") == due
+}
+
+test "a balance is taken before a total" {
+  balance = balances[each(0..balances.size)]
+  expect guessed(:owed, totals[each(0..totals.size)], balance) == balance
+}
