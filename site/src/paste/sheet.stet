@@ -3,13 +3,25 @@ import csv
 import ../rules/spelling { tokens }
 import ./cells { DateOrder, read_date, read_money }
 
-// The headings that each field goes by, with the best first. What's left to pay comes before an
-// invoice's total, so that an export's paid invoices aren't chased.
+// A plain "Date" isn't among these, since it's usually the day that the invoice was issued.
+const due_headings = """
+  duedate datedue dueon due dueby paymentduedate invoiceduedate paymentdue payby
+  """
+
+// What's left to pay comes before a total, so that an export's paid invoices aren't chased.
+const owed_headings = """
+  amountdue invoiceamountdue balancedue openbalance balance outstanding
+  amountoutstanding outstandingamount outstandingbalance balanceoutstanding
+  remaining amountremaining remainingamount remainingbalance balanceremaining
+  amountowed amountowing dueamount totaldue amount total
+  """
+
+// The headings that each field goes by, with the best first.
 pub table Field | label: Str  | is_required: Bool | headings: Str {
   number        | "Invoice"   | true              | "invoicenumber invoiceno invoice number num no reference ref"
   customer      | "Customer"  | true              | "customer customername client contactname contact company name"
-  due           | "Due date"  | true              | "duedate datedue dueon due date"
-  owed          | "Amount"    | true              | "amountdue invoiceamountdue balancedue openbalance balance outstanding amount total"
+  due           | "Due date"  | true              | due_headings
+  owed          | "Amount"    | true              | owed_headings
   email         | "Email"     | false             | "email emailaddress"
   status        | "Status"    | false             | "status paymentstatus invoicestatus"
   date          | "Date"      | true              | "date transactiondate paymentdate postingdate valuedate received"
