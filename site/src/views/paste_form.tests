@@ -356,3 +356,12 @@ test "the status is read under a title, or beside a heading that's a number" {
   tab.click(css("dialog .primary"))
   expect card_of(tab, "Ash") == ["$40.00", "40 days late · 1 invoice"]
 }
+
+test "an invoice that's both open and paid in one list is flagged, and keeps the form open" {
+  tab = open_empty_books()
+  (first, second) = each(("Open", "Paid"), ("Paid", "Open"))
+  paste_with_status(tab, ["A1,Ash,2027-01-20,10,{first}", "A1,Ash,2027-01-20,10,{second}"])
+  expect tab.texts(css("dialog td .danger")) == ["Settled here, but another line would add it"]
+  tab.click("Add 1 invoice")
+  expect tab.is_visible("Settled here, but open in the books. Match its receipt, or delete it")
+}
