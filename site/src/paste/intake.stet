@@ -30,6 +30,15 @@ pub fn Reading.outcomes(self, kind: Kind, ledger: Ledger) -> List<Outcome> {
     }
   }
 
+  // When a line adds an invoice, no other line about that invoice is passed over in silence.
+  claim every at, row in @sheet.rows {
+    every other in result {
+      if other is :invoice(bill) and invoice_id(bill.number) == invoice_id(@cell(row, :number)) {
+        result[at] is not :skipped(_)
+      }
+    }
+  }
+
   var seen = Seen(ledger), all = List<Outcome>()
   for row in @sheet.rows {
     outcome = @read_row(row, kind, ledger) catch e { Outcome.problem(e.why) }
