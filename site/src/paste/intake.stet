@@ -49,7 +49,32 @@ pub fn Reading.outcomes(self, kind: Kind, ledger: Ledger) -> List<Outcome> {
     })
   }
 
-  all
+  flag_contradictions(all, @sheet.rows.map(row => invoice_id(@cell(row, :number))))
+}
+
+// Flags the skipped lines whose invoice another line adds. `ids` has each line's invoice.
+fn flag_contradictions(outcomes: [Outcome], ids: [InvoiceId]) -> List<Outcome> {
+  require ids.size == outcomes.size
+  claim result.size == outcomes.size
+  claim every at, it in result {
+    it == outcomes[at] or (outcomes[at] is :skipped(_) and it is :problem(_))
+  }
+
+  claim every at, it in result {
+    every other in outcomes {
+      if other is :invoice(bill) and invoice_id(bill.number) == ids[at] { it is not :skipped(_) }
+    }
+  }
+
+  var added = Set<InvoiceId>()
+  for outcome in outcomes {
+    if outcome is :invoice(bill) { added.add(invoice_id(bill.number)) }
+  }
+
+  List.filled_by(outcomes.size, at => match outcomes[at] {
+    :skipped(_) if added.has(ids[at]) => :problem("Settled here, but another line would add it")
+    else => outcomes[at]
+  })
 }
 
 pub fn add_all(edit ledger: Ledger, outcomes: [Outcome]) {
