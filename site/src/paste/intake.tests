@@ -278,3 +278,24 @@ test "a bank statement that's pasted as invoices doesn't turn payments into debt
   expect paste(edit books, :invoices, ["Date,Name,Reference,Amount", "2027-02-01,Oak,Thanks,100"])
     == ["problem: The due date is missing"]
 }
+
+const split_cell = "problem: A cell seems to be split in two. Put it in quotes"
+
+test "an amount that a comma has split is refused, even if the line's last cell is empty" {
+  var books = Ledger()
+  text = each(
+    "Date,Payer,Amount,Reference\n2027-02-01,Oak,1,250.00,",
+    "Date,Payer,Amount,Reference\n2027-02-01,Oak,1,250.00",
+    "Date,Payer,Amount,Reference\n2027-02-01,Oak,12,50,",
+    "Date,Description,Paid out,Paid in\n2027-02-01,RENT,1,250.00,",
+    "2027-02-01, Oak, INV 101, 102, $350.00",
+  )
+  expect paste(edit books, :receipts, [text]) == [split_cell]
+}
+
+test "lines that stray quotation marks have run together are refused" {
+  var books = Ledger()
+  lines: List<Text> = ["1/2/27\tOak\t\"rush\t10", "2/2/27\tElm\tA2\t20", "3/2/27\tAsh\t12\"\t30"]
+  expect paste(edit books, :receipts, lines)
+    == ["problem: A quotation mark has joined this line to the next. Remove it"]
+}
