@@ -299,3 +299,56 @@ test "lines that stray quotation marks have run together are refused" {
   expect paste(edit books, :receipts, lines)
     == ["problem: A quotation mark has joined this line to the next. Remove it"]
 }
+
+type Cents = Int where 1 <= it <= 999_999_999
+type Ending = filled | empty | left_off | extra_comma
+
+test "a sum between commas is read right or refused, and only refused if a comma splits it" (
+  cents: Cents,
+  ending: Ending,
+  is_grouped: Bool,
+  is_quoted: Bool,
+  is_spaced: Bool,
+) {
+  whole = if is_grouped { (cents / 100).with_commas() } else { "{cents / 100}" }
+  sum = "{whole}.{(cents % 100).zero_pad(2)}"
+  var cells: List<Text> = ["A1", "Ash", "2027-01-20", if is_quoted { "\"{sum}\"" } else { sum }]
+  match ending {
+    :filled => cells.push("ap@ash.example")
+    :empty => cells.push("")
+    :left_off => {}
+    :extra_comma => cells.append(["", ""])
+  }
+
+  var books = Ledger()
+  header = each("Invoice,Customer,Due date,Amount,Email", "")
+  told = paste(edit books, :invoices, [header, cells.join(if is_spaced { ", " } else { "," })])
+  if sum.has(',') and not is_quoted {
+    expect told == [split_cell]
+  } else {
+    expect books.invoices.map((_, it) => it.amount.units) == [cents]
+  }
+}
+
+table Remark | cell: Str {
+  plain      | "thanks"
+  opening    | "\"rush"
+  inches     | "12\""
+  ditto      | "\""
+  two_lines  | "\"A1\nA2\""
+}
+
+test "no line from a spreadsheet is lost, unless something is refused" (remarks: [Remark]) {
+  var lines = List<Text>(), books = Ledger()
+  for at, remark in remarks { lines.push("1/2/27\tOak\t{remark.cell}\t{at + 1}") }
+
+  is_refused = paste(edit books, :receipts, lines).any(it => it.starts_with("problem")) catch _ {
+    true
+  }
+
+  if is_refused {
+    expect remarks.any(it => it is :opening | :ditto)
+  } else {
+    expect books.receipts.size == remarks.size
+  }
+}
