@@ -124,6 +124,11 @@ pub fn Reading.cell(self, row: Row, field: Field) -> Text {
 }
 
 fn Reading.read_row(self, row: Row, kind: Kind, ledger: Ledger) -> Outcome {
+  // A spreadsheet doesn't escape quotation marks, so two stray ones swallow the lines between them.
+  if row.cells.any(it => it.has('\t') and it.has('\n')) {
+    fail Unreadable { why: "A quotation mark has joined this line to the next. Remove it" }
+  }
+
   match kind {
     :invoices => @read_invoice(row, ledger)
     :receipts => @read_receipt(row)
@@ -204,13 +209,25 @@ fn Reading.money(self, row: Row, field: Field) -> Money {
 
 // Between commas, 1,250.00 would otherwise be read as 1.
 fn Reading.has_split_cell(self, row: Row, amount_at: Int) -> Bool {
-  if @sheet.header is some(header) {
-    return row.cells[min(header.size, row.cells.size)..].any(it => not it.is_blank())
+  spare = row.cells[min(@sheet.header?.size else row.cells.size, row.cells.size)..]
+  if spare.any(it => not it.is_blank()) { return true }
+  if not @sheet.is_split_at_commas { return false }
+
+  (amount, next) = (row.cells[amount_at], (row.cells.get(amount_at + 1) else "").trim())
+  is_number_next = next.get(0)?.is_digit() == true or read_money(next) is not none
+  may_go_on = is_number_next and not amount.has('.')
+  if @sheet.header is none { return may_go_on }
+
+  // The split may have pushed an empty cell past the end of the header.
+  if not spare.is_empty() {
+    return may_go_on or (amount_at > 0 and is_one_amount(row.cells[amount_at - 1], amount))
   }
 
-  next = row.cells.get(amount_at + 1)?.get(0) else return false
-  @sheet.is_split_at_commas and next.is_digit() and not row.cells[amount_at].has('.')
+  // In a line that fits, the next cell may be a sum of its own, unless it's read as something else.
+  @columns.values().has(amount_at + 1) and next.has('.') and is_one_amount(amount, next)
 }
+
+fn is_one_amount(left: Str, right: Str) -> Bool { read_money("{left},{right}") is not none }
 
 fn as_amount(money: Money) -> Amount {
   Amount.of(money) else fail Unreadable { why: "The amount is too large" }
