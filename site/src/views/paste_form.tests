@@ -365,3 +365,13 @@ test "an invoice that's both open and paid in one list is flagged, and keeps the
   tab.click("Add 1 invoice")
   expect tab.is_visible("Settled here, but open in the books. Match its receipt, or delete it")
 }
+
+test "putting a cell in quotes doesn't undo the choice of Status column" {
+  tab = open_empty_books()
+  start = "Invoice,Customer,Due date,Amount,State\n1,Oak,2027-01-20,20,Paid\n2,Oak,2027-01-20,"
+  paste(tab, :invoices, [start + "1,250.00,Open"])
+  tab.type("Status column", "State")
+  tab.type("Rows", start + `"1,250.00,Open`)
+  tab.type("Rows", start + `"1,250.00",Open`)
+  expect tab.texts(css(".paste-summary")) == ["1 new, totaling $1,250.00. 1 skipped."]
+}
