@@ -375,3 +375,20 @@ test "putting a cell in quotes doesn't undo the choice of Status column" {
   tab.type("Rows", start + `"1,250.00",Open`)
   expect tab.texts(css(".paste-summary")) == ["1 new, totaling $1,250.00. 1 skipped."]
 }
+
+test "no edit of a line changes what's been chosen, but another header has its own choices" {
+  set_time_limit(120s)
+  tab = open_empty_books()
+  top = "{each("Invoice,Customer,Due,Amount,Gross", "")}\n1,Oak,1/2/27,10.00,12.00"
+  paste(tab, :invoices, [top])
+  tab.type("Amount column", "4")
+  tab.type("Dates are", "Day first")
+  for line in [`2,"Oak`, `2,"Oak",1/2/27,1,2,3,4,5`, "2", ""] {
+    tab.type("Rows", "{top}\n{line}")
+    tab.type("Rows", top)
+    expect (tab.value("Amount column"), tab.value("Dates are")) == ("4", "day_first")
+  }
+
+  tab.type("Rows", "Amount,Invoice,Customer,Due\n10,1,Oak,1/2/27")
+  expect (tab.value("Amount column"), tab.value("Dates are")) == ("0", "month_first")
+}
