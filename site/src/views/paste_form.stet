@@ -5,7 +5,7 @@ import widgets/toasts
 import ../desk
 import ../paste/cells { DateOrder, guess_order }
 import ../paste/intake { Reading, add_all }
-import ../paste/sheet { Columns, Field, Kind, Sheet, read_sheet }
+import ../paste/sheet { Field, Kind, Sheet, read_sheet }
 import ../rules/book { Book }
 import ../rules/sample { emptied }
 import ../screen
@@ -17,28 +17,24 @@ table example(kind: Kind) -> Str {
   :receipts => "Date, Payer, Reference, Amount\n2027-02-03, ACME TOOLS, INV-1042, 1250.00"
 }
 
+// The guesses that the bookkeeper has overruled.
+data Picks { columns: Map<Field, Int?> = Map(), order: DateOrder? = none }
+
 pub view PasteForm(first_kind: Kind) {
   var kind = first_kind
   var text = ""
   var clears_sample = true
 
-  // These are none for as long as the guess stands.
-  var columns: Columns? = none
-  var order: DateOrder? = none
+  // Each header has its own, so that editing the lines under it loses none of them.
+  var all_picks = Map<(Kind, List<Text>), Picks>()
 
   live pasted: Sheet? = read_sheet(@text) catch _ { none }
-  live names = @pasted?.column_names() else []
-  live reading = @pasted.map(it => read(it, @columns else it.guess_columns(@kind), @order))
+  live layout = (@kind, @pasted?.header else List<Text>())
+  live reading = @pasted.map(it => read(it, @kind, @all_picks.get(@layout) else Picks {}))
   live starts_afresh = desk.books.is_sample and @clears_sample
   live target = if @starts_afresh { Book() } else { desk.books }
   live outcomes = @reading?.outcomes(@kind, @target.ledger) else []
   live what = @outcomes.count(it => it.is_new()).with_noun(@kind.name.trim_suffix("s"), @kind.name)
-
-  task guess_again {
-    restart on @kind, @names
-
-    (@columns, @order) = (none, none)
-  }
 
   action open_file(file: File) {
     restart if running
@@ -100,8 +96,8 @@ pub view PasteForm(first_kind: Kind) {
       <Choices
         kind={@kind}
         reading={reading}
-        on.columns={@columns = value}
-        on.order={@order = value}
+        on.column={@all_picks.get_or_insert(@layout, Picks {}).columns[value.0] = value.1}
+        on.order={@all_picks.get_or_insert(@layout, Picks {}).order = value}
       />
       <StatusWarning headings={reading.sheet.unread_statuses(@kind, reading.columns)}/>
       <Preview reading={reading} outcomes={@outcomes}/>
@@ -120,21 +116,20 @@ pub view PasteForm(first_kind: Kind) {
   </FormDialog>
 }
 
-fn read(pasted: Sheet, columns: Columns, order: DateOrder?) -> Reading {
+fn read(pasted: Sheet, kind: Kind, picks: Picks) -> Reading {
+  var columns = pasted.guess_columns(kind)
+  for field, index in picks.columns {
+    if index is some(chosen) { columns[field] = chosen } else { _ = columns.swap_remove(field) }
+  }
+
   usual: DateOrder = if locale.is_month_first() { :month_first } else { :day_first }
   var reading = Reading { sheet: pasted, columns, order: usual }
   dates = pasted.rows.map(row => reading.cell(row, if columns.has(:due) { :due } else { :date }))
-  reading.order = order else guess_order(dates, usual)
+  reading.order = picks.order else guess_order(dates, usual)
   reading
 }
 
-view Choices(kind: Kind, reading: Reading, on.columns: Columns, on.order: DateOrder) {
-  fn choose(field: Field, index: Int?) {
-    var changed = copy reading.columns
-    if index is some(chosen) { changed[field] = chosen } else { _ = changed.swap_remove(field) }
-    on.columns(changed)
-  }
-
+view Choices(kind: Kind, reading: Reading, on.column: (Field, Int?), on.order: DateOrder) {
   <div class="choices">
     for field in kind.fields() {
       <label>
@@ -142,7 +137,7 @@ view Choices(kind: Kind, reading: Reading, on.columns: Columns, on.order: DateOr
         <select
           aria-label="{field.label} column"
           value={reading.columns.get(field)}
-          on.change={choose(field, value)}
+          on.change={on.column((field, value))}
         >
           <option value="">"None"</option>
           for index, name in reading.sheet.column_names() key index {
