@@ -109,3 +109,17 @@ test "a promise that's paid and matched shows as kept, on the card and in the hi
   expect card_of(tab, "Northgate Cycles")
     == ["$534.60", "6 days late · 1 invoice", "Paid the $500.00 promised"]
 }
+
+test "a match that's being typed doesn't spend another receipt that has taken its place" {
+  set_time_limit(120s)
+  (first, second) = (open_tab("/"), open_tab("/"))
+  paste_receipt(second, "2027-03-01, JUNIPER DENTAL, thanks, 215.00")
+  steps.show(first, :to_match)
+  first.click(steps.on_receipt("JUNIPER DENTAL", "Match by hand"))
+
+  second.click("Undo")
+  paste_receipt(second, "2027-03-01, NORTHGATE CYCLES, thanks, 215.00")
+  first.click("Apply")
+  steps.show(second, :board)
+  expect card_of(second, "Northgate Cycles").last() == "On hold: may have paid $215.00"
+}
