@@ -123,3 +123,30 @@ test "a match that's being typed doesn't spend another receipt that has taken it
   steps.show(second, :board)
   expect card_of(second, "Northgate Cycles").last() == "On hold: may have paid $215.00"
 }
+
+table Edit | opener: Str        | field: Str                | saver: Str {
+  amend    | "Edit INV-2050"    | "Full amount"             | "Save"
+  dispute  | "Dispute INV-2050" | "What do they object to?" | "Set it aside"
+  settings | "Settings"         | "How to pay you"          | "Save"
+}
+
+test "an open form is refused just when it would overwrite another tab's change" {
+  set_time_limit(240s)
+  (mine, theirs) = (Edit.all[each(0..3)], Edit.all[each(0..3)])
+  (first, second) = (open_tab("/"), open_tab("/"))
+  for (tab, opened) in [(first, mine), (second, theirs)] {
+    steps.show(tab, :invoices)
+    tab.click(opened.opener)
+  }
+
+  second.type(theirs.field, "500")
+  second.click(theirs.saver)
+  saved = second.stored(:unsent, "books")
+  first.type(mine.field, "700")
+  first.click(mine.saver)
+
+  is_same_record = (mine == :settings) == (theirs == :settings)
+  expect (first.stored(:unsent, "books") == saved) == is_same_record
+  expect first.is_visible("Another tab has changed that. Cancel, and open it again.")
+    == is_same_record
+}
