@@ -57,7 +57,7 @@ view Page() {
 view OpenForm(form: screen.Form) {
   match form {
     :paste(kind) => <PasteForm key={kind} first_kind={kind}/>
-    :settings => <Settings/>
+    :settings(letterhead) => <Settings first_letterhead={letterhead}/>
     :matching(waiting) => <MatchForm waiting={waiting}/>
     :dispute(invoice) => <DisputeForm invoice={invoice}/>
     :amend(invoice) => <AmendForm key={invoice.id} invoice={invoice}/>

@@ -2,9 +2,11 @@
 import widgets/toasts
 import ./desk
 import ./paste/sheet { Kind }
+import ./rules/book { Book }
 import ./rules/chase { Promise, Stage }
 import ./rules/invoice { CustomerId, Invoice }
 import ./rules/ledger { Ledger }
+import ./rules/letterhead { Letterhead }
 import ./rules/matching { Waiting }
 import ./rules/refusal { Refusal }
 
@@ -17,11 +19,23 @@ pub table Tab | label: Str | pastes: Kind {
 
 pub type Form =
   | paste(Kind)
-  | settings
+  | settings(Letterhead)
   | promise(CustomerId)
   | matching(Waiting)
   | dispute(Invoice)
   | amend(Invoice)
+
+// Whether the record that a form was opened on has become another. Undo and Restore can give a
+// receipt's id to a different payment, and the ledger itself checks how much is left of it.
+fn Form.is_stale(self, books: Book) -> Bool {
+  match self {
+    :paste(_) | :promise(_) => false
+    :settings(was) => books.letterhead != was
+    :dispute(was) | :amend(was) => books.ledger.invoices.get(was.id) is some(now) and now != was
+    :matching(was) => books.ledger.receipts.get(was.unmatched.id) is some(now)
+      and now.payment != was.unmatched.receipt.payment
+  }
+}
 
 pub var current_tab = Tab.board
 pub var form: Form? = none
@@ -34,8 +48,17 @@ pub fn open_account(customer: CustomerId) { @account = customer }
 pub fn close_account() { @account = none }
 
 // Makes a form's change, and closes the form unless that's refused.
+pub fn submit_books(done: Str, make: fn(edit Book) fails Refusal) {
+  is_done = desk.change(done, books => {
+    if @form is some(form) and form.is_stale(books) { fail Refusal.changed }
+    make(edit books)
+  })
+
+  if is_done { close_form() }
+}
+
 pub fn submit(done: Str, make: fn(edit Ledger) fails Refusal) {
-  if desk.change_ledger(done, make) { close_form() }
+  submit_books(done, it => it.change_ledger(desk.today, make))
 }
 
 // Moves a card, or first asks for what the move needs.

@@ -1,6 +1,7 @@
 // Why a change to the books wasn't made, in words for the bookkeeper.
 pub table Refusal   | message: Str {
   gone              | "That's no longer in the books."
+  changed           | "Another tab has changed that. Cancel, and open it again."
   duplicate_invoice | "There's already an invoice with that number."
   over_receipt      | "That's more than is left of the receipt."
   over_invoice      | "That's more than is left to pay on the invoice."

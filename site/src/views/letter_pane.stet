@@ -17,7 +17,7 @@ pub view LetterPane(customer: CustomerId) {
       <StrayWarning/>
       <Paper ready={ready}/>
       if desk.books.letterhead.business == "" {
-        <button class="link letter-tools" on.click={screen.open(:settings)}>
+        <button class="link letter-tools" on.click={screen.open(:settings(desk.books.letterhead))}>
           "Add your business's name, and how to pay you"
         </button>
       }

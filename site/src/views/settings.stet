@@ -6,16 +6,16 @@ import widgets/dialog
 import widgets/toasts
 import ../desk
 import ../rules/book { Book }
-import ../rules/letterhead { Currency }
+import ../rules/letterhead { Currency, Letterhead }
 import ../rules/sample { emptied }
 import ../screen
 import ./form_dialog { FormDialog }
 
-pub view Settings() {
-  var from = desk.books.letterhead
+pub view Settings(first_letterhead: Letterhead) {
+  var from = first_letterhead
 
   fn save() {
-    if desk.change("Saved your details.", it => it.letterhead = @from) { screen.close_form() }
+    screen.submit_books("Saved your details.", it => it.letterhead = @from)
   }
 
   <FormDialog title="Settings" submit="Save" on.submit={save()}>
