@@ -120,3 +120,13 @@ test "through any run of days, the card and the letter's text agree with the boo
     }
   }
 }
+
+test "a statement about an old debt doesn't count as sent for a new one" {
+  var books = small_book()
+  books.change_ledger(day(0), it => it.add_invoice(helpers.bill("INV-202", "Birch Café", 90, 5)))
+  mark_sent(edit books, birch(), day(0))
+  pay(edit books, "INV-201", 59.99)
+  expect sent_on(books, birch(), day(100)) == day(0)
+  pay(edit books, "INV-201", 0.01)
+  expect sent_on(books, birch(), day(100)) is none
+}
