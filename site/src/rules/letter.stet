@@ -3,7 +3,7 @@
 import time { Date }
 import ./book { Book }
 import ./chase { Stage }
-import ./invoice { CustomerId, Invoice }
+import ./invoice { CustomerId, Invoice, invoice_id }
 import ./amounts { Money }
 import ./refusal { Refusal }
 
@@ -115,6 +115,17 @@ pub fn mark_sent(edit books: Book, customer: CustomerId, today: Date) {
 
 // When the letter for the card's present stage last went out, if it has.
 pub fn sent_on(books: Book, customer: CustomerId, today: Date) -> Date? {
+  // Nobody is shown as written to, unless a letter has listed something that they're still late
+  // with.
+  claim if result is some(day) {
+    books.latest_step(customer) is some(entry)
+      and entry.date == day
+      and entry.event is :letter_sent(_, _, listed)
+      and any _, it in books.ledger.invoices {
+        it.customer == customer and it.is_overdue(today) and listed.map(invoice_id).has(it.id)
+      }
+  }
+
   latest = try books.latest_step(customer)
   if latest.event is not :letter_sent(_, _, _) { return none }
 

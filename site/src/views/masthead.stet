@@ -37,7 +37,11 @@ pub view Masthead() {
       >
         <Icon name={icons.redo_2}/>
       </button>
-      <button class="ghost icon" aria-label="Settings" on.click={screen.open(:settings(desk.books.letterhead))}>
+      <button
+        class="ghost icon"
+        aria-label="Settings"
+        on.click={screen.open(:settings(desk.books.letterhead))}
+      >
         <Icon name={icons.settings}/>
       </button>
       <button class="primary" on.click={screen.open(:paste(screen.current_tab.pastes))}>
