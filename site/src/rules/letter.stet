@@ -127,7 +127,12 @@ pub fn sent_on(books: Book, customer: CustomerId, today: Date) -> Date? {
   }
 
   latest = try books.latest_step(customer)
-  if latest.event is not :letter_sent(_, _, _) { return none }
+  :letter_sent(_, _, numbers) = latest.event else return none
+  is_about_this_debt = numbers.map(invoice_id).any(id => {
+    books.ledger.invoices.get(id) is some(it) and it.customer == customer and it.is_overdue(today)
+  })
+
+  if not is_about_this_debt { return none }
 
   // A promise that has been broken since calls for a new letter.
   if books.chases.get(customer)?.promise is some(it) and latest.date <= it.pay_by < today {
