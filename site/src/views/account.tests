@@ -87,3 +87,17 @@ test "a promise's new terms reach its letter, its card and the total" {
   expect card_of(tab, "Tidewater Realty")[2..] == ["$800.00 by Mar 8", "Letter ready to send"]
   expect tab.texts(css(".totals .figure"))[2] == "$800.00"
 }
+
+test "a half-written note waits in its own account, however that's closed" {
+  set_time_limit(120s)
+  tab = open_tab("/")
+  open_account(tab, "Northgate Cycles")
+  tab.type("Note", "Sam says that")
+  if each(true, false) { tab.press("escape") } else { tab.click("Close") }
+
+  open_account(tab, "Juniper Dental")
+  expect tab.value("Note") == ""
+  tab.click("Close")
+  open_account(tab, "Northgate Cycles")
+  expect tab.value("Note") == "Sam says that"
+}
