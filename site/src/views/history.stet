@@ -3,19 +3,22 @@ import ../desk { money }
 import ../rules/chase { Event, Promise }
 import ../rules/invoice { CustomerId }
 
+// An account closes at a click beside it, so the notes that are being typed are kept out here.
+var drafts = Map<CustomerId, Text>()
+
 pub view History(customer: CustomerId) {
-  var note = ""
+  live note: Text = @drafts.get(customer) else ""
 
   fn add_note() {
     if @note.is_blank() { return }
     desk.change("Added the note.", it => it.record(customer, desk.today, :note(@note.trim())))
-    @note = ""
+    _ = @drafts.swap_remove(customer)
   }
 
   entries = desk.books.history.get(customer) else []
 
   <form on.submit={add_note()}>
-    <input aria-label="Note" placeholder="Who you spoke to, and what they said" value={edit @note}/>
+    <input aria-label="Note" placeholder="Who you spoke to, and what they said" value={@note} on.input={@drafts[customer] = value}/>
     <button disabled={@note.is_blank()}>"Add note"</button>
   </form>
   if entries.is_empty() { <p class="muted">"They haven't been chased yet."</p> }
