@@ -81,7 +81,8 @@ fn card_for(
     overdue: overdue.sum(it => it.balance()),
     invoice_count: overdue.size,
     days_late: overdue.map(it => it.days_late(today)).max() else 0,
-    unmatched: receipts.filter(it => it.may_be_from(customer)).sum(it => it.receipt.unapplied),
+    // A filter would copy each receipt's clues, for every card that it holds.
+    unmatched: receipts.sum(it => if it.may_be_from(customer) { it.receipt.unapplied } else { 0 }),
     promise: standing(books, customer, today) else kept_promise(books, customer, overdue),
     letter_sent_on: sent_on(books, customer, today),
   }
