@@ -18,7 +18,12 @@ pub view History(customer: CustomerId) {
   entries = desk.books.history.get(customer) else []
 
   <form on.submit={add_note()}>
-    <input aria-label="Note" placeholder="Who you spoke to, and what they said" value={@note} on.input={@drafts[customer] = value}/>
+    <input
+      aria-label="Note"
+      placeholder="Who you spoke to, and what they said"
+      value={@note}
+      on.input={@drafts[customer] = value}
+    />
     <button disabled={@note.is_blank()}>"Add note"</button>
   </form>
   if entries.is_empty() { <p class="muted">"They haven't been chased yet."</p> }
