@@ -1,13 +1,7 @@
 import test_tabs { BrowserTab, css, open_tab }
-import ./steps { card_of, demand, move_card, names_in, open_account, show }
+import ./steps { card_of, demand, move_card, names_in, open_account, open_empty_books, paste, show }
 
 with test_tabs
-
-fn paste(tab: BrowserTab, pasted_kind: Kind, lines: [Text]) {
-  tab.click("Paste")
-  tab.click("These are {pasted_kind.name}")
-  tab.paste("Rows", lines.join("\n"))
-}
 
 test "from pasted invoices and a lump payment to a letter for the rest" {
   set_time_limit(120s)
@@ -125,12 +119,6 @@ const ash_list: List<Text> = [
   "B-7,Ash,2027-01-20,70,Written off",
   "B-8,Ash,2027-01-20,80,Partially paid",
 ]
-
-fn open_empty_books() -> BrowserTab {
-  tab = open_tab("/")
-  tab.click("start your own")
-  tab
-}
 
 fn paste_with_status(tab: BrowserTab, lines: [Text]) {
   paste(tab, :invoices, ["Invoice,Customer,Due date,Amount,Status", lines.join("\n")])

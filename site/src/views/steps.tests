@@ -1,7 +1,26 @@
 // What the page tests share. They all start from the sample, on 1 March 2027.
-import test_tabs { BrowserTab, css, role, wait }
+import test_tabs { BrowserTab, css, open_tab, role, wait }
+import ../paste/sheet { Kind }
 import ../rules/chase { Stage }
 import ../screen { Tab }
+
+pub fn open_empty_books() -> BrowserTab {
+  tab = open_tab("/")
+  tab.click("start your own")
+  tab
+}
+
+pub fn paste(tab: BrowserTab, pasted_kind: Kind, lines: [Text]) {
+  tab.click("Paste")
+  tab.click("These are {pasted_kind.name}")
+  tab.paste("Rows", lines.join("\n"))
+}
+
+// Pastes lines that are all new, and adds them.
+pub fn add_lines(tab: BrowserTab, pasted_kind: Kind, lines: [Text]) {
+  paste(tab, pasted_kind, lines)
+  tab.click("Add {lines.size.with_noun(pasted_kind.name.trim_suffix("s"), pasted_kind.name)}")
+}
 
 pub fn names_in(tab: BrowserTab, stage: Stage) -> List<Text> {
   tab.texts(css(".lane[data-stage={stage.name}] h3"))

@@ -1,5 +1,7 @@
-import test_tabs { css, open_tab }
-import ./steps { card_of, demand, names_in, on_receipt, open_account, show }
+import test_tabs { BrowserTab, css, open_tab, role }
+import ./steps {
+  add_lines, card_of, demand, names_in, on_receipt, open_account, open_empty_books, show,
+}
 
 with test_tabs
 
@@ -83,4 +85,54 @@ test "a letter warns of a receipt whose only customer has no invoices left" {
   open_account(tab, "Juniper Dental")
   expect tab.texts(css(".stray"))
     == ["$729.12 has come in from someone unknown. Check that it isn't theirs."]
+}
+
+fn pay_in_full(tab: BrowserTab, payer: Str, customer: Str, number: Str) {
+  show(tab, :to_match)
+  tab.click(on_receipt(payer, "Match by hand"))
+  tab.type("Customer", customer.lower_ascii())
+  tab.click(role(:option, customer))
+  tab.click("Fill {number}")
+  tab.click("Apply")
+}
+
+fn expect_held(tab: BrowserTab, name: Str, unmatched: Str) {
+  show(tab, :board)
+  expect card_of(tab, name).last() == "On hold: may have paid {unmatched}"
+  open_account(tab, name)
+  expect tab.texts(css(".stamp")) == ["On hold"] and demand(tab) == []
+  expect tab.texts(css(".stages button:enabled")) == ["Needs attention"]
+  tab.click("Close")
+}
+
+test "the rest of a lump payment goes on holding the other customer whom it names" {
+  set_time_limit(120s)
+  payer = each("Parent Holdings", "Acme")
+  tab = open_empty_books()
+  add_lines(tab, :invoices, ["A-101,Acme,2027-01-20,100", "B-201,Birch,2027-01-20,60"])
+  add_lines(tab, :receipts, ["2027-03-01,{payer},A-101 and Birch,160"])
+  expect_held(tab, "Birch", "$160.00")
+  pay_in_full(tab, payer, "Acme", "A-101")
+  expect_held(tab, "Birch", "$60.00")
+  pay_in_full(tab, payer, "Birch", "B-201")
+  expect tab.texts(css(".stamp")) == ["All matched"]
+  show(tab, :board)
+  expect tab.count(css(".customer-card")) == 0
+}
+
+test "a paid-up customer's name doesn't hide another's payment" {
+  set_time_limit(120s)
+  tab = open_empty_books()
+  add_lines(tab, :invoices, ["B-201,Birch,2027-01-20,10", "B-202,Birch Café,2027-01-20,60"])
+  add_lines(tab, :receipts, ["2027-03-01,BIRCH,,10"])
+  expect tab.texts(css(".holds")) == ["Holding Birch"]
+  tab.click("Accept")
+
+  add_lines(tab, :receipts, ["2027-03-01,BIRCH,,60"])
+  expect tab.texts(css(".holds")) == ["Holding Birch Café"]
+  expect_held(tab, "Birch Café", "$60.00")
+  open_account(tab, "Birch Café")
+  tab.click("More for the receipt from BIRCH")
+  tab.click("We refunded $60.00")
+  expect demand(tab) == ["B-202", "Jan 20, 2027", "$60.00", "$60.00"]
 }
