@@ -41,6 +41,37 @@ pub spec fn has_number_of(ledger: Ledger, receipt: Receipt, invoice: Invoice) ->
   quotes(ledger, payment.reference, invoice) or quotes(ledger, payment.payer, invoice)
 }
 
+// The weaker clues: a similar name, an earlier payer, or the sum that's unapplied.
+pub spec fn hints_at(ledger: Ledger, receipt: Receipt, customer: CustomerId) -> Bool {
+  (name, payment) = (Name(ledger.name_of(customer)), receipt.payment)
+  ledger.is_invoiced(customer)
+    and (name.shows_in(Name(payment.payer))
+      or name.shows_in(Name(payment.reference))
+      or has_paid_for(ledger, tokens(payment.payer), customer)
+      or owes_just(ledger, receipt.unapplied.units, customer))
+}
+
+spec fn has_paid_for(ledger: Ledger, payer: [Text], customer: CustomerId) -> Bool {
+  payer.size > 0 and any _, it in ledger.receipts {
+    tokens(it.payment.payer) == payer
+      and any share in it.shares { ledger.invoices[share.invoice].customer == customer }
+  }
+}
+
+// A run of their oldest invoices is a clue too, which the claims leave out.
+spec fn owes_just(ledger: Ledger, cents: Int, customer: CustomerId) -> Bool {
+  cents > 0 and any _, it in ledger.invoices {
+    it.customer == customer and it.amount.units - it.paid.units == cents
+  }
+}
+
+// Whether someone with the payer's very name has at least the unapplied sum left to pay.
+pub spec fn is_owed_by_payer(ledger: Ledger, receipt: Receipt) -> Bool {
+  any id: CustomerId {
+    has_name_of(ledger, receipt, id) and ledger.unpaid_cents(id) >= receipt.unapplied.units
+  }
+}
+
 pub fn unmatched_receipts(ledger: Ledger) -> List<Unmatched> {
   // None is left out.
   claim every id, receipt in ledger.receipts {

@@ -3,12 +3,16 @@ import ./helpers { bill, payment, share, small_ledger }
 import ./amounts { Amount, Money }
 import ./invoice { invoice_id }
 
-// The names of those whom a new receipt may be from.
+// The names of those whom a receipt may be from.
+fn held_by(books: Ledger, id: ReceiptId) -> List<Text> {
+  all = unmatched_receipts(books)
+  found = all.first_where(it => it.id == id) else panic("the receipt should be unmatched")
+  books.customers.keys().filter(it => found.may_be_from(it)).map(it => books.name_of(it))
+}
+
 fn suspects(take books: Ledger, payer: Str, reference: Str, amount: Amount) -> List<Text> {
   id = books.add_receipt(payment(payer, reference, amount))
-  all = unmatched_receipts(books)
-  found = all.first_where(it => it.id == id) else panic("a new receipt is unmatched")
-  books.customers.keys().filter(it => found.may_be_from(it)).map(it => books.name_of(it))
+  held_by(books, id)
 }
 
 test "a receipt may be from whoever its payer, reference or amount suggests" {
@@ -28,6 +32,17 @@ test "when the clues disagree, it may be from either" {
 
 test "a named payer's amount doesn't cast doubt on someone else" {
   expect suspects(small_ledger(), "Acme Tools", "", 60) == ["Acme Tools Ltd"]
+}
+
+test "a name only silences the weaker clues if one customer could take the whole sum" {
+  var books = small_ledger()
+  books.set_dispute(invoice_id("INV-102"), "Damaged")
+  expect suspects(books, "Acme Tools", "and Birch", 1325.75) == ["Acme Tools Ltd"]
+  expect suspects(books, "Acme Tools", "and Birch", 1325.76) == ["Acme Tools Ltd", "Birch Café"]
+
+  books.add_invoice(bill("X-9", "Acme Tools Inc", -3, 7))
+  expect suspects(books, "Acme Tools", "and Birch", 1325.75) == ["Acme Tools Ltd", "Acme Tools Inc"]
+  expect suspects(books, "Acme Tools", "and Birch", 1325.76).has("Birch Café")
 }
 
 test "a payer is remembered, but doesn't hide another customer who owes that sum" {
@@ -78,6 +93,7 @@ table Firm | title: Str    | on_statement: Str | lookalike: Str {
 type Cents = Int where 1 <= it <= 4
 type Few = Int where 0 <= it <= 3
 type Payer = named(Firm) | like(Firm) | regular | stranger
+type Reference = blank | number(Few) | mention(Firm)
 
 // Whatever is paid on it came from the regular payer.
 data Debt { firm: Firm, days_late: Few, left: Few, paid: Few, is_disputed: Bool }
@@ -90,11 +106,12 @@ fn owes_just(cents: Int, debts: [Debt]) -> Bool {
   sums.has(cents) or any count in 1..=sums.size { sums[..count].sum() == cents }
 }
 
-test "a fresh receipt holds just those whom README.md says that it does" (
+test "a receipt holds just those whom README.md says that it does" (
   debts: Debts,
   payer: Payer,
-  quoted: Few?,
+  reference: Reference,
   cents: Cents,
+  has_paid_for: Firm?,
 ) {
   var books = Ledger()
   for at, debt in debts {
@@ -109,18 +126,18 @@ test "a fresh receipt holds just those whom README.md says that it does" (
     }
   }
 
+  is_silenced =
+    payer is :named(named) and debts.filter(it => it.firm == named).sum(it => Int(it.left)) >= cents
   expected = Firm.all.filter(firm => {
     theirs = debts.filter(it => it.firm == firm)
-    is_quoted = quoted is some(at) and debts.get(at)?.firm == firm
-    fits = owes_just(cents, theirs) or owes_just(cents, theirs.filter(it => not it.is_disputed))
-    is_suggested = match payer {
-      :named(other) => if debts.any(it => it.firm == other) { other == firm } else { fits }
-      :like(other) => other == firm or fits
-      :regular => theirs.any(it => it.paid > 0) or fits
-      :stranger => fits
-    }
-
-    not theirs.is_empty() and (is_quoted or is_suggested)
+    is_quoted = reference is :number(at) and debts.get(at)?.firm == firm
+    is_suggested = payer == :like(firm)
+      or reference == :mention(firm)
+      or (payer == :regular and theirs.any(it => it.paid > 0))
+      or owes_just(cents, theirs)
+      or owes_just(cents, theirs.filter(it => not it.is_disputed))
+    is_held = is_quoted or payer == :named(firm) or (is_suggested and not is_silenced)
+    has_paid_for == firm or (not theirs.is_empty() and is_held)
   })
 
   name = match payer {
@@ -130,9 +147,22 @@ test "a fresh receipt holds just those whom README.md says that it does" (
     :stranger => "J Smith"
   }
 
-  reference: Text = if quoted is some(at) { "for no. 10{at}, thanks" } else { "" }
-  expect suspects(books, name, reference, Money.units(cents)).sorted()
-    == expected.map(it => Text(it.title))
+  words: Text = match reference {
+    :blank => ""
+    :number(at) => "for no. 10{at}, thanks"
+    :mention(firm) => firm.lookalike
+  }
+
+  // Either way, `cents` is what's left of the receipt.
+  id = books.add_receipt(
+    payment(name, words, Money.units(cents + if has_paid_for is none { 0 } else { 2 }))
+  )
+  if has_paid_for is some(firm) {
+    books.add_invoice(bill("OLD", firm.title, -9, 0.02))
+    books.apply(id, share("OLD", 0.02))
+  }
+
+  expect held_by(books, id).sorted() == expected.map(it => Text(it.title))
 }
 
 test "a run of the oldest invoices holds its customer, with or without a disputed one" {
@@ -143,12 +173,12 @@ test "a run of the oldest invoices holds its customer, with or without a dispute
   expect suspects(books, "", "", 325.75) == []
 }
 
-test "once a receipt pays an invoice, what's left of it doesn't hold others by its amount" {
+test "once a receipt pays an invoice, what's left of it holds whoever owes that sum" {
   var books = small_ledger()
   id = books.add_receipt(payment("J Smith", "", 160))
   books.apply(id, share("INV-101", 100))
   left = unmatched_receipts(books)[0]
-  expect left.may_be_from(helpers.acme()) and not left.may_be_from(helpers.birch())
+  expect left.may_be_from(helpers.acme()) and left.may_be_from(helpers.birch())
 }
 
 test "a name holds its customer when a bank has joined or split its filler words" {
