@@ -2,7 +2,7 @@
 import json { Json }
 import time { Date }
 import ./chase { Chase, Entry, Event, Promise, Stage }
-import ./clues { has_name_of, has_number_of, hints_at, is_owed_by_payer, unmatched_receipts }
+import ./clues { has_name_of, has_number_of, hints_at, payer_owes_it, unmatched_receipts }
 import ./invoice { CustomerId }
 import ./ledger { Ledger }
 import ./letterhead { Letterhead }
@@ -79,7 +79,7 @@ pub fn Book.is_held(self, customer: CustomerId) -> Bool {
   // A weaker clue holds them to the last cent, unless the payer itself owes all that's left.
   claim every _, receipt in @ledger.receipts {
     if receipt.unapplied > 0 and receipt.closing is none {
-      if hints_at(@ledger, receipt, customer) and not is_owed_by_payer(@ledger, receipt) { result }
+      if hints_at(@ledger, receipt, customer) and not payer_owes_it(@ledger, receipt) { result }
     }
   }
 

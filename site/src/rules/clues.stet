@@ -15,17 +15,24 @@ pub data Clues {
   like_name: List<CustomerId>,
   // Those who owe just this sum, on one invoice or on a run of their oldest.
   same_amount: List<CustomerId>,
+  // Whether one of those who have the payer's name has at least this sum left to pay.
+  is_owed_by_payer: Bool,
 }
 
 pub data Unmatched { key id: ReceiptId, receipt: Receipt, clues: Clues }
 
-// An amount or a likeness only counts while nothing better says whose the receipt is.
+// An amount or a likeness counts, unless all that's left could be for the payer's own invoices.
 pub fn Unmatched.may_be_from(self, customer: CustomerId) -> Bool {
-  is_unnamed = @clues.same_name.is_empty() and @receipt.shares.is_empty()
+  @is_tied_to(customer)
+    or (not @clues.is_owed_by_payer
+      and (@clues.like_name.has(customer) or @clues.same_amount.has(customer)))
+}
+
+// The strong clues, which nothing silences.
+pub fn Unmatched.is_tied_to(self, customer: CustomerId) -> Bool {
   @receipt.customers.has(customer)
     or @clues.same_name.has(customer)
     or @clues.quoted.any(invoice => invoice.customer == customer)
-    or (is_unnamed and (@clues.like_name.has(customer) or @clues.same_amount.has(customer)))
 }
 
 // Whether the payer is this customer, as the books key a name or as a bank may spell it.
@@ -43,32 +50,56 @@ pub spec fn has_number_of(ledger: Ledger, receipt: Receipt, invoice: Invoice) ->
 
 // The weaker clues: a similar name, an earlier payer, or the sum that's unapplied.
 pub spec fn hints_at(ledger: Ledger, receipt: Receipt, customer: CustomerId) -> Bool {
-  (name, payment) = (Name(ledger.name_of(customer)), receipt.payment)
   ledger.is_invoiced(customer)
-    and (name.shows_in(Name(payment.payer))
-      or name.shows_in(Name(payment.reference))
-      or has_paid_for(ledger, tokens(payment.payer), customer)
-      or owes_just(ledger, receipt.unapplied.units, customer))
+    and (is_like(ledger, receipt, customer) or owes_just(ledger, receipt.unapplied.units, customer))
+}
+
+spec fn is_like(ledger: Ledger, receipt: Receipt, customer: CustomerId) -> Bool {
+  (name, payment) = (Name(ledger.name_of(customer)), receipt.payment)
+  name.shows_in(Name(payment.payer))
+    or name.shows_in(Name(payment.reference))
+    or has_paid_for(ledger, tokens(payment.payer), customer)
 }
 
 spec fn has_paid_for(ledger: Ledger, payer: [Text], customer: CustomerId) -> Bool {
+  opaque
   payer.size > 0 and any _, it in ledger.receipts {
     tokens(it.payment.payer) == payer
       and any share in it.shares { ledger.invoices[share.invoice].customer == customer }
   }
 }
 
-// A run of their oldest invoices is a clue too, which the claims leave out.
+// On one invoice or on a run of their oldest, with or without those that are disputed.
 spec fn owes_just(ledger: Ledger, cents: Int, customer: CustomerId) -> Bool {
-  cents > 0 and any _, it in ledger.invoices {
-    it.customer == customer and it.amount.units - it.paid.units == cents
+  opaque
+  open = unpaid_oldest_first(ledger)
+  comes_to(open, cents, customer)
+    or comes_to(open.filter(it => not it.is_disputed()), cents, customer)
+}
+
+spec fn comes_to(oldest_first: [Invoice], cents: Int, customer: CustomerId) -> Bool {
+  opaque
+  any at, last in oldest_first {
+    last.customer == customer
+      and (last.balance().units == cents or balance_of(oldest_first[..at + 1], customer) == cents)
   }
 }
 
+spec fn balance_of(invoices: [Invoice], customer: CustomerId) -> Int {
+  invoices.filter(it => it.customer == customer).sum(it => it.balance().units)
+}
+
 // Whether someone with the payer's very name has at least the unapplied sum left to pay.
-pub spec fn is_owed_by_payer(ledger: Ledger, receipt: Receipt) -> Bool {
+pub spec fn payer_owes_it(ledger: Ledger, receipt: Receipt) -> Bool {
   any id: CustomerId {
     has_name_of(ledger, receipt, id) and ledger.unpaid_cents(id) >= receipt.unapplied.units
+  }
+}
+
+// No weaker clue is missed, and they're silenced just when they should be.
+spec fn Clues.has_hints_of(self, ledger: Ledger, receipt: Receipt) -> Bool {
+  @is_owed_by_payer == payer_owes_it(ledger, receipt) and every id: CustomerId {
+    if hints_at(ledger, receipt, id) { @like_name.has(id) or @same_amount.has(id) }
   }
 }
 
@@ -84,7 +115,7 @@ pub fn unmatched_receipts(ledger: Ledger) -> List<Unmatched> {
     ledger.receipts.get(found.id) == found.receipt and found.receipt.is_unmatched()
   }
 
-  // An exact name silences the weaker clues, so one too many does as much harm as one too few.
+  // An exact name can silence the weaker clues, so one too many does as much harm as one too few.
   claim every found in result {
     every id: CustomerId {
       found.clues.same_name.has(id) == has_name_of(ledger, found.receipt, id)
@@ -96,6 +127,8 @@ pub fn unmatched_receipts(ledger: Ledger) -> List<Unmatched> {
       if has_number_of(ledger, found.receipt, it) { found.clues.quoted.has(it) }
     }
   }
+
+  claim every found in result { found.clues.has_hints_of(ledger, found.receipt) }
 
   index = Index(ledger)
   var all = List<Unmatched>()
@@ -114,6 +147,7 @@ type Index {
   by_cents: Map<Int, Set<CustomerId>> = Map(),
   by_earlier_payer: Map<List<Text>, Set<CustomerId>> = Map(),
   names: Map<CustomerId, Name> = Map(),
+  unpaid_cents: Map<CustomerId, Int>,
 }
 
 spec fn Index.has_names_of(self, ledger: Ledger) -> Bool {
@@ -126,11 +160,36 @@ spec fn Index.has_names_of(self, ledger: Ledger) -> Bool {
   }
 }
 
+spec fn Index.has_balances_of(self, ledger: Ledger) -> Bool {
+  every id: CustomerId {
+    (@unpaid_cents.get(id) else 0) == ledger.unpaid_cents(id) and every cents: Int {
+      if owes_just(ledger, cents, id) { @has_amount(cents, id) }
+    }
+  }
+}
+
+spec fn Index.has_payers_of(self, ledger: Ledger) -> Bool {
+  every _, receipt in ledger.receipts { @has_payer_of(ledger, receipt) }
+}
+
+spec fn Index.has_amount(self, cents: Int, id: CustomerId) -> Bool {
+  @by_cents.get(cents) is some(it) and it.has(id)
+}
+
+spec fn Index.has_payer_of(self, ledger: Ledger, receipt: Receipt) -> Bool {
+  payer = tokens(receipt.payment.payer)
+  payer.is_empty() or every share in receipt.shares {
+    @by_earlier_payer.get(payer) is some(it) and it.has(ledger.invoices[share.invoice].customer)
+  }
+}
+
 fn Index.new(ledger: Ledger) -> Index {
   claim result.numbers.is_of(ledger)
   claim result.has_names_of(ledger)
+  claim result.has_balances_of(ledger)
+  claim result.has_payers_of(ledger)
 
-  var index = Index { numbers: Numbers(ledger) }
+  var index = Index { numbers: Numbers(ledger), unpaid_cents: unpaid_by_customer(ledger) }
   invoiced = ledger.invoiced_customers()
   for at, id in invoiced {
     invariant every it: CustomerId { index.names.has(it) == invoiced[..at].has(it) }
@@ -139,15 +198,63 @@ fn Index.new(ledger: Ledger) -> Index {
     index.names[id] = Name(ledger.name_of(id))
   }
 
-  for _, receipt in ledger.receipts { index.add_payer(ledger, receipt) }
+  index.add_payers(ledger)
 
-  open = ledger.invoices.values().filter(it => it.is_open()).sorted_by(it => it.due.day_number())
+  open = unpaid_oldest_first(ledger)
   index.add_amounts(open)
   index.add_amounts(open.filter(it => not it.is_disputed()))
+  prove every cents: Int, id: CustomerId {
+    if comes_to(open, cents, id) { index.has_amount(cents, id) }
+  }
+
+  prove every cents: Int, id: CustomerId {
+    if comes_to(open.filter(it => not it.is_disputed()), cents, id) { index.has_amount(cents, id) }
+  }
+
+  prove every cents: Int, id: CustomerId {
+    owes_just(ledger, cents, id)
+      == (comes_to(open, cents, id) or comes_to(open.filter(it => not it.is_disputed()), cents, id))
+  }
+
   index
 }
 
+fn unpaid_oldest_first(ledger: Ledger) -> List<Invoice> {
+  claim is_permutation(result, ledger.invoices.values().filter(it => it.is_open()))
+  claim every at in 1..result.size {
+    result[at - 1].due.day_number() <= result[at].due.day_number()
+  }
+
+  ledger.invoices.values().filter(it => it.is_open()).sorted_by(it => it.due.day_number())
+}
+
+fn unpaid_by_customer(ledger: Ledger) -> Map<CustomerId, Int> {
+  claim every id: CustomerId { (result.get(id) else 0) == ledger.unpaid_cents(id) }
+
+  var unpaid = Map<CustomerId, Int>()
+  for _, invoice in ledger.invoices {
+    unpaid.get_or_insert(invoice.customer, 0) += invoice.balance().units
+  }
+
+  unpaid
+}
+
+fn Index.add_payers(edit self, ledger: Ledger) {
+  claim @has_payers_of(ledger)
+
+  for _, receipt in ledger.receipts {
+    invariant every id, it in ledger.receipts { _rest.has(id) or @has_payer_of(ledger, it) }
+
+    @add_payer(ledger, receipt)
+  }
+}
+
 fn Index.add_payer(edit self, ledger: Ledger, receipt: Receipt) {
+  claim @has_payer_of(ledger, receipt)
+  claim every _, it in ledger.receipts {
+    if old @has_payer_of(ledger, it) { @has_payer_of(ledger, it) }
+  }
+
   payer = tokens(receipt.payment.payer)
   if payer.is_empty() { return }
   for share in receipt.shares {
@@ -156,43 +263,110 @@ fn Index.add_payer(edit self, ledger: Ledger, receipt: Receipt) {
 }
 
 fn Index.add_amounts(edit self, oldest_first: [Invoice]) {
-  var totals = Map<CustomerId, Int>()
-  for invoice in oldest_first {
-    totals.get_or_insert(invoice.customer, 0) += invoice.balance().units
-    for cents in [invoice.balance().units, totals[invoice.customer]] {
-      @by_cents.get_or_insert(cents, Set()).add(invoice.customer)
-    }
+  claim every cents: Int, id: CustomerId {
+    if old @has_amount(cents, id) or comes_to(oldest_first, cents, id) { @has_amount(cents, id) }
   }
+
+  var totals = Map<CustomerId, Int>()
+  for at, invoice in oldest_first {
+    invariant every id: CustomerId {
+      (totals.get(id) else 0) == balance_of(oldest_first[..at], id)
+    }
+
+    invariant every cents: Int, id: CustomerId {
+      if old @has_amount(cents, id) { @has_amount(cents, id) }
+    }
+
+    invariant every done in 0..at {
+      it = oldest_first[done]
+      @has_amount(it.balance().units, it.customer)
+        and @has_amount(balance_of(oldest_first[..done + 1], it.customer), it.customer)
+    }
+
+    totals.get_or_insert(invoice.customer, 0) += invoice.balance().units
+    prove totals[invoice.customer] == balance_of(oldest_first[..at + 1], invoice.customer)
+    @add_amount(invoice.balance().units, invoice.customer)
+    @add_amount(totals[invoice.customer], invoice.customer)
+  }
+}
+
+fn Index.add_amount(edit self, cents: Int, customer: CustomerId) {
+  claim @has_amount(cents, customer)
+  claim every other: Int, id: CustomerId {
+    if old @has_amount(other, id) { @has_amount(other, id) }
+  }
+
+  @by_cents.get_or_insert(cents, Set()).add(customer)
 }
 
 fn Index.clues(self, ledger: Ledger, receipt: Receipt) -> Clues {
   proved require @numbers.is_of(ledger) and @has_names_of(ledger)
+  proved require @has_balances_of(ledger) and @has_payers_of(ledger)
   claim every _, it in ledger.invoices {
     if has_number_of(ledger, receipt, it) { result.quoted.has(it) }
   }
 
   claim every id: CustomerId { result.same_name.has(id) == has_name_of(ledger, receipt, id) }
+  claim result.has_hints_of(ledger, receipt)
 
   payment = receipt.payment
-  (payer, reference) = (Name(payment.payer), Name(payment.reference))
 
   // These are read apart, or "INV-201" from "A Smith" could be taken for "INV-201-A".
   var quoted = Set<Invoice>()
   @numbers.find_quoted(ledger, payment.reference, edit quoted)
   @numbers.find_quoted(ledger, payment.payer, edit quoted)
-  var clues = Clues { quoted: quoted.into_list(), same_name: [], like_name: [], same_amount: [] }
 
-  payer_id = customer_id(payment.payer)
-  paid_before = @by_earlier_payer.get(tokens(payment.payer)) else Set()
-  owing = @by_cents.get(receipt.unapplied.units) else Set()
+  same_name = @named(ledger, receipt)
+  Clues {
+    quoted: quoted.into_list(),
+    like_name: @named_like(ledger, receipt),
+    same_amount: @owing(ledger, receipt.unapplied.units),
+    is_owed_by_payer: same_name.any(
+      id => (@unpaid_cents.get(id) else 0) >= receipt.unapplied.units
+    ),
+    same_name,
+  }
+}
+
+fn Index.named(self, ledger: Ledger, receipt: Receipt) -> List<CustomerId> {
+  proved require @has_names_of(ledger)
+  claim every id: CustomerId { result.has(id) == has_name_of(ledger, receipt, id) }
+
+  (payer, payer_id) = (Name(receipt.payment.payer), customer_id(receipt.payment.payer))
+  var found = List<CustomerId>()
   for id, name in @names {
-    if id == payer_id or name.is_same(payer) { clues.same_name.push(id) }
-    if name.shows_in(payer) or name.shows_in(reference) or paid_before.has(id) {
-      clues.like_name.push(id)
-    }
-
-    if owing.has(id) { clues.same_amount.push(id) }
+    if id == payer_id or name.is_same(payer) { found.push(id) }
   }
 
-  clues
+  found
+}
+
+fn Index.named_like(self, ledger: Ledger, receipt: Receipt) -> List<CustomerId> {
+  proved require @has_names_of(ledger) and @has_payers_of(ledger)
+  claim every id: CustomerId {
+    if ledger.is_invoiced(id) and is_like(ledger, receipt, id) { result.has(id) }
+  }
+
+  payment = receipt.payment
+  (payer, reference) = (Name(payment.payer), Name(payment.reference))
+  paid_before = @by_earlier_payer.get(tokens(payment.payer)) else Set()
+  prove every id: CustomerId {
+    if has_paid_for(ledger, tokens(payment.payer), id) { paid_before.has(id) }
+  }
+
+  var found = List<CustomerId>()
+  for id, name in @names {
+    if name.shows_in(payer) or name.shows_in(reference) or paid_before.has(id) { found.push(id) }
+  }
+
+  found
+}
+
+fn Index.owing(self, ledger: Ledger, cents: Int) -> List<CustomerId> {
+  proved require @has_balances_of(ledger)
+  claim every id: CustomerId {
+    if owes_just(ledger, cents, id) { result.has(id) }
+  }
+
+  (@by_cents.get(cents) else Set()).into_list()
 }

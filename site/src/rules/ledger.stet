@@ -129,7 +129,9 @@ pub fn Ledger.open_invoices(self, customer: CustomerId) -> List<Invoice> {
 
 // All that a customer has left to pay, whether or not it's due or disputed.
 pub spec fn Ledger.unpaid_cents(self, customer: CustomerId) -> Int {
-  @invoices.values().filter(it => it.customer == customer).sum(it => it.amount.units - it.paid.units)
+  @invoices.values()
+    .filter(it => it.customer == customer)
+    .sum(it => it.amount.units - it.paid.units)
 }
 
 // All that a customer is really late in paying, for claims to compare a total with.

@@ -60,9 +60,11 @@ fn propose(ledger: Ledger, unmatched: Unmatched) -> Proposal? {
   Proposal { customer, shares, basis, doubts }
 }
 
-// The best kind of clue that points to just one customer decides.
+// The best kind of clue that points to just one customer decides. An amount or a likeness is enough
+// for a hold, but only picks a customer while no name or share says whose the receipt is.
 pub fn likeliest_customer(unmatched: Unmatched) -> CustomerId? {
   clues = unmatched.clues
+  is_unnamed = clues.same_name.is_empty() and unmatched.receipt.shares.is_empty()
   quoted = clues.quoted.map(it => it.customer)
   for named in [
     clues.same_name,
@@ -72,7 +74,7 @@ pub fn likeliest_customer(unmatched: Unmatched) -> CustomerId? {
     clues.same_amount,
   ] {
     first = named.first() else continue
-    if named.all(it => it == first) and unmatched.may_be_from(first) { return first }
+    if named.all(it => it == first) and (is_unnamed or unmatched.is_tied_to(first)) { return first }
   }
 
   none

@@ -51,6 +51,13 @@ test "another customer's invoice is never proposed for a named payer" {
     == "guess, oldest_first: inv-101 60.00 (other_customer)"
 }
 
+test "someone who's only held by the amount isn't proposed for a payer with another's name" {
+  var books = small_ledger()
+  books.add_invoice(bill("X-1", "Cedar Ltd", -9, 10))
+  books.add_invoice(bill("X-2", "Cedar Inc", -9, 20))
+  expect proposed(books, "CEDAR", "", 60) == "nothing"
+}
+
 test "a payment that's made twice is never sure" {
   var books = small_ledger()
   id = books.add_receipt(payment("Acme", "INV-101", 100))
