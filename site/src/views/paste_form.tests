@@ -380,3 +380,28 @@ test "no edit of a line changes what's been chosen, but another header has its o
   tab.type("Rows", "Amount,Invoice,Customer,Due\n10,1,Oak,1/2/27")
   expect (tab.value("Amount column"), tab.value("Dates are")) == ("0", "month_first")
 }
+
+test "my own customer's letter has none of the sample's details, though its cards stay" {
+  set_time_limit(120s)
+  business = each("", "Elm Books")
+  tab = open_tab("/")
+  if business != "" {
+    tab.click("Settings")
+    tab.type("Your business", business)
+    tab.click("Save")
+  }
+
+  paste(tab, :invoices, ["C-1,Elm,2027-01-20,10"])
+  tab.click("Clear the sample first")  // This unticks it.
+  tab.click("Add 1 invoice")
+  show(tab, :board)
+  expect tab.count(css(".customer-card")) == 11
+  move_card(tab, "Elm", :final_notice)
+  open_account(tab, "Elm")
+  expect tab.texts(css(".paper h3")) == ["Final notice"]
+  for made_up in ["Alder Street Press", "Nora Quinn", "0000-1234"] {
+    expect not tab.has_text(css(".paper"), made_up)
+  }
+
+  expect tab.has_text(css(".paper"), "Elm Books") == (business != "")
+}
