@@ -81,6 +81,36 @@ pub fn emptied(books: Book) -> Book {
   empty
 }
 
+// Readies the books for the bookkeeper's own lines, so that they can't be cleared as a sample
+// later.
+pub fn make_own(edit books: Book, clears_sample: Bool) {
+  spec was = old books
+  claim not books.is_sample
+
+  // Each of the print shop's details goes, and whatever she has changed stays.
+  claim if was.is_sample {
+    books.letterhead == Letterhead {
+      business: unless_made_up(was.letterhead.business, print_shop.business),
+      sender: unless_made_up(was.letterhead.sender, print_shop.sender),
+      how_to_pay: unless_made_up(was.letterhead.how_to_pay, print_shop.how_to_pay),
+      currency: was.letterhead.currency,
+    }
+  } else {
+    books.letterhead == was.letterhead
+  }
+
+  // No invoice or receipt goes unless it's the sample's, and she asked for that.
+  claim (was.is_sample and clears_sample) or identical(books.ledger, was.ledger)
+
+  if not books.is_sample { return }
+  if clears_sample { books = emptied(books) }
+  books.is_sample = false
+}
+
+spec fn unless_made_up(detail: Text, made_up: Text) -> Text {
+  if detail == made_up { "" } else { detail }
+}
+
 fn exchanged(take details: Letterhead, from: Letterhead, to: Letterhead) -> Letterhead {
   if details.business == from.business { details.business = to.business }
   if details.sender == from.sender { details.sender = to.sender }

@@ -7,7 +7,7 @@ import ../paste/cells { DateOrder, guess_order }
 import ../paste/intake { Reading, add_all }
 import ../paste/sheet { Field, Kind, Sheet, read_sheet }
 import ../rules/book { Book }
-import ../rules/sample { emptied }
+import ../rules/sample { make_own }
 import ../screen
 import ./form_dialog { FormDialog }
 import ./paste_preview { Preview }
@@ -49,10 +49,7 @@ pub view PasteForm(first_kind: Kind) {
   fn add() {
     accepted = copy @outcomes
     is_done = desk.change("Added {@what}.", it => {
-      if @starts_afresh { it = emptied(it) }
-
-      // With real rows in them, the books mustn't be cleared as a sample later.
-      it.is_sample = false
+      make_own(edit it, @clears_sample)
       it.change_ledger(desk.today, ledger => add_all(edit ledger, accepted))
     })
 
