@@ -81,8 +81,7 @@ pub fn emptied(books: Book) -> Book {
   empty
 }
 
-// Readies the books for the bookkeeper's own lines, so that they can't be cleared as a sample
-// later.
+// Readies the books for the bookkeeper's own lines. They can't be cleared as a sample after this.
 pub fn make_own(edit books: Book, clears_sample: Bool) {
   spec was = old books
   claim not books.is_sample
@@ -104,6 +103,7 @@ pub fn make_own(edit books: Book, clears_sample: Bool) {
 
   if not books.is_sample { return }
   if clears_sample { books = emptied(books) }
+  books.letterhead = exchanged(books.letterhead, print_shop, Letterhead {})
   books.is_sample = false
 }
 
