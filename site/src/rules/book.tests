@@ -112,3 +112,13 @@ test "only the customer's part of a shared receipt counts toward their promise" 
 
   expect books.chases[acme()].paid_since(books.ledger, acme()) == 40
 }
+
+test "a chase doesn't go on for a deleted invoice whose number is now another customer's" {
+  var books = small_book()
+  books.move(acme(), :final_notice, day(0))
+  books.change_ledger(day(0), it => it.remove_invoice(invoice_id("INV-101")))
+  books.change_ledger(day(0), it => it.add_invoice(bill("INV-101", "Birch Café", -40, 100)))
+  pay(edit books, "INV-102", 250.50)
+  pay(edit books, "INV-103", 75.25)
+  expect books.stage(acme(), day(11)) == :attention
+}

@@ -1,5 +1,8 @@
-import test_tabs { css, open_tab }
-import ./steps { card_of, demand, find_row, names_in, open_account, show }
+import test_tabs { BrowserTab, css, open_tab }
+import ./steps {
+  add_lines, card_of, come_back, demand, find_row, move_card, names_in, open_account,
+  open_empty_books, show,
+}
 
 with test_tabs
 
@@ -64,4 +67,41 @@ test "a part-paid invoice is listed and set aside for just what's left of it" {
   tab.click("Close")
   expect tab.is_visible("INV-2019 · $1,640.00")
   expect tab.texts(css(".totals .figure")) == ["$16,876.70", "$3,461.52", "$2,210.00", "$4,090.00"]
+}
+
+const more_time = "A due date was put off, and nothing that was chased is still overdue"
+
+// Oak is sent a final notice, and then given until 1 April for D-1.
+fn put_off_d1(d2_due: Str) -> BrowserTab {
+  tab = open_empty_books()
+  add_lines(tab, :invoices, ["D-1,Oak,2027-01-20,100", "D-2,Oak,{d2_due},40"])
+  move_card(tab, "Oak", :final_notice)
+  open_account(tab, "Oak")
+  tab.click("Edit D-1")
+  tab.type("Due date", "2027-04-01")
+  tab.click("Save")
+  tab
+}
+
+test "after more time is given, the next invoice doesn't start at a final notice" {
+  set_time_limit(120s)
+  tab = put_off_d1("2027-03-05")
+  history = tab.texts(css(".history p"))
+  later = come_back(tab, days: 5)
+  expect names_in(later, :attention) == ["Oak"] and card_of(later, "Oak")[0] == "$40.00"
+  expect history == [more_time, "Moved to Final notice"]
+}
+
+test "a chase outlasts one invoice that's put off, and ends when the other is paid" {
+  set_time_limit(120s)
+  tab = put_off_d1("2027-01-20")
+  tab.click("Close")
+  expect names_in(tab, :final_notice) == ["Oak"] and card_of(tab, "Oak")[0] == "$40.00"
+  add_lines(tab, :receipts, ["2027-03-01,Oak,D-2,40"])
+  tab.click("Accept")
+
+  later = come_back(tab, days: 32)
+  expect names_in(later, :attention) == ["Oak"] and card_of(later, "Oak")[0] == "$100.00"
+  open_account(later, "Oak")
+  expect later.texts(css(".history p")) == [more_time, "Moved to Final notice"]
 }

@@ -10,6 +10,13 @@ pub fn open_empty_books() -> BrowserTab {
   tab
 }
 
+// Closes the page, and opens it again on a later day.
+pub fn come_back(tab: BrowserTab, days: Int) -> BrowserTab {
+  tab.close()
+  wait(24h * days)
+  open_tab("/")
+}
+
 pub fn paste(tab: BrowserTab, pasted_kind: Kind, lines: [Text]) {
   tab.click("Paste")
   tab.click("These are {pasted_kind.name}")
