@@ -161,9 +161,9 @@ pub fn Book.is_barred(self, customer: CustomerId, to: Stage, today: Date) -> Boo
 pub fn Book.set_ledger(edit self, take changed: Ledger, today: Date) {
   claim identical(@ledger, old changed)
 
-  // Nobody stays under a promise that they've kept, or is chased for a debt that's settled.
+  // Nobody stays under a promise that they've kept, and each chase is about something overdue.
   claim every customer, chase in @chases {
-    not chase.is_kept(@ledger, customer) and not chase.is_settled(@ledger)
+    not chase.is_kept(@ledger, customer) and chase.has_cause(@ledger, customer, today)
   }
 
   // The history says how each chase ended.
@@ -187,7 +187,7 @@ pub fn Book.change_ledger(edit self, today: Date, change: fn(edit Ledger) fails 
   claim if fails { identical(self, old self) }
   claim if succeeds {
     every customer, chase in @chases {
-      not chase.is_kept(@ledger, customer) and not chase.is_settled(@ledger)
+      not chase.is_kept(@ledger, customer) and chase.has_cause(@ledger, customer, today)
     }
   }
 

@@ -44,7 +44,7 @@ pub data Entry { date: Date, event: Event }
 pub Entry is Json
 
 // The cents that new receipts, dated from the day of the last move, have put on this customer's
-// invoices. This and the next two say what the rules are, and only claims use them.
+// invoices. This and the next three say what the rules are, and only claims use them.
 pub spec fn Chase.new_cents(self, ledger: Ledger, customer: CustomerId) -> Int {
   ledger.receipts.entry_list()
     .filter(it => it.value.payment.date >= @since and not @earlier_receipts.has(it.key))
@@ -53,6 +53,17 @@ pub spec fn Chase.new_cents(self, ledger: Ledger, customer: CustomerId) -> Int {
 
 pub spec fn Chase.is_kept(self, ledger: Ledger, customer: CustomerId) -> Bool {
   @promise is some(promise) and @new_cents(ledger, customer) >= promise.amount.units
+}
+
+// Something that it was about is still this customer's, and overdue.
+pub spec fn Chase.has_cause(self, ledger: Ledger, customer: CustomerId, today: Date) -> Bool {
+  any id in @invoices {
+    ledger.invoices.get(id) is some(it)
+      and it.customer == customer
+      and it.dispute is none
+      and it.paid < it.amount
+      and it.due < today
+  }
 }
 
 // All that it was about is paid, disputed or deleted.
