@@ -20,11 +20,9 @@ pub type Book {
   claim every method except [move] {
     every customer, chase in @chases { (old @chases).get(customer) == chase }
   }
-  // No chase is dropped unless its promise was kept, or its debt is settled.
-  claim every method {
-    every customer, chase in old @chases {
-      @chases.has(customer) or chase.is_kept(@ledger, customer) or chase.is_settled(@ledger)
-    }
+  // Only a change to the ledger ends one, and the two exceptions say just when.
+  claim every method except [set_ledger, change_ledger] {
+    every customer, _ in old @chases { @chases.has(customer) }
   }
 
 pub Book is Json
@@ -156,8 +154,17 @@ pub fn Book.is_barred(self, customer: CustomerId, to: Stage, today: Date) -> Boo
   to.harshness > @stage(customer, today).harshness and @is_held(customer)
 }
 
-// Takes in a changed ledger, and ends the chases that it settles. So a customer who has paid up
-// starts afresh if they're ever late again.
+// No chase is dropped unless its promise was kept, or nothing that it was about is overdue.
+spec fn Book.keeps_chases_of(self, was: Book, today: Date) -> Bool {
+  every customer, chase in was.chases {
+    @chases.has(customer)
+      or chase.is_kept(@ledger, customer)
+      or not chase.has_cause(@ledger, customer, today)
+  }
+}
+
+// Takes in a changed ledger, and ends the chases that are over. So a customer who has paid up, or
+// been given more time, starts afresh if they're ever late again.
 pub fn Book.set_ledger(edit self, take changed: Ledger, today: Date) {
   claim identical(@ledger, old changed)
 
@@ -166,17 +173,19 @@ pub fn Book.set_ledger(edit self, take changed: Ledger, today: Date) {
     not chase.is_kept(@ledger, customer) and chase.has_cause(@ledger, customer, today)
   }
 
+  claim @keeps_chases_of(old self, today)
+
   // The history says how each chase ended.
   claim every customer, chase in old @chases {
     @chases.has(customer)
-      or @history.get(customer)?.last()?.event == chase.ending(@ledger, customer)
+      or @history.get(customer)?.last()?.event == chase.ending(@ledger, customer, today)
   }
 
   @ledger = changed
   for customer, chase in copy @chases {
     invariant every id, kept in @chases { (old @chases).get(id) == kept }
 
-    ending = chase.ending(@ledger, customer) else continue
+    ending = chase.ending(@ledger, customer, today) else continue
     _ = @chases.swap_remove(customer)
     @record(customer, today, ending)
   }
@@ -190,6 +199,8 @@ pub fn Book.change_ledger(edit self, today: Date, change: fn(edit Ledger) fails 
       not chase.is_kept(@ledger, customer) and chase.has_cause(@ledger, customer, today)
     }
   }
+
+  claim @keeps_chases_of(old self, today)
 
   var changed = @ledger
   change(edit changed)

@@ -122,3 +122,12 @@ test "a chase doesn't go on for a deleted invoice whose number is now another cu
   pay(edit books, "INV-103", 75.25)
   expect books.stage(acme(), day(11)) == :attention
 }
+
+test "a promise ends with its chase, once its invoice is put off as far as today" {
+  var books = small_book()
+  books.move(birch(), :promised, day(0), promise: Promise { amount: 60, pay_by: day(5) })
+  books.change_ledger(day(0), it => it.amend_invoice(invoice_id("INV-201"), day(-1), 60))
+  expect books.stage(birch(), day(0)) == :promised
+  books.change_ledger(day(0), it => it.amend_invoice(invoice_id("INV-201"), day(0), 60))
+  expect not books.chases.has(birch()) and books.latest_step(birch())?.event == :put_off
+}

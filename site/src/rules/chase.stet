@@ -1,7 +1,7 @@
 // How far one customer has been chased, and what has happened so far.
 import json { Json }
 import time { Date }
-import ./invoice { CustomerId, InvoiceId }
+import ./invoice { CustomerId, Invoice, InvoiceId }
 import ./ledger { Ledger }
 import ./amounts { Amount, Money }
 import ./receipt { ReceiptId }
@@ -21,7 +21,7 @@ pub data Chase {
   stage: Stage,
   since: Date,
   promise: Promise?,
-  // What was overdue at the last move. The chase is over once none of it can be asked for.
+  // What was overdue at the last move. The chase is over once none of it is overdue.
   invoices: List<InvoiceId>,
   // These had been matched by the last move, so they don't count toward its promise.
   earlier_receipts: List<ReceiptId>,
@@ -35,6 +35,7 @@ pub type Event =
   | promise_kept(Promise)
   | promise_broken(Promise)
   | cleared
+  | put_off
   | payment_unmatched
   | letter_sent(title: Text, total: Money, numbers: List<Text>)
   | note(Text)
@@ -67,9 +68,9 @@ pub spec fn Chase.has_cause(self, ledger: Ledger, customer: CustomerId, today: D
 }
 
 // All that it was about is paid, disputed or deleted.
-pub spec fn Chase.is_settled(self, ledger: Ledger) -> Bool {
+pub spec fn Chase.is_settled(self, ledger: Ledger, customer: CustomerId) -> Bool {
   every id in @invoices {
-    if ledger.invoices.get(id) is some(it) { it.paid == it.amount or it.dispute is not none }
+    if ledger.invoices.get(id) is some(it) and it.customer == customer { it.paid == it.amount or it.dispute is not none }
   }
 }
 
@@ -78,8 +79,9 @@ pub fn Chase.is_broken(self, today: Date) -> Bool {
   @promise is some(promise) and promise.pay_by < today
 }
 
-fn Chase.has_debt(self, ledger: Ledger) -> Bool {
-  @invoices.any(id => ledger.invoices.get(id) is some(it) and it.is_open() and not it.is_disputed())
+// A deleted invoice's number may since have been given to another customer.
+fn Chase.has_invoice(self, ledger: Ledger, customer: CustomerId, fits: fn(Invoice) -> Bool) -> Bool {
+  @invoices.any(id => ledger.invoices.get(id) is some(it) and it.customer == customer and fits(it))
 }
 
 // What the customer has paid since the last move, as far as it's been matched.
@@ -97,18 +99,22 @@ pub fn Chase.paid_since(self, ledger: Ledger, customer: CustomerId) -> Money {
 }
 
 // How the chase has ended, or none while it goes on.
-pub fn Chase.ending(self, ledger: Ledger, customer: CustomerId) -> Event? {
+pub fn Chase.ending(self, ledger: Ledger, customer: CustomerId, today: Date) -> Event? {
   claim if @promise is some(promise) and @is_kept(ledger, customer) {
     result == :promise_kept(promise)
-  } else if @is_settled(ledger) {
+  } else if @has_cause(ledger, customer, today) {
+    result is none
+  } else if @is_settled(ledger, customer) {
     result == :cleared
   } else {
-    result is none
+    result == :put_off
   }
 
   if @promise is some(promise) and @paid_since(ledger, customer) >= promise.amount {
     return :promise_kept(promise)
   }
 
-  if @has_debt(ledger) { none } else { :cleared }
+  if @has_invoice(ledger, customer, it => it.is_overdue(today)) { return none }
+  is_owed = @has_invoice(ledger, customer, it => it.is_open() and not it.is_disputed())
+  if is_owed { :put_off } else { :cleared }
 }

@@ -45,6 +45,7 @@ fn describe(happened: Event) -> Text {
     :promise_broken(promise) => "Broke a promise of {terms(promise)}"
     :payment_unmatched => "A payment was unmatched"
     :cleared => "All that was chased is settled or set aside"
+    :put_off => "A due date was put off, and nothing that was chased is still overdue"
     :letter_sent(title, total, numbers) =>
       "Sent “{title}” for {money(total)} ({numbers.join(", ")})"
     :note(text) => text
