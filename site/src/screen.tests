@@ -1,5 +1,7 @@
 import test_tabs { BrowserTab, css, open_tab, wait }
-import ./views/steps { card_of, demand, move_card, names_in }
+import ./views/steps {
+  add_lines, card_of, come_back, demand, move_card, names_in, open_empty_books,
+}
 
 with test_tabs
 
@@ -108,6 +110,49 @@ test "a promise that's paid and matched shows as kept, on the card and in the hi
   expect names_in(tab, :promised) == ["Tidewater Realty"]
   expect card_of(tab, "Northgate Cycles")
     == ["$534.60", "6 days late · 1 invoice", "Paid the $500.00 promised"]
+}
+
+fn promise_100(tab: BrowserTab) {
+  steps.show(tab, :board)
+  move_card(tab, "Ash", :promised)
+  tab.type("Amount", "100")
+  tab.type("To be paid by", "2027-03-05")
+  tab.click("Record the promise")
+  tab.click("Close")
+}
+
+test "money that was already on its way keeps a promise" {
+  set_time_limit(120s)
+  tab = open_empty_books()
+  add_lines(tab, :invoices, ["E-1,Ash,2027-01-20,300"])
+  promise_100(tab)
+  add_lines(tab, :receipts, ["2027-02-28,Ash,,100"])
+  tab.click("Accept")
+
+  later = come_back(tab, days: 5)
+  expect names_in(later, :attention) == ["Ash"]
+  expect card_of(later, "Ash")
+    == ["$200.00", "45 days late · 1 invoice", "Paid the $100.00 promised"]
+  steps.open_account(later, "Ash")
+  expect later.texts(css(".history p"))[0] == "Paid the $100.00 promised"
+  expect later.texts(css(".paper h3")) == ["Statement of overdue invoices"]
+}
+
+test "money that was applied before a promise doesn't keep it, even if it's matched again" {
+  set_time_limit(120s)
+  tab = open_empty_books()
+  add_lines(tab, :invoices, ["E-1,Ash,2027-01-20,300"])
+  add_lines(tab, :receipts, ["2027-02-28,Ash,,100"])
+  tab.click("Accept")
+  promise_100(tab)
+  steps.show(tab, :receipts)
+  tab.click("More for the receipt from Ash")
+  tab.click("Unmatch")
+  steps.show(tab, :to_match)
+  tab.click("Accept")
+
+  expect card_of(come_back(tab, days: 5), "Ash")
+    == ["$200.00", "45 days late · 1 invoice", "Broken promise: $100.00 was due Mar 5"]
 }
 
 test "a match that's being typed doesn't spend another receipt that has taken its place" {
