@@ -1,6 +1,6 @@
 import ./helpers { acme, bill, birch, day, pay, payment, small_book }
 import ./invoice { invoice_id }
-import ./amounts { Amount }
+import ./amounts { Amount, Money }
 
 fn promised_book(amount: Amount) -> Book {
   var books = small_book()
@@ -73,9 +73,34 @@ test "only the customer's own new money keeps a promise" {
   var books = small_book()
   pay(edit books, "INV-102", 50, on_day: 0)
   books.move(acme(), :promised, day(0), promise: Promise { amount: 50, pay_by: day(5) })
-  pay(edit books, "INV-102", 50, on_day: -1)
   pay(edit books, "INV-201", 50, on_day: 1)
   expect books.stage(acme(), day(1)) == :promised
+}
+
+type Part = Int where 1 <= it <= 40
+type Days = Int where -1000 <= it <= 1000
+data Paid { dollars: Part, dated: Days }
+type Payments = List<Paid> where it.size <= 3
+
+fn receive(edit books: Book, paid: Paid) {
+  books.change_ledger(day(0), it => {
+    amount = Money.units(paid.dollars * 100)
+    it.apply(it.add_receipt(payment("", "", amount, paid.dated)), helpers.share("INV-102", amount))
+  })
+}
+
+test "a promise is kept by what's matched after it, whatever the receipts' dates" (
+  before: Payments,
+  after: Payments,
+) {
+  var books = small_book()
+  for paid in before { receive(edit books, paid) }
+  books.move(acme(), :promised, day(0), promise: Promise { amount: 40, pay_by: day(5) })
+  for paid in after { receive(edit books, paid) }
+
+  is_kept = books.latest_step(acme())?.event is some(:promise_kept(_))
+  expect is_kept == (after.sum(it => Int(it.dollars)) >= 40)
+  expect books.chases.has(acme()) != is_kept
 }
 
 test "a customer who paid up starts afresh with their next late invoice" {

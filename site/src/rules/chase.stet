@@ -44,11 +44,11 @@ pub data Entry { date: Date, event: Event }
 
 pub Entry is Json
 
-// The cents that new receipts, dated from the day of the last move, have put on this customer's
-// invoices. This and the next three say what the rules are, and only claims use them.
+// The cents that receipts have put on this customer's invoices, leaving out those that were paying
+// them at the last move. This and the next three say what the rules are, and only claims use them.
 pub spec fn Chase.new_cents(self, ledger: Ledger, customer: CustomerId) -> Int {
   ledger.receipts.entry_list()
-    .filter(it => it.value.payment.date >= @since and not @earlier_receipts.has(it.key))
+    .filter(it => not @earlier_receipts.has(it.key))
     .sum(it => ledger.cents_paid_for(it.value, customer))
 }
 
