@@ -84,15 +84,13 @@ fn Chase.has_invoice(self, ledger: Ledger, customer: CustomerId, fits: fn(Invoic
   @invoices.any(id => ledger.invoices.get(id) is some(it) and it.customer == customer and fits(it))
 }
 
-// What the customer has paid since the last move, as far as it's been matched.
+// What's been matched for the customer since the last move, whenever the bank dated it.
 pub fn Chase.paid_since(self, ledger: Ledger, customer: CustomerId) -> Money {
   claim result.units == @new_cents(ledger, customer)
 
   var paid: Money = 0
   for id, receipt in ledger.receipts {
-    if receipt.payment.date >= @since and not @earlier_receipts.has(id) {
-      paid += ledger.applied_for(receipt, customer)
-    }
+    if not @earlier_receipts.has(id) { paid += ledger.applied_for(receipt, customer) }
   }
 
   paid
