@@ -1,5 +1,5 @@
 import test_tabs { BrowserTab, css, open_tab, role }
-import ./steps { demand, names_in, open_account }
+import ./steps { card_of, come_back, demand, names_in, open_account }
 
 with test_tabs
 
@@ -38,6 +38,27 @@ test "a backup brings back books that were erased" {
   choose_backup(tab, tab.downloads()[0].text())
   tab.click("Replace")
   expect tab.texts(css(".lane")) == before
+}
+
+// An earlier version wrote these. It went on chasing Oak for an invoice that had been put off, and
+// didn't count Ash's $120 toward their promise, since it's dated the day before.
+const older_books: Str = embed "older_books.json"
+
+test "chases that an earlier version left open are over when its books are opened" {
+  set_time_limit(120s)
+  tab = open_tab("/")
+  if each(true, false) {
+    tab.store(:unsent, "books", older_books)
+  } else {
+    tab.click("Settings")
+    choose_backup(tab, older_books)
+    tab.click("Replace")
+  }
+
+  later = come_back(tab, days: 6)
+  expect card_of(later, "Ash")
+    == ["$180.00", "46 days late · 1 invoice", "Paid the $100.00 promised"]
+  expect names_in(later, :attention) == ["Ash", "Oak"]
 }
 
 test "a file that isn't a backup is refused" {
