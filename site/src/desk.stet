@@ -21,7 +21,7 @@ live saved = storage.slot("books", Book(), area: :unsent, on.outside_change: @hi
 pub live books = if @saved.found is none and not @saved.is_unreadable {
   sample(@today)
 } else {
-  @saved.value
+  up_to_date(@saved.value, @today)
 }
 
 pub live is_unreadable = @saved.is_unreadable
@@ -61,6 +61,12 @@ pub fn step_forward() {
   @saved.read_again()
   var shown = copy @books
   if @history.redo(edit shown) { @saved.set(shown) }
+}
+
+// An earlier version may have saved a chase that today's rules would have ended.
+fn up_to_date(take opened: Book, on_day: Date) -> Book {
+  opened.set_ledger(copy opened.ledger, on_day)
+  opened
 }
 
 fn local_today() -> Date { locale.local_date(Clock.now()) else time.date(Clock.now()) }
