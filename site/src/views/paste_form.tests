@@ -405,3 +405,36 @@ test "my own customer's letter has none of the sample's details, though its card
 
   expect tab.has_text(css(".paper"), "Elm Books") == (business != "")
 }
+
+test "columns for what's paid or disputed are warned of, and the lines can still be added" {
+  tab = open_empty_books()
+  paste(tab, :invoices, [
+    "Invoice,Customer,Due date,Amount,Amount paid,Disputed",
+    "C-1,Elm,2027-01-20,100,100,",
+    "C-2,Elm,2027-01-20,50,0,Yes",
+  ])
+  expect tab.texts(css(".paste-summary")) == ["2 new, totaling $150.00."]
+  expect warnings(tab) == ["“Amount paid” and “Disputed” aren't being read. {risk}"]
+  tab.click("Add 2 invoices")
+
+  paste(tab, :receipts, ["Date,Payer,Paid out,Paid in", "2027-02-01,Elm,,40"])
+  expect tab.texts(css(".paste-summary")) == ["1 new, totaling $40.00."]
+  expect warnings(tab) == []
+}
+
+test "a status in the Email column is refused until that column is chosen for Status" {
+  tab = open_empty_books()
+  paste(tab, :invoices, [
+    "C-1,Elm,2027-01-20,100,Paid",
+    "C-2,Elm,2027-01-20,50,Disputed",
+    "C-3,Elm,2027-01-20,40,Open",
+  ])
+  expect tab.texts(css(".paste-summary")) == ["0 new, totaling $0.00. 3 can't be added."]
+  expect tab.texts(css("dialog td .danger"))[0]
+    == "“Paid” isn't an email address. Choose its column for Status"
+  tab.type("Status column", "Column 5")
+  expect tab.texts(css(".paste-summary")) == ["2 new, totaling $90.00. 1 skipped."]
+  tab.click("Add 2 invoices")
+  expect tab.texts(css(".set-aside li p"))[0] == "C-2 · $50.00"
+  expect card_of(tab, "Elm") == ["$40.00", "40 days late · 1 invoice"]
+}
