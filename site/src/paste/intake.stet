@@ -7,7 +7,7 @@ import ../rules/receipt { Payment }
 import ../rules/spelling { tokens }
 import ./cells { DateOrder, read_date, read_email, read_money }
 import ./sheet { Columns, Field, Kind, Row, Sheet }
-import ./status { Status, read_status }
+import ./status { Status, is_status_word, read_status }
 
 // A line that's skipped needs no attention, and one that's a problem does.
 pub type Outcome = invoice(Bill) | receipt(Payment) | skipped(Text) | problem(Text)
@@ -27,6 +27,13 @@ pub fn Reading.outcomes(self, kind: Kind, ledger: Ledger) -> List<Outcome> {
     if result[at] is :invoice(bill) {
       read_status(@cell(row, :status))
         == (if bill.dispute is none { Status.to_be_paid } else { Status.disputed })
+    }
+  }
+
+  // A status is never passed over for being in the Email column.
+  claim every at, row in @sheet.rows {
+    if kind == :invoices and is_status_word(@cell(row, :email)) {
+      result[at] is :problem(_) or @columns.get(:email) == @columns.get(:status)
     }
   }
 

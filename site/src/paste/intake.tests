@@ -219,6 +219,30 @@ test "zero is nothing to pay, and less is a credit note" (meaning: Meaning) {
   }
 }
 
+test "an Email cell refuses its line just when it's a status" (
+  meaning: Meaning,
+  spelling: Spelling,
+) {
+  for words in examples(meaning) {
+    var books = Ledger()
+    written = spelled(words, spelling)
+    told = paste(edit books, :invoices, ["A1,Ash,1/2/27,10,{written}", "A2,Ash,1/2/27,0,{written}"])
+    if meaning == :unknown or words == "" {
+      expect told == ["A1|Ash|2027-02-01|10.00|", "skipped: Nothing to pay"]
+    } else {
+      expect told.all(
+        it => it.starts_with("problem") and it.ends_with("Choose its column for Status")
+      )
+    }
+  }
+}
+
+test "a dash, or an address that starts with a status, isn't taken for one" {
+  var books = Ledger()
+  _ = paste(edit books, :invoices, ["A1,Ash,1/2/27,10,{each("-", "–", "paid@ash.example")}"])
+  expect books.invoices.size == 1
+}
+
 // The owner's headings, with the best first.
 table Heading | words: Str {
   status      | "Status"

@@ -117,12 +117,17 @@ pub fn Sheet.guess_columns(self, kind: Kind) -> Columns {
   columns
 }
 
+fn speaks_of_status(heading: Str) -> Bool {
+  lower = heading.lower_ascii()
+  lower.contains("status") or lower.contains("paid") or lower.contains("disput")
+}
+
 // The headings to warn of, since their columns may say that an invoice is paid or disputed.
 pub fn Sheet.unread_statuses(self, kind: Kind, columns: Columns) -> List<Text> {
-  // In a list of invoices, a column whose heading contains "status" is either read or named.
+  // In a list of invoices, a column with such a heading is either read or named.
   claim if kind == :invoices and @header is some(headings) {
     every at, heading in headings {
-      if heading.lower_ascii().contains("status") {
+      if speaks_of_status(heading) {
         result.has(heading) or any field in kind.fields() { columns.get(field) == at }
       }
     }
@@ -132,7 +137,7 @@ pub fn Sheet.unread_statuses(self, kind: Kind, columns: Columns) -> List<Text> {
   claim every named in result {
     kind == :invoices and @header is some(headings) and any at, heading in headings {
       heading == named
-        and heading.lower_ascii().contains("status")
+        and speaks_of_status(heading)
         and every field in kind.fields() { columns.get(field) != at }
     }
   }

@@ -31,6 +31,15 @@ test "a status among unknown headings is warned of, under a title too" {
   expect pasted.unread_statuses(:invoices, pasted.guess_columns(:invoices)) == ["Doc status"]
 }
 
+test "a heading about payment or dispute is warned of, in any capitals, until it's read" {
+  heading = each("Paid", "AMOUNT PAID", "Unpaid", "Sum (paid)", "Disputed?", "In disPUTE", "Disputing")
+  pasted = read_sheet("Invoice,Customer,Due date,Amount,{heading},Payment terms")
+  var columns = pasted.guess_columns(:invoices)
+  expect pasted.unread_statuses(:invoices, columns) == [heading]
+  columns[:owed] = 4
+  expect pasted.unread_statuses(:invoices, columns) == []
+}
+
 test "with no header, no line is taken for one" {
   odd = each("2027-02-02,Customer,Invoice,100,Credit", "Pending,Oak,see note,n/a")
   expect read_sheet("2027-02-01,Oak,A1,10\n{odd}").header is none

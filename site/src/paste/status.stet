@@ -4,9 +4,12 @@ import unicode
 pub type Status = nothing_to_pay | disputed | to_be_paid
 
 // The whole text has to be known, since "Paid?" and "Paid 3 Feb" may or may not leave a debt.
-pub fn read_status(cell: Str) -> Status? {
-  status_named(unicode.split_where(cell, is_gap).join("").lower_ascii())
-}
+pub fn read_status(cell: Str) -> Status? { status_named(closed_up(cell)) }
+
+// A cell with only a dash in it is a blank.
+pub fn is_status_word(cell: Str) -> Bool { closed_up(cell) != "" and read_status(cell) is not none }
+
+fn closed_up(cell: Str) -> Text { unicode.split_where(cell, is_gap).join("").lower_ascii() }
 
 // A spreadsheet may have put a soft hyphen or a dash in place of a plain hyphen.
 fn is_gap(character: Char) -> Bool {
