@@ -145,7 +145,12 @@ fn Reading.read_row(self, row: Row, kind: Kind, ledger: Ledger) -> Outcome {
 fn Reading.read_invoice(self, row: Row, ledger: Ledger) -> Outcome {
   (number, customer) = (@required(row, :number), @required(row, :customer))
   owed = @money(row, :owed)
-  written = @cell(row, :status)
+  (written, address) = (@cell(row, :status), @cell(row, :email))
+
+  // With no header, a fifth column is taken for the email, but may be the status.
+  if is_status_word(address) and @columns.get(:email) != @columns.get(:status) {
+    fail Unreadable { why: "“{address}” isn't an email address. Choose its column for Status" }
+  }
 
   // A credit note goes by a shorter list of statuses than a debt does.
   if owed < 0 and written.lower_ascii() is not "paid" | "void" | "voided" | "draft" {
@@ -166,7 +171,7 @@ fn Reading.read_invoice(self, row: Row, ledger: Ledger) -> Outcome {
   }
 
   dispute: Text? = if status == :disputed { "Marked as disputed in your list" } else { none }
-  email = read_email(@cell(row, :email))
+  email = read_email(address)
   :invoice(Bill {
     number,
     customer,

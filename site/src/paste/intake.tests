@@ -226,7 +226,10 @@ test "an Email cell refuses its line just when it's a status" (
   for words in examples(meaning) {
     var books = Ledger()
     written = spelled(words, spelling)
-    told = paste(edit books, :invoices, ["A1,Ash,1/2/27,10,{written}", "A2,Ash,1/2/27,0,{written}"])
+    told = paste(edit books, :invoices, [
+      "A1\tAsh\t1/2/27\t10\t{written}",
+      "A2\tAsh\t1/2/27\t0\t{written}",
+    ])
     if meaning == :unknown or words == "" {
       expect told == ["A1|Ash|2027-02-01|10.00|", "skipped: Nothing to pay"]
     } else {

@@ -147,7 +147,7 @@ pub fn Sheet.unread_statuses(self, kind: Kind, columns: Columns) -> List<Text> {
   var unread = List<Text>()
   for index, heading in header {
     is_read = kind.fields().any(field => columns.get(field) == index)
-    if heading.lower_ascii().contains("status") and not is_read { unread.push(heading) }
+    if speaks_of_status(heading) and not is_read { unread.push(heading) }
   }
 
   unread

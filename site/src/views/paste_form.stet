@@ -159,7 +159,8 @@ view StatusWarning(headings: [Text]) {
   if not headings.is_empty() {
     <p class="alert warning" role="alert">
       "{quoted} {verb} being read. "
-      "Paid or disputed invoices may be chased unless the right Status column is chosen."
+      "Paid or disputed invoices may be chased. Choose a column for Status if it has words such as "
+      "Paid or Open. Otherwise, leave out what's been paid, and dispute invoices once they're added."
     </p>
   }
 }

@@ -228,7 +228,9 @@ fn paste_under(tab: BrowserTab, heading: Str) {
 
 fn warnings(tab: BrowserTab) -> List<Text> { tab.texts(css("dialog .alert.warning")) }
 
-const risk = "Paid or disputed invoices may be chased unless the right Status column is chosen."
+const risk = "Paid or disputed invoices may be chased. Choose a column for Status if it has words "
+  + "such as Paid or Open. Otherwise, leave out what's been paid, and dispute invoices once "
+  + "they're added."
 
 fn expect_only_b3_is_chased(tab: BrowserTab) {
   expect tab.texts(css(".paste-summary")) == ["2 new, totaling $50.00. 1 skipped."]
