@@ -440,3 +440,35 @@ test "a status in the Email column is refused until that column is chosen for St
   expect tab.texts(css(".set-aside li p"))[0] == "C-2 · $50.00"
   expect card_of(tab, "Elm") == ["$40.00", "40 days late · 1 invoice"]
 }
+
+fn results(tab: BrowserTab) -> List<Text> {
+  tab.texts(css("dialog td .danger, dialog td .success"))
+}
+
+test "an amount in another currency is refused" {
+  tab = open_empty_books()
+  amounts = ["€10", "£10", "CAD 10", "$10", "USD 10", "10"]
+  paste(tab, :invoices, List.filled_by(6, at => "C-{at},Elm,2027-01-20,{amounts[at]}"))
+  refused: Text = "The amount isn't in USD. Check the currency in Settings"
+  expect results(tab) == [refused, refused, refused, "New", "New", "New"]
+  expect tab.texts(css("dialog tbody tr > :first-child")) == ["1", "2", "3", "4", "5", "6"]
+
+  tab.click("These are receipts")
+  tab.type("Rows", "2027-02-01,Elm,C-1,€10")
+  expect results(tab) == [refused] and tab.is_disabled("Add 0 receipts")
+}
+
+test "amounts go by the currency in Settings, even as the sample is cleared" {
+  set_time_limit(120s)
+  tab = if each(true, false) { open_empty_books() } else { open_tab("/") }
+  tab.click("Settings")
+  tab.type("Show amounts as", "EUR")
+  tab.click("Save")
+  paste(tab, :invoices, [
+    "C-1,Elm,2027-01-20,€10", "C-2,Elm,2027-01-20,10", "C-3,Oak,2027-01-20,$10",
+  ])
+  expect results(tab) == ["The amount isn't in EUR. Check the currency in Settings", "New", "New"]
+  tab.click("Add 2 invoices")
+  tab.click("Cancel")
+  expect card_of(tab, "Elm")[0] == "€20.00" and names_in(tab, :attention) == ["Elm"]
+}
