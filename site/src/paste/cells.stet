@@ -2,11 +2,16 @@
 import email { Email }
 import time { Date }
 import ../rules/amounts { Money }
+import ../rules/letterhead { Currency }
 import ../rules/spelling { tokens }
 
-const currency_marks: List<Text> = [
-  "usd", "eur", "gbp", "cad", "aud", "nzd", "chf", "inr", "zar", "us$", "ca$", "nz$", "a$", "$",
-  "€", "£", "₹",
+// Each sign or code, with the currencies that it fits. "ca$" has to come before "a$", and that
+// before "$".
+const currency_marks: List<(Text, List<Currency>)> = [
+  ("usd", [:usd]), ("eur", [:eur]), ("gbp", [:gbp]), ("cad", [:cad]), ("aud", [:aud]),
+  ("nzd", [:nzd]), ("chf", [:chf]), ("inr", [:inr]), ("zar", [:zar]),
+  ("us$", [:usd]), ("ca$", [:cad]), ("nz$", [:nzd]), ("a$", [:aud]), ("$", [:usd, :cad, :aud, :nzd]),
+  ("€", [:eur]), ("£", [:gbp]), ("₹", [:inr]),
 ]
 
 const spaces: List<Text> = [" ", "\u{a0}", "\u{202f}", "'", "’"]
@@ -14,7 +19,7 @@ const spaces: List<Text> = [" ", "\u{a0}", "\u{202f}", "'", "’"]
 // Reads 1,234.50, 1.234,50 or $1234.5. A minus sign or parentheses make it negative.
 pub fn read_money(cell: Str) -> Money? {
   var text = cell.lower_ascii()
-  for mark in currency_marks { text = text.replace(mark, "") }
+  for (mark, _) in currency_marks { text = text.replace(mark, "") }
   for space in spaces { text = text.replace(space, " ") }
 
   plain = text.trim()
@@ -24,6 +29,17 @@ pub fn read_money(cell: Str) -> Money? {
   } else {
     read_unsigned(plain)
   }
+}
+
+// Whether each sign or code that read_money would pass over fits this currency.
+pub fn may_be_in(currency: Currency, cell: Str) -> Bool {
+  var text = cell.lower_ascii()
+  for (mark, currencies) in currency_marks {
+    if text.contains(mark) and not currencies.has(currency) { return false }
+    text = text.replace(mark, "")
+  }
+
+  true
 }
 
 fn read_unsigned(text: Str) -> Money? {

@@ -2,10 +2,11 @@
 import time { Date }
 import ../rules/invoice { InvoiceId, customer_id, invoice_id }
 import ../rules/ledger { Bill, Ledger }
+import ../rules/letterhead { Currency }
 import ../rules/amounts { Amount, Money }
 import ../rules/receipt { Payment }
 import ../rules/spelling { tokens }
-import ./cells { DateOrder, read_date, read_email, read_money }
+import ./cells { DateOrder, may_be_in, read_date, read_email, read_money }
 import ./sheet { Columns, Field, Kind, Row, Sheet }
 import ./status { Status, is_status_word, read_status }
 
@@ -19,7 +20,7 @@ type Unreadable { why: Text }
 pub fn Outcome.is_new(self) -> Bool { self is :invoice(_) | :receipt(_) }
 
 // Gives an outcome for each of the sheet's rows.
-pub fn Reading.outcomes(self, kind: Kind, ledger: Ledger) -> List<Outcome> {
+pub fn Reading.outcomes(self, kind: Kind, ledger: Ledger, currency: Currency) -> List<Outcome> {
   claim result.size == @sheet.rows.size
 
   // A line only becomes a debt if its status says that it's to be paid, or else as a disputed one.
@@ -35,6 +36,12 @@ pub fn Reading.outcomes(self, kind: Kind, ledger: Ledger) -> List<Outcome> {
     if kind == :invoices and is_status_word(@cell(row, :email)) {
       result[at] is :problem(_) or @columns.get(:email) == @columns.get(:status)
     }
+  }
+
+  // No sum is added if it's marked as another currency.
+  claim every at, row in @sheet.rows {
+    (result[at] is not :invoice(_) or may_be_in(currency, @cell(row, :owed)))
+      and (result[at] is not :receipt(_) or may_be_in(currency, @cell(row, :received)))
   }
 
   // When a line adds an invoice, no other line about that invoice is passed over in silence.

@@ -4,10 +4,10 @@ import ../rules/letter { draft }
 import ./sheet { read_sheet }
 
 // Adds the text to the books, and describes what became of each line.
-fn paste(edit books: Ledger, kind: Kind, lines: [Text]) -> List<Text> {
+fn paste(edit books: Ledger, kind: Kind, lines: [Text], currency: Currency = :usd) -> List<Text> {
   pasted = read_sheet(lines.join("\n"))
   reading = Reading { sheet: pasted, columns: pasted.guess_columns(kind), order: :day_first }
-  outcomes = reading.outcomes(kind, books)
+  outcomes = reading.outcomes(kind, books, currency)
   add_all(edit books, outcomes)
   outcomes.map(outcome => match outcome {
     :invoice(it) => "{it.number}|{it.customer}|{it.due}|{it.amount}|{it.email}"
@@ -378,4 +378,58 @@ test "no line from a spreadsheet is lost, unless something is refused" (remarks:
   } else {
     expect books.receipts.size == remarks.size
   }
+}
+
+// What each sign says, kept apart from the list in cells.stet so that a slip in one shows.
+table Sign    | written: Str | codes: Str {
+  bare        | ""           | "USD EUR GBP CAD AUD NZD CHF INR ZAR"
+  dollar      | "$"          | "USD CAD AUD NZD"
+  american    | "US$"        | "USD"
+  canadian    | "CA$"        | "CAD"
+  australian  | "A$"         | "AUD"
+  new_zealand | "NZ$"        | "NZD"
+  euro        | "€"          | "EUR"
+  pound       | "£"          | "GBP"
+  rupee       | "₹"          | "INR"
+}
+
+test "a sum is added just when its sign and its code both fit the books" (
+  currency: Currency,
+  kind: Kind,
+  code: Currency?,
+) {
+  for sign in Sign.all {
+    fits = sign.codes.contains(currency.code) and (code else currency) == currency
+    letters = code?.code else ""
+    sums: List<Text> = [
+      "{sign.written}10 {letters}",
+      "{letters.lower_ascii()} 10.00{sign.written}",
+      "{letters}{sign.written}10",
+    ]
+    for sum in sums {
+      var books = Ledger()
+      line: Text = if kind == :invoices {
+        "A1\tAsh\t1/2/27\t{sum}"
+      } else {
+        "1/2/27\tAsh\tA1\t{sum}"
+      }
+
+      told = paste(edit books, kind, [line], currency)
+      expect books.invoices.size + books.receipts.size == if fits { 1 } else { 0 }
+      expect fits or told[0].ends_with("Settings")
+    }
+  }
+}
+
+test "a line that wouldn't be added isn't refused for its currency" {
+  var books = small_ledger()
+  books.add_receipt(payment("Oak", "A1", 10))
+  expect paste(edit books, :invoices, [
+    with_status,
+    "A1,Ash,1/2/27,€10,Paid",
+    "A2,Ash,1/2/27,€0,Open",
+    "INV-201,Birch Café,24/2/27,€60,Open",
+  ]) == ["skipped: Nothing to pay", "skipped: Nothing to pay", "skipped: Already in the books"]
+  expect paste(edit books, :receipts, ["1/3/27,Oak,A1,€10", "1/3/27,Rent,,-€10"])
+    == ["skipped: Already in the books", "skipped: No money came in"]
 }

@@ -33,7 +33,7 @@ pub view PasteForm(first_kind: Kind) {
   live reading = @pasted.map(it => read(it, @kind, @all_picks.get(@layout) else Picks {}))
   live starts_afresh = desk.books.is_sample and @clears_sample
   live target = if @starts_afresh { Book() } else { desk.books }
-  live outcomes = @reading?.outcomes(@kind, @target.ledger) else []
+  live outcomes = @reading?.outcomes(@kind, @target.ledger, desk.books.letterhead.currency) else []
   live what = @outcomes.count(it => it.is_new()).with_noun(@kind.name.trim_suffix("s"), @kind.name)
 
   action open_file(file: File) {
