@@ -10,7 +10,8 @@ import ../rules/spelling { tokens }
 const currency_marks: List<(Text, List<Currency>)> = [
   ("usd", [:usd]), ("eur", [:eur]), ("gbp", [:gbp]), ("cad", [:cad]), ("aud", [:aud]),
   ("nzd", [:nzd]), ("chf", [:chf]), ("inr", [:inr]), ("zar", [:zar]),
-  ("us$", [:usd]), ("ca$", [:cad]), ("nz$", [:nzd]), ("a$", [:aud]), ("$", [:usd, :cad, :aud, :nzd]),
+  ("us$", [:usd]), ("ca$", [:cad]), ("nz$", [:nzd]), ("a$", [:aud]),
+  ("$", [:usd, :cad, :aud, :nzd]),
   ("€", [:eur]), ("£", [:gbp]), ("₹", [:inr]),
 ]
 

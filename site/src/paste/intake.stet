@@ -19,30 +19,32 @@ type Unreadable { why: Text }
 
 pub fn Outcome.is_new(self) -> Bool { self is :invoice(_) | :receipt(_) }
 
+// What may become of one line.
+spec fn Reading.allows(self, row: Row, kind: Kind, currency: Currency, outcome: Outcome) -> Bool {
+  opaque
+
+  // A status is never passed over for being in the Email column.
+  has_stray_status = kind == :invoices
+    and is_status_word(@cell(row, :email))
+    and @columns.get(:email) != @columns.get(:status)
+
+  // A line only becomes a debt if its status says that it's to be paid, or else as a disputed one.
+  // No sum is added if it's marked as another currency.
+  match outcome {
+    :invoice(bill) => not has_stray_status
+      and read_status(@cell(row, :status))
+        == (if bill.dispute is none { Status.to_be_paid } else { Status.disputed })
+      and may_be_in(currency, @cell(row, :owed))
+    :receipt(_) => not has_stray_status and may_be_in(currency, @cell(row, :received))
+    :skipped(_) => not has_stray_status
+    :problem(_) => true
+  }
+}
+
 // Gives an outcome for each of the sheet's rows.
 pub fn Reading.outcomes(self, kind: Kind, ledger: Ledger, currency: Currency) -> List<Outcome> {
   claim result.size == @sheet.rows.size
-
-  // A line only becomes a debt if its status says that it's to be paid, or else as a disputed one.
-  claim every at, row in @sheet.rows {
-    if result[at] is :invoice(bill) {
-      read_status(@cell(row, :status))
-        == (if bill.dispute is none { Status.to_be_paid } else { Status.disputed })
-    }
-  }
-
-  // A status is never passed over for being in the Email column.
-  claim every at, row in @sheet.rows {
-    if kind == :invoices and is_status_word(@cell(row, :email)) {
-      result[at] is :problem(_) or @columns.get(:email) == @columns.get(:status)
-    }
-  }
-
-  // No sum is added if it's marked as another currency.
-  claim every at, row in @sheet.rows {
-    (result[at] is not :invoice(_) or may_be_in(currency, @cell(row, :owed)))
-      and (result[at] is not :receipt(_) or may_be_in(currency, @cell(row, :received)))
-  }
+  claim every at, row in @sheet.rows { @allows(row, kind, currency, result[at]) }
 
   // When a line adds an invoice, no other line about that invoice is passed over in silence.
   claim every at, row in @sheet.rows {
@@ -54,16 +56,45 @@ pub fn Reading.outcomes(self, kind: Kind, ledger: Ledger, currency: Currency) ->
   }
 
   var seen = Seen(ledger), all = List<Outcome>()
-  for row in @sheet.rows {
-    outcome = @read_row(row, kind, ledger) catch e { Outcome.problem(e.why) }
-    all.push(match outcome {
-      :invoice(bill) => seen.check_invoice(ledger, bill)
-      :receipt(payment) => seen.check_receipt(payment)
-      :skipped(_) | :problem(_) => outcome
-    })
-  }
+  for row in @sheet.rows { all.push(@outcome(row, kind, ledger, currency, edit seen)) }
 
   flag_contradictions(all, @sheet.rows.map(row => invoice_id(@cell(row, :number))))
+}
+
+fn Reading.outcome(
+  self,
+  row: Row,
+  kind: Kind,
+  ledger: Ledger,
+  currency: Currency,
+  edit seen: Seen,
+) -> Outcome {
+  claim @allows(row, kind, currency, result)
+
+  outcome = @read_row(row, kind, ledger) catch e { Outcome.problem(e.why) }
+
+  // The currency only matters for a sum that isn't in the books yet.
+  match outcome {
+    :invoice(bill) => if ledger.invoices.has(invoice_id(bill.number))
+        or may_be_in(currency, @cell(row, :owed)) {
+      seen.check_invoice(ledger, bill)
+    } else {
+      not_in(currency)
+    }
+    :receipt(payment) => {
+      checked = seen.check_receipt(payment)
+      if not checked.is_new() or may_be_in(currency, @cell(row, :received)) {
+        checked
+      } else {
+        not_in(currency)
+      }
+    }
+    :skipped(_) | :problem(_) => outcome
+  }
+}
+
+fn not_in(currency: Currency) -> Outcome {
+  :problem("The amount isn't in {currency.code}. Check the currency in Settings")
 }
 
 // Flags the skipped lines whose invoice another line adds. `ids` has each line's invoice.

@@ -433,3 +433,11 @@ test "a line that wouldn't be added isn't refused for its currency" {
   expect paste(edit books, :receipts, ["1/3/27,Oak,A1,€10", "1/3/27,Rent,,-€10"])
     == ["skipped: Already in the books", "skipped: No money came in"]
 }
+
+test "a line that's refused for its currency doesn't keep out another with its number" {
+  var books = Ledger()
+  expect paste(edit books, :invoices, ["A1,Ash,1/2/27,€10", "A1,Ash,1/2/27,$11"]) == [
+    "problem: The amount isn't in USD. Check the currency in Settings",
+    "A1|Ash|2027-02-01|11.00|",
+  ]
+}

@@ -32,7 +32,8 @@ test "a status among unknown headings is warned of, under a title too" {
 }
 
 test "a heading about payment or dispute is warned of, in any capitals, until it's read" {
-  heading = each("Paid", "AMOUNT PAID", "Unpaid", "Sum (paid)", "Disputed?", "In disPUTE", "Disputing")
+  heading =
+    each("Paid", "AMOUNT PAID", "Unpaid", "Sum (paid)", "Disputed?", "In disPUTE", "Disputing")
   pasted = read_sheet("Invoice,Customer,Due date,Amount,{heading},Payment terms")
   var columns = pasted.guess_columns(:invoices)
   expect pasted.unread_statuses(:invoices, columns) == [heading]

@@ -70,7 +70,9 @@ pub spec fn Chase.has_cause(self, ledger: Ledger, customer: CustomerId, today: D
 // All that it was about is paid, disputed or deleted.
 pub spec fn Chase.is_settled(self, ledger: Ledger, customer: CustomerId) -> Bool {
   every id in @invoices {
-    if ledger.invoices.get(id) is some(it) and it.customer == customer { it.paid == it.amount or it.dispute is not none }
+    if ledger.invoices.get(id) is some(it) and it.customer == customer {
+      it.paid == it.amount or it.dispute is not none
+    }
   }
 }
 
@@ -80,7 +82,12 @@ pub fn Chase.is_broken(self, today: Date) -> Bool {
 }
 
 // A deleted invoice's number may since have been given to another customer.
-fn Chase.has_invoice(self, ledger: Ledger, customer: CustomerId, fits: fn(Invoice) -> Bool) -> Bool {
+fn Chase.has_invoice(
+  self,
+  ledger: Ledger,
+  customer: CustomerId,
+  fits: fn(Invoice) -> Bool,
+) -> Bool {
   @invoices.any(id => ledger.invoices.get(id) is some(it) and it.customer == customer and fits(it))
 }
 
