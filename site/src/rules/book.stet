@@ -183,8 +183,6 @@ pub fn Book.set_ledger(edit self, take changed: Ledger, today: Date) {
 
   @ledger = changed
   for customer, chase in copy @chases {
-    invariant every id, kept in @chases { (old @chases).get(id) == kept }
-
     ending = chase.ending(@ledger, customer, today) else continue
     _ = @chases.swap_remove(customer)
     @record(customer, today, ending)

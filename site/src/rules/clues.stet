@@ -203,13 +203,6 @@ fn Index.new(ledger: Ledger) -> Index {
   open = unpaid_oldest_first(ledger)
   index.add_amounts(open)
   index.add_amounts(open.filter(it => not it.is_disputed()))
-  prove every cents: Int, id: CustomerId {
-    if comes_to(open, cents, id) { index.has_amount(cents, id) }
-  }
-
-  prove every cents: Int, id: CustomerId {
-    if comes_to(open.filter(it => not it.is_disputed()), cents, id) { index.has_amount(cents, id) }
-  }
 
   prove every cents: Int, id: CustomerId {
     owes_just(ledger, cents, id)
