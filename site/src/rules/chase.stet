@@ -97,7 +97,11 @@ pub fn Chase.paid_since(self, ledger: Ledger, customer: CustomerId) -> Money {
 
   var paid: Money = 0
   for id, receipt in ledger.receipts {
-    if not @earlier_receipts.has(id) { paid += ledger.applied_for(receipt, customer) }
+    // Most receipts are other people's, and are quicker to pass over than to add up.
+    prove receipt.customers.has(customer) or ledger.cents_paid_for(receipt, customer) == 0
+    if receipt.customers.has(customer) and not @earlier_receipts.has(id) {
+      paid += ledger.applied_for(receipt, customer)
+    }
   }
 
   paid
