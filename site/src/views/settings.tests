@@ -44,21 +44,46 @@ test "a backup brings back books that were erased" {
 // didn't count Ash's $120 toward their promise, since it's dated the day before.
 const older_books: Str = embed "older_books.json"
 
-test "chases that an earlier version left open are over when its books are opened" {
-  set_time_limit(120s)
+fn open_saved_or_restored(text: Str) -> BrowserTab {
   tab = open_tab("/")
   if each(true, false) {
-    tab.store(:unsent, "books", older_books)
+    tab.store(:unsent, "books", text)
   } else {
     tab.click("Settings")
-    choose_backup(tab, older_books)
+    choose_backup(tab, text)
     tab.click("Replace")
   }
 
-  later = come_back(tab, days: 6)
+  tab
+}
+
+test "chases that an earlier version left open are over when its books are opened" {
+  set_time_limit(120s)
+  later = come_back(open_saved_or_restored(older_books), days: 6)
   expect card_of(later, "Ash")
     == ["$180.00", "46 days late · 1 invoice", "Paid the $100.00 promised"]
   expect names_in(later, :attention) == ["Ash", "Oak"]
+}
+
+// The last version without credit notes or write-offs wrote these.
+const books_before_credit: Str = embed "books_before_credit.json"
+
+test "books from before credit notes open with the same cards and letters" {
+  set_time_limit(120s)
+  tab = open_saved_or_restored(books_before_credit)
+  expect names_in(tab, :attention) == ["Oak"] and names_in(tab, :final_notice) == ["Elm"]
+  expect ["Oak", "Ash", "Elm"].map(name => card_of(tab, name).join("|")) == [
+    "$80.00|40 days late · 1 invoice|On hold: may have paid $25.00",
+    "$300.00|40 days late · 1 invoice|$100.00 by Mar 8|Letter ready to send",
+    "$70.00|40 days late · 1 invoice|Letter sent Mar 1",
+  ]
+
+  open_account(tab, "Elm")
+  expect demand(tab) == ["A-101 after $30.00 received", "Jan 20, 2027", "$70.00", "$70.00"]
+  tab.click("Close")
+  open_account(tab, "Ash")
+  expect tab.has_text(css(".paper"), "receiving $100.00 by March 8, 2027")
+  expect demand(tab) == ["E-101", "Jan 20, 2027", "$300.00", "$300.00"]
 }
 
 test "a file that isn't a backup is refused" {
