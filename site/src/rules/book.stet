@@ -1,6 +1,7 @@
 // Everything that the bookkeeper keeps, and the rules for moving a customer's card.
 import json { Json }
 import time { Date }
+import ./adjustments { adjustments }
 import ./chase { Chase, Entry, Event, Promise, Stage }
 import ./clues { has_name_of, has_number_of, hints_at, payer_owes_it, unmatched_receipts }
 import ./invoice { CustomerId }
@@ -203,6 +204,7 @@ pub fn Book.change_ledger(edit self, today: Date, change: fn(edit Ledger) fails 
   var changed = @ledger
   change(edit changed)
   for customer in paid_less(@ledger, changed) { @record(customer, today, :payment_unmatched) }
+  for it in adjustments(@ledger, changed) { @record(it.customer, today, it.event) }
 
   @set_ledger(changed, today)
 }
@@ -217,9 +219,12 @@ fn paid_less(before: Ledger, after: Ledger) -> Set<CustomerId> {
   customers
 }
 
-// The last thing in a customer's history, other than a note.
+// The last thing in a customer's history, other than a note or an adjustment. Like a payment, those
+// leave a letter sent and a promise kept.
 pub fn Book.latest_step(self, customer: CustomerId) -> Entry? {
-  (try @history.get(customer)).last_where(it => it.event is not :note(_))
+  (try @history.get(customer)).last_where(it => {
+    it.event is not :note(_) | :written_off(_, _, _) | :write_off_reversed(_, _, _)
+  })
 }
 
 pub fn Book.record(edit self, customer: CustomerId, date: Date, take event: Event) {

@@ -1,4 +1,4 @@
-import ./helpers { acme, bill, birch, day, pay, payment, small_book }
+import ./helpers { acme, bill, birch, day, forgiven, pay, payment, small_book }
 import ./invoice { invoice_id }
 import ./amounts { Amount, Money }
 
@@ -155,4 +155,20 @@ test "a promise ends with its chase, once its invoice is put off as far as today
   expect books.stage(birch(), day(0)) == :promised
   books.change_ledger(day(0), it => it.amend_invoice(invoice_id("INV-201"), day(0), 60))
   expect not books.chases.has(birch()) and books.latest_step(birch())?.event == :put_off
+}
+
+test "a write-off doesn't keep a promise, but ends its chase once nothing is left" {
+  var books = small_book()
+  books.move(birch(), :promised, day(0), promise: Promise { amount: 20, pay_by: day(5) })
+  books.change_ledger(day(0), it => { it.write_off(forgiven("INV-201", 50)) })
+  expect books.stage(birch(), day(5)) == :promised
+  books.change_ledger(day(0), it => { it.write_off(forgiven("INV-201", 10, reason: :bad_debt)) })
+  books.change_ledger(day(0), it => it.reverse_write_off(2))
+  expect not books.chases.has(birch())
+  expect books.history[birch()][1..].map(it => it.event) == [
+    :written_off("INV-201", 50, :discount),
+    :written_off("INV-201", 10, :bad_debt),
+    :cleared,
+    :write_off_reversed("INV-201", 10, :bad_debt),
+  ]
 }

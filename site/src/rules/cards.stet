@@ -36,7 +36,7 @@ pub fn cards(books: Book, today: Date) -> List<Card> {
 
   // Whoever is really overdue has a card, so a broken promise can't drop out of sight.
   claim every _, it in books.ledger.invoices {
-    if it.dispute is none and it.paid < it.amount and it.due < today {
+    if it.dispute is none and it.cents_left() > 0 and it.due < today {
       any card in result { card.customer == it.customer }
     }
   }
@@ -106,7 +106,7 @@ fn overdue_by_customer(ledger: Ledger, today: Date) -> Map<CustomerId, List<Invo
       (debts.get(customer) else []).sum(it => it.balance().units)
         == invoices[..at]
           .filter(it => it.customer == customer and it.dispute is none and it.due < today)
-          .sum(it => it.amount.units - it.paid.units)
+          .sum(it => it.cents_left())
     }
 
     if invoice.is_overdue(today) { debts.get_or_insert(invoice.customer, []).push(invoice) }

@@ -5,6 +5,7 @@ import ./invoice { CustomerId, Invoice, InvoiceId }
 import ./ledger { Ledger }
 import ./amounts { Amount, Money }
 import ./receipt { ReceiptId }
+import ./write_off { Reason }
 
 // The board's columns. Each is harsher than the one before it.
 pub table Stage | harshness: Int | label: Str {
@@ -39,6 +40,8 @@ pub type Event =
   | payment_unmatched
   | letter_sent(title: Text, total: Money, numbers: List<Text>)
   | note(Text)
+  | written_off(number: Text, amount: Money, reason: Reason)
+  | write_off_reversed(number: Text, amount: Money, reason: Reason)
 
 pub data Entry { date: Date, event: Event }
 
@@ -62,16 +65,16 @@ pub spec fn Chase.has_cause(self, ledger: Ledger, customer: CustomerId, today: D
     ledger.invoices.get(id) is some(it)
       and it.customer == customer
       and it.dispute is none
-      and it.paid < it.amount
+      and it.cents_left() > 0
       and it.due < today
   }
 }
 
-// All that it was about is paid, disputed or deleted.
+// All that it was about is paid, settled, disputed or deleted.
 pub spec fn Chase.is_settled(self, ledger: Ledger, customer: CustomerId) -> Bool {
   every id in @invoices {
     if ledger.invoices.get(id) is some(it) and it.customer == customer {
-      it.paid == it.amount or it.dispute is not none
+      it.cents_left() == 0 or it.dispute is not none
     }
   }
 }

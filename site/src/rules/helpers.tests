@@ -4,6 +4,7 @@ import ./invoice { CustomerId, customer_id, invoice_id }
 import ./ledger { Bill, Ledger }
 import ./amounts { Amount }
 import ./receipt { Payment, Share }
+import ./write_off { Reason, WriteOff }
 
 // The day that's this many after 1 March 2027, which the tests take for today.
 pub fn day(offset: Int) -> Date {
@@ -19,6 +20,10 @@ pub fn payment(payer: Str, reference: Str, amount: Amount, on_day: Int = 0) -> P
 }
 
 pub fn share(number: Str, amount: Amount) -> Share { Share { invoice: invoice_id(number), amount } }
+
+pub fn forgiven(number: Str, amount: Amount, reason: Reason = :discount) -> WriteOff {
+  WriteOff { invoice: invoice_id(number), amount, reason, date: day(0) }
+}
 
 // Acme has three overdue invoices and one that isn't due yet, and Birch has one that's overdue.
 pub fn small_ledger() -> Ledger {

@@ -20,14 +20,29 @@ pub data Invoice {
   due: Date,
   amount: Amount,
   paid: Money = 0,
+  written_off: Money = 0,
   // The customer's objection, for as long as the invoice is disputed.
   dispute: Text? = none,
-} where 0 <= paid <= amount
+} where 0 <= paid <= amount and 0 <= written_off <= amount - paid
 
 pub Invoice is Json
 
-pub fn Invoice.balance(self) -> Money { @amount - @paid }
-pub fn Invoice.is_open(self) -> Bool { @paid < @amount }
+// What's left to pay, for claims to compare a sum with.
+pub spec fn Invoice.cents_left(self) -> Int { @amount.units - @paid.units - @written_off.units }
+
+pub fn Invoice.balance(self) -> Money {
+  // An invoice's parts equal its amount, to the cent, and none is negative.
+  claim @paid + @written_off + result == @amount
+  claim @paid >= 0 and @written_off >= 0 and result >= 0
+
+  @amount - @paid - @written_off
+}
+
+pub fn Invoice.is_open(self) -> Bool { @balance() > 0 }
+
+// Whether money alone has covered it. Any other that has nothing left is only settled.
+pub fn Invoice.is_paid(self) -> Bool { @paid == @amount }
+
 pub fn Invoice.is_disputed(self) -> Bool { @dispute is not none }
 pub fn Invoice.days_late(self, today: Date) -> Int { time.days_between(@due, today) }
 

@@ -5,6 +5,7 @@ import ./invoice { CustomerId, Invoice, InvoiceId, customer_id, invoice_id }
 import ./amounts { Amount, Money }
 import ./receipt { Closing, Payment, Receipt, ReceiptId, Share }
 import ./refusal { Refusal }
+import ./write_off { WriteOff, WriteOffId }
 
 pub data Customer { name: Text, email: Text = "" }
 
@@ -22,7 +23,9 @@ pub type Ledger {
   pub readonly customers: Map<CustomerId, Customer> = Map(),
   pub readonly invoices: Map<InvoiceId, Invoice> = Map(),
   pub readonly receipts: Map<ReceiptId, Receipt> = Map(),
+  pub readonly write_offs: Map<WriteOffId, WriteOff> = Map(),
   next_receipt: ReceiptId = 1,
+  next_write_off: WriteOffId = 1,
 }
   claim every id, invoice in @invoices { invoice.id == id }
   claim every id, _ in @receipts { id < @next_receipt }
@@ -37,6 +40,11 @@ pub type Ledger {
       @invoices.get(share.invoice) is some(invoice) and receipt.customers.has(invoice.customer)
     }
   }
+  // What an invoice shows as written off is just the sum of its write-offs.
+  claim every id, invoice in @invoices {
+    invoice.written_off.units == @write_offs.values().sum(it => it.cents_for(id))
+  }
+  claim every id, it in @write_offs { id < @next_write_off and @invoices.has(it.invoice) }
   // The rest say what a change leaves alone, and cover any method that's added later. Each
   // exception has claims of its own.
   claim every method {
@@ -84,6 +92,10 @@ pub type Ledger {
     @next_receipt >= old @next_receipt
       and every id, _ in @receipts { (old @receipts).has(id) or id >= old @next_receipt }
   }
+  // Nothing alters a write-off but reversing it.
+  claim every method except [write_off, reverse_write_off] {
+    identical(@write_offs, old @write_offs)
+  }
 
 pub Ledger is Json
 
@@ -98,6 +110,12 @@ spec fn keeps_other_invoices(was: Ledger, now: Ledger, id: InvoiceId) -> Bool {
 spec fn keeps_other_receipts(was: Ledger, now: Ledger, id: ReceiptId) -> Bool {
   every other: ReceiptId {
     other == id or now.receipts.get(other) == was.receipts.get(other)
+  }
+}
+
+spec fn keeps_other_write_offs(was: Ledger, now: Ledger, id: WriteOffId) -> Bool {
+  every other: WriteOffId {
+    other == id or now.write_offs.get(other) == was.write_offs.get(other)
   }
 }
 
@@ -129,16 +147,14 @@ pub fn Ledger.open_invoices(self, customer: CustomerId) -> List<Invoice> {
 
 // All that a customer has left to pay, whether or not it's due or disputed.
 pub spec fn Ledger.unpaid_cents(self, customer: CustomerId) -> Int {
-  @invoices.values()
-    .filter(it => it.customer == customer)
-    .sum(it => it.amount.units - it.paid.units)
+  @invoices.values().filter(it => it.customer == customer).sum(it => it.cents_left())
 }
 
 // All that a customer is really late in paying, for claims to compare a total with.
 pub spec fn Ledger.overdue_cents(self, customer: CustomerId, today: Date) -> Int {
   @invoices.values()
     .filter(it => it.customer == customer and it.dispute is none and it.due < today)
-    .sum(it => it.amount.units - it.paid.units)
+    .sum(it => it.cents_left())
 }
 
 // What may be demanded of a customer, with the oldest first.
@@ -214,15 +230,20 @@ pub fn Ledger.add_invoice(edit self, bill: Bill) {
   if known.email.is_empty() { known.email = bill.email }
 }
 
-// Corrects an invoice, as after a credit note or an extension.
+// Corrects an invoice, as after a slip or an extension.
 pub fn Ledger.amend_invoice(edit self, id: InvoiceId, due: Date, amount: Amount) {
   claim keeps_other_invoices(old self, self, id)
   claim if succeeds {
     @invoices.get(id) == Invoice { ..(old @invoices)[id], due, amount }
   }
 
+  claim succeeds
+    == ((old @invoices).get(id) is some(was)
+      and amount.units >= was.amount.units - was.cents_left())
+
   edit invoice = @invoices.get(id) else fail Refusal.gone
   if amount < invoice.paid { fail Refusal.below_paid }
+  if amount < invoice.amount - invoice.balance() { fail Refusal.below_settled }
   invoice.due = due
   invoice.amount = amount
 }
@@ -243,10 +264,16 @@ pub fn Ledger.remove_invoice(edit self, id: InvoiceId) {
   claim keeps_other_invoices(old self, self, id)
   claim if succeeds { not @invoices.has(id) }
 
+  // Nothing had been received, credited or written off on it.
+  claim if succeeds {
+    (old @invoices).get(id) is some(was) and was.cents_left() == was.amount.units
+  }
+
   if @receipts.any((_, receipt) => receipt.shares.any(share => share.invoice == id)) {
     fail Refusal.invoice_in_use
   }
 
+  if @write_offs.any((_, it) => it.invoice == id) { fail Refusal.has_write_off }
   _ = @invoices.swap_remove(id) else fail Refusal.gone
 }
 
@@ -273,7 +300,7 @@ pub fn Ledger.apply(edit self, id: ReceiptId, share: Share) {
       and (old @invoices).get(share.invoice) is some(to)
       and from.closing is none
       and share.amount <= from.unapplied
-      and share.amount <= to.amount - to.paid)
+      and share.amount.units <= to.cents_left())
   claim if succeeds {
     @receipts[id].unapplied + share.amount == (old @receipts)[id].unapplied
       and @invoices[share.invoice].paid == (old @invoices)[share.invoice].paid + share.amount
@@ -330,4 +357,33 @@ pub fn Ledger.remove_receipt(edit self, id: ReceiptId) {
   receipt = @receipts.get(id) else fail Refusal.gone
   if not receipt.shares.is_empty() { fail Refusal.receipt_in_use }
   _ = @receipts.swap_remove(id)
+}
+
+pub fn Ledger.write_off(edit self, made: WriteOff) -> ignorable WriteOffId {
+  claim keeps_other_invoices(old self, self, made.invoice)
+  claim succeeds
+    == ((old @invoices).get(made.invoice) is some(it) and made.amount.units <= it.cents_left())
+  claim if succeeds {
+    not (old @write_offs).has(result)
+      and @write_offs.get(result) == made
+      and keeps_other_write_offs(old self, self, result)
+  }
+
+  invoice = @invoices.get(made.invoice) else fail Refusal.gone
+  if made.amount > invoice.balance() { fail Refusal.over_invoice }
+
+  id = @next_write_off
+  @next_write_off += 1
+  @write_offs[id] = made
+  @invoices[made.invoice].written_off += made.amount
+  id
+}
+
+pub fn Ledger.reverse_write_off(edit self, id: WriteOffId) {
+  claim succeeds == (old @write_offs).has(id)
+  claim not @write_offs.has(id) and keeps_other_write_offs(old self, self, id)
+
+  made = copy (@write_offs.get(id) else fail Refusal.gone)
+  _ = @write_offs.swap_remove(id)
+  @invoices[made.invoice].written_off -= made.amount
 }

@@ -1,4 +1,4 @@
-import ./helpers { bill, day, payment, share, small_ledger }
+import ./helpers { bill, day, forgiven, payment, share, small_ledger }
 
 test "a lump payment is split over invoices, and the rest stays unapplied" {
   var books = small_ledger()
@@ -79,4 +79,25 @@ test "a change to what another tab has deleted or dealt with is refused" {
   expect books.amend_invoice(first, day(0), 1) fails Refusal.gone
   expect books.set_dispute(first, "Damaged") fails Refusal.gone
   expect books.remove_invoice(first) fails Refusal.gone
+}
+
+test "a write-off takes up what's left to pay, and only reversing it gives that back" {
+  var books = small_ledger()
+  (id, first) = (books.add_receipt(payment("Acme", "", 100)), invoice_id("INV-101"))
+  books.apply(id, share("INV-101", 30))
+  books.set_dispute(first, "Damaged")
+  fee = books.write_off(forgiven("INV-101", 10))
+  expect books.write_off(forgiven("INV-101", 60.01)) fails Refusal.over_invoice
+  expect books.apply(id, share("INV-101", 60.01)) fails Refusal.over_invoice
+  expect books.amend_invoice(first, day(0), 39.99) fails Refusal.below_settled
+
+  books.write_off(forgiven("INV-101", 60))
+  expect not books.invoices[first].is_open() and not books.invoices[first].is_paid()
+  books.unmatch(id)
+  expect books.invoices[first].balance() == 30
+  expect books.remove_invoice(first) fails Refusal.has_write_off
+
+  books.reverse_write_off(fee)
+  expect books.invoices[first].balance() == 40 and books.invoices[first].dispute == "Damaged"
+  expect books.reverse_write_off(fee) fails Refusal.gone
 }

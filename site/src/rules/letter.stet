@@ -34,12 +34,12 @@ pub type Letter {
 }
   // No letter has an invoice that's disputed, paid or not yet late.
   claim every it in @invoices {
-    it.dispute is none and it.paid < it.amount and it.due < @date
+    it.dispute is none and it.cents_left() > 0 and it.due < @date
   }
   // It lists none twice.
   claim @invoices.all_distinct(it => it.id)
   // Nor does it ask for a cent beyond what's left to pay on those that it lists.
-  claim @total.units == @invoices.sum(it => it.amount.units - it.paid.units)
+  claim @total.units == @invoices.sum(it => it.cents_left())
   claim if @occasion is :promise(still_to_pay, _) { still_to_pay <= @total }
 
 // There's no letter for a customer who has nothing overdue, or who may already have paid.
@@ -53,7 +53,7 @@ pub fn draft(books: Book, customer: CustomerId, today: Date) -> Letter? {
 
   // Nothing that's really overdue is left out.
   claim every _, it in books.ledger.invoices {
-    if it.customer == customer and it.dispute is none and it.paid < it.amount and it.due < today {
+    if it.customer == customer and it.dispute is none and it.cents_left() > 0 and it.due < today {
       books.is_held(customer) or (result is some(made) and made.invoices.has(it))
     }
   }

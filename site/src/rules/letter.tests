@@ -130,3 +130,24 @@ test "a statement about an old debt doesn't count as sent for a new one" {
   pay(edit books, "INV-201", 0.01)
   expect sent_on(books, birch(), day(100)) is none
 }
+
+test "a write-off shows as credited, with no reason, and leaves a letter sent" {
+  var books = small_book()
+  mark_sent(edit books, acme(), day(0))
+  pay(edit books, "INV-101", 40)
+  books.change_ledger(day(1), it => {
+    it.write_off(helpers.forgiven("INV-101", 15, reason: :bank_charge))
+    it.write_off(helpers.forgiven("INV-102", 0.50))
+  })
+
+  expect sent_on(books, acme(), day(1)) == day(0)
+  with Intl = messages.English {} {
+    expect wording.plain_text(drafted(books, 1), Letterhead {}).lines()[4..9] == [
+      "- INV-101, due Jan 20, 2027: $45.00 (after $40.00 received and $15.00 credited)",
+      "- INV-102, due Feb 9, 2027: $250.00 (after $0.50 credited)",
+      "- INV-103, due Feb 28, 2027: $75.25",
+      "",
+      "Total overdue: $370.25",
+    ]
+  }
+}

@@ -8,7 +8,9 @@ pub table Refusal   | message: Str {
   receipt_closed    | "That receipt has already been dealt with."
   receipt_in_use    | "Part of that receipt is applied to invoices. Unmatch it first."
   invoice_in_use    | "A receipt is applied to that invoice. Unmatch it first."
+  has_write_off     | "That invoice has a write-off. Reverse it first, in the customer's account."
   below_paid        | "The amount can't be less than what has been paid."
+  below_settled     | "The amount can't be less than what has been received, credited and written off."
   nothing_overdue   | "This customer has nothing overdue to chase."
   held              | "This customer may already have paid. Match their receipt first."
   promise_in_past   | "The promised date can't be in the past."

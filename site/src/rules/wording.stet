@@ -1,5 +1,6 @@
 // Puts a letter into words. It's given only the Letter, and so can't name any other invoice.
 import locale
+import ./invoice { Invoice }
 import ./letter { Letter }
 import ./letterhead { Currency, Letterhead }
 
@@ -39,12 +40,21 @@ pub fn signature(from: Letterhead) -> List<Text> {
   if lines.is_empty() { ["Accounts receivable"] } else { lines }
 }
 
+// Why an invoice is listed for less than its amount, if it is.
+pub fn deductions(invoice: Invoice, currency: Currency) -> Text? {
+  credited = invoice.written_off
+  var parts = List<Text>()
+  if invoice.paid > 0 { parts.push("{currency.show(invoice.paid)} received") }
+  if credited > 0 { parts.push("{currency.show(credited)} credited") }
+  if parts.is_empty() { none } else { "after {parts.join(" and ")}" }
+}
+
 // The letter as plain text, for an email.
 pub fn plain_text(letter: Letter, from: Letterhead) -> Text {
   currency = from.currency
   lines = letter.invoices.map(it => {
-    paid = if it.paid > 0 { " (after {currency.show(it.paid)} received)" } else { "" }
-    "- {it.number}, due {locale.date(it.due)}: {currency.show(it.balance())}{paid}"
+    why = if deductions(it, currency) is some(words) { " ({words})" } else { "" }
+    "- {it.number}, due {locale.date(it.due)}: {currency.show(it.balance())}{why}"
   })
 
   var paragraphs: List<Text> = ["Dear {letter.to},", opening(letter, currency), lines.join("\n")]

@@ -49,6 +49,10 @@ fn describe(happened: Event) -> Text {
     :letter_sent(title, total, numbers) =>
       "Sent “{title}” for {money(total)} ({numbers.join(", ")})"
     :note(text) => text
+    :written_off(number, amount, reason) =>
+      "Wrote off {money(amount)} of {number} as a {reason.label}"
+    :write_off_reversed(number, amount, reason) =>
+      "Reversed the write-off of {money(amount)} on {number} ({reason.label})"
   }
 }
 

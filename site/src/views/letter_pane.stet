@@ -106,7 +106,9 @@ view Demand(ready: Letter) {
         <tr>
           <td>
             {invoice.number}
-            if invoice.paid > 0 { <small>" after {money(invoice.paid)} received"</small> }
+            if wording.deductions(invoice, desk.books.letterhead.currency) is some(words) {
+              <small>" {words}"</small>
+            }
           </td>
           <td>{locale.date(invoice.due)}</td>
           <td>{money(invoice.balance())}</td>
