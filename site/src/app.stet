@@ -16,6 +16,7 @@ import ./views/receipts { Receipts }
 import ./views/settings { Settings }
 import ./views/to_match { ToMatch }
 import ./views/welcome { Notices, Welcome }
+import ./views/write_offs { WriteOffForm }
 
 type Shortcut = undo | redo
 
@@ -61,6 +62,7 @@ view OpenForm(form: screen.Form) {
     :matching(waiting) => <MatchForm waiting={waiting}/>
     :dispute(invoice) => <DisputeForm invoice={invoice}/>
     :amend(invoice) => <AmendForm key={invoice.id} invoice={invoice}/>
+    :write_off(invoice) => <WriteOffForm key={invoice.id} invoice={invoice}/>
     :promise(customer) => <PromiseForm customer={customer}/>
   }
 }

@@ -24,6 +24,7 @@ pub type Form =
   | matching(Waiting)
   | dispute(Invoice)
   | amend(Invoice)
+  | write_off(Invoice)
 
 // Whether the record that a form was opened on has become another. Undo and Restore can give a
 // receipt's id to a different payment, and the ledger itself checks how much is left of it.
@@ -31,7 +32,8 @@ fn Form.is_stale(self, books: Book) -> Bool {
   match self {
     :paste(_) | :promise(_) => false
     :settings(was) => books.letterhead != was
-    :dispute(was) | :amend(was) => books.ledger.invoices.get(was.id) is some(now) and now != was
+    :dispute(was) | :amend(was) | :write_off(was) =>
+      books.ledger.invoices.get(was.id) is some(now) and now != was
     :matching(was) => books.ledger.receipts.get(was.unmatched.id) is some(now)
       and now.payment != was.unmatched.receipt.payment
   }

@@ -24,6 +24,7 @@ pub table Doubt  | warning: Str {
   unknown_payer  | "Only the amount points to this customer."
   other_customer | "It could also be another customer's."
   already_paid   | "It quotes an invoice that's already paid, so it may be a second payment."
+  settled        | "It quotes an invoice that was settled by a credit note or a write-off."
   disputed       | "It pays an invoice that's in dispute."
   rival          | "Another receipt fits the same invoice."
 }
@@ -105,9 +106,9 @@ fn doubts_about(unmatched: Unmatched, customer: CustomerId) -> List<Doubt> {
   }
 
   paid_by_this = unmatched.receipt.shares.map(it => it.invoice)
-  if clues.quoted.any(it => not it.is_open() and not paid_by_this.has(it.id)) {
-    doubts.push(:already_paid)
-  }
+  closed = clues.quoted.filter(it => not it.is_open() and not paid_by_this.has(it.id))
+  if closed.any(it => it.is_paid()) { doubts.push(:already_paid) }
+  if closed.any(it => not it.is_paid()) { doubts.push(:settled) }
 
   doubts
 }

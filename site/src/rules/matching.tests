@@ -97,3 +97,12 @@ test "the ledger accepts every proposal, and its customer is held until then" (
     if newest.is_sure() { expect books.receipts[id].unapplied == 0 }
   }
 }
+
+test "a receipt is matched against what's left after a write-off, which isn't called a payment" {
+  var books = small_ledger()
+  books.write_off(helpers.forgiven("INV-101", 100, reason: :bad_debt))
+  books.write_off(helpers.forgiven("INV-103", 0.25))
+  expect proposed(books, "ACME TOOLS", "INV-103", 75) == "sure, reference_and_amount: inv-103 75.00"
+  expect proposed(books, "ACME TOOLS", "INV-101", 100)
+    == "guess, oldest_first: inv-102 100.00 (settled)"
+}

@@ -8,6 +8,7 @@ import ../screen
 import ./history { History }
 import ./invoices { OpenInvoices }
 import ./letter_pane { LetterPane }
+import ./write_offs { WriteOffs }
 
 // One customer's letter, with what the bookkeeper needs beside it.
 pub view Account(customer: CustomerId) {
@@ -32,6 +33,7 @@ pub view Account(customer: CustomerId) {
         <EmailField customer={customer}/>
         <h3>"Unpaid invoices"</h3>
         <OpenInvoices customer={customer}/>
+        <WriteOffs customer={customer}><h3>"Write-offs"</h3></WriteOffs>
         <h3>"History"</h3>
         <History customer={customer}/>
       </aside>

@@ -61,7 +61,9 @@ pub view AmendForm(invoice: Invoice) {
   }
 
   <FormDialog title="Correct {invoice.number}" submit="Save" on.submit={save()}>
-    <p class="muted">"{money(invoice.paid)} has been paid on it so far."</p>
+    <p class="muted">
+      "So far {money(invoice.paid)} has been received, and {money(invoice.written_off)} written off."
+    </p>
     <label>"Full amount" <input inputmode="decimal" required value={edit @amount}/></label>
     <label>"Due date" <input type="date" required value={edit @due}/></label>
     <p><button type="button" class="link" on.click={delete()}>"Delete this invoice"</button></p>

@@ -14,15 +14,26 @@ table Status | label: Str     | tone: Literal {
   disputed   | "Disputed"     | "warning"
   upcoming   | "Not yet late" | "neutral"
   paid       | "Paid"         | "success"
+  settled    | "Settled"      | "hue-1"
 }
 
 fn status_of(invoice: Invoice, today: Date) -> Status {
-  if not invoice.is_open() { return :paid }
+  if invoice.is_paid() { return :paid }
+  if not invoice.is_open() { return :settled }
   if invoice.is_disputed() { return :disputed }
   if invoice.is_overdue(today) { :overdue } else { :upcoming }
 }
 
-data Row { number: Text, customer: Text, due: Date, status: Status, amount: Money, balance: Money }
+data Row {
+  number: Text,
+  customer: Text,
+  due: Date,
+  status: Status,
+  amount: Money,
+  written_off: Money,
+  balance: Money,
+}
+
 Row is fields.Fields
 
 pub view Invoices() {
@@ -32,6 +43,7 @@ pub view Invoices() {
     due: it.due,
     status: status_of(it, desk.today),
     amount: it.amount,
+    written_off: it.written_off,
     balance: it.balance(),
   })
 
@@ -44,8 +56,9 @@ pub view Invoices() {
       label: it.label,
     })),
     column("amount", "Amount"),
+    column("written_off", "Written off"),
     column("balance", "To pay"),
-    data_table.actions_column("Actions", width: 136),
+    data_table.actions_column("Actions", width: 216),
   ]
   live table = data_table.table(@rows, row => row.number, @columns, default_sort: "due")
 
@@ -65,6 +78,7 @@ pub view Invoices() {
           "due" => "{locale.date(row.due)}"
           "status" => <span class="badge {row.status.tone}">{row.status.label}</span>
           "amount" => "{money(row.amount)}"
+          "written_off" => "{money(row.written_off)}"
           "balance" => "{money(row.balance)}"
           "actions" => <InvoiceButtons invoice={invoice}/>
           else => "{@table.cell_text(row, field)}"
@@ -78,7 +92,7 @@ pub view Invoices() {
 pub view OpenInvoices(customer: CustomerId) {
   open = desk.books.ledger.open_invoices(customer)
 
-  if open.is_empty() { <p class="muted">"They've paid everything."</p> }
+  if open.is_empty() { <p class="muted">"They have nothing left to pay."</p> }
   <ul class="list open-invoices">
     for invoice in open {
       status = status_of(invoice, desk.today)
@@ -96,6 +110,15 @@ pub view OpenInvoices(customer: CustomerId) {
 view InvoiceButtons(invoice: Invoice) {
   <span class="invoice-buttons">
     <DisputeButton invoice={invoice}/>
+    if invoice.is_open() {
+      <button
+        class="small"
+        aria-label="Write off {invoice.number}"
+        on.click={screen.open(:write_off(invoice))}
+      >
+        "Write off"
+      </button>
+    }
     <button
       class="ghost icon small"
       aria-label="Edit {invoice.number}"

@@ -32,7 +32,7 @@ pub view LetterPane(customer: CustomerId) {
     } else {
       <div class="verdict green">
         <p class="stamp">"Nothing to chase"</p>
-        <p>"Each of their invoices is paid, disputed or not yet late."</p>
+        <p>"Each of their invoices is paid, settled, disputed or not yet late."</p>
       </div>
     }
   </section>

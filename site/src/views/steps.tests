@@ -2,6 +2,7 @@
 import test_tabs { BrowserTab, css, open_tab, role, wait }
 import ../paste/sheet { Kind }
 import ../rules/chase { Stage }
+import ../rules/write_off { Reason }
 import ../screen { Tab }
 
 pub fn open_empty_books() -> BrowserTab {
@@ -62,4 +63,12 @@ pub fn find_row(tab: BrowserTab, words: Str) -> List<Text> {
   tab.type(css("input[type=search]"), words)
   wait(1s)
   tab.texts(css("tbody tr > *"))
+}
+
+// Starts from the invoice's row, in the Invoices list or an account.
+pub fn write_off(tab: BrowserTab, number: Str, amount: Str, reason: Reason) {
+  tab.click("Write off {number}")
+  tab.type("Amount", amount)
+  tab.type("Reason", reason.name)
+  tab.click("Write it off")
 }
