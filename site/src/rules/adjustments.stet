@@ -1,12 +1,41 @@
 // Finds what a change to the ledger did that wasn't a payment, for the customers' histories.
-import ./chase { Event }
+import ./amounts { Money }
+import ./chase { Event, NoteStep }
+import ./credit_note { CreditNote }
 import ./invoice { CustomerId }
 import ./ledger { Ledger }
 
 pub data Adjustment { customer: CustomerId, event: Event }
 
 pub fn adjustments(before: Ledger, after: Ledger) -> List<Adjustment> {
-  write_off_changes(before, after)
+  credit_note_changes(before, after) + write_off_changes(before, after)
+}
+
+fn credit_note_changes(before: Ledger, after: Ledger) -> List<Adjustment> {
+  var found = List<Adjustment>()
+  for id, was in before.credit_notes {
+    if not after.credit_notes.has(id) { found.push(noted(was, was.amount, :deleted)) }
+  }
+
+  for id, now in after.credit_notes {
+    was = before.credit_notes.get(id)
+    if was is none { found.push(noted(now, now.amount, :added)) }
+
+    spent = (was?.left else now.amount) - now.left
+    refunded = now.refunded - (was?.refunded else 0)
+    if spent < 0 {
+      found.push(noted(now, spent.abs(), :taken_back))
+    } else {
+      if spent > refunded { found.push(noted(now, spent - refunded, :applied)) }
+      if refunded > 0 { found.push(noted(now, refunded, :refunded)) }
+    }
+  }
+
+  found
+}
+
+fn noted(note: CreditNote, amount: Money, step: NoteStep) -> Adjustment {
+  Adjustment { customer: note.customer, event: :credit_note(note.number, amount, step) }
 }
 
 fn write_off_changes(before: Ledger, after: Ledger) -> List<Adjustment> {

@@ -223,7 +223,10 @@ fn paid_less(before: Ledger, after: Ledger) -> Set<CustomerId> {
 // leave a letter sent and a promise kept.
 pub fn Book.latest_step(self, customer: CustomerId) -> Entry? {
   (try @history.get(customer)).last_where(it => {
-    it.event is not :note(_) | :written_off(_, _, _) | :write_off_reversed(_, _, _)
+    it.event is not :note(_)
+      | :credit_note(_, _, _)
+      | :written_off(_, _, _)
+      | :write_off_reversed(_, _, _)
   })
 }
 

@@ -172,3 +172,25 @@ test "a write-off doesn't keep a promise, but ends its chase once nothing is lef
     :write_off_reversed("INV-201", 10, :bad_debt),
   ]
 }
+
+test "a credit note doesn't keep a promise, and the history has all that becomes of it" {
+  var books = small_book()
+  id = invoice_id("CN-1")
+  books.move(birch(), :promised, day(0), promise: Promise { amount: 20, pay_by: day(5) })
+  books.change_ledger(day(0), it => it.add_credit_note(helpers.rebate("CN-1", "Birch Café", 75)))
+  books.change_ledger(day(0), it => it.apply_credit_note(id, helpers.share("INV-201", 50)))
+  expect books.stage(birch(), day(5)) == :promised
+  books.change_ledger(day(0), it => it.apply_credit_note(id, helpers.share("INV-201", 10)))
+  books.change_ledger(day(0), it => it.refund_credit_note(id))
+  books.change_ledger(day(0), it => it.take_back_credit_note(id))
+  books.change_ledger(day(0), it => it.remove_credit_note(id))
+  expect books.history[birch()][1..].map(it => it.event) == [
+    :credit_note("CN-1", 75, :added),
+    :credit_note("CN-1", 50, :applied),
+    :credit_note("CN-1", 10, :applied),
+    :cleared,
+    :credit_note("CN-1", 15, :refunded),
+    :credit_note("CN-1", 75, :taken_back),
+    :credit_note("CN-1", 75, :deleted),
+  ]
+}

@@ -30,6 +30,9 @@ pub data Chase {
 
 pub Chase is Json
 
+// What can happen to a credit note.
+pub type NoteStep = added | applied | refunded | taken_back | deleted
+
 pub type Event =
   | moved(Stage)
   | promised(Promise)
@@ -40,6 +43,7 @@ pub type Event =
   | payment_unmatched
   | letter_sent(title: Text, total: Money, numbers: List<Text>)
   | note(Text)
+  | credit_note(number: Text, amount: Money, step: NoteStep)
   | written_off(number: Text, amount: Money, reason: Reason)
   | write_off_reversed(number: Text, amount: Money, reason: Reason)
 

@@ -1,7 +1,7 @@
 import time { Date }
 import ./book { Book }
 import ./invoice { CustomerId, customer_id, invoice_id }
-import ./ledger { Bill, Ledger }
+import ./ledger { Bill, Ledger, Rebate }
 import ./amounts { Amount }
 import ./receipt { Payment, Share }
 import ./write_off { Reason, WriteOff }
@@ -20,6 +20,10 @@ pub fn payment(payer: Str, reference: Str, amount: Amount, on_day: Int = 0) -> P
 }
 
 pub fn share(number: Str, amount: Amount) -> Share { Share { invoice: invoice_id(number), amount } }
+
+pub fn rebate(number: Str, customer: Str, amount: Amount) -> Rebate {
+  Rebate { number, customer, amount }
+}
 
 pub fn forgiven(number: Str, amount: Amount, reason: Reason = :discount) -> WriteOff {
   WriteOff { invoice: invoice_id(number), amount, reason, date: day(0) }

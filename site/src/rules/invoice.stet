@@ -20,22 +20,29 @@ pub data Invoice {
   due: Date,
   amount: Amount,
   paid: Money = 0,
+  // This is from credit notes alone.
+  credited: Money = 0,
   written_off: Money = 0,
   // The customer's objection, for as long as the invoice is disputed.
   dispute: Text? = none,
-} where 0 <= paid <= amount and 0 <= written_off <= amount - paid
+}
+  where 0 <= paid <= amount
+    and 0 <= credited <= amount - paid
+    and 0 <= written_off <= amount - paid - credited
 
 pub Invoice is Json
 
 // What's left to pay, for claims to compare a sum with.
-pub spec fn Invoice.cents_left(self) -> Int { @amount.units - @paid.units - @written_off.units }
+pub spec fn Invoice.cents_left(self) -> Int {
+  @amount.units - @paid.units - @credited.units - @written_off.units
+}
 
 pub fn Invoice.balance(self) -> Money {
   // An invoice's parts equal its amount, to the cent, and none is negative.
-  claim @paid + @written_off + result == @amount
-  claim @paid >= 0 and @written_off >= 0 and result >= 0
+  claim @paid + @credited + @written_off + result == @amount
+  claim @paid >= 0 and @credited >= 0 and @written_off >= 0 and result >= 0
 
-  @amount - @paid - @written_off
+  @amount - @paid - @credited - @written_off
 }
 
 pub fn Invoice.is_open(self) -> Bool { @balance() > 0 }

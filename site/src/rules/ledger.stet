@@ -1,6 +1,7 @@
-// The invoices, the receipts, and which pays which.
+// The invoices, and the receipts, credit notes and write-offs that are set against them.
 import json { Json }
 import time { Date }
+import ./credit_note { CreditNote, CreditNoteId }
 import ./invoice { CustomerId, Invoice, InvoiceId, customer_id, invoice_id }
 import ./amounts { Amount, Money }
 import ./receipt { Closing, Payment, Receipt, ReceiptId, Share }
@@ -19,10 +20,14 @@ pub data Bill {
   dispute: Text? = none,
 }
 
+// A credit note as it's pasted, without its minus sign.
+pub data Rebate { number: Text, customer: Text, amount: Amount, email: Text = "" }
+
 pub type Ledger {
   pub readonly customers: Map<CustomerId, Customer> = Map(),
   pub readonly invoices: Map<InvoiceId, Invoice> = Map(),
   pub readonly receipts: Map<ReceiptId, Receipt> = Map(),
+  pub readonly credit_notes: Map<CreditNoteId, CreditNote> = Map(),
   pub readonly write_offs: Map<WriteOffId, WriteOff> = Map(),
   next_receipt: ReceiptId = 1,
   next_write_off: WriteOffId = 1,
@@ -40,6 +45,19 @@ pub type Ledger {
       @invoices.get(share.invoice) is some(invoice) and receipt.customers.has(invoice.customer)
     }
   }
+  // What an invoice shows as credited is just what the credit notes have applied to it.
+  claim every id, invoice in @invoices {
+    invoice.credited.units
+      == @credit_notes.values().sum(note => note.shares.sum(share => share.cents_for(id)))
+  }
+  // A credit note only goes to its own customer's invoices.
+  claim every _, note in @credit_notes {
+    every share in note.shares {
+      @invoices.get(share.invoice) is some(invoice) and invoice.customer == note.customer
+    }
+  }
+  // No number is both an invoice's and a credit note's.
+  claim every id, _ in @credit_notes { not @invoices.has(id) }
   // What an invoice shows as written off is just the sum of its write-offs.
   claim every id, invoice in @invoices {
     invoice.written_off.units == @write_offs.values().sum(it => it.cents_for(id))
@@ -92,6 +110,21 @@ pub type Ledger {
     @next_receipt >= old @next_receipt
       and every id, _ in @receipts { (old @receipts).has(id) or id >= old @next_receipt }
   }
+  // Nothing alters what a credit note says, and only its own methods alter where it went.
+  claim every method except [remove_credit_note] {
+    every id, was in old @credit_notes {
+      @credit_notes.get(id) is some(now)
+        and (now.number, now.customer, now.amount) == (was.number, was.customer, was.amount)
+    }
+  }
+  claim every method except [
+    apply_credit_note,
+    refund_credit_note,
+    take_back_credit_note,
+    remove_credit_note,
+  ] {
+    every id, was in old @credit_notes { @credit_notes.get(id) == was }
+  }
   // Nothing alters a write-off but reversing it.
   claim every method except [write_off, reverse_write_off] {
     identical(@write_offs, old @write_offs)
@@ -110,6 +143,12 @@ spec fn keeps_other_invoices(was: Ledger, now: Ledger, id: InvoiceId) -> Bool {
 spec fn keeps_other_receipts(was: Ledger, now: Ledger, id: ReceiptId) -> Bool {
   every other: ReceiptId {
     other == id or now.receipts.get(other) == was.receipts.get(other)
+  }
+}
+
+spec fn keeps_other_credit_notes(was: Ledger, now: Ledger, id: CreditNoteId) -> Bool {
+  every other: CreditNoteId {
+    other == id or now.credit_notes.get(other) == was.credit_notes.get(other)
   }
 }
 
@@ -213,9 +252,11 @@ pub fn Ledger.set_email(edit self, customer: CustomerId, email: Str) {
   if edit @customers.get(customer) is some(found) { found.email = email }
 }
 
+pub fn Ledger.has_number(self, id: InvoiceId) -> Bool { @invoices.has(id) or @credit_notes.has(id) }
+
 pub fn Ledger.add_invoice(edit self, bill: Bill) {
   (id, customer) = (invoice_id(bill.number), customer_id(bill.customer))
-  if @invoices.has(id) { fail Refusal.duplicate_invoice }
+  if @has_number(id) { fail Refusal.duplicate_invoice }
 
   @invoices[id] = Invoice {
     id,
@@ -271,6 +312,10 @@ pub fn Ledger.remove_invoice(edit self, id: InvoiceId) {
 
   if @receipts.any((_, receipt) => receipt.shares.any(share => share.invoice == id)) {
     fail Refusal.invoice_in_use
+  }
+
+  if @credit_notes.any((_, note) => note.shares.any(share => share.invoice == id)) {
+    fail Refusal.has_credit_note
   }
 
   if @write_offs.any((_, it) => it.invoice == id) { fail Refusal.has_write_off }
@@ -357,6 +402,87 @@ pub fn Ledger.remove_receipt(edit self, id: ReceiptId) {
   receipt = @receipts.get(id) else fail Refusal.gone
   if not receipt.shares.is_empty() { fail Refusal.receipt_in_use }
   _ = @receipts.swap_remove(id)
+}
+
+pub fn Ledger.add_credit_note(edit self, rebate: Rebate) {
+  // It arrives with the whole of its amount left.
+  claim keeps_other_credit_notes(old self, self, invoice_id(rebate.number))
+  claim if succeeds {
+    @credit_notes.get(invoice_id(rebate.number)) is some(added)
+      and added.customer == customer_id(rebate.customer)
+      and added.amount == rebate.amount
+      and added.left == rebate.amount
+  }
+
+  (id, customer) = (invoice_id(rebate.number), customer_id(rebate.customer))
+  if @has_number(id) { fail Refusal.duplicate_invoice }
+
+  @credit_notes[id] = CreditNote(rebate.number, customer, rebate.amount)
+  edit known = @customers.get_or_insert(customer, Customer { name: rebate.customer })
+  if known.email.is_empty() { known.email = rebate.email }
+}
+
+pub fn Ledger.apply_credit_note(edit self, id: CreditNoteId, share: Share) {
+  claim keeps_other_credit_notes(old self, self, id)
+  claim keeps_other_invoices(old self, self, share.invoice)
+  claim succeeds
+    == ((old @credit_notes).get(id) is some(from)
+      and (old @invoices).get(share.invoice) is some(to)
+      and from.customer == to.customer
+      and share.amount <= from.left
+      and share.amount.units <= to.cents_left())
+  claim if succeeds {
+    @credit_notes[id].left + share.amount == (old @credit_notes)[id].left
+      and @invoices[share.invoice].credited
+        == (old @invoices)[share.invoice].credited + share.amount
+  }
+
+  note = @credit_notes.get(id) else fail Refusal.gone
+  invoice = @invoices.get(share.invoice) else fail Refusal.gone
+  if invoice.customer != note.customer { fail Refusal.other_customer }
+  if share.amount > note.left { fail Refusal.over_credit }
+  if share.amount > invoice.balance() { fail Refusal.over_invoice }
+
+  @credit_notes[id].apply(share)
+  @invoices[share.invoice].credited += share.amount
+}
+
+// Marks all that's left of a credit note as refunded.
+pub fn Ledger.refund_credit_note(edit self, id: CreditNoteId) {
+  claim keeps_other_credit_notes(old self, self, id)
+  claim if succeeds {
+    @credit_notes.get(id) is some(it)
+      and it.left == 0
+      and it.shares == (old @credit_notes)[id].shares
+  }
+
+  edit note = @credit_notes.get(id) else fail Refusal.gone
+  if note.left == 0 { fail Refusal.no_credit_left }
+  note.refund()
+}
+
+// Takes a credit note back off its invoices, and cancels any refund.
+pub fn Ledger.take_back_credit_note(edit self, id: CreditNoteId) {
+  claim keeps_other_credit_notes(old self, self, id)
+  claim succeeds == (old @credit_notes).has(id)
+  claim if succeeds { @credit_notes.get(id) is some(it) and it.left == it.amount }
+
+  note = copy (@credit_notes.get(id) else fail Refusal.gone)
+  for invoice_key, edit invoice in @invoices {
+    invoice.credited -= Money.units(note.shares.sum(share => share.cents_for(invoice_key)))
+  }
+
+  @credit_notes[id].take_back()
+}
+
+pub fn Ledger.remove_credit_note(edit self, id: CreditNoteId) {
+  claim keeps_other_credit_notes(old self, self, id)
+  claim succeeds == ((old @credit_notes).get(id) is some(it) and it.left == it.amount)
+  claim if succeeds { not @credit_notes.has(id) }
+
+  note = @credit_notes.get(id) else fail Refusal.gone
+  if not note.shares.is_empty() or note.refunded > 0 { fail Refusal.note_in_use }
+  _ = @credit_notes.swap_remove(id)
 }
 
 pub fn Ledger.write_off(edit self, made: WriteOff) -> ignorable WriteOffId {

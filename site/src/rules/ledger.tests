@@ -1,4 +1,4 @@
-import ./helpers { bill, day, forgiven, payment, share, small_ledger }
+import ./helpers { bill, day, forgiven, payment, rebate, share, small_ledger }
 
 test "a lump payment is split over invoices, and the rest stays unapplied" {
   var books = small_ledger()
@@ -100,4 +100,55 @@ test "a write-off takes up what's left to pay, and only reversing it gives that 
   books.reverse_write_off(fee)
   expect books.invoices[first].balance() == 40 and books.invoices[first].dispute == "Damaged"
   expect books.reverse_write_off(fee) fails Refusal.gone
+}
+
+test "a credit note is split among its own customer's invoices, refunded and taken back" {
+  var books = small_ledger()
+  (id, first) = (invoice_id("CN-1"), invoice_id("INV-101"))
+  books.add_credit_note(rebate("CN-1", "ACME TOOLS LTD", 150))
+  books.set_dispute(first, "Damaged")
+  expect books.apply_credit_note(id, share("INV-201", 1)) fails Refusal.other_customer
+  expect books.apply_credit_note(id, share("INV-101", 100.01)) fails Refusal.over_invoice
+  books.apply_credit_note(id, share("INV-101", 80))
+  expect books.apply_credit_note(id, share("INV-102", 70.01)) fails Refusal.over_credit
+  expect books.invoices[first].balance() == 20 and books.invoices[first].dispute == "Damaged"
+  expect books.remove_invoice(first) fails Refusal.has_credit_note
+  expect books.remove_credit_note(id) fails Refusal.note_in_use
+
+  books.refund_credit_note(id)
+  expect books.credit_notes[id].refunded == 70 and books.credit_notes[id].left == 0
+  expect books.refund_credit_note(id) fails Refusal.no_credit_left
+  books.take_back_credit_note(id)
+  expect books.credit_notes[id].left == 150 and books.invoices[first].balance() == 100
+
+  books.refund_credit_note(id)
+  expect books.remove_credit_note(id) fails Refusal.note_in_use
+  books.take_back_credit_note(id)
+  books.remove_credit_note(id)
+  expect books.take_back_credit_note(id) fails Refusal.gone
+}
+
+test "a number isn't both an invoice's and a credit note's" {
+  var books = small_ledger()
+  books.add_credit_note(rebate("CN-1", "Oak", 5))
+  expect books.add_credit_note(rebate("inv-101", "Oak", 5)) fails Refusal.duplicate_invoice
+  expect books.add_credit_note(rebate("cn-1", "Oak", 5)) fails Refusal.duplicate_invoice
+  expect books.add_invoice(bill("cn-1", "Oak", 0, 5)) fails Refusal.duplicate_invoice
+}
+
+test "saved credit notes and write-offs that don't add up aren't read" {
+  var books = small_ledger()
+  books.add_credit_note(rebate("CN-1", "Birch Café", 25))
+  books.apply_credit_note(invoice_id("CN-1"), share("INV-201", 20))
+  books.write_off(forgiven("INV-201", 7))
+  saved = json.encode(books)
+  expect json.try_decode<Ledger>(saved) == books
+  for (right, wrong) in [
+    (`"left":5.00`, `"left":5.01`),
+    (`"credited":20.00`, `"credited":19.00`),
+    (`"written_off":7.00`, `"written_off":8.00`),
+    (`"CN-1","customer":"birch`, `"CN-1","customer":"other`),
+  ] {
+    expect json.try_decode<Ledger>(saved.replace(right, wrong)) is none
+  }
 }

@@ -12,7 +12,7 @@ pub fn Payment.payer_name(self) -> Str {
   if @payer == "" { "Unnamed payer" } else { @payer }
 }
 
-// The part of a receipt that pays one invoice.
+// The part of a receipt or a credit note that goes to one invoice.
 pub data Share { invoice: InvoiceId, amount: Amount }
 
 pub fn Share.cents_for(self, invoice: InvoiceId) -> Int {

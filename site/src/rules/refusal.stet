@@ -2,12 +2,17 @@
 pub table Refusal   | message: Str {
   gone              | "That's no longer in the books."
   changed           | "Another tab has changed that. Cancel, and open it again."
-  duplicate_invoice | "There's already an invoice with that number."
+  duplicate_invoice | "There's already an invoice or a credit note with that number."
   over_receipt      | "That's more than is left of the receipt."
   over_invoice      | "That's more than is left to pay on the invoice."
+  over_credit       | "That's more than is left of the credit."
+  other_customer    | "Credit can only go to its own customer's invoices."
+  no_credit_left    | "Nothing is left of that credit."
+  note_in_use       | "That credit note has been applied or refunded. Take it back first."
   receipt_closed    | "That receipt has already been dealt with."
   receipt_in_use    | "Part of that receipt is applied to invoices. Unmatch it first."
   invoice_in_use    | "A receipt is applied to that invoice. Unmatch it first."
+  has_credit_note   | "A credit note is applied to that invoice. Take it back first."
   has_write_off     | "That invoice has a write-off. Reverse it first, in the customer's account."
   below_paid        | "The amount can't be less than what has been paid."
   below_settled     | "The amount can't be less than what has been received, credited and written off."

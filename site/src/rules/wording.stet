@@ -42,7 +42,7 @@ pub fn signature(from: Letterhead) -> List<Text> {
 
 // Why an invoice is listed for less than its amount, if it is.
 pub fn deductions(invoice: Invoice, currency: Currency) -> Text? {
-  credited = invoice.written_off
+  credited = invoice.credited + invoice.written_off
   var parts = List<Text>()
   if invoice.paid > 0 { parts.push("{currency.show(invoice.paid)} received") }
   if credited > 0 { parts.push("{currency.show(credited)} credited") }

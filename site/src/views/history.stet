@@ -49,6 +49,13 @@ fn describe(happened: Event) -> Text {
     :letter_sent(title, total, numbers) =>
       "Sent “{title}” for {money(total)} ({numbers.join(", ")})"
     :note(text) => text
+    :credit_note(number, amount, step) => match step {
+      :added => "Added credit note {number} for {money(amount)}"
+      :applied => "Applied {money(amount)} of credit note {number}"
+      :refunded => "Refunded {money(amount)} of credit note {number}"
+      :taken_back => "Took back {money(amount)} of credit note {number}"
+      :deleted => "Deleted credit note {number} for {money(amount)}"
+    }
     :written_off(number, amount, reason) =>
       "Wrote off {money(amount)} of {number} as a {reason.label}"
     :write_off_reversed(number, amount, reason) =>

@@ -62,7 +62,8 @@ pub view AmendForm(invoice: Invoice) {
 
   <FormDialog title="Correct {invoice.number}" submit="Save" on.submit={save()}>
     <p class="muted">
-      "So far {money(invoice.paid)} has been received, and {money(invoice.written_off)} written off."
+      "So far {money(invoice.paid)} has been received, {money(invoice.credited)} credited and "
+      "{money(invoice.written_off)} written off."
     </p>
     <label>"Full amount" <input inputmode="decimal" required value={edit @amount}/></label>
     <label>"Due date" <input type="date" required value={edit @due}/></label>

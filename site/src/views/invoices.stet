@@ -30,6 +30,7 @@ data Row {
   due: Date,
   status: Status,
   amount: Money,
+  credited: Money,
   written_off: Money,
   balance: Money,
 }
@@ -43,6 +44,7 @@ pub view Invoices() {
     due: it.due,
     status: status_of(it, desk.today),
     amount: it.amount,
+    credited: it.credited,
     written_off: it.written_off,
     balance: it.balance(),
   })
@@ -56,6 +58,7 @@ pub view Invoices() {
       label: it.label,
     })),
     column("amount", "Amount"),
+    column("credited", "Credited"),
     column("written_off", "Written off"),
     column("balance", "To pay"),
     data_table.actions_column("Actions", width: 216),
@@ -78,6 +81,7 @@ pub view Invoices() {
           "due" => "{locale.date(row.due)}"
           "status" => <span class="badge {row.status.tone}">{row.status.label}</span>
           "amount" => "{money(row.amount)}"
+          "credited" => "{money(row.credited)}"
           "written_off" => "{money(row.written_off)}"
           "balance" => "{money(row.balance)}"
           "actions" => <InvoiceButtons invoice={invoice}/>

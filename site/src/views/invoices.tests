@@ -9,8 +9,9 @@ with test_tabs
 test "the table has each invoice's status, and what's left to pay" {
   tab = open_tab("/")
   show(tab, :invoices)
-  expect find_row(tab, "2019")[..7] == [
-    "INV-2019", "Harbor Light Hotel", "Dec 20, 2026", "Overdue", "$2,640.00", "$0.00", "$1,640.00",
+  expect find_row(tab, "2019")[..8] == [
+    "INV-2019", "Harbor Light Hotel", "Dec 20, 2026", "Overdue", "$2,640.00", "$0.00", "$0.00",
+    "$1,640.00",
   ]
   expect find_row(tab, "2038")[3] == "Disputed"
   expect find_row(tab, "2055")[3] == "Not yet late"

@@ -24,7 +24,7 @@ test "an invoice is written off in parts, and each part can be reversed" {
   tab.click("Close")
 
   show(tab, :invoices)
-  expect find_row(tab, "E-101")[3..7] == ["Settled", "$300.00", "$300.00", "$0.00"]
+  expect find_row(tab, "E-101")[3..8] == ["Settled", "$300.00", "$0.00", "$300.00", "$0.00"]
   tab.click("Ash")
   tab.click("Reverse $20.00 of E-101")
   expect tab.texts(css(".history p")) == [
