@@ -7,6 +7,7 @@ import ./clues { has_name_of, has_number_of, hints_at, payer_owes_it, unmatched_
 import ./invoice { CustomerId }
 import ./ledger { Ledger }
 import ./letterhead { Letterhead }
+import ./receipt { Receipt }
 import ./refusal { Refusal }
 
 pub type Book {
@@ -46,14 +47,19 @@ pub fn Book.stage(self, customer: CustomerId, today: Date) -> Stage {
   if chase.is_broken(today) { :attention } else { chase.stage }
 }
 
-// Whether an unmatched receipt is this customer's, or may be.
+spec fn is_unaccounted_for(receipt: Receipt) -> Bool {
+  receipt.unapplied > 0 and receipt.closing is none and receipt.on_account is none
+}
+
+// Whether this customer has credit left, or an unmatched receipt is theirs, or may be.
 pub fn Book.is_held(self, customer: CustomerId) -> Bool {
+  // A single cent of their own credit holds them.
+  claim if @ledger.credit_cents(customer) > 0 { result }
+
   // Whatever the clues say, a receipt that has paid any of their invoices is theirs.
   claim every _, receipt in @ledger.receipts {
     every share in receipt.shares {
-      if receipt.unapplied > 0
-          and receipt.closing is none
-          and @ledger.invoices[share.invoice].customer == customer {
+      if is_unaccounted_for(receipt) and @ledger.invoices[share.invoice].customer == customer {
         result
       }
     }
@@ -61,7 +67,7 @@ pub fn Book.is_held(self, customer: CustomerId) -> Bool {
 
   // So is one that has their name, or that paid for them until it was unmatched.
   claim every _, receipt in @ledger.receipts {
-    if receipt.unapplied > 0 and receipt.closing is none {
+    if is_unaccounted_for(receipt) {
       if has_name_of(@ledger, receipt, customer) or receipt.customers.has(customer) { result }
     }
   }
@@ -69,7 +75,7 @@ pub fn Book.is_held(self, customer: CustomerId) -> Bool {
   // And so is one that quotes any of their invoices, whoever it's from.
   claim every _, receipt in @ledger.receipts {
     every _, it in @ledger.invoices {
-      if receipt.unapplied > 0 and receipt.closing is none {
+      if is_unaccounted_for(receipt) {
         if it.customer == customer and has_number_of(@ledger, receipt, it) { result }
       }
     }
@@ -77,17 +83,17 @@ pub fn Book.is_held(self, customer: CustomerId) -> Bool {
 
   // A weaker clue holds them to the last cent, unless the payer itself owes all that's left.
   claim every _, receipt in @ledger.receipts {
-    if receipt.unapplied > 0 and receipt.closing is none {
+    if is_unaccounted_for(receipt) {
       if hints_at(@ledger, receipt, customer) and not payer_owes_it(@ledger, receipt) { result }
     }
   }
 
-  // Nobody is held once every cent is accounted for.
-  claim if result {
-    any _, receipt in @ledger.receipts { receipt.unapplied > 0 and receipt.closing is none }
+  // Nobody else is held once every cent is accounted for, so credit holds only its own customer.
+  claim if result and @ledger.credit_cents(customer) == 0 {
+    any _, receipt in @ledger.receipts { is_unaccounted_for(receipt) }
   }
 
-  unmatched_receipts(@ledger).any(it => it.may_be_from(customer))
+  @ledger.has_credit(customer) or unmatched_receipts(@ledger).any(it => it.may_be_from(customer))
 }
 
 // `promise` is given for a move to :promised, and for no other.
@@ -103,8 +109,10 @@ pub fn Book.move(
   spec was_held = old @is_held(customer)
   spec owed = old @ledger.overdue_cents(customer, today)
 
-  // A customer with an unmatched receipt never ends up at a harsher stage.
-  claim if was_held { Int(@stage(customer, today)) <= Int(from) }
+  // A customer with an unmatched receipt or credit left never ends up at a harsher stage.
+  claim if was_held or old @ledger.credit_cents(customer) > 0 {
+    Int(@stage(customer, today)) <= Int(from)
+  }
 
   // Any other move of someone who's overdue is made, unless its promise is too old or too large.
   spec is_bad = promise is some(it) and (it.pay_by < today or it.amount.units > owed)
@@ -129,7 +137,10 @@ pub fn Book.move(
 
   overdue = @ledger.overdue(customer, today)
   if overdue.is_empty() { fail Refusal.nothing_overdue }
-  if @is_barred(customer, to, today) { fail Refusal.held }
+  if @is_barred(customer, to, today) {
+    fail if @ledger.has_credit(customer) { Refusal.has_credit } else { Refusal.held }
+  }
+
   if promise is some(made) {
     if made.pay_by < today { fail Refusal.promise_in_past }
     if made.amount > overdue.sum(it => it.balance()) { fail Refusal.promise_too_large }

@@ -194,3 +194,28 @@ test "a credit note doesn't keep a promise, and the history has all that becomes
     :credit_note("CN-1", 75, :deleted),
   ]
 }
+
+test "a cent of credit bars a harsher stage, for its own customer alone" (is_note: Bool) {
+  var books = small_book()
+  books.move(acme(), :called, day(0))
+  books.change_ledger(day(0), it => if is_note {
+    it.add_credit_note(helpers.rebate("CN-1", "Acme Tools Ltd", 0.01))
+  } else {
+    it.keep_on_account(it.add_receipt(payment("Birch Café", "INV-201", 0.01)), acme())
+  })
+
+  expect books.move(acme(), :final_notice, day(0)) fails Refusal.has_credit
+  books.move(acme(), :reminded, day(0))
+  books.move(birch(), :final_notice, day(0))
+}
+
+test "money on account keeps a promise once it's applied, and not before" {
+  var books = promised_book(100)
+  books.change_ledger(
+    day(0),
+    it => it.keep_on_account(it.add_receipt(payment("", "", 100)), acme()),
+  )
+  expect books.stage(acme(), day(0)) == :promised
+  books.change_ledger(day(0), it => it.apply(1, helpers.share("INV-102", 100)))
+  expect books.latest_step(acme())?.event is some(:promise_kept(_))
+}

@@ -17,8 +17,9 @@ pub data Card {
   overdue: Money,
   invoice_count: Int,
   days_late: Int,
-  // The unmatched money that may be theirs. While there's any, they're on hold.
+  // The unmatched money that may be theirs, and the credit that they have left.
   unmatched: Money,
+  credit: Money,
   promise: Standing?,
   letter_sent_on: Date?,
 }
@@ -26,7 +27,11 @@ pub data Card {
 // Broken promises come first, and then the largest debts.
 pub fn cards(books: Book, today: Date) -> List<Card> {
   // A card is on hold, and locks a stage, just when the books would refuse the move for that.
-  claim every card in result { (card.unmatched > 0) == books.is_held(card.customer) }
+  claim every card in result { card.is_held() == books.is_held(card.customer) }
+  claim every card in result {
+    card.credit.units == books.ledger.credit_cents(card.customer)
+  }
+
   claim every card in result { card.stage == books.stage(card.customer, today) }
   claim every card in result {
     every to: Stage {
@@ -48,6 +53,7 @@ pub fn cards(books: Book, today: Date) -> List<Card> {
   }
 
   receipts = unmatched_receipts(books.ledger)
+  credit = books.ledger.credit_by_customer()
   debts = overdue_by_customer(books.ledger, today)
   var all = List<Card>()
   for customer, overdue in debts {
@@ -56,7 +62,7 @@ pub fn cards(books: Book, today: Date) -> List<Card> {
       _rest.has(id) or any card in all { card.customer == id }
     }
 
-    all.push(card_for(books, customer, today, overdue, receipts))
+    all.push(card_for(books, customer, today, overdue, receipts, credit.get(customer) else 0))
   }
 
   all.sorted_by(card => (card.promise is not some(:broken(_, _)), -card.overdue.units))
@@ -68,10 +74,11 @@ fn card_for(
   today: Date,
   overdue: [Invoice],
   receipts: [Unmatched],
+  credit: Money,
 ) -> Card {
   proved require every it in receipts { it.receipt.unapplied > 0 }
   claim result.customer == customer and result.stage == books.stage(customer, today)
-  claim result.overdue.units == overdue.sum(it => it.balance().units)
+  claim result.overdue.units == overdue.sum(it => it.balance().units) and result.credit == credit
   claim (result.unmatched > 0) == any it in receipts { it.may_be_from(customer) }
 
   Card {
@@ -83,6 +90,7 @@ fn card_for(
     days_late: overdue.map(it => it.days_late(today)).max() else 0,
     // A filter would copy each receipt's clues, for every card that it holds.
     unmatched: receipts.sum(it => if it.may_be_from(customer) { it.receipt.unapplied } else { 0 }),
+    credit,
     promise: standing(books, customer, today) else kept_promise(books, customer, overdue),
     letter_sent_on: sent_on(books, customer, today),
   }
@@ -129,8 +137,10 @@ fn kept_promise(books: Book, customer: CustomerId, overdue: [Invoice]) -> Standi
   if overdue.any(it => it.due < latest.date) { :kept(promise) } else { none }
 }
 
+pub fn Card.is_held(self) -> Bool { @unmatched > 0 or @credit > 0 }
+
 pub fn Card.is_barred_from(self, to: Stage) -> Bool {
-  @unmatched > 0 and to.harshness > @stage.harshness
+  @is_held() and to.harshness > @stage.harshness
 }
 
 // What's still expected on a promise that hasn't run out.

@@ -45,6 +45,14 @@ pub type Ledger {
       @invoices.get(share.invoice) is some(invoice) and receipt.customers.has(invoice.customer)
     }
   }
+  // Money on account only goes to its own customer's invoices.
+  claim every _, receipt in @receipts {
+    every at, share in receipt.shares {
+      if receipt.on_account is some(kept) and at >= kept.earlier_shares {
+        @invoices.get(share.invoice)?.customer == kept.customer
+      }
+    }
+  }
   // What an invoice shows as credited is just what the credit notes have applied to it.
   claim every id, invoice in @invoices {
     invoice.credited.units
@@ -93,12 +101,15 @@ pub type Ledger {
       if @receipts.get(id) is some(now) { now.payment == was.payment }
     }
   }
-  claim every method except [apply, close_receipt, unmatch, remove_receipt] {
+  claim every method except [apply, close_receipt, keep_on_account, unmatch, remove_receipt] {
     every id, was in old @receipts { @receipts.get(id) == was }
   }
   // No hold is lifted on the side, by closing a receipt or by forgetting whom it has paid for.
   claim every method except [close_receipt] {
     every id, now in @receipts { now.closing is none or (old @receipts).get(id) == now }
+  }
+  claim every method except [keep_on_account, unmatch] {
+    every id, now in @receipts { now.on_account == (old @receipts).get(id)?.on_account }
   }
   claim every method {
     every id, was in old @receipts {
@@ -225,6 +236,35 @@ pub fn Ledger.overdue(self, customer: CustomerId, today: Date) -> List<Invoice> 
   found
 }
 
+// What's left of a customer's credit notes and money on account, for claims to compare a sum with.
+pub spec fn Ledger.credit_cents(self, customer: CustomerId) -> Int {
+  notes = @credit_notes.values().filter(it => it.customer == customer)
+  kept = @receipts.values().filter(it => it.on_account?.customer == customer and it.closing is none)
+  notes.sum(it => it.left.units) + kept.sum(it => it.unapplied.units)
+}
+
+pub fn Ledger.has_credit(self, customer: CustomerId) -> Bool {
+  claim result == (@credit_cents(customer) > 0)
+
+  @credit_notes.any((_, it) => it.customer == customer and it.left > 0)
+    or @receipts.any((_, it) => it.on_account?.customer == customer and it.is_credit())
+}
+
+// What's left of each customer's credit, for those who've had any.
+pub fn Ledger.credit_by_customer(self) -> Map<CustomerId, Money> {
+  claim every id: CustomerId { (result.get(id) else 0).units == @credit_cents(id) }
+
+  var left = Map<CustomerId, Money>()
+  for _, note in @credit_notes { left.get_or_insert(note.customer, 0) += note.left }
+  for _, receipt in @receipts {
+    if receipt.on_account is some(kept) and receipt.closing is none {
+      left.get_or_insert(kept.customer, 0) += receipt.unapplied
+    }
+  }
+
+  left
+}
+
 pub spec fn Ledger.cents_paid_for(self, receipt: Receipt, customer: CustomerId) -> Int {
   receipt.shares
     .filter(it => @invoices.get(it.invoice)?.customer == customer)
@@ -329,6 +369,7 @@ pub fn Ledger.add_receipt(edit self, payment: Payment) -> ignorable ReceiptId {
     and added.payment == payment
     and added.unapplied == payment.amount
     and added.closing is none
+    and added.on_account is none
 
   id = @next_receipt
   @next_receipt += 1
@@ -344,6 +385,7 @@ pub fn Ledger.apply(edit self, id: ReceiptId, share: Share) {
     == ((old @receipts).get(id) is some(from)
       and (old @invoices).get(share.invoice) is some(to)
       and from.closing is none
+      and (from.on_account is none or from.on_account?.customer == to.customer)
       and share.amount <= from.unapplied
       and share.amount.units <= to.cents_left())
   claim if succeeds {
@@ -354,6 +396,10 @@ pub fn Ledger.apply(edit self, id: ReceiptId, share: Share) {
   receipt = @receipts.get(id) else fail Refusal.gone
   invoice = @invoices.get(share.invoice) else fail Refusal.gone
   if receipt.closing is not none { fail Refusal.receipt_closed }
+  if receipt.on_account is some(kept) and kept.customer != invoice.customer {
+    fail Refusal.other_customer
+  }
+
   if share.amount > receipt.unapplied { fail Refusal.over_receipt }
   if share.amount > invoice.balance() { fail Refusal.over_invoice }
 
@@ -370,12 +416,32 @@ pub fn Ledger.close_receipt(edit self, id: ReceiptId, closing: Closing) {
   }
 
   edit receipt = @receipts.get(id) else fail Refusal.gone
-  if not receipt.is_unmatched() { fail Refusal.receipt_closed }
+  is_open = receipt.is_unmatched() or (receipt.is_credit() and closing == :refunded)
+  if not is_open { fail Refusal.receipt_closed }
   if closing == :unrelated and not receipt.shares.is_empty() { fail Refusal.receipt_in_use }
   receipt.close(closing)
 }
 
-// Takes a receipt's money back off its invoices, and reopens it.
+// Makes a receipt's unapplied part one customer's credit.
+pub fn Ledger.keep_on_account(edit self, id: ReceiptId, customer: CustomerId) {
+  claim keeps_other_receipts(old self, self, id)
+  claim identical(@invoices, old @invoices)
+  claim if succeeds {
+    (old @receipts).get(id) is some(was)
+      and was.is_unmatched()
+      and @receipts.get(id) is some(now)
+      and now.on_account?.customer == customer
+      and now.on_account?.earlier_shares == was.shares.size
+      and (now.shares, now.unapplied, now.closing) == (was.shares, was.unapplied, was.closing)
+  }
+
+  if not @customers.has(customer) { fail Refusal.gone }
+  edit receipt = @receipts.get(id) else fail Refusal.gone
+  if not receipt.is_unmatched() { fail Refusal.receipt_closed }
+  receipt.keep_for(customer)
+}
+
+// Takes a receipt's money back off its invoices and off any account, and reopens it.
 pub fn Ledger.unmatch(edit self, id: ReceiptId) {
   claim keeps_other_receipts(old self, self, id)
 
@@ -384,6 +450,7 @@ pub fn Ledger.unmatch(edit self, id: ReceiptId) {
     @receipts.get(id) is some(it)
       and it.unapplied == it.payment.amount
       and it.closing is none
+      and it.on_account is none
       and it.customers == (old @receipts)[id].customers
   }
 

@@ -152,3 +152,24 @@ test "saved credit notes and write-offs that don't add up aren't read" {
     expect json.try_decode<Ledger>(saved.replace(right, wrong)) is none
   }
 }
+
+test "money on account is one customer's, until it's refunded or unmatched" {
+  var books = small_ledger()
+  (id, acme) = (books.add_receipt(payment("Parent", "", 150)), helpers.acme())
+  books.apply(id, share("INV-201", 10))
+  expect books.keep_on_account(id, customer_id("Nobody")) fails Refusal.gone
+  books.keep_on_account(id, acme)
+  expect not books.receipts[id].is_unmatched() and books.receipts[id].unapplied == 140
+  expect books.keep_on_account(id, helpers.birch()) fails Refusal.receipt_closed
+  expect books.close_receipt(id, :unrelated) fails Refusal.receipt_closed
+  expect books.apply(id, share("INV-201", 1)) fails Refusal.other_customer
+
+  books.apply(id, share("INV-101", 100))
+  expect books.invoices[invoice_id("INV-101")].is_paid() and books.credit_by_customer()[acme] == 40
+  books.close_receipt(id, :refunded)
+  expect not books.has_credit(acme)
+
+  books.unmatch(id)
+  expect books.receipts[id].is_unmatched() and not books.has_credit(acme)
+  books.apply(id, share("INV-201", 60))
+}

@@ -42,9 +42,10 @@ pub type Letter {
   claim @total.units == @invoices.sum(it => it.cents_left())
   claim if @occasion is :promise(still_to_pay, _) { still_to_pay <= @total }
 
-// There's no letter for a customer who has nothing overdue, or who may already have paid.
+// There's no letter for a customer who has nothing overdue, has credit, or may already have paid.
 pub fn draft(books: Book, customer: CustomerId, today: Date) -> Letter? {
   claim if books.is_held(customer) { result is none }
+  claim if books.ledger.credit_cents(customer) > 0 { result is none }
   claim if result is some(made) {
     made.date == today and every it in made.invoices {
       it.customer == customer and books.ledger.invoices.get(it.id) == it

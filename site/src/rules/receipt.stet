@@ -25,6 +25,9 @@ pub table Closing | label: Str {
   unrelated       | "Not for an invoice"
 }
 
+// Whom a receipt's unapplied part was kept for, and how many shares it had by then.
+pub data OnAccount { customer: CustomerId, earlier_shares: Int }
+
 pub type Receipt {
   pub readonly payment: Payment,
   // Everyone whose invoices it has ever paid. A parent company may pay for several customers.
@@ -32,11 +35,14 @@ pub type Receipt {
   pub readonly shares: List<Share> = [],
   pub readonly unapplied: Money,
   pub readonly closing: Closing? = none,
+  // This stays once the money is applied or refunded, to show where it went.
+  pub readonly on_account: OnAccount? = none,
 }
   // The applied and unapplied parts equal the amount, to the cent.
   claim @shares.sum(share => share.amount.units) + @unapplied.units == @payment.amount.units
   // No more is applied than came in.
   claim 0 <= @unapplied <= @payment.amount
+  claim if @on_account is some(kept) { 0 <= kept.earlier_shares <= @shares.size }
 
 pub Receipt is Json
 
@@ -49,7 +55,14 @@ pub fn Receipt.applied(self) -> Money {
 }
 
 // A single cent that hasn't been accounted for leaves a receipt unmatched.
-pub fn Receipt.is_unmatched(self) -> Bool { @unapplied > 0 and @closing is none }
+pub fn Receipt.is_unmatched(self) -> Bool {
+  @unapplied > 0 and @closing is none and @on_account is none
+}
+
+// Whether some of it is still waiting on a customer's account.
+pub fn Receipt.is_credit(self) -> Bool {
+  @unapplied > 0 and @closing is none and @on_account is not none
+}
 
 pub fn Receipt.apply(edit self, customer: CustomerId, share: Share) {
   require share.amount <= @unapplied
@@ -61,8 +74,13 @@ pub fn Receipt.apply(edit self, customer: CustomerId, share: Share) {
 
 pub fn Receipt.close(edit self, closing: Closing) { @closing = closing }
 
+pub fn Receipt.keep_for(edit self, customer: CustomerId) {
+  @on_account = OnAccount { customer, earlier_shares: @shares.size }
+}
+
 pub fn Receipt.reopen(edit self) {
   @shares.clear()
   @unapplied = @payment.amount
   @closing = none
+  @on_account = none
 }

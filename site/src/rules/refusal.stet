@@ -18,6 +18,7 @@ pub table Refusal   | message: Str {
   below_settled     | "The amount can't be less than what has been received, credited and written off."
   nothing_overdue   | "This customer has nothing overdue to chase."
   held              | "This customer may already have paid. Match their receipt first."
+  has_credit        | "This customer has credit left. Apply or refund it first."
   promise_in_past   | "The promised date can't be in the past."
   promise_too_large | "That's more than is overdue."
   no_letter         | "The books have changed, and that letter should no longer be sent."
