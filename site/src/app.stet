@@ -9,7 +9,7 @@ import ./views/board { Board }
 import ./views/invoice_form { AmendForm, DisputeForm }
 import ./views/invoices { Invoices }
 import ./views/masthead { Masthead }
-import ./views/match_form { MatchForm }
+import ./views/match_form { CreditForm, MatchForm, OnAccountForm }
 import ./views/paste_form { PasteForm }
 import ./views/promise_form { PromiseForm }
 import ./views/receipts { Receipts }
@@ -60,6 +60,8 @@ view OpenForm(form: screen.Form) {
     :paste(kind) => <PasteForm key={kind} first_kind={kind}/>
     :settings(letterhead) => <Settings first_letterhead={letterhead}/>
     :matching(waiting) => <MatchForm waiting={waiting}/>
+    :on_account(id, receipt) => <OnAccountForm key={id} id={id} receipt={receipt}/>
+    :credit(credit) => <CreditForm key={credit.id} credit={credit}/>
     :dispute(invoice) => <DisputeForm invoice={invoice}/>
     :amend(invoice) => <AmendForm key={invoice.id} invoice={invoice}/>
     :write_off(invoice) => <WriteOffForm key={invoice.id} invoice={invoice}/>

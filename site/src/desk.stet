@@ -6,6 +6,7 @@ import extra/undo
 import widgets/toasts
 import ./rules/book { Book }
 import ./rules/cards
+import ./rules/credits
 import ./rules/ledger { Ledger }
 import ./rules/matching { waiting_receipts }
 import ./rules/amounts { Money }
@@ -28,6 +29,8 @@ pub live is_unreadable = @saved.is_unreadable
 pub live is_unsaved = @saved.has_failed
 pub live board = cards.cards(@books, @today)
 pub live waiting = waiting_receipts(@books.ledger)
+pub live waiting_credits = credits.waiting_credits(@books.ledger, @today)
+pub live to_match_count = @waiting.size + @waiting_credits.size
 
 pub fn money(amount: Money) -> Text { @books.letterhead.currency.show(amount) }
 

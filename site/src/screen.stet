@@ -4,10 +4,12 @@ import ./desk
 import ./paste/sheet { Kind }
 import ./rules/book { Book }
 import ./rules/chase { Promise, Stage }
+import ./rules/credits { Credit, credits }
 import ./rules/invoice { CustomerId, Invoice }
 import ./rules/ledger { Ledger }
 import ./rules/letterhead { Letterhead }
 import ./rules/matching { Waiting }
+import ./rules/receipt { Receipt, ReceiptId }
 import ./rules/refusal { Refusal }
 
 pub table Tab | label: Str | pastes: Kind {
@@ -22,6 +24,8 @@ pub type Form =
   | settings(Letterhead)
   | promise(CustomerId)
   | matching(Waiting)
+  | on_account(ReceiptId, Receipt)
+  | credit(Credit)
   | dispute(Invoice)
   | amend(Invoice)
   | write_off(Invoice)
@@ -36,6 +40,8 @@ fn Form.is_stale(self, books: Book) -> Bool {
       books.ledger.invoices.get(was.id) is some(now) and now != was
     :matching(was) => books.ledger.receipts.get(was.unmatched.id) is some(now)
       and now.payment != was.unmatched.receipt.payment
+    :on_account(id, was) => books.ledger.receipts.get(id) is some(now) and now != was
+    :credit(was) => not credits(books.ledger).has(was)
   }
 }
 
@@ -67,7 +73,13 @@ pub fn submit(done: Str, make: fn(edit Ledger) fails Refusal) {
 pub fn ask_to_move(customer: CustomerId, to: Stage) {
   if desk.books.is_barred(customer, to, desk.today) {
     name = desk.books.ledger.name_of(customer)
-    toasts.show("{name} may already have paid. Match their receipt first.", kind: :warning)
+    why = if desk.books.ledger.has_credit(customer) {
+      "has credit left. Apply or refund it first."
+    } else {
+      "may already have paid. Match their receipt first."
+    }
+
+    toasts.show("{name} {why}", kind: :warning)
   } else if to == :promised {
     open(:promise(customer))
   } else {

@@ -184,6 +184,11 @@ pub fn Ledger.invoiced_customers(self) -> List<CustomerId> {
   Set.of(@invoices.map((_, it) => it.customer)).into_list()
 }
 
+// Those who have an invoice or a credit note.
+pub fn Ledger.account_holders(self) -> List<CustomerId> {
+  Set.of(@invoiced_customers() + @credit_notes.map((_, it) => it.customer)).into_list()
+}
+
 // A customer's unpaid invoices, disputed or not, with the oldest first.
 pub fn Ledger.open_invoices(self, customer: CustomerId) -> List<Invoice> {
   var found = List<Invoice>()

@@ -9,7 +9,7 @@ import ../screen
 pub view CustomerCard(card: Card) {
   <article
     class="customer-card age-{Int(age_of(card.days_late))}"
-    class.held={card.unmatched > 0}
+    class.held={card.is_held()}
     aria-label={card.name}
   >
     <header>
@@ -25,9 +25,9 @@ pub view CustomerCard(card: Card) {
       "{card.days_late.with_noun("day", "days")} late · {card.invoice_count.with_noun("invoice", "invoices")}"
     </p>
     if card.promise is some(standing) { <PromiseFlag standing={standing}/> }
-    if card.unmatched > 0 {
+    if card.is_held() {
       <button class="plain flag amber" on.click={screen.open_account(card.customer)}>
-        <Icon name={icons.hand}/>"On hold: may have paid {money(card.unmatched)}"
+        <Icon name={icons.hand}/>"On hold: {why_held(card)}"
       </button>
     } else if card.letter_sent_on is some(date) {
       <p class="flag">
@@ -37,6 +37,13 @@ pub view CustomerCard(card: Card) {
       <p class="flag green"><Icon name={icons.mail}/>"Letter ready to send"</p>
     }
   </article>
+}
+
+fn why_held(card: Card) -> Text {
+  var reasons = List<Text>()
+  if card.unmatched > 0 { reasons.push("may have paid {money(card.unmatched)}") }
+  if card.credit > 0 { reasons.push("has {money(card.credit)} of credit") }
+  reasons.join(", and ")
 }
 
 view StageMenu(card: Card) {

@@ -6,7 +6,7 @@ import ../rules/invoice { CustomerId }
 import ../rules/letter { Letter, draft, mark_sent, sent_on }
 import ../rules/wording
 import ../screen
-import ./match_card { MatchCard }
+import ./match_card { CreditCard, MatchCard }
 
 pub view LetterPane(customer: CustomerId) {
   live drafted = draft(desk.books, customer, desk.today)
@@ -24,10 +24,18 @@ pub view LetterPane(customer: CustomerId) {
     } else if desk.books.is_held(customer) {
       <div class="verdict amber">
         <p class="stamp">"On hold"</p>
-        <p>"They may already have paid, so there's no letter until their receipt is matched."</p>
+        if desk.waiting.any(it => it.unmatched.may_be_from(customer)) {
+          <p>"They may already have paid, so there's no letter until their receipt is matched."</p>
+        }
+        if desk.books.ledger.has_credit(customer) {
+          <p>"They have credit left, so there's no letter until it's applied or refunded."</p>
+        }
       </div>
       for waiting in desk.waiting key waiting.unmatched.id {
         if waiting.unmatched.may_be_from(customer) { <MatchCard waiting={waiting}/> }
+      }
+      for credit in desk.waiting_credits {
+        if credit.customer == customer { <CreditCard credit={credit}/> }
       }
     } else {
       <div class="verdict green">

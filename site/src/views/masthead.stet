@@ -15,8 +15,8 @@ pub view Masthead() {
     >
       view label(tab) {
         <span data-tab={tab.name}>{tab.label}</span>
-        if tab == :to_match and not desk.waiting.is_empty() {
-          <span class="badge warning">"{desk.waiting.size}"</span>
+        if tab == :to_match and desk.to_match_count > 0 {
+          <span class="badge warning">"{desk.to_match_count}"</span>
         }
       }
     </tabs.Tabs>

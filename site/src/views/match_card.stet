@@ -1,9 +1,12 @@
 import icons { Icon }
 import locale
 import ../desk { money }
+import ../rules/amounts { Money }
+import ../rules/credits { Credit, apply_credit }
 import ../rules/matching { Confidence, Proposal, Waiting }
-import ../rules/receipt { Receipt }
+import ../rules/receipt { Receipt, Share }
 import ../screen
+import ./credit_menu { CreditMenu, title_of }
 import ./receipt_menu { ReceiptMenu }
 
 table tone(confidence: Confidence) -> Literal {
@@ -52,6 +55,38 @@ pub fn accept(chosen: [Waiting]) {
   })
 }
 
+// Credit that holds a customer, beside the invoices that it could go to.
+pub view CreditCard(credit: Credit) {
+  live shares = credit.proposal(desk.books.ledger)
+
+  fn apply() {
+    desk.change_ledger("Applied the credit.", it => apply_credit(edit it, credit.id, @shares))
+  }
+
+  name = desk.books.ledger.name_of(credit.customer)
+
+  <article class="match" aria-label={title_of(credit)}>
+    <div class="slip">
+      <p class="figure">{money(credit.left)}</p>
+      if credit.left < credit.amount() { <p class="muted">"left of {money(credit.amount())}"</p> }
+      <p><b>{title_of(credit)}</b></p>
+    </div>
+    <div class="proposal">
+      <p><b>"{name} "</b><span class="badge">"Credit"</span></p>
+      <p class="muted">"This goes to their undisputed invoices, earliest due first."</p>
+      <Shares shares={@shares} available={credit.left} surplus="Stays as credit"/>
+    </div>
+    <footer class="row">
+      <p class="holds warning"><Icon name={icons.hand}/>" Holding {name}"</p>
+      <div class="row end">
+        <CreditMenu credit={credit}/>
+        <button on.click={screen.open(:credit(credit))}>"Match by hand"</button>
+        <button class="accept green" on.click={apply()}><Icon name={icons.check}/>"Accept"</button>
+      </div>
+    </footer>
+  </article>
+}
+
 view Slip(receipt: Receipt) {
   payment = receipt.payment
 
@@ -67,16 +102,20 @@ view Slip(receipt: Receipt) {
 }
 
 view Proposed(proposal: Proposal, receipt: Receipt) {
-  left = receipt.unapplied - proposal.shares.sum(it => it.amount)
-
   <p>
     <b>"{desk.books.ledger.name_of(proposal.customer)} "</b>
     <span class="badge {tone(proposal.confidence())}">{proposal.confidence().label}</span>
   </p>
   <p class="muted">{proposal.basis.reason}</p>
   for doubt in proposal.doubts { <p class="warning">{doubt.warning}</p> }
+  <Shares shares={proposal.shares} available={receipt.unapplied} surplus="Stays unapplied"/>
+}
+
+view Shares(shares: [Share], available: Money, surplus: Str) {
+  left = available - shares.sum(it => it.amount)
+
   <ul>
-    for share in proposal.shares key share.invoice {
+    for share in shares key share.invoice {
       invoice = desk.books.ledger.invoices.get(share.invoice) else continue
       rest = invoice.balance() - share.amount
       <li>
@@ -88,7 +127,7 @@ view Proposed(proposal: Proposal, receipt: Receipt) {
       </li>
     }
     if left > 0 {
-      <li class="warning"><span>"Stays unapplied "</span><b>{money(left)}</b></li>
+      <li class="warning"><span>"{surplus} "</span><b>{money(left)}</b></li>
     }
   </ul>
 }

@@ -4,10 +4,12 @@ import widgets/combobox
 import ../desk { money }
 import ../paste/cells { read_money }
 import ../rules/amounts { Amount, Money }
+import ../rules/credits { Credit, apply_credit }
 import ../rules/invoice { CustomerId, Invoice, customer_id }
-import ../rules/matching { Waiting }
-import ../rules/receipt { Receipt, Share }
+import ../rules/matching { Waiting, likeliest_customer }
+import ../rules/receipt { Receipt, ReceiptId, Share }
 import ../screen
+import ./credit_menu { title_of }
 import ./form_dialog { FormDialog }
 
 // An invoice, and what's been typed beside it.
@@ -25,9 +27,8 @@ fn Line.share(self) -> Share? {
 }
 
 // A customer's open invoices, filled in with whatever was proposed for them.
-fn lines_for(name: Str, waiting: Waiting) -> List<Line> {
-  proposed = waiting.proposal?.shares else []
-  desk.books.ledger.open_invoices(customer_id(name)).map(invoice => {
+fn lines_for(customer: CustomerId, proposed: [Share]) -> List<Line> {
+  desk.books.ledger.open_invoices(customer).map(invoice => {
     share = proposed.first_where(it => it.invoice == invoice.id)
     Line { invoice, typed: share?.amount.text() else "" }
   })
@@ -40,13 +41,13 @@ pub view MatchForm(waiting: Waiting) {
     ""
   }
 
-  var lines = lines_for(@name, waiting)
+  var lines = lines_for(customer_id(@name), waiting.proposal?.shares else [])
   live shares = @lines.filter_map(it => it.share())
   live left = waiting.unmatched.receipt.unapplied - @shares.sum(it => it.amount)
   live is_ready = not @shares.is_empty() and @left >= 0 and @lines.all(it => it.sum() is not none)
 
   fn choose(chosen: Text) {
-    @lines = lines_for(chosen, waiting)
+    @lines = lines_for(customer_id(chosen), waiting.proposal?.shares else [])
     @name = chosen
   }
 
@@ -67,7 +68,11 @@ pub view MatchForm(waiting: Waiting) {
     if receipt.payment.reference != "" {
       <p class="muted">"Its reference is “{receipt.payment.reference}”."</p>
     }
-    <CustomerField name={@name} on.choose={choose(value)}/>
+    <CustomerField
+      name={@name}
+      choices={desk.books.ledger.invoiced_customers()}
+      on.choose={choose(value)}
+    />
     if @lines.is_empty() {
       <p class="muted">"Choose a customer who has an invoice to pay."</p>
     }
@@ -75,13 +80,68 @@ pub view MatchForm(waiting: Waiting) {
       // allow(old-index): the lines are only ever replaced whole, and nothing here waits.
       <LineField line={edit @lines[index]} left={@left}/>
     }
-    <Tally receipt={receipt} left={@left}/>
+    <Tally whole={receipt.payment.amount} left={@left} limit="came in"/>
   </FormDialog>
 }
 
-view CustomerField(name: Str, on.choose: Text) {
-  live names =
-    desk.books.ledger.invoiced_customers().map(it => desk.books.ledger.name_of(it)).sorted()
+pub view CreditForm(credit: Credit) {
+  var lines = lines_for(credit.customer, credit.proposal(desk.books.ledger))
+  live shares = @lines.filter_map(it => it.share())
+  live left = credit.left - @shares.sum(it => it.amount)
+
+  <FormDialog
+    title="Apply {money(credit.left)} of credit for {desk.books.ledger.name_of(credit.customer)}"
+    submit="Apply"
+    is_ready={not @shares.is_empty() and @left >= 0 and @lines.all(it => it.sum() is not none)}
+    on.submit={screen.submit(
+      "Applied the credit.",
+      it => apply_credit(edit it, credit.id, @shares),
+    )}
+  >
+    <p class="muted">"{title_of(credit)} can only go to their own invoices."</p>
+    if @lines.is_empty() { <p class="muted">"They have nothing left to pay."</p> }
+    for index, line in @lines key line.invoice.id {
+      // allow(old-index): the lines are never added to or removed, and nothing here waits.
+      <LineField line={edit @lines[index]} left={@left}/>
+    }
+    <Tally whole={credit.amount()} left={@left} limit="is left of the credit"/>
+  </FormDialog>
+}
+
+// The name to start with, if more than an amount or a likeness says whose the receipt is.
+fn owner_of(id: ReceiptId) -> Text? {
+  unmatched = (try desk.waiting.first_where(it => it.unmatched.id == id)).unmatched
+  customer = try likeliest_customer(unmatched)
+  if unmatched.is_tied_to(customer) { desk.books.ledger.name_of(customer) } else { none }
+}
+
+pub view OnAccountForm(id: ReceiptId, receipt: Receipt) {
+  var name: Text = owner_of(id) else ""
+  live choices = desk.books.ledger.account_holders()
+
+  fn keep() {
+    screen.submit(
+      "Kept {money(receipt.unapplied)} on account.",
+      it => it.keep_on_account(id, customer_id(@name)),
+    )
+  }
+
+  <FormDialog
+    title="Keep {money(receipt.unapplied)} from {receipt.payment.payer_name()} on account"
+    submit="Keep it on account"
+    is_ready={@choices.has(customer_id(@name))}
+    on.submit={keep()}
+  >
+    <p class="muted">
+      "It becomes this customer's credit. It holds them until it's applied or refunded, and holds "
+      "nobody else."
+    </p>
+    <CustomerField name={@name} choices={@choices} on.choose={@name = value}/>
+  </FormDialog>
+}
+
+view CustomerField(name: Str, choices: [CustomerId], on.choose: Text) {
+  live names = choices.map(it => desk.books.ledger.name_of(it)).sorted()
   live fitting = @names.filter(it => text_search.contains(it, name))
 
   <label>
@@ -124,9 +184,7 @@ view LineField(edit line: Line, left: Money) {
   </div>
 }
 
-view Tally(receipt: Receipt, left: Money) {
-  whole = receipt.payment.amount
-
+view Tally(whole: Money, left: Money, limit: Str) {
   <p
     class="tally"
     class.red={left < 0}
@@ -135,7 +193,7 @@ view Tally(receipt: Receipt, left: Money) {
     role="status"
   >
     if left < 0 {
-      "That's {money(left.abs())} more than came in."
+      "That's {money(left.abs())} more than {limit}."
     } else {
       "{money(whole - left)} applied + {money(left)} unapplied = {money(whole)}"
     }

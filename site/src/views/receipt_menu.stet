@@ -2,6 +2,7 @@ import icons { Icon }
 import widgets/menus
 import ../desk { change_ledger, money }
 import ../rules/receipt { Closing, Receipt, ReceiptId }
+import ../screen
 
 pub view ReceiptMenu(id: ReceiptId, receipt: Receipt) {
   fn close(closing: Closing) {
@@ -19,6 +20,11 @@ pub view ReceiptMenu(id: ReceiptId, receipt: Receipt) {
       <menus.MenuItem on.click={close(:unrelated)}>"It isn't for an invoice"</menus.MenuItem>
     }
     if receipt.is_unmatched() {
+      <menus.MenuItem on.click={screen.open(:on_account(id, receipt))}>
+        "Keep {money(receipt.unapplied)} on account"
+      </menus.MenuItem>
+    }
+    if receipt.is_unmatched() or receipt.is_credit() {
       <menus.MenuItem on.click={close(:refunded)}>
         "We refunded {money(receipt.unapplied)}"
       </menus.MenuItem>

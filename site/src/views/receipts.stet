@@ -30,6 +30,8 @@ fn row_for(ledger: Ledger, id: ReceiptId, receipt: Receipt) -> Row {
     reference: receipt.payment.reference,
     status: if receipt.is_unmatched() {
       "Unmatched"
+    } else if receipt.is_credit() {
+      "On account"
     } else {
       receipt.closing?.label else "Matched"
     },

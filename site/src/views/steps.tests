@@ -72,3 +72,12 @@ pub fn write_off(tab: BrowserTab, number: Str, amount: Str, reason: Reason) {
   tab.type("Reason", reason.name)
   tab.click("Write it off")
 }
+
+// Starts from the receipt's card, or its row in the Receipts list.
+pub fn keep_on_account(tab: BrowserTab, payer: Str, sum: Str, customer: Str) {
+  tab.click("More for the receipt from {payer}")
+  tab.click("Keep {sum} on account")
+  tab.type("Customer", customer.lower_ascii())
+  tab.click(role(:option, customer))
+  tab.click("Keep it on account")
+}
