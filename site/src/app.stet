@@ -41,7 +41,7 @@ view Page() {
     <tabs.Panel id="screens" class="panel">
       <main>
         match screen.current_tab {
-          :board => if desk.books.ledger.invoices.is_empty() { <Welcome/> } else { <Board/> }
+          :board => if desk.is_blank { <Welcome/> } else { <Board/> }
           :to_match => <ToMatch/>
           :invoices => <Invoices/>
           :receipts => <Receipts/>

@@ -18,7 +18,7 @@ test "the first visit shows the sample, with each customer in their column" {
 test "the totals keep overdue, unmatched, promised and disputed money apart" {
   tab = open_tab("/")
   expect tab.texts(css(".totals dd")) == [
-    "$18,516.70", "10 customers", "$3,461.52", "3 customers on hold",
+    "$18,516.70", "10 customers", "$3,461.52", "3 customers on hold", "$0.00", "0 customers on hold",
     "$2,210.00", "1 broken promise", "$2,450.00", "2 invoices set aside",
   ]
   expect tab.texts(css(".aging b")) == ["$5,344.25", "$7,406.95", "$2,585.50", "$3,180.00"]

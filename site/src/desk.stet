@@ -6,7 +6,7 @@ import extra/undo
 import widgets/toasts
 import ./rules/book { Book }
 import ./rules/cards
-import ./rules/credits
+import ./rules/credits { credits_in, credits_waiting }
 import ./rules/ledger { Ledger }
 import ./rules/matching { waiting_receipts }
 import ./rules/amounts { Money }
@@ -27,9 +27,11 @@ pub live books = if @saved.found is none and not @saved.is_unreadable {
 
 pub live is_unreadable = @saved.is_unreadable
 pub live is_unsaved = @saved.has_failed
+pub live credits = credits_in(@books.ledger)
+pub live is_blank = @books.ledger.invoices.is_empty() and @credits.is_empty()
 pub live board = cards.cards(@books, @today)
 pub live waiting = waiting_receipts(@books.ledger)
-pub live waiting_credits = credits.waiting_credits(@books.ledger, @today)
+pub live waiting_credits = credits_waiting(@books.ledger, @today)
 pub live to_match_count = @waiting.size + @waiting_credits.size
 
 pub fn money(amount: Money) -> Text { @books.letterhead.currency.show(amount) }

@@ -4,7 +4,7 @@ import ./desk
 import ./paste/sheet { Kind }
 import ./rules/book { Book }
 import ./rules/chase { Promise, Stage }
-import ./rules/credits { Credit, credits }
+import ./rules/credits { Credit, credits_in }
 import ./rules/invoice { CustomerId, Invoice }
 import ./rules/ledger { Ledger }
 import ./rules/letterhead { Letterhead }
@@ -41,7 +41,7 @@ fn Form.is_stale(self, books: Book) -> Bool {
     :matching(was) => books.ledger.receipts.get(was.unmatched.id) is some(now)
       and now.payment != was.unmatched.receipt.payment
     :on_account(id, was) => books.ledger.receipts.get(id) is some(now) and now != was
-    :credit(was) => not credits(books.ledger).has(was)
+    :credit(was) => not credits_in(books.ledger).has(was)
   }
 }
 

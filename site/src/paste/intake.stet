@@ -1,7 +1,7 @@
 // Decides what becomes of each pasted line. No line is dropped without a reason.
 import time { Date }
 import ../rules/invoice { InvoiceId, customer_id, invoice_id }
-import ../rules/ledger { Bill, Ledger }
+import ../rules/ledger { Bill, Ledger, Rebate }
 import ../rules/letterhead { Currency }
 import ../rules/amounts { Amount, Money }
 import ../rules/receipt { Payment }
@@ -11,13 +11,27 @@ import ./sheet { Columns, Field, Kind, Row, Sheet }
 import ./status { Status, is_status_word, read_status }
 
 // A line that's skipped needs no attention, and one that's a problem does.
-pub type Outcome = invoice(Bill) | receipt(Payment) | skipped(Text) | problem(Text)
+pub type Outcome =
+  | invoice(Bill)
+  | credit_note(Rebate)
+  | receipt(Payment)
+  | skipped(Text)
+  | problem(Text)
 
 pub data Reading { sheet: Sheet, columns: Columns, order: DateOrder }
 
 type Unreadable { why: Text }
 
-pub fn Outcome.is_new(self) -> Bool { self is :invoice(_) | :receipt(_) }
+pub fn Outcome.is_new(self) -> Bool { self is :invoice(_) | :credit_note(_) | :receipt(_) }
+
+// The number that a line would take in the books.
+fn Outcome.number(self) -> InvoiceId? {
+  match self {
+    :invoice(bill) => invoice_id(bill.number)
+    :credit_note(rebate) => invoice_id(rebate.number)
+    :receipt(_) | :skipped(_) | :problem(_) => none
+  }
+}
 
 // What may become of one line.
 spec fn Reading.allows(self, row: Row, kind: Kind, currency: Currency, outcome: Outcome) -> Bool {
@@ -29,11 +43,17 @@ spec fn Reading.allows(self, row: Row, kind: Kind, currency: Currency, outcome: 
     and @columns.get(:email) != @columns.get(:status)
 
   // A line only becomes a debt if its status says that it's to be paid, or else as a disputed one.
-  // No sum is added if it's marked as another currency.
+  // Only a negative sum makes a credit note, and only a positive one makes a debt. No sum is added
+  // if it's marked as another currency.
   match outcome {
     :invoice(bill) => not has_stray_status
       and read_status(@cell(row, :status))
         == (if bill.dispute is none { Status.to_be_paid } else { Status.disputed })
+      and read_money(@cell(row, :owed))?.units == bill.amount.units
+      and may_be_in(currency, @cell(row, :owed))
+    :credit_note(rebate) => not has_stray_status
+      and read_status(@cell(row, :status)) == :to_be_paid
+      and read_money(@cell(row, :owed))?.units == -rebate.amount.units
       and may_be_in(currency, @cell(row, :owed))
     :receipt(_) => not has_stray_status and may_be_in(currency, @cell(row, :received))
     :skipped(_) => not has_stray_status
@@ -46,12 +66,11 @@ pub fn Reading.outcomes(self, kind: Kind, ledger: Ledger, currency: Currency) ->
   claim result.size == @sheet.rows.size
   claim every at, row in @sheet.rows { @allows(row, kind, currency, result[at]) }
 
-  // When a line adds an invoice, no other line about that invoice is passed over in silence.
+  // When a line adds an invoice or a credit note, no other with its number is passed over in
+  // silence.
   claim every at, row in @sheet.rows {
     every other in result {
-      if other is :invoice(bill) and invoice_id(bill.number) == invoice_id(@cell(row, :number)) {
-        result[at] is not :skipped(_)
-      }
+      if other.number() == invoice_id(@cell(row, :number)) { result[at] is not :skipped(_) }
     }
   }
 
@@ -75,9 +94,15 @@ fn Reading.outcome(
 
   // The currency only matters for a sum that isn't in the books yet.
   match outcome {
-    :invoice(bill) => if ledger.invoices.has(invoice_id(bill.number))
+    :invoice(bill) => if ledger.has_number(invoice_id(bill.number))
         or may_be_in(currency, @cell(row, :owed)) {
       seen.check_invoice(ledger, bill)
+    } else {
+      not_in(currency)
+    }
+    :credit_note(rebate) => if ledger.has_number(invoice_id(rebate.number))
+        or may_be_in(currency, @cell(row, :owed)) {
+      seen.check_credit_note(ledger, rebate)
     } else {
       not_in(currency)
     }
@@ -97,7 +122,7 @@ fn not_in(currency: Currency) -> Outcome {
   :problem("The amount isn't in {currency.code}. Check the currency in Settings")
 }
 
-// Flags the skipped lines whose invoice another line adds. `ids` has each line's invoice.
+// Flags the skipped lines whose number another line adds. `ids` has each line's number.
 fn flag_contradictions(outcomes: [Outcome], ids: [InvoiceId]) -> List<Outcome> {
   require ids.size == outcomes.size
   claim result.size == outcomes.size
@@ -107,13 +132,13 @@ fn flag_contradictions(outcomes: [Outcome], ids: [InvoiceId]) -> List<Outcome> {
 
   claim every at, it in result {
     every other in outcomes {
-      if other is :invoice(bill) and invoice_id(bill.number) == ids[at] { it is not :skipped(_) }
+      if other.number() == ids[at] { it is not :skipped(_) }
     }
   }
 
   var added = Set<InvoiceId>()
   for outcome in outcomes {
-    if outcome is :invoice(bill) { added.add(invoice_id(bill.number)) }
+    if outcome.number() is some(id) { added.add(id) }
   }
 
   List.filled_by(outcomes.size, at => match outcomes[at] {
@@ -123,11 +148,12 @@ fn flag_contradictions(outcomes: [Outcome], ids: [InvoiceId]) -> List<Outcome> {
 }
 
 pub fn add_all(edit ledger: Ledger, outcomes: [Outcome]) {
-  // A paste changes no invoice or receipt that's in the books, so it can't resolve a dispute.
+  // A paste changes nothing that's in the books, so it can't resolve a dispute.
   claim every id, known in old ledger.invoices { ledger.invoices.get(id) == known }
   claim every id, known in old ledger.receipts { ledger.receipts.get(id) == known }
+  claim every id, known in old ledger.credit_notes { ledger.credit_notes.get(id) == known }
 
-  // Any other comes from a line that was accepted, and is disputed if that line is.
+  // Any other invoice comes from a line that was accepted, and is disputed if that line is.
   claim every id, added in ledger.invoices {
     (old ledger.invoices).has(id) or any outcome in outcomes {
       outcome is :invoice(bill) and invoice_id(bill.number) == id and bill.dispute == added.dispute
@@ -154,9 +180,21 @@ pub fn add_all(edit ledger: Ledger, outcomes: [Outcome]) {
     }
   }
 
+  // Nor is a credit note, which arrives with all of it left.
+  claim if succeeds {
+    every outcome in outcomes {
+      if outcome is :credit_note(rebate) {
+        ledger.credit_notes.get(invoice_id(rebate.number)) is some(it)
+          and it.customer == customer_id(rebate.customer)
+          and it.left == rebate.amount
+      }
+    }
+  }
+
   for outcome in outcomes {
     match outcome {
       :invoice(bill) => ledger.add_invoice(bill)
+      :credit_note(rebate) => ledger.add_credit_note(rebate)
       :receipt(payment) => ledger.add_receipt(payment)
       :skipped(_) | :problem(_) => {}
     }
@@ -190,15 +228,14 @@ fn Reading.read_invoice(self, row: Row, ledger: Ledger) -> Outcome {
     fail Unreadable { why: "“{address}” isn't an email address. Choose its column for Status" }
   }
 
-  // A credit note goes by a shorter list of statuses than a debt does.
-  if owed < 0 and written.lower_ascii() is not "paid" | "void" | "voided" | "draft" {
-    return :problem("Paste a credit note as a receipt, without its minus sign")
-  }
-
   status = read_status(written)
-  if owed <= 0 or status == :nothing_to_pay {
+  if owed == 0 or status == :nothing_to_pay {
     if ledger.invoices.get(invoice_id(number)) is some(known) and known.is_open() {
       return :problem("Settled here, but open in the books. Match its receipt, or delete it")
+    }
+
+    if ledger.credit_notes.get(invoice_id(number)) is some(known) and known.left > 0 {
+      return :problem("Settled here, but has credit left in the books. Apply it, or delete it")
     }
 
     return :skipped("Nothing to pay")
@@ -208,8 +245,16 @@ fn Reading.read_invoice(self, row: Row, ledger: Ledger) -> Outcome {
     fail Unreadable { why: "The status “{written}” isn't known" }
   }
 
-  dispute: Text? = if status == :disputed { "Marked as disputed in your list" } else { none }
   email = read_email(address)
+  if owed < 0 {
+    if status == :disputed {
+      return :problem("A credit note can't be added while it's disputed")
+    }
+
+    return :credit_note(Rebate { number, customer, amount: as_amount(owed.abs()), email })
+  }
+
+  dispute: Text? = if status == :disputed { "Marked as disputed in your list" } else { none }
   :invoice(Bill {
     number,
     customer,
@@ -284,13 +329,13 @@ fn as_amount(money: Money) -> Amount {
 }
 
 // Catches what's already in the books, so that pasting an export twice does no harm.
-type Seen { invoices: Set<InvoiceId>, unclaimed_receipts: Map<Text, Int> }
+type Seen { numbers: Set<InvoiceId>, unclaimed_receipts: Map<Text, Int> }
 
 fn Seen.new(ledger: Ledger) -> Seen {
   var counts = Map<Text, Int>()
   for _, receipt in ledger.receipts { counts.get_or_insert(fingerprint(receipt.payment), 0) += 1 }
 
-  Seen { invoices: Set(), unclaimed_receipts: counts }
+  Seen { numbers: Set(), unclaimed_receipts: counts }
 }
 
 fn fingerprint(payment: Payment) -> Text {
@@ -300,7 +345,7 @@ fn fingerprint(payment: Payment) -> Text {
 
 fn Seen.check_invoice(edit self, ledger: Ledger, bill: Bill) -> Outcome {
   id = invoice_id(bill.number)
-  is_first = @invoices.add(id)
+  is_first = @numbers.add(id)
   is_undisputed_debt = ledger.invoices.get(id) is some(it) and it.is_open() and not it.is_disputed()
 
   // This comes before any other difference, since it's what keeps the invoice out of a letter.
@@ -309,10 +354,28 @@ fn Seen.check_invoice(edit self, ledger: Ledger, bill: Bill) -> Outcome {
   }
 
   if not is_first { return :problem("An earlier line has the same number") }
+  if ledger.credit_notes.has(id) {
+    return :problem("A credit note in the books has that number")
+  }
+
   known = ledger.invoices.get(id) else return :invoice(bill)
   agrees = known.customer == customer_id(bill.customer)
     and known.due == bill.due
     and (known.amount == bill.amount or known.balance() == bill.amount)
+  repeated(agrees)
+}
+
+fn Seen.check_credit_note(edit self, ledger: Ledger, rebate: Rebate) -> Outcome {
+  id = invoice_id(rebate.number)
+  if not @numbers.add(id) { return :problem("An earlier line has the same number") }
+  if ledger.invoices.has(id) { return :problem("An invoice in the books has that number") }
+  known = ledger.credit_notes.get(id) else return :credit_note(rebate)
+  agrees = known.customer == customer_id(rebate.customer)
+    and (known.amount == rebate.amount or known.left == rebate.amount)
+  repeated(agrees)
+}
+
+fn repeated(agrees: Bool) -> Outcome {
   if agrees {
     :skipped("Already in the books")
   } else {

@@ -11,6 +11,7 @@ fn paste(edit books: Ledger, kind: Kind, lines: [Text], currency: Currency = :us
   add_all(edit books, outcomes)
   outcomes.map(outcome => match outcome {
     :invoice(it) => "{it.number}|{it.customer}|{it.due}|{it.amount}|{it.email}"
+    :credit_note(it) => "credit: {it.number}|{it.customer}|{it.amount}"
     :receipt(it) => "{it.date}|{it.payer}|{it.reference}|{it.amount}"
     :skipped(why) => "skipped: {why}"
     :problem(why) => "problem: {why}"
@@ -54,7 +55,7 @@ test "each line that can't be used says why" {
       "problem: The amount can't be read",
       "problem: The customer is missing",
       "problem: A cell seems to be split in two. Put it in quotes",
-      "problem: Paste a credit note as a receipt, without its minus sign",
+      "credit: A6|Oak|10.00",
       "problem: The amount is too large",
       "skipped: Already in the books",
       "problem: In the books with other details",
@@ -204,9 +205,11 @@ test "of two lines with one number, the first is taken and the second is flagged
 test "zero is nothing to pay, and less is a credit note" (meaning: Meaning) {
   for words in examples(meaning) {
     var books = small_ledger()
-    credit = match words {
-      "paid" | "void" | "voided" | "draft" => "skipped: Nothing to pay"
-      else => "problem: Paste a credit note as a receipt, without its minus sign"
+    credit = match meaning {
+      :no_debt => "skipped: Nothing to pay"
+      :set_aside => "problem: A credit note can't be added while it's disputed"
+      :debt => "credit: A2|Ash|10.00"
+      :unknown => "problem: The status “{words}” isn't known"
     }
 
     expect paste(edit books, :invoices, [
@@ -215,7 +218,11 @@ test "zero is nothing to pay, and less is a credit note" (meaning: Meaning) {
       "INV-201,Birch Café,24/2/27,0,{words}",
       "A2,Ash,1/2/27,-10,{words}",
     ]) == ["skipped: Nothing to pay", settled_here, credit]
-    expect books == small_ledger()
+    if meaning == :debt {
+      expect books.invoices == small_ledger().invoices and books.credit_notes.size == 1
+    } else {
+      expect books == small_ledger()
+    }
   }
 }
 
@@ -440,4 +447,60 @@ test "a line that's refused for its currency doesn't keep out another with its n
     "problem: The amount isn't in USD. Check the currency in Settings",
     "A1|Ash|2027-02-01|11.00|",
   ]
+}
+
+test "a credit note that's pasted again is skipped, or flagged if it has changed" {
+  var books = small_ledger()
+  _ = paste(edit books, :invoices, ["CN-1,Birch Café,,-50"])
+  books.apply_credit_note(invoice_id("CN-1"), share("INV-201", 20))
+  before = copy books
+  for (line, told) in [
+    ("cn-1,BIRCH CAFÉ,no date,(50.00),", "skipped: Already in the books"),
+    ("CN-1,Birch Café,,-30,", "skipped: Already in the books"),
+    ("CN-1,Birch Café,,-€50,", "skipped: Already in the books"),
+    ("CN-1,Birch Café,,-51,", "problem: In the books with other details"),
+    ("CN-1,Oak,,-50,", "problem: In the books with other details"),
+    ("CN-1,Birch Café,1/2/27,50,", "problem: A credit note in the books has that number"),
+    (
+      "CN-1,Birch Café,,-50,Void",
+      "problem: Settled here, but has credit left in the books. Apply it, or delete it",
+    ),
+  ] {
+    expect paste(edit books, :invoices, [with_status, line]) == [told] and books == before
+  }
+
+  books.refund_credit_note(invoice_id("CN-1"))
+  expect paste(edit books, :invoices, [with_status, "CN-1,Birch Café,,-50,Closed"])
+    == ["skipped: Nothing to pay"]
+}
+
+test "of an invoice and a credit note with one number, the later line is flagged" {
+  var books = Ledger()
+  twice = "problem: An earlier line has the same number"
+  expect paste(edit books, :invoices, [
+    with_status,
+    "A1,Ash,1/2/27,10,",
+    "A1,Ash,,-10,",
+    "A2,Ash,,-20,",
+    "A2,Ash,1/2/27,20,",
+    "A2,Ash,,-20,",
+    "A2,Ash,,-20,Void",
+  ])
+    == [
+      "A1|Ash|2027-02-01|10.00|",
+      twice,
+      "credit: A2|Ash|20.00",
+      twice,
+      twice,
+      "problem: Settled here, but another line would add it",
+    ]
+}
+
+test "a credit note's amount is refused if a comma splits it, or it's too large" {
+  var books = Ledger()
+  expect paste(edit books, :invoices, [
+    "CN-1,Ash,,-1,250.00",
+    "CN-2,Ash,,-999999999999",
+    `CN-3,Ash,,"-1,250.00"`,
+  ]) == [split_cell, "problem: The amount is too large", "credit: CN-3|Ash|1250.00"]
 }

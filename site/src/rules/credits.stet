@@ -23,7 +23,7 @@ pub fn Credit.used(self) -> Money { @shares.sum(it => it.amount) }
 pub fn Credit.amount(self) -> Money { @used() + @refunded + @left }
 
 // Every credit, including those that are used up.
-pub fn credits(ledger: Ledger) -> List<Credit> {
+pub fn credits_in(ledger: Ledger) -> List<Credit> {
   // The list shows each customer just the credit that holds them.
   claim every id: CustomerId {
     result.filter(it => it.customer == id).sum(it => it.left.units) == ledger.credit_cents(id)
@@ -63,13 +63,13 @@ fn from_receipt(id: ReceiptId, receipt: Receipt) -> Credit? {
 }
 
 // The credit that's left to customers who have something overdue.
-pub fn waiting_credits(ledger: Ledger, today: Date) -> List<Credit> {
+pub fn credits_waiting(ledger: Ledger, today: Date) -> List<Credit> {
   var late = Set<CustomerId>()
   for _, invoice in ledger.invoices {
     if invoice.is_overdue(today) { late.add(invoice.customer) }
   }
 
-  credits(ledger).filter(it => it.left > 0 and late.has(it.customer))
+  credits_in(ledger).filter(it => it.left > 0 and late.has(it.customer))
 }
 
 // Their undisputed unpaid invoices, with the earliest due first.

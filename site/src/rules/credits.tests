@@ -10,16 +10,16 @@ test "credit is proposed for undisputed invoices, earliest due first, overdue or
   books.set_dispute(invoice_id("INV-102"), "")
   books.write_off(forgiven("INV-101", 10))
   books.add_credit_note(rebate("CN-1", "Acme Tools Ltd", 200))
-  expect credits(books)[0].proposal(books)
+  expect credits_in(books)[0].proposal(books)
     == [share("INV-101", 90), share("INV-103", 75.25), share("INV-104", 34.75)]
 }
 
 test "credit waits just while its own customer has something overdue" {
   var books = small_ledger()
   books.add_credit_note(rebate("CN-1", "Birch Café", 5))
-  expect waiting_credits(books, day(-5)) == [] and waiting_credits(books, day(-4)).size == 1
+  expect credits_waiting(books, day(-5)) == [] and credits_waiting(books, day(-4)).size == 1
   refund_credit(edit books, :note(invoice_id("CN-1")))
-  expect waiting_credits(books, day(0)) == []
+  expect credits_waiting(books, day(0)) == []
 }
 
 test "money on account is only what was kept, and not what the receipt paid before" {
@@ -29,7 +29,7 @@ test "money on account is only what was kept, and not what the receipt paid befo
   books.keep_on_account(id, birch())
   apply_credit(edit books, :receipt(id), [share("INV-201", 20)])
   refund_credit(edit books, :receipt(id))
-  [kept] = credits(books) else panic("there's one credit")
+  [kept] = credits_in(books) else panic("there's one credit")
   expect kept.shares == [share("INV-201", 20)]
   expect kept.amount() == 50 and kept.refunded == 30 and kept.left == 0
 }

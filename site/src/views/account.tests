@@ -85,7 +85,7 @@ test "a promise's new terms reach its letter, its card and the total" {
   expect tab.has_text(css(".paper"), "receiving $800.00 by March 8, 2027")
   tab.click("Close")
   expect card_of(tab, "Tidewater Realty")[2..] == ["$800.00 by Mar 8", "Letter ready to send"]
-  expect tab.texts(css(".totals .figure"))[2] == "$800.00"
+  expect tab.texts(css(".totals .figure"))[3] == "$800.00"
 }
 
 test "a half-written note waits in its own account, however that's closed" {

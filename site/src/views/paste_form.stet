@@ -10,7 +10,7 @@ import ../rules/book { Book }
 import ../rules/sample { make_own }
 import ../screen
 import ./form_dialog { FormDialog }
-import ./paste_preview { Preview }
+import ./paste_preview { Preview, additions }
 
 table example(kind: Kind) -> Str {
   :invoices => "Invoice, Customer, Due date, Amount\nINV-1042, Acme Tools, 2027-01-15, 1250.00"
@@ -34,7 +34,7 @@ pub view PasteForm(first_kind: Kind) {
   live starts_afresh = desk.books.is_sample and @clears_sample
   live target = if @starts_afresh { Book() } else { desk.books }
   live outcomes = @reading?.outcomes(@kind, @target.ledger, desk.books.letterhead.currency) else []
-  live what = @outcomes.count(it => it.is_new()).with_noun(@kind.name.trim_suffix("s"), @kind.name)
+  live what = additions(@kind, @outcomes)
 
   action open_file(file: File) {
     restart if running
@@ -54,7 +54,7 @@ pub view PasteForm(first_kind: Kind) {
     })
 
     if not is_done { return }
-    screen.show(if desk.waiting.is_empty() { :board } else { :to_match })
+    screen.show(if desk.to_match_count == 0 { :board } else { :to_match })
     if not accepted.any(it => it is :problem(_)) { screen.close_form() }
   }
 
@@ -105,6 +105,7 @@ pub view PasteForm(first_kind: Kind) {
     } else {
       <p class="muted">
         "Include the header row if there is one. Whatever's already in the books is skipped."
+        if @kind == :invoices { " A negative amount is a credit note." }
       </p>
     }
     if desk.books.is_sample {

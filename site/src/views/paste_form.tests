@@ -132,7 +132,7 @@ test "a final notice leaves out what the list marks as disputed or paid" {
   expect tab.texts(css("dialog td .success")) == ["New, set aside as disputed", "New", "New"]
   tab.click("Add 3 invoices")
   expect tab.texts(css(".set-aside li p")) == ["B-1 · $10.00", "Marked as disputed in your list"]
-  expect tab.texts(css(".totals .figure")) == ["$130.00", "$0.00", "$0.00", "$10.00"]
+  expect tab.texts(css(".totals .figure")) == ["$130.00", "$0.00", "$0.00", "$0.00", "$10.00"]
   expect card_of(tab, "Ash") == ["$130.00", "40 days late · 2 invoices"]
 
   move_card(tab, "Ash", :final_notice)

@@ -3,7 +3,7 @@ import locale
 import extra/data_table { column }
 import ../desk { money }
 import ../paste/intake { Outcome, Reading }
-import ../paste/sheet { Row }
+import ../paste/sheet { Kind, Row }
 import ../rules/amounts { Money }
 
 // Problems sort first, so that none is hidden on a later page.
@@ -32,6 +32,12 @@ fn line_for(row: Row, outcome: Outcome) -> Line {
       amount: it.amount,
       remark: if it.dispute is none { "New" } else { "New, set aside as disputed" },
     }
+    :credit_note(it) => Line {
+      ..line,
+      read_as: joined([it.number, it.customer]),
+      amount: Money.units(-it.amount.units),
+      remark: "New credit note",
+    }
     :receipt(it) => Line {
       ..line,
       read_as: joined([locale.date(it.date), it.payer, it.reference]),
@@ -43,6 +49,17 @@ fn line_for(row: Row, outcome: Outcome) -> Line {
 }
 
 fn joined(parts: [Text]) -> Text { parts.filter(it => not it.is_blank()).join(" · ") }
+
+// What the lines would add, as in "2 invoices and 1 credit note".
+pub fn additions(kind: Kind, outcomes: [Outcome]) -> Text {
+  notes = outcomes.count(it => it is :credit_note(_))
+  others = outcomes.count(it => it.is_new()) - notes
+  (of_kind, of_notes) = (
+    others.with_noun(kind.name.trim_suffix("s"), kind.name),
+    notes.with_noun("credit note", "credit notes"),
+  )
+  if notes == 0 { of_kind } else if others == 0 { of_notes } else { "{of_kind} and {of_notes}" }
+}
 
 pub view Preview(reading: Reading, outcomes: [Outcome]) {
   live lines = List
@@ -56,8 +73,9 @@ pub view Preview(reading: Reading, outcomes: [Outcome]) {
   ]
   live table = data_table.table(@lines, line => "{line.number}", @columns, is_paged: false)
 
-  total = @lines.sum(it => it.amount else 0)
-  [problems, added, skipped] =
+  sums = @lines.filter_map(it => it.amount)
+  (others, notes) = (sums.filter(it => it > 0), sums.filter(it => it < 0))
+  [problems, _, skipped] =
     Verdict.all.map(kind => @lines.count(it => it.verdict == kind)) else return
 
   <data_table.Table table={@table} label="Preview" style.max-height="15rem">
@@ -70,7 +88,12 @@ pub view Preview(reading: Reading, outcomes: [Outcome]) {
     }
   </data_table.Table>
   <p class="paste-summary" role="status">
-    "{added} new, totaling {money(total)}."
+    if notes.is_empty() {
+      "{others.size} new, totaling {money(others.sum())}."
+    } else {
+      "{others.size.with_noun("new invoice", "new invoices")}, totaling {money(others.sum())}. "
+      "{notes.size.with_noun("credit note", "credit notes")}, totaling {money(notes.sum().abs())}."
+    }
     if skipped > 0 { " {skipped} skipped." }
     if problems > 0 { <b class="danger">" {problems} can't be added."</b> }
   </p>

@@ -3,7 +3,7 @@ import ../desk
 import ../rules/sample { emptied, sample }
 import ../screen
 
-// Stands in for the board while there are no invoices.
+// Stands in for the board while there are no invoices and no credit.
 pub view Welcome() {
   <section class="welcome">
     <h2>"Never chase someone who has paid."</h2>
