@@ -6,6 +6,7 @@ import ./desk
 import ./screen
 import ./views/account { Account }
 import ./views/board { Board }
+import ./views/credits { Credits }
 import ./views/invoice_form { AmendForm, DisputeForm }
 import ./views/invoices { Invoices }
 import ./views/masthead { Masthead }
@@ -45,6 +46,7 @@ view Page() {
           :to_match => <ToMatch/>
           :invoices => <Invoices/>
           :receipts => <Receipts/>
+          :credits => <Credits/>
         }
       </main>
     </tabs.Panel>

@@ -17,6 +17,7 @@ pub table Tab | label: Str | pastes: Kind {
   to_match    | "To match" | :receipts
   invoices    | "Invoices" | :invoices
   receipts    | "Receipts" | :receipts
+  credits     | "Credits"  | :invoices
 }
 
 pub type Form =

@@ -5,6 +5,7 @@ import ../rules/cards { Card }
 import ../rules/chase { Stage }
 import ../rules/invoice { CustomerId }
 import ../screen
+import ./credits { CustomerCredits }
 import ./history { History }
 import ./invoices { OpenInvoices }
 import ./letter_pane { LetterPane }
@@ -33,6 +34,7 @@ pub view Account(customer: CustomerId) {
         <EmailField customer={customer}/>
         <h3>"Unpaid invoices"</h3>
         <OpenInvoices customer={customer}/>
+        <CustomerCredits customer={customer}><h3>"Credit"</h3></CustomerCredits>
         <WriteOffs customer={customer}><h3>"Write-offs"</h3></WriteOffs>
         <h3>"History"</h3>
         <History customer={customer}/>

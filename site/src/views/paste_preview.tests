@@ -28,6 +28,12 @@ test "a credit note is counted apart, holds its customer, and then shows as cred
 
   paste(tab, :invoices, lines)
   expect tab.texts(css(".paste-summary")) == ["0 new, totaling $0.00. 2 skipped."]
+  tab.click("Cancel")
+  show(tab, :credits)
+  tab.click("More for Credit note CN-7")
+  tab.click("Take it back")
+  show(tab, :board)
+  expect card_of(tab, "Elm") == held
 }
 
 test "a credit note's status, currency and number decide whether it's added" {

@@ -1,12 +1,7 @@
 import test_tabs { BrowserTab, css, open_tab, role }
-import ./steps { card_of, come_back, demand, names_in, open_account }
+import ./steps { card_of, choose_backup, come_back, demand, names_in, open_account }
 
 with test_tabs
-
-fn choose_backup(tab: BrowserTab, text: Str) {
-  tab.add_file("backup.json", "application/json", text.bytes)
-  tab.type(css("dialog input[type=file]"), "backup.json")
-}
 
 test "the letterhead and the currency reach the letter, once they're saved" {
   tab = open_tab("/")

@@ -81,3 +81,13 @@ pub fn keep_on_account(tab: BrowserTab, payer: Str, sum: Str, customer: Str) {
   tab.click(role(:option, customer))
   tab.click("Keep it on account")
 }
+
+pub fn add_credit_note(tab: BrowserTab, line: Str) {
+  paste(tab, :invoices, [line])
+  tab.click("Add 1 credit note")
+}
+
+pub fn choose_backup(tab: BrowserTab, text: Str) {
+  tab.add_file("backup.json", "application/json", text.bytes)
+  tab.type(css("dialog input[type=file]"), "backup.json")
+}

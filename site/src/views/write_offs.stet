@@ -31,7 +31,7 @@ pub view WriteOffForm(invoice: Invoice) {
   </FormDialog>
 }
 
-// One customer's write-offs, for the side of their account.
+// One customer's write-offs, for the side of their account. `children` is the heading.
 pub view WriteOffs(customer: CustomerId, children: view()) {
   ledger = desk.books.ledger
   ids = ledger.write_offs.keys()
