@@ -2,9 +2,11 @@
 import ./clues { Unmatched, unmatched_receipts }
 import ./invoice { CustomerId, Invoice, InvoiceId }
 import ./ledger { Ledger }
-import ./amounts { Money }
-import ./receipt { Share }
+import ./amounts { Amount, Money }
+import ./receipt { ReceiptId, Share }
+import ./refusal { Refusal }
 import ./spread { exact_sets, spread }
+import ./write_off { WriteOff }
 
 pub table Confidence | label: Str {
   sure               | "Sure"
@@ -33,6 +35,27 @@ pub data Proposal { customer: CustomerId, shares: List<Share>, basis: Basis, dou
 
 pub fn Proposal.confidence(self) -> Confidence {
   if @doubts.is_empty() { @basis.confidence } else { :guess }
+}
+
+// What the proposal leaves unpaid on an invoice, if that may be written off as it's accepted. Only
+// its last share can fall short.
+pub fn Proposal.shortfall(self, ledger: Ledger) -> Share? {
+  // Nothing is offered up that the customer's own credit could cover.
+  claim if ledger.credit_cents(@customer) > 0 { result is none }
+
+  last = try @shares.last()
+  rest = try Amount.of((try ledger.invoices.get(last.invoice)).balance() - last.amount)
+  if ledger.has_credit(@customer) { none } else { Share { invoice: last.invoice, amount: rest } }
+}
+
+// Applies a receipt as proposed, and writes off the shortfall that the bookkeeper was shown.
+pub fn accept_short(edit ledger: Ledger, id: ReceiptId, proposal: Proposal, rest: WriteOff) {
+  claim if old ledger.credit_cents(proposal.customer) > 0 { fails }
+
+  shown = Share { invoice: rest.invoice, amount: rest.amount }
+  if proposal.shortfall(ledger) != shown { fail Refusal.changed }
+  for share in proposal.shares { ledger.apply(id, share) }
+  ledger.write_off(rest)
 }
 
 pub data Waiting { unmatched: Unmatched, proposal: Proposal? }

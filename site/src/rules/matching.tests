@@ -106,3 +106,20 @@ test "a receipt is matched against what's left after a write-off, which isn't ca
   expect proposed(books, "ACME TOOLS", "INV-101", 100)
     == "guess, oldest_first: inv-102 100.00 (settled)"
 }
+
+test "only the invoice that a match leaves short is written off, and only as it was shown" {
+  var books = small_ledger()
+  id = books.add_receipt(payment("ACME TOOLS", "INV-101, INV-102", 335.50))
+  proposal = waiting_receipts(books)[0].proposal else panic("it quotes open invoices")
+  expect proposal.shortfall(books) == share("INV-102", 15)
+  expect accept_short(
+    edit books,
+    id,
+    proposal,
+    helpers.forgiven("INV-102", 14),
+  ) fails Refusal.changed
+
+  accept_short(edit books, id, proposal, helpers.forgiven("INV-102", 15))
+  expect books.open_invoices(helpers.acme()).map(it => it.number) == ["INV-103", "INV-104"]
+  expect books.invoices[invoice_id("INV-101")].is_paid() and books.receipts[id].unapplied == 0
+}

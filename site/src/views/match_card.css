@@ -24,6 +24,7 @@ li {
 }
 
 li b { margin-inline-start: auto; font-variant-numeric: tabular-nums; }
+.short-menu { margin-top: 0.5rem; }
 footer { flex-basis: 100%; padding: 0.5rem 1rem; border-top: 1px solid var(--border); }
 .holds { font-size: 0.8125rem; }
 .accept { background: var(--tint); color: var(--ink); font-weight: 600; }

@@ -1,10 +1,12 @@
 import icons { Icon }
 import locale
+import widgets/menus
 import ../desk { money }
 import ../rules/amounts { Money }
 import ../rules/credits { Credit, apply_credit }
-import ../rules/matching { Confidence, Proposal, Waiting }
-import ../rules/receipt { Receipt, Share }
+import ../rules/matching { Confidence, Proposal, Waiting, accept_short }
+import ../rules/receipt { Receipt, ReceiptId, Share }
+import ../rules/write_off { Reason, WriteOff }
 import ../screen
 import ./credit_menu { CreditMenu, title_of }
 import ./receipt_menu { ReceiptMenu }
@@ -25,6 +27,9 @@ pub view MatchCard(waiting: Waiting) {
     <div class="proposal">
       if waiting.proposal is some(proposal) {
         <Proposed proposal={proposal} receipt={receipt}/>
+        if proposal.shortfall(desk.books.ledger) is some(short) {
+          <ShortMenu id={waiting.unmatched.id} proposal={proposal} short={short}/>
+        }
       } else {
         <p><b>"No match to propose"</b></p>
         <p class="muted">"Nothing on it points to one customer with an invoice to pay."</p>
@@ -53,6 +58,25 @@ pub fn accept(chosen: [Waiting]) {
       for share in waiting.proposal?.shares else [] { ledger.apply(waiting.unmatched.id, share) }
     }
   })
+}
+
+view ShortMenu(id: ReceiptId, proposal: Proposal, short: Share) {
+  fn accept_as(reason: Reason) {
+    rest = WriteOff { invoice: short.invoice, amount: short.amount, reason, date: desk.today }
+    desk.change_ledger(
+      "Accepted the match, and wrote off {money(short.amount)}.",
+      it => accept_short(edit it, id, proposal, rest),
+    )
+  }
+
+  <menus.Menu class="small short-menu">
+    view label() {
+      "Accept and write off {money(short.amount)}"<Icon name={icons.chevron_down}/>
+    }
+    for reason in Reason.all {
+      <menus.MenuItem on.click={accept_as(reason)}>"As a {reason.label}"</menus.MenuItem>
+    }
+  </menus.Menu>
 }
 
 // Credit that holds a customer, beside the invoices that it could go to.
