@@ -1,5 +1,5 @@
 import test_tabs { css, open_tab }
-import ./views/steps { open_account, show }
+import ./views/steps { demand, find_row, open_account, show }
 
 with test_tabs
 
@@ -18,12 +18,31 @@ test "the first visit shows the sample, with each customer in their column" {
 test "the totals keep overdue, unmatched, promised and disputed money apart" {
   tab = open_tab("/")
   expect tab.texts(css(".totals dd")) == [
-    "$18,516.70", "10 customers", "$3,461.52", "3 customers on hold", "$0.00", "0 customers on hold",
-    "$2,210.00", "1 broken promise", "$2,450.00", "2 invoices set aside",
+    "$18,516.70",
+    "10 customers",
+    "$3,461.52",
+    "3 customers on hold",
+    "$338.00",
+    "0 customers on hold",
+    "$2,210.00",
+    "1 broken promise",
+    "$2,450.00",
+    "2 invoices set aside",
   ]
   expect tab.texts(css(".aging b")) == ["$5,344.25", "$7,406.95", "$2,585.50", "$3,180.00"]
   expect tab.attribute(css(".bar .age-1"), "style") == "width: 40%;"
   expect tab.texts(css(".set-aside .name")) == ["Okafor & Reed Law", "Saltmarsh Theater"]
+}
+
+test "the sample has credit notes and a write-off" {
+  tab = open_tab("/")
+  open_account(tab, "Granite Peak Outfitters")
+  expect demand(tab)[..3] == ["INV-2011 after $120.00 credited", "Nov 17, 2026", "$3,180.00"]
+  expect tab.texts(css(".write-offs small")) == ["As a discount, on Dec 21, 2026"]
+  tab.click("Close")
+  show(tab, :credits)
+  expect find_row(tab, "CN-31")[1..5] == ["Juniper Dental", "$25.00", "$25.00 to INV-2045", "$0.00"]
+  expect find_row(tab, "CN-32")[1..5] == ["Saltmarsh Theater", "$338.00", "", "$338.00"]
 }
 
 test "the usual keys undo and redo" {

@@ -18,7 +18,7 @@ fn credit_note_changes(before: Ledger, after: Ledger) -> List<Adjustment> {
   }
 
   for id, now in after.credit_notes {
-    was = before.credit_notes.get(id)
+    was: read CreditNote? = before.credit_notes.get(id)
     if was is none { found.push(noted(now, now.amount, :added)) }
 
     spent = (was?.left else now.amount) - now.left

@@ -3,12 +3,13 @@ import time { Date }
 import ./book { Book }
 import ./chase { Promise, Stage }
 import ./invoice { customer_id, invoice_id }
-import ./ledger { Bill, Ledger }
+import ./ledger { Bill, Ledger, Rebate }
 import ./letter { mark_sent }
 import ./letterhead { Letterhead }
 import ./amounts { Amount }
 import ./receipt { Payment, Share }
 import ./spelling { tokens }
+import ./write_off { WriteOff }
 
 const print_shop = Letterhead {
   business: "Alder Street Press",
@@ -17,7 +18,7 @@ const print_shop = Letterhead {
 }
 
 const invoices: List<(Int, Text, Int, Amount)> = [
-  (2011, "Granite Peak Outfitters", -104, 3180),
+  (2011, "Granite Peak Outfitters", -104, 3300),
   (2019, "Harbor Light Hotel", -71, 2640),
   (2023, "Granite Peak Outfitters", -66, 945.50),
   (2026, "Okafor & Reed Law", -58, 1875),
@@ -30,7 +31,7 @@ const invoices: List<(Int, Text, Int, Amount)> = [
   (2041, "Marlowe Books", -26, 392),
   (2043, "Copperline Coffee", -22, 1148.90),
   (2044, "Bluebird Brewing", -18, 530),
-  (2045, "Juniper Dental", -16, 215),
+  (2045, "Juniper Dental", -16, 240),
   (2047, "Saltmarsh Theater", -14, 1690),
   (2048, "Marlowe Books", -11, 278.35),
   (2049, "Fieldstone Nursery", -9, 725),
@@ -122,6 +123,8 @@ fn play_out(today: Date) -> Book {
   var books = Book()
 
   books.change_ledger(today, it => add_invoices(edit it, today))
+  books.change_ledger(day(today, -70), it => add_write_off(edit it, day(today, -70)))
+  books.change_ledger(day(today, -10), it => add_credit_notes(edit it))
   add_chases(edit books, today)
   books.change_ledger(today, it => add_receipts(edit it, today))
   books
@@ -141,6 +144,26 @@ fn add_invoices(edit ledger: Ledger, today: Date) {
 
   ledger.set_dispute(invoice_id("INV-2038"), "Says the letterhead was the wrong blue")
   ledger.set_dispute(invoice_id("INV-2047"), "200 programs short on opening night")
+}
+
+fn add_write_off(edit ledger: Ledger, date: Date) {
+  ledger.write_off(WriteOff {
+    invoice: invoice_id("INV-2011"),
+    amount: 120,
+    reason: :discount,
+    date,
+  })
+}
+
+// One is used up, and the other is waiting for a dispute to be resolved.
+fn add_credit_notes(edit ledger: Ledger) {
+  ledger.add_credit_note(Rebate { number: "CN-31", customer: "Juniper Dental", amount: 25 })
+  ledger.apply_credit_note(invoice_id("CN-31"), Share {
+    invoice: invoice_id("INV-2045"),
+    amount: 25,
+  })
+
+  ledger.add_credit_note(Rebate { number: "CN-32", customer: "Saltmarsh Theater", amount: 338 })
 }
 
 fn add_chases(edit books: Book, today: Date) {

@@ -69,7 +69,7 @@ test "a part-paid invoice is listed and set aside for just what's left of it" {
   tab.click("Close")
   expect tab.is_visible("INV-2019 · $1,640.00")
   expect tab.texts(css(".totals .figure"))
-    == ["$16,876.70", "$3,461.52", "$0.00", "$2,210.00", "$4,090.00"]
+    == ["$16,876.70", "$3,461.52", "$338.00", "$2,210.00", "$4,090.00"]
 }
 
 const more_time = "A due date was put off, and nothing that was chased is still overdue"
