@@ -132,7 +132,8 @@ button.name:hover { color: var(--primary-text); text-decoration-color: currentCo
   main, .ledger { padding: 0.875rem; }
   .masthead { gap: 0.25rem; padding: 0.5rem 0.875rem 0; }
   .masthead h1 { flex: 1; font-size: 1rem; line-height: 1.05; }
-  .masthead [role="tablist"] { order: 1; width: 100%; }
+  .masthead [role="tablist"] { order: 1; justify-content: space-between; gap: 0.25rem; width: 100%; }
+  .masthead [role="tab"] { gap: 0.25rem; font-size: 0.8125rem; }
   .tools { gap: 0; }
 }
 

@@ -23,7 +23,7 @@ test "the totals keep overdue, unmatched, promised and disputed money apart" {
     "$3,461.52",
     "3 customers on hold",
     "$338.00",
-    "0 customers on hold",
+    "1 customer",
     "$2,210.00",
     "1 broken promise",
     "$2,450.00",
@@ -57,14 +57,19 @@ test "the usual keys undo and redo" {
 test "every screen fits a phone" {
   set_time_limit(120s)
   tab = open_tab("/")
-  tab.resize(390, 800)
+  tab.resize(360, 800)
   for shown in screen.Tab.all.reversed() {
     show(tab, shown)
     expect not tab.overflows_horizontally(css("html"))
   }
 
-  open_account(tab, "Harbor Light Hotel")
-  expect not tab.overflows_horizontally(css(".account"))
+  expect not tab.overflows_horizontally(css("[role=tablist]"))
+  for name in ["Harbor Light Hotel", "Granite Peak Outfitters", "Juniper Dental"] {
+    open_account(tab, name)
+    expect not tab.overflows_horizontally(css(".account"))
+    expect not tab.overflows_horizontally(css(".open-invoices li:first-child small"))
+    tab.click("Close")
+  }
 }
 
 test "clicking and typing at random never makes the page panic" {

@@ -32,6 +32,7 @@ h3 { margin: 0.75rem 0 0; font: 600 0.875rem var(--font-sans); }
 
 .halves { display: grid; grid-template-columns: minmax(0, 3fr) minmax(0, 2fr); gap: 1.75rem; }
 aside { display: grid; grid-template-columns: minmax(0, 1fr); align-content: start; gap: 0.625rem; }
+aside :global(.list :is(div, span:not(.badge), small)) { white-space: normal; overflow-wrap: anywhere; }
 .email { display: grid; grid-template-columns: minmax(0, 1fr) auto; gap: 0.375rem; }
 .email button { align-self: end; }
 

@@ -17,7 +17,7 @@ test "a credit note is counted apart, holds its customer, and then shows as cred
   held: List<Text> = ["$800.00", "40 days late · 1 invoice", "On hold: has $200.00 of credit"]
   expect card_of(tab, "Elm") == held
   expect tab.texts(css(".totals dd"))[2..6]
-    == ["$0.00", "0 customers on hold", "$200.00", "1 customer on hold"]
+    == ["$0.00", "0 customers on hold", "$200.00", "1 customer"]
   open_account(tab, "Elm")
   expect tab.texts(css(".stamp")) == ["On hold"] and demand(tab) == []
   tab.click("Accept")

@@ -26,6 +26,7 @@ li span::before { content: "●"; margin-inline-end: 0.3em; color: var(--age); }
 
 @media (max-width: 40rem) {
   .totals { justify-content: space-between; gap: 1rem 0.5rem; }
+  dl:not(.lead) { flex: 1 1 40%; }
   dt, dd { font-size: 0.75rem; }
   dd.figure { font-size: 1.125rem; }
 }

@@ -3,12 +3,11 @@ import ../rules/cards { aging, disputed_invoices }
 
 pub view Totals() {
   live disputed = disputed_invoices(desk.books)
-  live credit = desk.books.ledger.credit_by_customer().values().sum()
+  live credit = desk.books.ledger.credit_by_customer().values().filter(it => it > 0)
 
   overdue = desk.board.sum(it => it.overdue)
   unmatched = desk.waiting.sum(it => it.unmatched.receipt.unapplied)
   held = desk.board.count(it => it.unmatched > 0)
-  credited = desk.board.count(it => it.credit > 0)
   broken = desk.board.count(it => it.promise is some(:broken(_, _)))
 
   <section class="totals" aria-label="Totals">
@@ -25,8 +24,8 @@ pub view Totals() {
     </dl>
     <dl>
       <dt>"Credit left"</dt>
-      <dd class="figure">{money(@credit)}</dd>
-      <dd class.warning={credited > 0}>"{credited.with_noun("customer", "customers")} on hold"</dd>
+      <dd class="figure">{money(@credit.sum())}</dd>
+      <dd>{@credit.size.with_noun("customer", "customers")}</dd>
     </dl>
     <dl>
       <dt>"Promised"</dt>
