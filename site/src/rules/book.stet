@@ -136,6 +136,7 @@ pub fn Book.move(
   }
 
   overdue = @ledger.overdue(customer, today)
+  prove overdue.sum(it => it.balance().units) == owed
   if overdue.is_empty() { fail Refusal.nothing_overdue }
   if @is_barred(customer, to, today) {
     fail if @ledger.has_credit(customer) { Refusal.has_credit } else { Refusal.held }

@@ -63,6 +63,26 @@ pub spec fn Chase.is_kept(self, ledger: Ledger, customer: CustomerId) -> Bool {
   @promise is some(promise) and @new_cents(ledger, customer) >= promise.amount.units
 }
 
+// Whatever else differs between two ledgers, a promise is kept in both or in neither so long as
+// they have the same receipts, and no invoice has become another customer's.
+pub proof fn only_money_keeps_a_promise(
+  chase: Chase,
+  customer: CustomerId,
+  was: Ledger,
+  now: Ledger,
+) {
+  require identical(now.receipts, was.receipts)
+  require every id, it in was.invoices {
+    if now.invoices.get(id) is some(later) { later.customer == it.customer }
+  }
+
+  claim chase.is_kept(now, customer) == chase.is_kept(was, customer)
+
+  prove every _, it in was.receipts {
+    now.cents_paid_for(it, customer) == was.cents_paid_for(it, customer)
+  }
+}
+
 // Something that it was about is still this customer's, and overdue.
 pub spec fn Chase.has_cause(self, ledger: Ledger, customer: CustomerId, today: Date) -> Bool {
   any id in @invoices {

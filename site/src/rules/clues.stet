@@ -225,7 +225,13 @@ fn unpaid_by_customer(ledger: Ledger) -> Map<CustomerId, Int> {
   claim every id: CustomerId { (result.get(id) else 0) == ledger.unpaid_cents(id) }
 
   var unpaid = Map<CustomerId, Int>()
-  for _, invoice in ledger.invoices {
+  invoices = ledger.invoices.values()
+  for at, invoice in invoices {
+    invariant every id: CustomerId {
+      (unpaid.get(id) else 0)
+        == invoices[..at].filter(it => it.customer == id).sum(it => it.cents_left())
+    }
+
     unpaid.get_or_insert(invoice.customer, 0) += invoice.balance().units
   }
 

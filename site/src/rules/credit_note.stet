@@ -24,6 +24,10 @@ pub fn CreditNote.new(number: Str, customer: CustomerId, amount: Amount) -> Cred
   CreditNote { number, customer, amount, left: amount }
 }
 
+pub spec fn CreditNote.cents_left_for(self, customer: CustomerId) -> Int {
+  if @customer == customer { @left.units } else { 0 }
+}
+
 pub fn CreditNote.apply(edit self, share: Share) {
   require share.amount <= @left
 

@@ -121,6 +121,15 @@ pub type Ledger {
     @next_receipt >= old @next_receipt
       and every id, _ in @receipts { (old @receipts).has(id) or id >= old @next_receipt }
   }
+  // Nothing that's done with a credit note or a write-off is a payment.
+  claim every method except [
+    add_receipt,
+    apply,
+    close_receipt,
+    keep_on_account,
+    unmatch,
+    remove_receipt,
+  ] { identical(@receipts, old @receipts) }
   // Nothing alters what a credit note says, and only its own methods alter where it went.
   claim every method except [remove_credit_note] {
     every id, was in old @credit_notes {
@@ -243,9 +252,8 @@ pub fn Ledger.overdue(self, customer: CustomerId, today: Date) -> List<Invoice> 
 
 // What's left of a customer's credit notes and money on account, for claims to compare a sum with.
 pub spec fn Ledger.credit_cents(self, customer: CustomerId) -> Int {
-  notes = @credit_notes.values().filter(it => it.customer == customer)
-  kept = @receipts.values().filter(it => it.on_account?.customer == customer and it.closing is none)
-  notes.sum(it => it.left.units) + kept.sum(it => it.unapplied.units)
+  @credit_notes.values().sum(it => it.cents_left_for(customer))
+    + @receipts.values().sum(it => it.cents_on_account_for(customer))
 }
 
 pub fn Ledger.has_credit(self, customer: CustomerId) -> Bool {
@@ -260,8 +268,22 @@ pub fn Ledger.credit_by_customer(self) -> Map<CustomerId, Money> {
   claim every id: CustomerId { (result.get(id) else 0).units == @credit_cents(id) }
 
   var left = Map<CustomerId, Money>()
-  for _, note in @credit_notes { left.get_or_insert(note.customer, 0) += note.left }
-  for _, receipt in @receipts {
+  (notes, receipts) = (@credit_notes.values(), @receipts.values())
+  for at, note in notes {
+    invariant every id: CustomerId {
+      (left.get(id) else 0).units == notes[..at].sum(it => it.cents_left_for(id))
+    }
+
+    left.get_or_insert(note.customer, 0) += note.left
+  }
+
+  for at, receipt in receipts {
+    invariant every id: CustomerId {
+      (left.get(id) else 0).units
+        == notes.sum(it => it.cents_left_for(id))
+          + receipts[..at].sum(it => it.cents_on_account_for(id))
+    }
+
     if receipt.on_account is some(kept) and receipt.closing is none {
       left.get_or_insert(kept.customer, 0) += receipt.unapplied
     }

@@ -64,6 +64,10 @@ pub fn Receipt.is_credit(self) -> Bool {
   @unapplied > 0 and @closing is none and @on_account is not none
 }
 
+pub spec fn Receipt.cents_on_account_for(self, customer: CustomerId) -> Int {
+  if @on_account?.customer == customer and @closing is none { @unapplied.units } else { 0 }
+}
+
 pub fn Receipt.apply(edit self, customer: CustomerId, share: Share) {
   require share.amount <= @unapplied
 
