@@ -58,11 +58,21 @@ pub fn cards(books: Book, today: Date) -> List<Card> {
   var all = List<Card>()
   for customer, overdue in debts {
     invariant every card in all { not _rest.has(card.customer) }
+    invariant every card in all {
+      card.overdue > 0 and card.overdue.units == books.ledger.overdue_cents(card.customer, today)
+    }
+
     invariant every id, _ in debts {
       _rest.has(id) or any card in all { card.customer == id }
     }
 
+    prove overdue.sum(it => it.balance().units) == books.ledger.overdue_cents(customer, today)
     all.push(card_for(books, customer, today, overdue, receipts, credit.get(customer) else 0))
+  }
+
+  prove every card in all { (card.credit > 0) == books.ledger.has_credit(card.customer) }
+  prove every card in all {
+    (card.unmatched > 0) == receipts.any(it => it.may_be_from(card.customer))
   }
 
   all.sorted_by(card => (card.promise is not some(:broken(_, _)), -card.overdue.units))
