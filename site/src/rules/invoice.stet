@@ -11,7 +11,10 @@ pub type InvoiceId = distinct Text
 pub fn customer_id(name: Str) -> CustomerId { CustomerId(key_of(name)) }
 pub fn invoice_id(number: Str) -> InvoiceId { InvoiceId(key_of(number)) }
 
-fn key_of(text: Str) -> Text { unicode.name_key(text.words().list().join(" ")) }
+fn key_of(text: Str) -> Text { unicode.name_key(tidy(text)) }
+
+// Leaves one space between words, and none around them.
+pub fn tidy(text: Str) -> Text { text.words().list().join(" ") }
 
 pub data Invoice {
   key id: InvoiceId,

@@ -2,7 +2,7 @@
 import json { Json }
 import time { Date }
 import ./credit_note { CreditNote, CreditNoteId }
-import ./invoice { CustomerId, Invoice, InvoiceId, customer_id, invoice_id }
+import ./invoice { CustomerId, Invoice, InvoiceId, customer_id, invoice_id, tidy }
 import ./amounts { Amount, Money }
 import ./receipt { Closing, Payment, Receipt, ReceiptId, Share }
 import ./refusal { Refusal }
@@ -84,8 +84,12 @@ pub type Ledger {
   claim every method except [amend_invoice, remove_invoice] {
     every id, was in old @invoices {
       @invoices.get(id) is some(now)
-        and (now.number, now.customer) == (was.number, was.customer)
-        and (now.due, now.amount) == (was.due, was.amount)
+        and (now.number, now.due, now.amount) == (was.number, was.due, was.amount)
+    }
+  }
+  claim every method except [reassign_invoice] {
+    every id, was in old @invoices {
+      if @invoices.get(id) is some(now) { now.customer == was.customer }
     }
   }
   // Whoever is invoiced keeps the name that a receipt is compared with.
@@ -93,7 +97,9 @@ pub type Ledger {
     every id, was in old @customers { @customers.get(id)?.name == was.name }
   }
   claim every method {
-    every id, it in @invoices { (old @invoices).has(id) or @customers.has(it.customer) }
+    every id, it in @invoices {
+      (old @invoices).get(id)?.customer == it.customer or @customers.has(it.customer)
+    }
   }
   // Nothing alters what the bank said: a receipt's amount, date, payer or reference.
   claim every method {
@@ -101,11 +107,18 @@ pub type Ledger {
       if @receipts.get(id) is some(now) { now.payment == was.payment }
     }
   }
-  claim every method except [apply, close_receipt, keep_on_account, unmatch, remove_receipt] {
+  claim every method except [
+    reassign_invoice,
+    apply,
+    close_receipt,
+    keep_on_account,
+    unmatch,
+    remove_receipt,
+  ] {
     every id, was in old @receipts { @receipts.get(id) == was }
   }
   // No hold is lifted on the side, by closing a receipt or by forgetting whom it has paid for.
-  claim every method except [close_receipt] {
+  claim every method except [reassign_invoice, close_receipt] {
     every id, now in @receipts { now.closing is none or (old @receipts).get(id) == now }
   }
   claim every method except [keep_on_account, unmatch] {
@@ -123,6 +136,7 @@ pub type Ledger {
   }
   // Nothing that's done with a credit note or a write-off is a payment.
   claim every method except [
+    reassign_invoice,
     add_receipt,
     apply,
     close_receipt,
@@ -354,6 +368,70 @@ pub fn Ledger.amend_invoice(edit self, id: InvoiceId, due: Date, amount: Amount)
   if amount < invoice.amount - invoice.balance() { fail Refusal.below_settled }
   invoice.due = due
   invoice.amount = amount
+}
+
+// Whether any of its customer's credit notes or money on account has gone to this invoice.
+spec fn Ledger.has_credit_on(self, id: InvoiceId) -> Bool {
+  (any _, note in @credit_notes {
+    any share in note.shares { share.invoice == id }
+  })
+    or any _, receipt in @receipts {
+      any at, share in receipt.shares {
+        share.invoice == id and receipt.on_account is some(kept) and at >= kept.earlier_shares
+      }
+    }
+}
+
+// Gives an invoice, as it stands, to the customer with this name, who may be a new one.
+pub fn Ledger.reassign_invoice(edit self, id: InvoiceId, name: Str) {
+  spec to = customer_id(name)
+  claim keeps_other_invoices(old self, self, id)
+  claim if succeeds {
+    @invoices.get(id) == Invoice { ..(old @invoices)[id], customer: to }
+  }
+
+  // Whoever it goes to, it has as much left to pay, and the same dispute.
+  claim every number, was in old @invoices {
+    @invoices.get(number) is some(now)
+      and now.cents_left() == was.cents_left()
+      and now.dispute == was.dispute
+  }
+
+  claim succeeds
+    == ((old @invoices).get(id) is some(was)
+      and not name.is_blank()
+      and (was.customer == to or not old @has_credit_on(id)))
+  claim if (old @invoices).get(id)?.customer == to { identical(self, old self) }
+
+  // No address is changed, or handed on to a new customer.
+  claim every customer, now in @customers {
+    (old @customers).get(customer) == now
+      or (customer == to and not (old @customers).has(to) and now.email == "")
+  }
+
+  // Each receipt stays matched as it was, and one that hasn't paid this invoice is untouched.
+  claim @receipts.keys() == (old @receipts).keys()
+  claim every number, was in old @receipts {
+    @receipts.get(number) is some(now)
+      and (now.shares, now.unapplied, now.closing) == (was.shares, was.unapplied, was.closing)
+      and (now == was or any share in was.shares { share.invoice == id })
+  }
+
+  invoice = @invoices.get(id) else fail Refusal.gone
+  if name.is_blank() { fail Refusal.blank_customer }
+  customer = customer_id(name)
+  if customer == invoice.customer { return }
+
+  // Credit can't follow the invoice, and taking it off would alter what's left to pay.
+  if @credit_notes.any((_, note) => note.shares.any(share => share.invoice == id)) {
+    fail Refusal.note_cant_go
+  }
+
+  if @receipts.any((_, receipt) => receipt.pays_from_account(id)) { fail Refusal.account_cant_go }
+
+  for _, edit receipt in @receipts { receipt.follow(id, customer) }
+  @invoices[id].customer = customer
+  if not @customers.has(customer) { @customers[customer] = Customer { name: tidy(name) } }
 }
 
 // A dispute of none says that it's been settled.

@@ -173,3 +173,65 @@ test "money on account is one customer's, until it's refunded or unmatched" {
   expect books.receipts[id].is_unmatched() and not books.has_credit(acme)
   books.apply(id, share("INV-201", 60))
 }
+
+test "an invoice goes to another customer with its receipts, its write-offs and its dispute" {
+  var books = small_ledger()
+  (id, first) = (books.add_receipt(payment("J Brown", "", 50)), invoice_id("INV-101"))
+  books.apply(id, share("INV-101", 30))
+  fee = books.write_off(forgiven("INV-101", 10))
+  books.set_dispute(first, "Damaged")
+  books.set_email(helpers.acme(), "accounts@acme.example")
+
+  books.reassign_invoice(first, "  Ash   Tree ")
+  (moved, ash) = (books.invoices[first], customer_id("ash tree"))
+  expect moved.customer == ash and moved.balance() == 60 and moved.dispute == "Damaged"
+  expect books.customers[ash] == Customer { name: "Ash Tree" }
+  expect books.customers[helpers.acme()].email == "accounts@acme.example"
+  expect books.receipts[id].customers == [helpers.acme(), ash]
+  expect json.try_decode<Ledger>(json.encode(books)) == books
+
+  books.reverse_write_off(fee)
+  books.unmatch(id)
+  expect books.open_invoices(ash).map(it => it.balance()) == [100]
+}
+
+test "an invoice's new customer is named as in a paste, and isn't blank" {
+  var books = small_ledger()
+  first = invoice_id("INV-101")
+  expect books.reassign_invoice(first, each("", " \t", "\u{a0}")) fails Refusal.blank_customer
+  expect books.reassign_invoice(invoice_id("INV-999"), "Ash") fails Refusal.gone
+  books.reassign_invoice(first, " ACME  tools ltd")
+  expect books == small_ledger()
+
+  books.reassign_invoice(first, "BIRCH  CAFÉ")
+  expect books.name_of(books.invoices[first].customer) == "Birch Café"
+  books.reassign_invoice(first, "Acme Tools")
+  expect books.customers.map((_, it) => it.name) == ["Acme Tools Ltd", "Birch Café", "Acme Tools"]
+}
+
+test "an invoice can't take a credit note to another customer" {
+  var books = small_ledger()
+  (id, first) = (invoice_id("CN-1"), invoice_id("INV-101"))
+  books.add_credit_note(rebate("CN-1", "Acme Tools Ltd", 50))
+  books.apply_credit_note(id, share("INV-101", 0.01))
+  expect books.reassign_invoice(first, "Ash") fails Refusal.note_cant_go
+  books.reassign_invoice(first, "acme tools ltd")
+  books.reassign_invoice(invoice_id("INV-102"), "Ash")
+
+  books.take_back_credit_note(id)
+  books.reassign_invoice(first, "Ash")
+  expect books.has_credit(helpers.acme()) and not books.has_credit(customer_id("Ash"))
+}
+
+test "an invoice takes what a receipt paid before it was kept on account, and nothing after" {
+  var books = small_ledger()
+  id = books.add_receipt(payment("Acme", "", 150))
+  books.apply(id, share("INV-101", 100))
+  books.keep_on_account(id, helpers.acme())
+  books.apply(id, share("INV-102", 20))
+  expect books.reassign_invoice(invoice_id("INV-102"), "Ash") fails Refusal.account_cant_go
+
+  books.reassign_invoice(invoice_id("INV-101"), "Ash")
+  expect books.credit_by_customer().values() == [30] and books.has_credit(helpers.acme())
+  expect json.try_decode<Ledger>(json.encode(books)) == books
+}

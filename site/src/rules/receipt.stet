@@ -76,6 +76,17 @@ pub fn Receipt.apply(edit self, customer: CustomerId, share: Share) {
   @shares.push(share)
 }
 
+// Whether it has paid any of this invoice since it was kept on account.
+pub fn Receipt.pays_from_account(self, invoice: InvoiceId) -> Bool {
+  @on_account is some(kept) and @shares[kept.earlier_shares..].any(it => it.invoice == invoice)
+}
+
+// Takes note that an invoice has become this customer's.
+pub fn Receipt.follow(edit self, invoice: InvoiceId, customer: CustomerId) {
+  if not @shares.any(it => it.invoice == invoice) { return }
+  if not @customers.has(customer) { @customers.push(customer) }
+}
+
 pub fn Receipt.close(edit self, closing: Closing) { @closing = closing }
 
 pub fn Receipt.keep_for(edit self, customer: CustomerId) {

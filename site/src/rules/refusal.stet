@@ -14,6 +14,9 @@ pub table Refusal   | message: Str {
   invoice_in_use    | "A receipt is applied to that invoice. Unmatch it first."
   has_credit_note   | "A credit note is applied to that invoice. Take it back first."
   has_write_off     | "That invoice has a write-off. Reverse it first, in the customer's account."
+  blank_customer    | "The customer can't be blank."
+  note_cant_go      | "A credit note is applied to it, and can't go to another customer. Take that back first."
+  account_cant_go   | "Money on account is applied to it, and can't go to another customer. Unmatch that receipt first."
   below_paid        | "The amount can't be less than what has been paid."
   below_settled     | "The amount can't be less than what has been received, credited and written off."
   nothing_overdue   | "This customer has nothing overdue to chase."
