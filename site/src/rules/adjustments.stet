@@ -8,7 +8,7 @@ import ./ledger { Ledger }
 pub data Adjustment { customer: CustomerId, event: Event }
 
 pub fn adjustments(before: Ledger, after: Ledger) -> List<Adjustment> {
-  credit_note_changes(before, after) + write_off_changes(before, after)
+  credit_note_changes(before, after) + write_off_changes(before, after) + reassignments(before, after)
 }
 
 fn credit_note_changes(before: Ledger, after: Ledger) -> List<Adjustment> {
@@ -52,6 +52,19 @@ fn write_off_changes(before: Ledger, after: Ledger) -> List<Adjustment> {
     invoice = after.invoices[it.invoice]
     event = Event.written_off(invoice.number, it.amount, it.reason)
     found.push(Adjustment { customer: invoice.customer, event })
+  }
+
+  found
+}
+
+fn reassignments(before: Ledger, after: Ledger) -> List<Adjustment> {
+  var found = List<Adjustment>()
+  for id, now in after.invoices {
+    if now.is_reassigned and before.invoices.get(id) is some(was) and was.customer != now.customer {
+      event = Event.reassigned(now.number, was.customer, now.customer)
+      found.push(Adjustment { customer: was.customer, event })
+      found.push(Adjustment { customer: now.customer, event })
+    }
   }
 
   found

@@ -239,6 +239,7 @@ pub fn Book.latest_step(self, customer: CustomerId) -> Entry? {
       | :credit_note(_, _, _)
       | :written_off(_, _, _)
       | :write_off_reversed(_, _, _)
+      | :reassigned(_, _, _)
   })
 }
 

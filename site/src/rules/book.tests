@@ -1,5 +1,5 @@
-import ./helpers { acme, bill, birch, day, forgiven, pay, payment, small_book }
-import ./invoice { invoice_id }
+import ./helpers { acme, bill, birch, day, forgiven, pay, payment, reassign, small_book }
+import ./invoice { customer_id, invoice_id }
 import ./amounts { Amount, Money }
 
 fn promised_book(amount: Amount) -> Book {
@@ -146,6 +146,7 @@ test "a chase doesn't go on for a deleted invoice whose number is now another cu
   pay(edit books, "INV-102", 250.50)
   pay(edit books, "INV-103", 75.25)
   expect books.stage(acme(), day(11)) == :attention
+  expect books.latest_step(acme())?.event == :cleared
 }
 
 test "a promise ends with its chase, once its invoice is put off as far as today" {
@@ -218,4 +219,43 @@ test "money on account keeps a promise once it's applied, and not before" {
   expect books.stage(acme(), day(0)) == :promised
   books.change_ledger(day(0), it => it.apply(1, helpers.share("INV-102", 100)))
   expect books.latest_step(acme())?.event is some(:promise_kept(_))
+}
+
+test "a chase ends when its last invoice goes to another customer, whose own chase goes on" {
+  var books = small_book()
+  books.move(acme(), :called, day(0))
+  books.move(birch(), :promised, day(0), promise: Promise { amount: 60, pay_by: day(5) })
+  reassign(edit books, "INV-201", "Acme Tools Ltd")
+  expect not books.chases.has(birch()) and books.stage(acme(), day(0)) == :called
+
+  went = Event.reassigned("INV-201", birch(), acme())
+  expect books.history[birch()][1..].map(it => it.event) == [went, :ended_after_reassigning]
+  expect books.history[acme()][1..].map(it => it.event) == [went]
+
+  reassign(edit books, "INV-201", "Birch Café")
+  expect books.stage(birch(), day(0)) == :attention
+}
+
+test "a chase that has lost an invoice is never called settled or put off" (
+  is_lost_first: Bool,
+  is_put_off: Bool,
+) {
+  var books = small_book()
+  pay(edit books, "INV-103", 75.25)
+  books.move(acme(), :called, day(0))
+  if is_lost_first { reassign(edit books, "INV-102", "Ash") }
+  expect books.stage(acme(), day(0)) == :called
+
+  if is_put_off {
+    books.change_ledger(day(0), it => it.amend_invoice(invoice_id("INV-101"), day(9), 100))
+  } else {
+    pay(edit books, "INV-101", 100)
+  }
+
+  if not is_lost_first { reassign(edit books, "INV-102", "Ash") }
+  expect books.history[acme()].map(it => it.event) == [
+    :moved(:called),
+    :reassigned("INV-102", acme(), customer_id("Ash")),
+    :ended_after_reassigning,
+  ]
 }

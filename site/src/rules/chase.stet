@@ -46,13 +46,15 @@ pub type Event =
   | credit_note(number: Text, amount: Money, step: NoteStep)
   | written_off(number: Text, amount: Money, reason: Reason)
   | write_off_reversed(number: Text, amount: Money, reason: Reason)
+  | reassigned(number: Text, from: CustomerId, to: CustomerId)
+  | ended_after_reassigning
 
 pub data Entry { date: Date, event: Event }
 
 pub Entry is Json
 
 // The cents that receipts have put on this customer's invoices, leaving out those that were paying
-// them at the last move. This and the next three say what the rules are, and only claims use them.
+// them at the last move. This and the other spec functions say what the rules are, and only claims use them.
 pub spec fn Chase.new_cents(self, ledger: Ledger, customer: CustomerId) -> Int {
   ledger.receipts.entry_list()
     .filter(it => not @earlier_receipts.has(it.key))
@@ -91,6 +93,13 @@ pub spec fn Chase.has_cause(self, ledger: Ledger, customer: CustomerId, today: D
       and it.dispute is none
       and it.cents_left() > 0
       and it.due < today
+  }
+}
+
+// Something that it was about has been corrected to another customer.
+pub spec fn Chase.has_lost_invoice(self, ledger: Ledger, customer: CustomerId) -> Bool {
+  any id in @invoices {
+    ledger.invoices.get(id) is some(it) and it.is_reassigned and it.customer != customer
   }
 }
 
@@ -140,6 +149,8 @@ pub fn Chase.ending(self, ledger: Ledger, customer: CustomerId, today: Date) -> 
     result == :promise_kept(promise)
   } else if @has_cause(ledger, customer, today) {
     result is none
+  } else if @has_lost_invoice(ledger, customer) {
+    result == :ended_after_reassigning
   } else if @is_settled(ledger, customer) {
     result == :cleared
   } else {
@@ -151,6 +162,13 @@ pub fn Chase.ending(self, ledger: Ledger, customer: CustomerId, today: Date) -> 
   }
 
   if @has_invoice(ledger, customer, it => it.is_overdue(today)) { return none }
+
+  // Someone else may still owe an invoice that has gone over, so it's never called settled.
+  has_lost_one = @invoices.any(id => {
+    ledger.invoices.get(id) is some(it) and it.is_reassigned and it.customer != customer
+  })
+
+  if has_lost_one { return :ended_after_reassigning }
   is_owed = @has_invoice(ledger, customer, it => it.is_open() and not it.is_disputed())
   if is_owed { :put_off } else { :cleared }
 }

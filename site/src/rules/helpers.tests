@@ -56,3 +56,7 @@ pub fn pay(edit books: Book, number: Str, amount: Amount, on_day: Int = 0) {
     it.apply(id, share(number, amount))
   })
 }
+
+pub fn reassign(edit books: Book, number: Str, name: Str) {
+  books.change_ledger(day(0), it => it.reassign_invoice(invoice_id(number), name))
+}

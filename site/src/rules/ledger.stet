@@ -386,8 +386,8 @@ spec fn Ledger.has_credit_on(self, id: InvoiceId) -> Bool {
 pub fn Ledger.reassign_invoice(edit self, id: InvoiceId, name: Str) {
   spec to = customer_id(name)
   claim keeps_other_invoices(old self, self, id)
-  claim if succeeds {
-    @invoices.get(id) == Invoice { ..(old @invoices)[id], customer: to }
+  claim if succeeds and (old @invoices).get(id) is some(was) and was.customer != to {
+    @invoices.get(id) == Invoice { ..was, customer: to, is_reassigned: true }
   }
 
   // Whoever it goes to, it has as much left to pay, and the same dispute.
@@ -430,7 +430,7 @@ pub fn Ledger.reassign_invoice(edit self, id: InvoiceId, name: Str) {
   if @receipts.any((_, receipt) => receipt.pays_from_account(id)) { fail Refusal.account_cant_go }
 
   for _, edit receipt in @receipts { receipt.follow(id, customer) }
-  @invoices[id].customer = customer
+  @invoices[id] = Invoice { ..invoice, customer, is_reassigned: true }
   if not @customers.has(customer) { @customers[customer] = Customer { name: tidy(name) } }
 }
 

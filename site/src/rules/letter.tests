@@ -151,3 +151,15 @@ test "a write-off shows as credited, with no reason, and leaves a letter sent" {
     ]
   }
 }
+
+test "an invoice changes letters with its customer, and leaves those that were sent as sent" {
+  var books = small_book()
+  for customer in [acme(), birch()] { mark_sent(edit books, customer, day(0)) }
+  helpers.reassign(edit books, "INV-101", "Birch Café")
+  expect drafted(books, 0).invoices.map(it => it.number) == ["INV-102", "INV-103"]
+  expect draft(books, birch(), day(0))?.invoices.map(it => it.number) == ["INV-101", "INV-201"]
+  expect [acme(), birch()].all(it => sent_on(books, it, day(0)) == day(0))
+
+  helpers.reassign(edit books, "INV-201", "Ash")
+  expect sent_on(books, birch(), day(0)) is none
+}

@@ -60,6 +60,9 @@ fn describe(happened: Event) -> Text {
       "Wrote off {money(amount)} of {number} as a {reason.label}"
     :write_off_reversed(number, amount, reason) =>
       "Reversed the write-off of {money(amount)} on {number} ({reason.label})"
+    :reassigned(number, from, to) =>
+      "{number} went from {desk.books.ledger.name_of(from)} to {desk.books.ledger.name_of(to)}"
+    :ended_after_reassigning => "Nothing that was chased is still overdue for them"
   }
 }
 
