@@ -259,3 +259,66 @@ test "a chase that has lost an invoice is never called settled or put off" (
     :ended_after_reassigning,
   ]
 }
+
+test "money that comes over on an invoice doesn't keep a promise, and later money does" (
+  is_paid_first: Bool,
+) {
+  var books = small_book()
+  if is_paid_first { pay(edit books, "INV-201", 40) }
+  books.move(acme(), :promised, day(0), promise: Promise { amount: 20, pay_by: day(5) })
+  if not is_paid_first { pay(edit books, "INV-201", 40) }
+  reassign(edit books, "INV-201", "Acme Tools Ltd")
+  pay(edit books, "INV-201", 19.99)
+  expect books.chases[acme()].paid_since(books.ledger, acme()) == 19.99
+
+  pay(edit books, "INV-201", 0.01)
+  expect books.latest_step(acme())?.event is some(:promise_kept(_))
+}
+
+test "the rest of a receipt still counts toward a promise when part of it comes over" {
+  var books = promised_book(50)
+  books.change_ledger(day(0), it => {
+    id = it.add_receipt(payment("Parent Holdings", "", 90))
+    it.apply(id, helpers.share("INV-101", 30))
+    it.apply(id, helpers.share("INV-201", 40))
+  })
+
+  reassign(edit books, "INV-201", "Acme Tools Ltd")
+  expect books.chases[acme()].paid_since(books.ledger, acme()) == 30
+  books.change_ledger(day(0), it => it.apply(1, helpers.share("INV-201", 20)))
+  expect books.latest_step(acme())?.event is some(:promise_kept(_))
+}
+
+test "money that leaves with an invoice stops counting toward its old customer's promise" {
+  var books = promised_book(100)
+  pay(edit books, "INV-101", 10)
+  pay(edit books, "INV-102", 60)
+  reassign(edit books, "INV-102", "Ash")
+  expect books.chases[acme()].paid_since(books.ledger, acme()) == 10
+}
+
+test "money that came over counts once it's matched again, unless the promise came after it" (
+  is_promised_first: Bool,
+) {
+  var books = small_book()
+  terms = Promise { amount: 40, pay_by: day(5) }
+  if is_promised_first { books.move(acme(), :promised, day(0), promise: terms) }
+  pay(edit books, "INV-201", 40)
+  reassign(edit books, "INV-201", "Acme Tools Ltd")
+  if not is_promised_first { books.move(acme(), :promised, day(0), promise: terms) }
+
+  books.change_ledger(day(0), it => it.unmatch(1))
+  books.change_ledger(day(0), it => it.apply(1, helpers.share("INV-201", 40)))
+  expect books.chases.has(acme()) != is_promised_first
+}
+
+test "a receipt with a cent over holds both the old customer of its invoice and the new" {
+  var books = small_book()
+  books.change_ledger(day(0), it => {
+    it.apply(it.add_receipt(payment("", "", 30.01)), helpers.share("INV-101", 30))
+  })
+
+  expect not books.is_held(birch())
+  reassign(edit books, "INV-101", "Birch Café")
+  expect books.is_held(acme()) and books.is_held(birch())
+}

@@ -54,11 +54,12 @@ pub data Entry { date: Date, event: Event }
 pub Entry is Json
 
 // The cents that receipts have put on this customer's invoices, leaving out those that were paying
-// them at the last move. This and the other spec functions say what the rules are, and only claims use them.
+// them at the last move, and what came over with an invoice. This and the other spec functions say
+// what the rules are, and only claims use them.
 pub spec fn Chase.new_cents(self, ledger: Ledger, customer: CustomerId) -> Int {
   ledger.receipts.entry_list()
     .filter(it => not @earlier_receipts.has(it.key))
-    .sum(it => ledger.cents_paid_for(it.value, customer))
+    .sum(it => ledger.cents_matched_for(it.value, customer))
 }
 
 pub spec fn Chase.is_kept(self, ledger: Ledger, customer: CustomerId) -> Bool {
@@ -81,7 +82,7 @@ pub proof fn only_money_keeps_a_promise(
   claim chase.is_kept(now, customer) == chase.is_kept(was, customer)
 
   prove every _, it in was.receipts {
-    now.cents_paid_for(it, customer) == was.cents_paid_for(it, customer)
+    now.cents_matched_for(it, customer) == was.cents_matched_for(it, customer)
   }
 }
 
@@ -134,9 +135,9 @@ pub fn Chase.paid_since(self, ledger: Ledger, customer: CustomerId) -> Money {
   var paid: Money = 0
   for id, receipt in ledger.receipts {
     // Most receipts are other people's, and are quicker to pass over than to add up.
-    prove receipt.customers.has(customer) or ledger.cents_paid_for(receipt, customer) == 0
+    prove receipt.customers.has(customer) or ledger.cents_matched_for(receipt, customer) == 0
     if receipt.customers.has(customer) and not @earlier_receipts.has(id) {
-      paid += ledger.applied_for(receipt, customer)
+      paid += ledger.matched_for(receipt, customer)
     }
   }
 

@@ -319,6 +319,21 @@ pub fn Ledger.applied_for(self, receipt: Receipt, customer: CustomerId) -> Money
   receipt.shares.filter(it => @invoices[it.invoice].customer == customer).sum(it => it.amount)
 }
 
+// The same, without what came over to them on an invoice that was another customer's.
+pub spec fn Ledger.cents_matched_for(self, receipt: Receipt, customer: CustomerId) -> Int {
+  receipt.shares
+    .filter(it => not it.is_carried and @invoices.get(it.invoice)?.customer == customer)
+    .sum(it => it.amount.units)
+}
+
+pub fn Ledger.matched_for(self, receipt: Receipt, customer: CustomerId) -> Money {
+  claim result.units == @cents_matched_for(receipt, customer)
+
+  receipt.shares
+    .filter(it => not it.is_carried and @invoices[it.invoice].customer == customer)
+    .sum(it => it.amount)
+}
+
 pub fn Ledger.receipts_from(self, customer: CustomerId) -> List<ReceiptId> {
   claim every id in result {
     @receipts.get(id) is some(it) and @cents_paid_for(it, customer) > 0
@@ -413,7 +428,9 @@ pub fn Ledger.reassign_invoice(edit self, id: InvoiceId, name: Str) {
   claim @receipts.keys() == (old @receipts).keys()
   claim every number, was in old @receipts {
     @receipts.get(number) is some(now)
-      and (now.shares, now.unapplied, now.closing) == (was.shares, was.unapplied, was.closing)
+      and now.shares.map(it => (it.invoice, it.amount))
+        == was.shares.map(it => (it.invoice, it.amount))
+      and (now.unapplied, now.closing) == (was.unapplied, was.closing)
       and (now == was or any share in was.shares { share.invoice == id })
   }
 

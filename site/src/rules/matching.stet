@@ -45,7 +45,7 @@ pub fn Proposal.shortfall(self, ledger: Ledger) -> Share? {
 
   last = try @shares.last()
   rest = try Amount.of((try ledger.invoices.get(last.invoice)).balance() - last.amount)
-  if ledger.has_credit(@customer) { none } else { Share { invoice: last.invoice, amount: rest } }
+  if ledger.has_credit(@customer) { none } else { Share { ..last, amount: rest } }
 }
 
 // Applies a receipt as proposed, and writes off the shortfall that the bookkeeper was shown.

@@ -13,7 +13,12 @@ pub fn Payment.payer_name(self) -> Str {
 }
 
 // The part of a receipt or a credit note that goes to one invoice.
-pub data Share { invoice: InvoiceId, amount: Amount }
+pub data Share {
+  invoice: InvoiceId,
+  amount: Amount,
+  // Whether the invoice's customer has been corrected since. Then it keeps nobody's promise.
+  is_carried: Bool = false,
+}
 
 pub fn Share.cents_for(self, invoice: InvoiceId) -> Int {
   if @invoice == invoice { @amount.units } else { 0 }
@@ -85,6 +90,7 @@ pub fn Receipt.pays_from_account(self, invoice: InvoiceId) -> Bool {
 pub fn Receipt.follow(edit self, invoice: InvoiceId, customer: CustomerId) {
   if not @shares.any(it => it.invoice == invoice) { return }
   if not @customers.has(customer) { @customers.push(customer) }
+  @shares = @shares.map(it => Share { ..it, is_carried: it.is_carried or it.invoice == invoice })
 }
 
 pub fn Receipt.close(edit self, closing: Closing) { @closing = closing }
