@@ -36,19 +36,24 @@ pub live to_match_count = @waiting.size + @waiting_credits.size
 
 pub fn money(amount: Money) -> Text { @books.letterhead.currency.show(amount) }
 
-// Makes a change as one step that can be undone, and says `done`. If it's refused, this says why,
-// changes nothing and returns false.
-pub fn change(done: Str, make: fn(edit Book) fails Refusal) -> ignorable Bool {
+// Makes a change as one step that can be undone, and says `done`. If it's refused, this changes
+// nothing.
+pub fn try_change(done: Str, make: fn(edit Book) fails Refusal) {
   @saved.read_again()
   var changed = copy @books
-  make(edit changed) catch refusal {
+  make(edit changed)
+  if changed != @books { @history.record(@books) }
+  @saved.set(changed)
+  toasts.show(done, kind: :success, duration: 3s)
+}
+
+// The same, but if it's refused, this says why and returns false.
+pub fn change(done: Str, make: fn(edit Book) fails Refusal) -> ignorable Bool {
+  try_change(done, make) catch refusal {
     toasts.show(refusal.message, kind: :warning)
     return false
   }
 
-  if changed != @books { @history.record(@books) }
-  @saved.set(changed)
-  toasts.show(done, kind: :success, duration: 3s)
   true
 }
 

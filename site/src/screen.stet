@@ -57,13 +57,18 @@ pub fn open_account(customer: CustomerId) { @account = customer }
 pub fn close_account() { @account = none }
 
 // Makes a form's change, and closes the form unless that's refused.
-pub fn submit_books(done: Str, make: fn(edit Book) fails Refusal) {
-  is_done = desk.change(done, books => {
+pub fn try_submit(done: Str, make: fn(edit Book) fails Refusal) {
+  desk.try_change(done, books => {
     if @form is some(form) and form.is_stale(books) { fail Refusal.changed }
     make(edit books)
   })
 
-  if is_done { close_form() }
+  close_form()
+}
+
+// The same, for a form that doesn't show a refusal itself.
+pub fn submit_books(done: Str, make: fn(edit Book) fails Refusal) {
+  try_submit(done, make) catch refusal { toasts.show(refusal.message, kind: :warning) }
 }
 
 pub fn submit(done: Str, make: fn(edit Ledger) fails Refusal) {

@@ -8,7 +8,9 @@ import ./ledger { Ledger }
 pub data Adjustment { customer: CustomerId, event: Event }
 
 pub fn adjustments(before: Ledger, after: Ledger) -> List<Adjustment> {
-  credit_note_changes(before, after) + write_off_changes(before, after) + reassignments(before, after)
+  credit_note_changes(before, after)
+    + write_off_changes(before, after)
+    + reassignments(before, after)
 }
 
 fn credit_note_changes(before: Ledger, after: Ledger) -> List<Adjustment> {

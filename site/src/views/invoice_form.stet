@@ -2,7 +2,9 @@ import time { Date }
 import ../desk { money }
 import ../rules/amounts { Amount }
 import ../rules/invoice { Invoice }
+import ../rules/refusal { Refusal }
 import ../screen
+import ./customer_field { CustomerField }
 import ./form_dialog { FormDialog }
 
 pub view DisputeButton(invoice: Invoice) {
@@ -45,15 +47,21 @@ pub view DisputeForm(invoice: Invoice) {
 }
 
 pub view AmendForm(invoice: Invoice) {
+  var name = desk.books.ledger.name_of(invoice.customer)
   var amount: Amount? = invoice.amount
   var due: Date? = invoice.due
+  var refused: Refusal? = none
 
   fn save() {
     (new_due, new_amount) = (@due else return, @amount else return)
-    screen.submit(
-      "Saved {invoice.number}.",
-      it => it.amend_invoice(invoice.id, new_due, new_amount),
-    )
+    screen.try_submit("Saved {invoice.number}.", books => {
+      books.change_ledger(desk.today, it => {
+        it.reassign_invoice(invoice.id, @name)
+        it.amend_invoice(invoice.id, new_due, new_amount)
+      })
+    }) catch refusal {
+      @refused = refusal
+    }
   }
 
   fn delete() {
@@ -65,8 +73,17 @@ pub view AmendForm(invoice: Invoice) {
       "So far {money(invoice.paid)} has been received, {money(invoice.credited)} credited and "
       "{money(invoice.written_off)} written off."
     </p>
-    <label>"Full amount" <input inputmode="decimal" required value={edit @amount}/></label>
+    <CustomerField
+      name={@name}
+      choices={desk.books.ledger.customers.keys()}
+      allows_new={true}
+      on.choose={@name = value}
+    />
+    <label>
+      "Full amount" <input inputmode="decimal" required autofocus value={edit @amount}/>
+    </label>
     <label>"Due date" <input type="date" required value={edit @due}/></label>
+    if @refused is some(refusal) { <p class="alert danger" role="alert">{refusal.message}</p> }
     <p><button type="button" class="link" on.click={delete()}>"Delete this invoice"</button></p>
   </FormDialog>
 }

@@ -1,6 +1,4 @@
 import locale
-import text_search
-import widgets/combobox
 import ../desk { money }
 import ../paste/cells { read_money }
 import ../rules/amounts { Amount, Money }
@@ -10,6 +8,7 @@ import ../rules/matching { Waiting, likeliest_customer }
 import ../rules/receipt { Receipt, ReceiptId, Share }
 import ../screen
 import ./credit_menu { title_of }
+import ./customer_field { CustomerField }
 import ./form_dialog { FormDialog }
 
 // An invoice, and what's been typed beside it.
@@ -138,25 +137,6 @@ pub view OnAccountForm(id: ReceiptId, receipt: Receipt) {
     </p>
     <CustomerField name={@name} choices={@choices} on.choose={@name = value}/>
   </FormDialog>
-}
-
-view CustomerField(name: Str, choices: [CustomerId], on.choose: Text) {
-  live names = choices.map(it => desk.books.ledger.name_of(it)).sorted()
-  live fitting = @names.filter(it => text_search.contains(it, name))
-
-  <label>
-    "Customer"
-    <combobox.Combobox
-      aria-label="Customer"
-      text={name}
-      options={@fitting[..min(@fitting.size, 50)]}
-      mode={:auto_highlight}
-      on.input={on.choose(value)}
-      on.pick={on.choose(value)}
-    >
-      view row(option) { {option} }
-    </combobox.Combobox>
-  </label>
 }
 
 view LineField(edit line: Line, left: Money) {
