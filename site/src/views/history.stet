@@ -2,6 +2,7 @@ import locale
 import ../desk { money }
 import ../rules/chase { Event, Promise }
 import ../rules/invoice { CustomerId }
+import ../screen
 
 // An account closes at a click beside it, so the notes that are being typed are kept out here.
 var drafts = Map<CustomerId, Text>()
@@ -32,6 +33,13 @@ pub view History(customer: CustomerId) {
       <li>
         <span class="muted">{locale.date(entry.date)}</span>
         <p class.danger={entry.event is :promise_broken(_)}>{describe(entry.event)}</p>
+        // Someone whose last invoice has gone has no card or row to open their account from.
+        if entry.event is :reassigned(_, from, to) {
+          other = if from == customer { to } else { from }
+          <button class="link" on.click={screen.open_account(other)}>
+            "Open the account of {desk.books.ledger.name_of(other)}"
+          </button>
+        }
       </li>
     }
   </ol>

@@ -118,6 +118,21 @@ test "an invoice goes to a new name with its receipt and its write-off" {
   expect demand(tab).last() == "$70.00"
 }
 
+test "the account of someone whose last invoice has gone opens from the other's history" {
+  set_time_limit(120s)
+  tab = open_empty_books()
+  add_lines(tab, :invoices, ["A-101,Elm,2027-01-20,100,pay@elm.example"])
+  change_customer(tab, "A-101", "Ash")
+  open_account(tab, "Ash")
+  tab.click("Open the account of Elm")
+  expect tab.texts(css(".account h2")) == ["Elm"] and history(tab) == ["A-101 went from Elm to Ash"]
+  expect tab.value("Their email address") == "pay@elm.example"
+  tab.click("Open the account of Ash")
+  expect tab.texts(css(".account h2")) == ["Ash"] and tab.value("Their email address") == ""
+  tab.click("Close")
+  expect tab.count(css(".account")) == 0
+}
+
 test "a disputed invoice is set aside under its new customer" {
   set_time_limit(120s)
   tab = open_empty_books()
