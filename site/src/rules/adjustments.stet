@@ -62,7 +62,8 @@ fn write_off_changes(before: Ledger, after: Ledger) -> List<Adjustment> {
 fn reassignments(before: Ledger, after: Ledger) -> List<Adjustment> {
   var found = List<Adjustment>()
   for id, now in after.invoices {
-    if now.is_reassigned and before.invoices.get(id) is some(was) and was.customer != now.customer {
+    if now.former_customer is none { continue }
+    if before.invoices.get(id) is some(was) and was.customer != now.customer {
       event = Event.reassigned(now.number, was.customer, now.customer)
       found.push(Adjustment { customer: was.customer, event })
       found.push(Adjustment { customer: now.customer, event })

@@ -100,7 +100,7 @@ pub spec fn Chase.has_cause(self, ledger: Ledger, customer: CustomerId, today: D
 // Something that it was about has been corrected to another customer.
 pub spec fn Chase.has_lost_invoice(self, ledger: Ledger, customer: CustomerId) -> Bool {
   any id in @invoices {
-    ledger.invoices.get(id) is some(it) and it.is_reassigned and it.customer != customer
+    ledger.invoices.get(id) is some(it) and it.former_customer is not none and it.customer != customer
   }
 }
 
@@ -166,7 +166,7 @@ pub fn Chase.ending(self, ledger: Ledger, customer: CustomerId, today: Date) -> 
 
   // Someone else may still owe an invoice that has gone over, so it's never called settled.
   has_lost_one = @invoices.any(id => {
-    ledger.invoices.get(id) is some(it) and it.is_reassigned and it.customer != customer
+    ledger.invoices.get(id) is some(it) and it.former_customer is not none and it.customer != customer
   })
 
   if has_lost_one { return :ended_after_reassigning }

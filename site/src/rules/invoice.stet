@@ -28,8 +28,8 @@ pub data Invoice {
   written_off: Money = 0,
   // The customer's objection, for as long as the invoice is disputed.
   dispute: Text? = none,
-  // Whether its customer has ever been corrected.
-  is_reassigned: Bool = false,
+  // Whose it was until its customer was last corrected, if that has happened.
+  former_customer: CustomerId? = none,
 }
   where 0 <= paid <= amount
     and 0 <= credited <= amount - paid

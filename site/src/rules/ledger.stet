@@ -322,7 +322,7 @@ pub fn Ledger.applied_for(self, receipt: Receipt, customer: CustomerId) -> Money
 // The same, without what came over to them on an invoice that was another customer's.
 pub spec fn Ledger.cents_matched_for(self, receipt: Receipt, customer: CustomerId) -> Int {
   receipt.shares
-    .filter(it => not it.is_carried and @invoices.get(it.invoice)?.customer == customer)
+    .filter(it => it.carried_from is none and @invoices.get(it.invoice)?.customer == customer)
     .sum(it => it.amount.units)
 }
 
@@ -330,7 +330,7 @@ pub fn Ledger.matched_for(self, receipt: Receipt, customer: CustomerId) -> Money
   claim result.units == @cents_matched_for(receipt, customer)
 
   receipt.shares
-    .filter(it => not it.is_carried and @invoices[it.invoice].customer == customer)
+    .filter(it => it.carried_from is none and @invoices[it.invoice].customer == customer)
     .sum(it => it.amount)
 }
 
@@ -402,7 +402,7 @@ pub fn Ledger.reassign_invoice(edit self, id: InvoiceId, name: Str) {
   spec to = customer_id(name)
   claim keeps_other_invoices(old self, self, id)
   claim if succeeds and (old @invoices).get(id) is some(was) and was.customer != to {
-    @invoices.get(id) == Invoice { ..was, customer: to, is_reassigned: true }
+    @invoices.get(id) == Invoice { ..was, customer: to, former_customer: was.customer }
   }
 
   // Whoever it goes to, it has as much left to pay, and the same dispute.
@@ -446,8 +446,8 @@ pub fn Ledger.reassign_invoice(edit self, id: InvoiceId, name: Str) {
 
   if @receipts.any((_, receipt) => receipt.pays_from_account(id)) { fail Refusal.account_cant_go }
 
-  for _, edit receipt in @receipts { receipt.follow(id, customer) }
-  @invoices[id] = Invoice { ..invoice, customer, is_reassigned: true }
+  for _, edit receipt in @receipts { receipt.follow(id, invoice.customer, customer) }
+  @invoices[id] = Invoice { ..invoice, customer, former_customer: invoice.customer }
   if not @customers.has(customer) { @customers[customer] = Customer { name: tidy(name) } }
 }
 

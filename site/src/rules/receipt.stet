@@ -16,8 +16,8 @@ pub fn Payment.payer_name(self) -> Str {
 pub data Share {
   invoice: InvoiceId,
   amount: Amount,
-  // Whether the invoice's customer has been corrected since. Then it keeps nobody's promise.
-  is_carried: Bool = false,
+  // The invoice's former customer, if that's been corrected since. Then it keeps nobody's promise.
+  carried_from: CustomerId? = none,
 }
 
 pub fn Share.cents_for(self, invoice: InvoiceId) -> Int {
@@ -86,11 +86,11 @@ pub fn Receipt.pays_from_account(self, invoice: InvoiceId) -> Bool {
   @on_account is some(kept) and @shares[kept.earlier_shares..].any(it => it.invoice == invoice)
 }
 
-// Takes note that an invoice has become this customer's.
-pub fn Receipt.follow(edit self, invoice: InvoiceId, customer: CustomerId) {
+// Takes note that an invoice has gone from one customer to another.
+pub fn Receipt.follow(edit self, invoice: InvoiceId, from: CustomerId, to: CustomerId) {
   if not @shares.any(it => it.invoice == invoice) { return }
-  if not @customers.has(customer) { @customers.push(customer) }
-  @shares = @shares.map(it => Share { ..it, is_carried: it.is_carried or it.invoice == invoice })
+  if not @customers.has(to) { @customers.push(to) }
+  @shares = @shares.map(it => if it.invoice == invoice { Share { ..it, carried_from: from } } else { it })
 }
 
 pub fn Receipt.close(edit self, closing: Closing) { @closing = closing }
