@@ -1,7 +1,7 @@
 // How far one customer has been chased, and what has happened so far.
 import json { Json }
 import time { Date }
-import ./invoice { CustomerId, Invoice, InvoiceId }
+import ./invoice { CustomerId, Invoice, InvoiceId, customer_id }
 import ./ledger { Ledger }
 import ./amounts { Amount, Money }
 import ./receipt { ReceiptId }
@@ -86,6 +86,69 @@ pub proof fn only_money_keeps_a_promise(
   }
 }
 
+// Only the claim below uses this, which can't itself make a change.
+fn reassigned(was: Ledger, id: InvoiceId, name: Str) -> Ledger? {
+  var now = was
+  now.reassign_invoice(id, name) catch _ { return none }
+  now
+}
+
+// Correcting an invoice's customer brings nobody nearer to keeping a promise, and can only set back
+// its old customer.
+pub proof fn reassigning_keeps_no_promise(
+  chase: Chase,
+  customer: CustomerId,
+  was: Ledger,
+  now: Ledger,
+  id: InvoiceId,
+  name: Str,
+) {
+  require identical(reassigned(was, id, name), some(now))
+
+  spec is_old_customer = was.invoices.get(id)?.customer == customer
+  claim chase.new_cents(now, customer) <= chase.new_cents(was, customer)
+  claim is_old_customer or chase.new_cents(now, customer) == chase.new_cents(was, customer)
+
+  if was.invoices.get(id)?.customer is some(from) and not identical(now, was) {
+    carried_money_counts_for_nobody(chase, customer, was, now, id, from, customer_id(name))
+  }
+}
+
+proof fn carried_money_counts_for_nobody(
+  chase: Chase,
+  customer: CustomerId,
+  was: Ledger,
+  now: Ledger,
+  id: InvoiceId,
+  from: CustomerId,
+  to: CustomerId,
+) {
+  require was.invoices.get(id)?.customer == from
+  require every other: InvoiceId {
+    other == id or now.invoices.get(other) == was.invoices.get(other)
+  }
+
+  require now.receipts.keys() == was.receipts.keys()
+  require every number, it in was.receipts {
+    now.receipts.get(number) is some(later) and later.has_followed(it, id, from, to)
+  }
+
+  claim chase.new_cents(now, customer) <= chase.new_cents(was, customer)
+  claim customer == from or chase.new_cents(now, customer) == chase.new_cents(was, customer)
+
+  prove every number, it in was.receipts {
+    after = now.cents_matched_for(now.receipts[number], customer)
+    before = was.cents_matched_for(it, customer)
+    after <= before and (customer == from or after == before)
+  }
+
+  numbers = was.receipts.keys().filter(it => not chase.earlier_receipts.has(it))
+  prove chase.new_cents(was, customer)
+    == numbers.sum(it => was.cents_matched_for(was.receipts[it], customer))
+  prove chase.new_cents(now, customer)
+    == numbers.sum(it => now.cents_matched_for(now.receipts[it], customer))
+}
+
 // Something that it was about is still this customer's, and overdue.
 pub spec fn Chase.has_cause(self, ledger: Ledger, customer: CustomerId, today: Date) -> Bool {
   any id in @invoices {
@@ -100,7 +163,9 @@ pub spec fn Chase.has_cause(self, ledger: Ledger, customer: CustomerId, today: D
 // Something that it was about has been corrected to another customer.
 pub spec fn Chase.has_lost_invoice(self, ledger: Ledger, customer: CustomerId) -> Bool {
   any id in @invoices {
-    ledger.invoices.get(id) is some(it) and it.former_customer is not none and it.customer != customer
+    ledger.invoices.get(id) is some(it)
+      and it.former_customer is not none
+      and it.customer != customer
   }
 }
 
@@ -166,7 +231,9 @@ pub fn Chase.ending(self, ledger: Ledger, customer: CustomerId, today: Date) -> 
 
   // Someone else may still owe an invoice that has gone over, so it's never called settled.
   has_lost_one = @invoices.any(id => {
-    ledger.invoices.get(id) is some(it) and it.former_customer is not none and it.customer != customer
+    ledger.invoices.get(id) is some(it)
+      and it.former_customer is not none
+      and it.customer != customer
   })
 
   if has_lost_one { return :ended_after_reassigning }

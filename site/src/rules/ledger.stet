@@ -321,6 +321,8 @@ pub fn Ledger.applied_for(self, receipt: Receipt, customer: CustomerId) -> Money
 
 // The same, without what came over to them on an invoice that was another customer's.
 pub spec fn Ledger.cents_matched_for(self, receipt: Receipt, customer: CustomerId) -> Int {
+  claim 0 <= result <= @cents_paid_for(receipt, customer)
+
   receipt.shares
     .filter(it => it.carried_from is none and @invoices.get(it.invoice)?.customer == customer)
     .sum(it => it.amount.units)
@@ -434,10 +436,15 @@ pub fn Ledger.reassign_invoice(edit self, id: InvoiceId, name: Str) {
       and (now == was or any share in was.shares { share.invoice == id })
   }
 
-  invoice = @invoices.get(id) else fail Refusal.gone
+  // What they've paid on it is marked, so that it keeps no promise.
+  claim if succeeds and (old @invoices).get(id)?.customer is some(owner) and owner != to {
+    every number, was in old @receipts { @receipts[number].has_followed(was, id, owner, to) }
+  }
+
+  from = copy (@invoices.get(id)?.customer else fail Refusal.gone)
   if name.is_blank() { fail Refusal.blank_customer }
   customer = customer_id(name)
-  if customer == invoice.customer { return }
+  if customer == from { return }
 
   // Credit can't follow the invoice, and taking it off would alter what's left to pay.
   if @credit_notes.any((_, note) => note.shares.any(share => share.invoice == id)) {
@@ -446,9 +453,28 @@ pub fn Ledger.reassign_invoice(edit self, id: InvoiceId, name: Str) {
 
   if @receipts.any((_, receipt) => receipt.pays_from_account(id)) { fail Refusal.account_cant_go }
 
-  for _, edit receipt in @receipts { receipt.follow(id, invoice.customer, customer) }
-  @invoices[id] = Invoice { ..invoice, customer, former_customer: invoice.customer }
-  if not @customers.has(customer) { @customers[customer] = Customer { name: tidy(name) } }
+  _ = @customers.get_or_insert(customer, Customer { name: tidy(name) })
+  follow_invoice(edit @receipts, id, from, customer)
+  @invoices[id] = Invoice { ..@invoices[id], customer, former_customer: from }
+}
+
+fn follow_invoice(
+  edit receipts: Map<ReceiptId, Receipt>,
+  id: InvoiceId,
+  from: CustomerId,
+  to: CustomerId,
+) {
+  claim receipts.keys() == (old receipts).keys()
+  claim every number, was in old receipts {
+    receipts.get(number) is some(now) and now.has_followed(was, id, from, to)
+  }
+
+  claim every other: InvoiceId {
+    receipts.values().sum(receipt => receipt.shares.sum(share => share.cents_for(other)))
+      == (old receipts).values().sum(receipt => receipt.shares.sum(share => share.cents_for(other)))
+  }
+
+  for _, edit receipt in receipts { receipt.follow(id, from, to) }
 }
 
 // A dispute of none says that it's been settled.

@@ -52,6 +52,13 @@ pub fn draft(books: Book, customer: CustomerId, today: Date) -> Letter? {
     }
   }
 
+  // It's addressed to the present customer of each invoice that it lists.
+  claim if result is some(made) {
+    every it in made.invoices {
+      made.to == books.ledger.name_of(books.ledger.invoices[it.id].customer)
+    }
+  }
+
   // Nothing that's really overdue is left out.
   claim every _, it in books.ledger.invoices {
     if it.customer == customer and it.dispute is none and it.cents_left() > 0 and it.due < today {

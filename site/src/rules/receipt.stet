@@ -24,6 +24,10 @@ pub fn Share.cents_for(self, invoice: InvoiceId) -> Int {
   if @invoice == invoice { @amount.units } else { 0 }
 }
 
+pub fn Share.carried(self, invoice: InvoiceId, from: CustomerId) -> Share {
+  if @invoice == invoice { Share { ..self, carried_from: from } } else { self }
+}
+
 // Why a receipt's unapplied part will never go to an invoice.
 pub table Closing | label: Str {
   refunded        | "Refunded"
@@ -83,14 +87,38 @@ pub fn Receipt.apply(edit self, customer: CustomerId, share: Share) {
 
 // Whether it has paid any of this invoice since it was kept on account.
 pub fn Receipt.pays_from_account(self, invoice: InvoiceId) -> Bool {
+  claim result == any at, share in @shares {
+    share.invoice == invoice and @on_account is some(kept) and at >= kept.earlier_shares
+  }
+
   @on_account is some(kept) and @shares[kept.earlier_shares..].any(it => it.invoice == invoice)
 }
 
 // Takes note that an invoice has gone from one customer to another.
 pub fn Receipt.follow(edit self, invoice: InvoiceId, from: CustomerId, to: CustomerId) {
+  claim @has_followed(old self, invoice, from, to)
+
   if not @shares.any(it => it.invoice == invoice) { return }
   if not @customers.has(to) { @customers.push(to) }
-  @shares = @shares.map(it => if it.invoice == invoice { Share { ..it, carried_from: from } } else { it })
+  @shares = @shares.map(it => it.carried(invoice, from))
+}
+
+pub spec fn Receipt.has_followed(
+  self,
+  was: Receipt,
+  invoice: InvoiceId,
+  from: CustomerId,
+  to: CustomerId,
+) -> Bool {
+  if was.shares.any(it => it.invoice == invoice) {
+    (@payment, @unapplied, @closing, @on_account)
+        == (was.payment, was.unapplied, was.closing, was.on_account)
+      and @shares == was.shares.map(it => it.carried(invoice, from))
+      and @customers.has(to)
+      and was.customers.all(it => @customers.has(it))
+  } else {
+    self == was
+  }
 }
 
 pub fn Receipt.close(edit self, closing: Closing) { @closing = closing }
