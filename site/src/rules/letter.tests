@@ -1,8 +1,9 @@
+import json
 import messages { Intl }
 import ./cards { cards }
 import ./chase { Promise, Stage }
 import ./helpers { acme, birch, day, pay, payment, small_book }
-import ./invoice { invoice_id }
+import ./invoice { customer_id, invoice_id }
 import ./letterhead { Letterhead }
 import ./matching { waiting_receipts }
 import ./wording
@@ -162,4 +163,79 @@ test "an invoice changes letters with its customer, and leaves those that were s
 
   helpers.reassign(edit books, "INV-201", "Ash")
   expect sent_on(books, birch(), day(0)) is none
+}
+
+type Firm = elm | oak | ash
+type Dollars = Int where 1 <= it <= 60
+
+type Turn =
+  | give(Number, Firm)
+  | pay(Number, Dollars)
+  | credit(Number)
+  | dispute(Number)
+  | promise(Firm, Dollars)
+
+fn owner_of(books: Book, number: Number) -> CustomerId {
+  books.ledger.invoices[invoice_id("INV-{number}")].customer
+}
+
+// Gives an invoice away, and checks all that must stay as it was. The credit notes here are used up
+// on one invoice, and are never taken back.
+fn give(edit books: Book, number: Number, name: Str) {
+  (before, id) = (copy books, invoice_id("INV-{number}"))
+  (was, to) = (before.ledger.invoices[id], customer_id(name))
+  if was.credited > 0 and was.customer != to {
+    expect helpers.reassign(edit books, was.number, name) fails Refusal.note_cant_go
+    expect books == before
+    return
+  }
+
+  helpers.reassign(edit books, was.number, name)
+  now = books.ledger.invoices[id]
+  expect (now.customer, now.balance(), now.dispute) == (to, was.balance(), was.dispute)
+  expect books.stage(to, day(0)) == before.stage(to, day(0))
+  expect books.chases.get(to)?.paid_since(books.ledger, to)
+    == before.chases.get(to)?.paid_since(before.ledger, to)
+  for customer, entries in books.history {
+    for entry in entries[before.history.get(customer)?.size else 0..] {
+      expect entry.event is :reassigned(_, _, _) | :ended_after_reassigning
+    }
+  }
+}
+
+fn take_turn(edit books: Book, turn: Turn) {
+  match turn {
+    :give(number, firm) => give(edit books, number, firm.name)
+    :pay(number, sum) => pay(edit books, "INV-{number}", Money.units(sum * 100))
+    :credit(number) => {
+      (note, name) = ("CN-{number}", books.ledger.name_of(owner_of(books, number)))
+      books.change_ledger(day(0), it => {
+        it.add_credit_note(helpers.rebate(note, name, 5))
+        it.apply_credit_note(invoice_id(note), helpers.share("INV-{number}", 5))
+      })
+    }
+    :dispute(number) =>
+      books.change_ledger(day(0), it => it.set_dispute(invoice_id("INV-{number}"), ""))
+    :promise(firm, sum) => {
+      promise = Promise { amount: Money.units(sum * 100), pay_by: day(5) }
+      books.move(customer_id(firm.name), :promised, day(0), promise)
+    }
+  }
+}
+
+test "however invoices change hands, each is in its present customer's letter alone" (
+  turns: List<Turn>,
+) {
+  var books = small_book()
+  for turn in turns {
+    take_turn(edit books, turn) catch _ { continue }
+    expect json.try_decode<Book>(json.encode(books)) == books
+    for customer, known in books.ledger.customers {
+      letter = draft(books, customer, day(0))
+      for _, it in books.ledger.invoices {
+        is_listed = letter is some(made) and made.to == known.name and made.invoices.has(it)
+        expect is_listed == (it.customer == customer and it.is_overdue(day(0)))
+      }
+    }
+  }
 }
