@@ -2,9 +2,9 @@
 import json { Json }
 import time { Date }
 import ./invoice { CustomerId, Invoice, InvoiceId, customer_id }
-import ./ledger { Ledger }
+import ./ledger { Ledger, keeps_other_invoices }
 import ./amounts { Amount, Money }
-import ./receipt { ReceiptId }
+import ./receipt { Receipt, ReceiptId }
 import ./write_off { Reason }
 
 // The board's columns. Each is harsher than the one before it.
@@ -124,10 +124,7 @@ proof fn carried_money_counts_for_nobody(
   to: CustomerId,
 ) {
   require was.invoices.get(id)?.customer == from
-  require every other: InvoiceId {
-    other == id or now.invoices.get(other) == was.invoices.get(other)
-  }
-
+  require keeps_other_invoices(was, now, id)
   require now.receipts.keys() == was.receipts.keys()
   require every number, it in was.receipts {
     now.receipts.get(number) is some(later) and later.has_followed(it, id, from, to)
@@ -140,6 +137,8 @@ proof fn carried_money_counts_for_nobody(
     after = now.cents_matched_for(now.receipts[number], customer)
     before = was.cents_matched_for(it, customer)
     after <= before and (customer == from or after == before)
+  } by {
+    carried_shares_count_for_nobody(customer, was, now, it, now.receipts[number], id, from, to)
   }
 
   numbers = was.receipts.keys().filter(it => not chase.earlier_receipts.has(it))
@@ -147,6 +146,34 @@ proof fn carried_money_counts_for_nobody(
     == numbers.sum(it => was.cents_matched_for(was.receipts[it], customer))
   prove chase.new_cents(now, customer)
     == numbers.sum(it => now.cents_matched_for(now.receipts[it], customer))
+}
+
+proof fn carried_shares_count_for_nobody(
+  customer: CustomerId,
+  was: Ledger,
+  now: Ledger,
+  earlier: Receipt,
+  later: Receipt,
+  id: InvoiceId,
+  from: CustomerId,
+  to: CustomerId,
+) {
+  require was.invoices.get(id)?.customer == from and keeps_other_invoices(was, now, id)
+  require later.has_followed(earlier, id, from, to)
+
+  spec before = was.cents_matched_for(earlier, customer)
+  claim now.cents_matched_for(later, customer) <= before
+  claim customer == from or now.cents_matched_for(later, customer) == before
+
+  prove now.cents_matched_for(later, customer) == earlier.shares.sum(it => {
+    if it.invoice != id
+        and it.carried_from is none
+        and was.invoices.get(it.invoice)?.customer == customer {
+      it.amount.units
+    } else {
+      0
+    }
+  })
 }
 
 // Something that it was about is still this customer's, and overdue.

@@ -168,7 +168,7 @@ pub Ledger is Json
 
 pub fn Ledger.new() -> Ledger { Ledger {} }
 
-spec fn keeps_other_invoices(was: Ledger, now: Ledger, id: InvoiceId) -> Bool {
+pub spec fn keeps_other_invoices(was: Ledger, now: Ledger, id: InvoiceId) -> Bool {
   every other: InvoiceId {
     other == id or now.invoices.get(other) == was.invoices.get(other)
   }
