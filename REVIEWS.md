@@ -48,3 +48,69 @@ I saw each of these. They follow README.md or fall in a gap that it leaves, but 
    - An amount under "Amount (GBP)", or beside a Currency of EUR, is read as dollars.
 
 The three limits that the owner has already chosen to leave behave as README.md says.
+
+## 8 January 2027, a second look, at 6eaa852
+
+The code hasn't changed since the review above, so its bugs stand, and these are numbered on from them. I drove the built page in Chromium. Each case starts from empty books in US dollars on 1 March 2027, in US English, unless it says otherwise.
+
+I tried other browser languages, a change of time zone, other banks' and ledgers' columns, file encodings and line endings, amounts and years typed into forms, the largest sums, very long references, accented names, the Email link, double clicks, dark mode, full storage, a killed browser, and many customers who owe the same sum. I also took 560 random steps through the page, and after each one checked the cards, letters and holds against the saved books. No sum failed to add up, no disputed invoice reached a letter, and nothing panicked.
+
+### Bugs, worst first
+
+**5. One customer's payment is skipped as a repeat of another's, and they get a final notice.**
+
+- *Input:* Paste the invoices `A-101,Elm,2027-01-20,100` and `B-201,Oak,2027-01-20,100`. Under the header `Transaction Date,Transaction Description,Debit Amount,Credit Amount,Balance`, paste the receipt `2027-02-20,ELM A-101,,100.00,900.00`, and match it to A-101 by hand. Later, under the same header, paste the bank's next line, `2027-02-20,OAK B-201,,100.00,1000.00`. Overrule nothing, and move Oak to Final notice.
+- *Right answer:* Oak's line is added, or at least flagged. It has never been pasted, and it names another customer and another invoice.
+- *What it did:* It left Payer and Reference at None, with no warning, and skipped Oak's line as "Already in the books". Oak wasn't held, and its final notice asked for $100.00, with no warning above it.
+
+**6. In a browser that's set to German, French or Dutch, dates are read month first, so an invoice is chased before it's due.**
+
+- *Input:* Set the browser's language to de-DE, de-CH, fr-FR or nl-NL, and the currency to EUR. Paste `A-101;Elm;01.04.2027;80,00` and `A-102;Oak;03.02.2027;100,00`. Overrule nothing, and move Elm to Final notice.
+- *Right answer:* They're due on 1 April and 3 February, as that browser writes dates, and as the page reads them in en-GB. So Oak has a card and Elm has none. SPEC.md says that a letter lists "only what is really overdue".
+- *What it did:* It chose Month first, and read 4 January and 2 March. The preview showed those dates, with no warning. Elm was "56 days late" and got a final notice for €80.00, and Oak had no card.
+
+**7. The very same statement adds its payments twice, if a column was chosen by hand the first time.** This is bug 2's harm, but no date is in doubt.
+
+- *Input:* Paste the invoice `A-101,Elm,2027-01-20,200`. Under `Date,Payer,Reference,Memo,Amount`, paste the receipt `2027-02-20,Elm,TX9,A-101,100`. Choose Memo for Reference, add it, and accept the match. Then paste the same two lines again, and overrule nothing.
+- *Right answer:* The line is skipped, or at least flagged, and Elm still owes $100.00. README.md says "Pasting something twice adds nothing".
+- *What it did:* The line was "New", and was proposed for A-101 as "Likely", with no doubt shown. Accepting that made the $200 invoice Paid out of one payment of $100, and Elm left the board.
+
+**8. When many customers owe the same fee, each click freezes the page for 13 seconds or more.**
+
+- *Input:* Paste 2,000 invoices of $50, each for its own customer, as `INV-10000,Dutagamo,2027-01-20,50`. Paste receipts from 1,500 of them, as `2027-02-20,STANDING ORDER Dutagamo,,50`. Accept one, reload, open a customer's account, and add a note.
+- *Right answer:* A second or two for each, which is what they took when the 2,000 sums all differed.
+- *What it did:* Accept took 13 seconds, the reload 13, the account 26 and the note 27. The proposals are only "Likely", so they have to be accepted one at a time, which would take hours. With 1,000 invoices and 800 receipts, Accept took 2 seconds and the account 7. README.md's limit about years is as slow: with 2,000 invoices such as 17/2026 among 500 customers, and 1,000 receipts for "December 2026", Accept took 14 seconds.
+
+**9. A promise is lost if the device's date goes back a day, and the history gives a false reason.**
+
+- *Input:* In Paris, at 00:30 on 2 March, paste `A-101,Elm,2027-03-01,100` and record Elm's promise of $100 by 9 March. Set the device to New York's time, where it's still 1 March, and reload. Paste `B-1,Oak,2027-01-20,5`. Open the page again on 2 March.
+- *Right answer:* Elm is in Promised to pay. README.md ends a chase only when its promise is kept, or when a change leaves none of its invoices overdue, and nothing of Elm's was changed.
+- *What it did:* Elm was in Needs attention with no promise. Its history said "A due date was put off".
+
+**10. "Try the sample" erases notes and addresses without asking.**
+
+- *Input:* Paste `A-101,Elm,2027-01-20,100,a@elm.example`, add a note to Elm's account, and delete the invoice. The welcome screen comes back. Click "Try the sample", reload, and paste `A-102,Elm,2027-01-20,100`.
+- *Right answer:* Elm still has its note and address, or the page asks first, as Erase and Restore do.
+- *What it did:* It asked nothing, and both were gone. Undo doesn't outlast the reload.
+
+**11. A name with a zero after its punctuation isn't recognized without that punctuation.**
+
+- *Input:* Paste the invoice `A-101,"10,000 Villages",2027-01-20,100` and the receipt `2027-02-20,10000 VILLAGES,,60`. Move the card to Final notice.
+- *Right answer:* It's on hold. README.md says that a payer has a customer's name if the two agree apart from capitals, spaces and punctuation.
+- *What it did:* Nobody was held, and the final notice asked for $100.00. It did warn of $60.00 "from someone unknown".
+
+### For the owner to decide
+
+I saw each of these. They follow README.md or fall in a gap that it leaves, but could hurt.
+
+7. **Should a payment that the bank has returned be flagged?** Paste `2027-02-20,Elm,A-101,100` with `2027-02-24,Elm,A-101 RETURNED,-100`. The second is skipped as "No money came in", and the first is a sure match, so Elm leaves the board without having paid. If you unmatch and delete the receipt, the next overlapping statement brings it back as a sure match. If it had kept a promise, that isn't shown as broken once its day has passed.
+8. **Should a stranger's payment be a sure match on three digits?** `2027-02-20,Birch Ltd,Flat 101,100` is "Sure" for Elm's $100 invoice A-101, and so goes through with "Accept 1 sure match".
+9. **Should a likeness to a customer who has no card silence the warning above letters?** Direct Supplies has an invoice that isn't due yet. The receipt `2027-02-20,DIRECT CREDIT J BROWN,,60` then holds no card, and Elm's final notice has no warning of it.
+10. **Should a write-off be offered while the rest of the money is waiting?** Elm pays a $100 invoice as $60 and $40, both quoting it. The first offers "Accept and write off $40.00", and doesn't mention the second, which then has no match.
+11. **Should a newer email address be taken, or flagged?** Elm has old@elm.example. A new invoice that's pasted with new@elm.example is just "New", and letters still go to the old address. Also, an open account goes on showing the old address after another tab has changed it, while Email uses the new one. Save address then puts the old one back.
+12. **Should any of these pastes get a warning?** None does, though the preview shows what was read.
+    - Bank lines of date, description, amount and balance, with no header, add each balance as money in, even for rent that went out.
+    - Under `Invoice #,Customer #,Customer name,Due date,Amount`, the customer's number is taken for their name. The letter begins "Dear 4417", and a part payment in their name doesn't hold them.
+    - Under `Invoice,Customer,Due date,Amount,Tax,Total`, the sum before tax is chased.
+    - Invoice 00123, pasted again as 123 after a spreadsheet has dropped its zeros, is a second invoice, and the letter asks for both.
+    - Between commas, a last cell of `"Rush` and, two lines down, one of `Sign 12"` make three lines into one. The two later invoices aren't added, skipped or flagged.
