@@ -1,0 +1,81 @@
+import json
+import ../rules/ledger { Ledger }
+import ../rules/receipt { ReceiptId }
+import ./cells { DateOrder }
+import ./intake { Outcome, Reading, add_all }
+import ./sheet { Columns, read_sheet }
+
+// Each has a date that reads both ways, three cells of words and two sums. They're different
+// payments, though their dates and sums overlap.
+table Entry | cells: Str {
+  elm       | "03/02/2027|Elm|TX1|A-101|100.00|90.00"
+  oak       | "03/02/2027|Oak|TX2|B-201|100.00|90.00"
+  ash       | "02/03/2027|Ash|TX3|C-301|90.00|100.00"
+}
+
+type Words = Int where 1 <= it <= 3
+type Sum = Int where 4 <= it <= 5
+type Separator = comma | padded | tab
+data Way { order: DateOrder, payer: Words, reference: Words?, amount: Sum, separator: Separator }
+type Entries = List<Entry> where it.size <= 5
+type Step = paste(Entries, Way) | delete(Entry)
+
+fn paste(edit books: Ledger, entries: [Entry], way: Way) -> List<Outcome> {
+  lines = entries.map(it => match way.separator {
+    :comma => it.cells.replace("|", ",")
+    :padded => it.cells.replace("|", " , ")
+    :tab => "{it.cells}|".replace("|", "\t")
+  })
+
+  var columns = Columns()
+  columns[:date] = 0
+  columns[:payer] = way.payer
+  if way.reference is some(at) { columns[:reference] = at }
+  columns[:received] = way.amount
+  reading = Reading { sheet: read_sheet(lines.join("\n")), columns, order: way.order }
+  outcomes = reading.outcomes(:receipts, books, :usd)
+  add_all(edit books, outcomes)
+  outcomes
+}
+
+test "however it's read, a statement adds just the lines that have no receipt yet" (
+  steps: List<Step>,
+) {
+  var books = Ledger(), made = List<(Entry, ReceiptId)>(), next_id = 1
+  for step in steps {
+    match step {
+      :paste(entries, way) => {
+        outcomes = paste(edit books, entries, way)
+        for at, entry in entries {
+          is_new = entries[..at].count(it => it == entry) >= made.count(it => it.0 == entry)
+          expect outcomes[at].is_new() == is_new
+          if is_new {
+            made.push((entry, next_id))
+            next_id += 1
+          }
+        }
+      }
+      :delete(entry) => if made.find_where(it => it.0 == entry) is some(at) {
+        books.remove_receipt(made.remove(at).1)
+      }
+    }
+
+    books = json.decode<Ledger>(json.encode(books))
+    expect books.receipts.size == made.size
+  }
+}
+
+test "a line that's pasted again is flagged just when its date or amount reads differently" (
+  entry: Entry,
+  first: Way,
+  second: Way,
+) {
+  var books = Ledger()
+  _ = paste(edit books, [entry], first)
+  again = paste(edit books, [entry], second)[0]
+  if (first.order, first.amount) == (second.order, second.amount) {
+    expect again is :skipped(_)
+  } else {
+    expect again is :problem(_)
+  }
+}
