@@ -1,12 +1,12 @@
 // Decides what becomes of each pasted line. No line is dropped without a reason.
 import time { Date }
-import ../rules/invoice { InvoiceId, customer_id, invoice_id }
+import ../rules/invoice { InvoiceId, customer_id, invoice_id, tidy }
 import ../rules/ledger { Bill, Ledger, Rebate }
 import ../rules/letterhead { Currency }
 import ../rules/amounts { Amount, Money }
 import ../rules/receipt { Payment }
-import ../rules/spelling { tokens }
 import ./cells { DateOrder, may_be_in, read_date, read_email, read_money }
+import ./repeats { Likeness, find_repeats }
 import ./sheet { Columns, Field, Kind, Row, Sheet }
 import ./status { Status, is_status_word, read_status }
 
@@ -33,8 +33,12 @@ fn Outcome.number(self) -> InvoiceId? {
   }
 }
 
+fn Outcome.payment(self) -> Payment? {
+  if self is :receipt(payment) { payment } else { none }
+}
+
 // What may become of one line.
-spec fn Reading.allows(self, row: Row, kind: Kind, currency: Currency, outcome: Outcome) -> Bool {
+spec fn Reading.allows(self, row: Row, kind: Kind, outcome: Outcome) -> Bool {
   opaque
 
   // A status is never passed over for being in the Email column.
@@ -43,28 +47,35 @@ spec fn Reading.allows(self, row: Row, kind: Kind, currency: Currency, outcome: 
     and @columns.get(:email) != @columns.get(:status)
 
   // A line only becomes a debt if its status says that it's to be paid, or else as a disputed one.
-  // Only a negative sum makes a credit note, and only a positive one makes a debt. No sum is added
-  // if it's marked as another currency.
+  // Only a negative sum makes a credit note, and only a positive one makes a debt.
   match outcome {
     :invoice(bill) => not has_stray_status
       and read_status(@cell(row, :status))
         == (if bill.dispute is none { Status.to_be_paid } else { Status.disputed })
       and read_money(@cell(row, :owed))?.units == bill.amount.units
-      and may_be_in(currency, @cell(row, :owed))
     :credit_note(rebate) => not has_stray_status
       and read_status(@cell(row, :status)) == :to_be_paid
       and read_money(@cell(row, :owed))?.units == -rebate.amount.units
-      and may_be_in(currency, @cell(row, :owed))
-    :receipt(_) => not has_stray_status and may_be_in(currency, @cell(row, :received))
-    :skipped(_) => not has_stray_status
+    :receipt(_) | :skipped(_) => not has_stray_status
     :problem(_) => true
+  }
+}
+
+// No sum is added if it's marked as another currency.
+spec fn Reading.may_add(self, row: Row, currency: Currency, outcome: Outcome) -> Bool {
+  opaque
+  match outcome {
+    :invoice(_) | :credit_note(_) => may_be_in(currency, @cell(row, :owed))
+    :receipt(_) => may_be_in(currency, @cell(row, :received))
+    :skipped(_) | :problem(_) => true
   }
 }
 
 // Gives an outcome for each of the sheet's rows.
 pub fn Reading.outcomes(self, kind: Kind, ledger: Ledger, currency: Currency) -> List<Outcome> {
   claim result.size == @sheet.rows.size
-  claim every at, row in @sheet.rows { @allows(row, kind, currency, result[at]) }
+  claim every at, row in @sheet.rows { @allows(row, kind, result[at]) }
+  claim every at, row in @sheet.rows { @may_add(row, currency, result[at]) }
 
   // When a line adds an invoice or a credit note, no other with its number is passed over in
   // silence.
@@ -74,26 +85,38 @@ pub fn Reading.outcomes(self, kind: Kind, ledger: Ledger, currency: Currency) ->
     }
   }
 
-  var seen = Seen(ledger), all = List<Outcome>()
-  for row in @sheet.rows { all.push(@outcome(row, kind, ledger, currency, edit seen)) }
+  alone = @sheet.rows.map(row => @read_alone(row, kind, ledger))
+  repeats = find_repeats(alone.map(it => it.payment()), ledger)
+  var seen = Seen {}, all = List<Outcome>()
+  for at, row in @sheet.rows {
+    all.push(@outcome(row, kind, alone[at], repeats[at], ledger, currency, edit seen))
+  }
 
   flag_contradictions(all, @sheet.rows.map(row => invoice_id(@cell(row, :number))))
+}
+
+// What a line says, before it's compared with the others or checked for being a repeat.
+fn Reading.read_alone(self, row: Row, kind: Kind, ledger: Ledger) -> Outcome {
+  claim @allows(row, kind, result)
+
+  @read_row(row, kind, ledger) catch e { Outcome.problem(e.why) }
 }
 
 fn Reading.outcome(
   self,
   row: Row,
   kind: Kind,
+  alone: Outcome,
+  repeat: Likeness?,
   ledger: Ledger,
   currency: Currency,
   edit seen: Seen,
 ) -> Outcome {
-  claim @allows(row, kind, currency, result)
-
-  outcome = @read_row(row, kind, ledger) catch e { Outcome.problem(e.why) }
+  proved require @allows(row, kind, alone)
+  claim @allows(row, kind, result) and @may_add(row, currency, result)
 
   // The currency only matters for a sum that isn't in the books yet.
-  match outcome {
+  match alone {
     :invoice(bill) => if ledger.has_number(invoice_id(bill.number))
         or may_be_in(currency, @cell(row, :owed)) {
       seen.check_invoice(ledger, bill)
@@ -106,15 +129,12 @@ fn Reading.outcome(
     } else {
       not_in(currency)
     }
-    :receipt(payment) => {
-      checked = seen.check_receipt(payment)
-      if not checked.is_new() or may_be_in(currency, @cell(row, :received)) {
-        checked
-      } else {
-        not_in(currency)
-      }
+    :receipt(_) => match repeat {
+      some(:same_line) | some(:same_details) => :skipped("Already in the books")
+      some(:read_otherwise) => :problem("In the books with another date or amount")
+      none => if may_be_in(currency, @cell(row, :received)) { alone } else { not_in(currency) }
     }
-    :skipped(_) | :problem(_) => outcome
+    :skipped(_) | :problem(_) => alone
   }
 }
 
@@ -203,7 +223,7 @@ pub fn add_all(edit ledger: Ledger, outcomes: [Outcome]) {
 
 pub fn Reading.cell(self, row: Row, field: Field) -> Text {
   index = @columns.get(field) else return ""
-  (row.cells.get(index) else return "").words().list().join(" ")
+  tidy(row.cells.get(index) else return "")
 }
 
 fn Reading.read_row(self, row: Row, kind: Kind, ledger: Ledger) -> Outcome {
@@ -271,8 +291,13 @@ fn Reading.read_receipt(self, row: Row) -> Outcome {
     return :skipped("No money came in")
   }
 
-  amount = as_amount(@money(row, :received))
-  :receipt(Payment { date, payer: @cell(row, :payer), reference: @cell(row, :reference), amount })
+  :receipt(Payment {
+    date,
+    payer: @cell(row, :payer),
+    reference: @cell(row, :reference),
+    amount: as_amount(@money(row, :received)),
+    cells: row.plain_cells(),
+  })
 }
 
 // A bank leaves its "Paid in" cell empty on a line for money that went out.
@@ -329,19 +354,7 @@ fn as_amount(money: Money) -> Amount {
 }
 
 // Catches what's already in the books, so that pasting an export twice does no harm.
-type Seen { numbers: Set<InvoiceId>, unclaimed_receipts: Map<Text, Int> }
-
-fn Seen.new(ledger: Ledger) -> Seen {
-  var counts = Map<Text, Int>()
-  for _, receipt in ledger.receipts { counts.get_or_insert(fingerprint(receipt.payment), 0) += 1 }
-
-  Seen { numbers: Set(), unclaimed_receipts: counts }
-}
-
-fn fingerprint(payment: Payment) -> Text {
-  words = tokens("{payment.payer} {payment.reference}").join(" ")
-  "{payment.date} {payment.amount} {words}"
-}
+type Seen { numbers: Set<InvoiceId> = Set() }
 
 fn Seen.check_invoice(edit self, ledger: Ledger, bill: Bill) -> Outcome {
   id = invoice_id(bill.number)
@@ -381,12 +394,4 @@ fn repeated(agrees: Bool) -> Outcome {
   } else {
     :problem("In the books with other details")
   }
-}
-
-// Two equal lines may be two real payments, so each receipt in the books accounts for just one.
-fn Seen.check_receipt(edit self, payment: Payment) -> Outcome {
-  edit count = @unclaimed_receipts.get_or_insert(fingerprint(payment), 0)
-  if count == 0 { return :receipt(payment) }
-  count -= 1
-  :skipped("Already in the books")
 }

@@ -1,5 +1,6 @@
 // Splits pasted text into cells, and guesses what each column holds.
 import csv
+import ../rules/invoice { tidy }
 import ../rules/spelling { tokens }
 import ./cells { DateOrder, read_date, read_money }
 
@@ -75,6 +76,14 @@ fn find_header(rows: [Row]) -> Int? {
     .filter(row => row.cells.size > 1 and not row.cells.any(it => is_number(it) or is_date(it)))
     .min_by(row => (-row.cells.count(it => not it.is_blank()), row.line))
   top.find(fullest)
+}
+
+// The cells, without the spacing and the empty ones at the end, which vary with how it was copied.
+pub fn Row.plain_cells(self) -> List<Text> {
+  var cells = @cells.map(it => tidy(it))
+  while cells.last() == "" { _ = cells.pop() }
+
+  cells
 }
 
 fn Row.is_entry(self) -> Bool { @cells.any(is_number) and @cells.any(is_date) }

@@ -6,7 +6,14 @@ import ./amounts { Amount, Money }
 pub type ReceiptId = Int
 
 // A line of the bank statement.
-pub data Payment { date: Date, payer: Text, reference: Text, amount: Amount }
+pub data Payment {
+  date: Date,
+  payer: Text,
+  reference: Text,
+  amount: Amount,
+  // All that the line said, by which it's known however it's read. Earlier versions didn't keep it.
+  cells: List<Text>? = none,
+}
 
 pub fn Payment.payer_name(self) -> Str {
   if @payer == "" { "Unnamed payer" } else { @payer }
