@@ -1,5 +1,5 @@
 // Pasting bank statements, with a reload between one and the next.
-import test_tabs { BrowserTab, css }
+import test_tabs { BrowserTab, css, open_tab, role }
 import ./steps { add_lines, card_of, open_empty_books, paste, show }
 
 with test_tabs
@@ -44,4 +44,77 @@ test "a payment is skipped though a column was chosen by hand the first time" {
   expect results(tab) == [skipped]
   paste_later(tab, [header, line, line])
   expect results(tab) == ["New", skipped]
+}
+
+fn elm_and_oak() -> BrowserTab {
+  tab = open_empty_books()
+  add_lines(tab, :invoices, ["A-101,Elm,2027-01-20,100", "B-201,Oak,2027-01-20,100"])
+  tab
+}
+
+fn warnings(tab: BrowserTab) -> List<Text> { tab.texts(css("dialog .alert.warning")) }
+
+test "two customers who pay one sum on one day both have it added" {
+  set_time_limit(120s)
+  header = "Transaction Date,Transaction Description,Debit Amount,Credit Amount,Balance"
+  (elm, oak) = ("2027-02-20,ELM A-101,,100.00,900.00", "2027-02-20,OAK B-201,,100.00,1000.00")
+  tab = elm_and_oak()
+  paste_later(tab, [header, elm])
+  expect warnings(tab) == []
+  tab.click("Add 1 receipt")
+  tab.click("Match by hand")
+  tab.type("Customer", "el")
+  tab.click(role(:option, "Elm"))
+  tab.type("Apply to A-101", "100")
+  tab.click("Apply")
+
+  paste_later(tab, [header, oak])
+  expect results(tab) == ["New"]
+  tab.click("Add 1 receipt")
+  expect tab.texts(css(".proposal li")) == ["B-201 in full $100.00"]
+  show(tab, :board)
+  expect card_of(tab, "Oak").last() == "On hold: may have paid $100.00"
+
+  paste_later(tab, [header, elm, oak])
+  expect results(tab) == [skipped, skipped]
+}
+
+const wording: Text = "Date,Wording,Amount"
+
+test "lines whose words aren't read are warned of, and are still told apart" {
+  set_time_limit(120s)
+  tab = elm_and_oak()
+  paste_later(tab, [wording, "2027-02-20,ELM A-101,100"])
+  expect warnings(tab).map(it => it.starts_with("Neither Payer nor Reference is being read."))
+    == [true]
+  for field in ["Payer column", "Reference column"] {
+    tab.type(field, "Wording")
+    expect warnings(tab) == []
+    tab.type(field, "None")
+    expect warnings(tab).size == 1
+  }
+
+  tab.click("Add 1 receipt")
+  paste_later(tab, [wording, "2027-02-20,ELM A-101,100"])
+  expect results(tab) == [skipped]
+  paste_later(tab, [wording, "2027-02-20,OAK B-201,100"])
+  expect results(tab) == ["New"]
+}
+
+// The last version that kept no cells wrote these, having added Elm's line under "Wording".
+const books_with_nameless_receipt: Str = embed "books_with_nameless_receipt.json"
+
+test "an earlier version's receipt with no payer flags a line with its date and amount" {
+  set_time_limit(120s)
+  tab = open_tab("/")
+  tab.store(:unsent, "books", books_with_nameless_receipt)
+  for line in ["2027-02-20,ELM A-101,100", "2027-02-20,OAK B-201,100"] {
+    paste_later(tab, [wording, line])
+    expect results(tab)
+      == ["May be a receipt that's in the books. If it isn't, delete that one and paste both"]
+    expect tab.is_disabled("Add 0 receipts")
+  }
+
+  paste_later(tab, [wording, "2027-02-21,OAK B-201,100", "2027-02-20,OAK B-201,101"])
+  expect results(tab) == ["New", "New"]
 }
