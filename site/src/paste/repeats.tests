@@ -1,6 +1,6 @@
 import json
 import ../rules/ledger { Ledger }
-import ../rules/receipt { ReceiptId }
+import ../rules/receipt { Payment, ReceiptId }
 import ./cells { DateOrder }
 import ./intake { Outcome, Reading, add_all }
 import ./sheet { Columns, read_sheet }
@@ -16,7 +16,7 @@ table Entry | cells: Str {
 type Words = Int where 1 <= it <= 3
 type Sum = Int where 4 <= it <= 5
 type Separator = comma | padded | tab
-data Way { order: DateOrder, payer: Words, reference: Words?, amount: Sum, separator: Separator }
+data Way { order: DateOrder, payer: Words?, reference: Words?, amount: Sum, separator: Separator }
 type Entries = List<Entry> where it.size <= 5
 type Step = paste(Entries, Way) | delete(Entry)
 
@@ -29,7 +29,7 @@ fn paste(edit books: Ledger, entries: [Entry], way: Way) -> List<Outcome> {
 
   var columns = Columns()
   columns[:date] = 0
-  columns[:payer] = way.payer
+  if way.payer is some(at) { columns[:payer] = at }
   if way.reference is some(at) { columns[:reference] = at }
   columns[:received] = way.amount
   reading = Reading { sheet: read_sheet(lines.join("\n")), columns, order: way.order }
@@ -77,5 +77,67 @@ test "a line that's pasted again is flagged just when its date or amount reads d
     expect again is :skipped(_)
   } else {
     expect again is :problem(_)
+  }
+}
+
+// Those with one `meaning` agree, and a meaning of 0 says nothing. The last three rows let a payer
+// and a reference run together as another pair does.
+table Cell | text: Str     | meaning: Int {
+  blank    | ""            | 0
+  dash     | "-"           | 0
+  elm      | "Elm"         | 1
+  capitals | "ELM."        | 1
+  oak      | "Oak"         | 2
+  joinery  | "Joinery"     | 3
+  both     | "Oak Joinery" | 4
+}
+
+test "a different line is skipped just when it has a receipt's payer and reference" {
+  cells = List.filled_by(4, _ => Cell.all[each(0..Cell.all.size)])
+  var books = Ledger(), outcomes = List<Outcome>()
+  for at in [0, 2] {
+    line = "2027-02-20,{cells[at].text},{cells[at + 1].text},100.00,90{at}.00"
+    pasted = read_sheet("Date,Payer,Reference,Amount,Balance\n{line}")
+    reading = Reading { sheet: pasted, columns: pasted.guess_columns(:receipts), order: :day_first }
+    outcomes = reading.outcomes(:receipts, books, :usd)
+    add_all(edit books, outcomes)
+  }
+
+  meanings = cells.map(it => it.meaning)
+  is_repeat = meanings[..2] == meanings[2..] and meanings.sum() > 0
+  expect (outcomes[0] is :skipped(_)) == is_repeat
+  if meanings.sum() == 0 { expect outcomes[0].is_new() }
+}
+
+// An earlier version kept what a line was read as, and not its cells.
+fn paste_in_earlier_version(entries: [Entry], way: Way) -> Ledger {
+  var today = Ledger(), earlier = Ledger()
+  _ = paste(edit today, entries, way)
+  for _, it in today.receipts { earlier.add_receipt(Payment { ..it.payment, cells: none }) }
+
+  earlier
+}
+
+test "an earlier version's line isn't added again, and no other is skipped for it" (
+  had: Entries,
+  first: Way,
+  entries: Entries,
+  second: Way,
+) {
+  var books = paste_in_earlier_version(had, first)
+  outcomes = paste(edit books, entries, Way { ..second, amount: first.amount })
+  for entry in Entry.all {
+    told = List
+      .filled_by(entries.size, at => at)
+      .filter(at => entries[at] == entry)
+      .map(at => outcomes[at])
+    known = min(had.count(it => it == entry), told.size)
+    expect told.count(it => it.is_new()) <= told.size - known
+    expect told.count(it => it is :skipped(_)) <= known
+
+    // A receipt with any words is only ever taken for its own line.
+    if first.payer is not none or first.reference is not none {
+      expect told.count(it => it.is_new()) == told.size - known
+    }
   }
 }
