@@ -132,6 +132,9 @@ fn Reading.outcome(
     :receipt(_) => match repeat {
       some(:same_line) | some(:same_details) => :skipped("Already in the books")
       some(:read_otherwise) => :problem("In the books with another date or amount")
+      some(:doubtful) => :problem(
+        "May be a receipt that's in the books. If it isn't, delete that one and paste both"
+      )
       none => if may_be_in(currency, @cell(row, :received)) { alone } else { not_in(currency) }
     }
     :skipped(_) | :problem(_) => alone

@@ -5,23 +5,34 @@ import ../rules/amounts { Amount }
 import ../rules/ledger { Ledger }
 import ../rules/receipt { Payment }
 import ../rules/spelling { tokens }
+import ./cells { DateOrder, read_date }
 
 // How a line is like a receipt, with the surest first.
-pub type Likeness = same_line | read_otherwise | same_details
+pub type Likeness = same_line | read_otherwise | same_details | doubtful
 
 // What a line and a receipt have in common, if they're alike.
 type Key =
   | line(cells: List<Text>, Date, Amount)
   | cells(List<Text>)
-  | details(Date, Amount, words: List<Text>)
+  | details(Date, Amount, payer: Text, reference: Text)
+
+fn words_of(text: Str) -> Text { tokens(text).join(" ") }
 
 fn Likeness.key(self, payment: Payment) -> Key? {
   match self {
     :same_line => :line(try payment.cells, payment.date, payment.amount)
     :read_otherwise => :cells(try payment.cells)
-    :same_details =>
-      :details(payment.date, payment.amount, tokens("{payment.payer} {payment.reference}"))
+    :same_details => details(payment, words_of(payment.payer), words_of(payment.reference))
+
+    // "Oak Joinery" may be "Oak" with the reference "Joinery" in another layout, or another payer.
+    :doubtful => details(payment, words_of("{payment.payer} {payment.reference}"), "")
   }
+}
+
+// A date and an amount alone are no likeness.
+fn details(payment: Payment, take payer: Text, take reference: Text) -> Key? {
+  if payer == "" and reference == "" { return none }
+  :details(payment.date, payment.amount, payer, reference)
 }
 
 // Gives none for each line that's new. `lines` has none for a line that isn't a payment.
@@ -32,6 +43,7 @@ pub fn find_repeats(lines: [Payment?], ledger: Ledger) -> List<Likeness?> {
   // A receipt goes to its own line, wherever that is, before one that's only like it.
   for likeness in Likeness.all { spare = pair_off(likeness, lines, spare, edit found) }
 
+  doubt_by_older(lines, spare.filter(it => it.cells is none), edit found)
   found
 }
 
@@ -62,4 +74,38 @@ fn pair_off(
   }
 
   spare
+}
+
+// An earlier version kept no cells, so its receipt may have come from any line that has its amount,
+// and its date, payer and reference somewhere. It casts doubt on each different one, since picking
+// the wrong line would both lose a payment and count another twice.
+fn doubt_by_older(lines: [Payment?], older: [Payment], edit found: List<Likeness?>) {
+  if older.is_empty() { return }
+  var words = Map<(Date, Amount), List<(Text, Text)>>()
+  for it in older {
+    words.get_or_insert((it.date, it.amount), []).push((words_of(it.payer), words_of(it.reference)))
+  }
+
+  var doubted = Map<List<Text>, Int>()
+  for at, line in lines {
+    if found[at] is not none { continue }
+    payment = line else continue
+    cells = payment.cells else continue
+    written = cells.map(it => words_of(it)) + [""]
+    var fitting = 0
+    for date in dates_in(cells) {
+      alike = words.get((date, payment.amount)) else continue
+      fitting += alike.count(((payer, reference)) => written.has(payer) and written.has(reference))
+    }
+
+    edit equal_lines = doubted.get_or_insert(cells, 0)
+    if equal_lines < fitting {
+      equal_lines += 1
+      found[at] = :doubtful
+    }
+  }
+}
+
+fn dates_in(cells: [Text]) -> Set<Date> {
+  Set.of(cells.flat_map(cell => DateOrder.all.filter_map(order => read_date(cell, order))))
 }

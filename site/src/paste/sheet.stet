@@ -17,6 +17,10 @@ const owed_headings = """
   amountowed amountowing dueamount totaldue amount total
   """
 
+const payer_headings = """
+  payer from name customer counterparty payee description transactiondescription
+  """
+
 // The headings that each field goes by, with the best first.
 pub table Field | label: Str  | is_required: Bool | headings: Str {
   number        | "Invoice"   | true              | "invoicenumber invoiceno invoice number num no reference ref"
@@ -26,8 +30,8 @@ pub table Field | label: Str  | is_required: Bool | headings: Str {
   email         | "Email"     | false             | "email emailaddress"
   status        | "Status"    | false             | "status paymentstatus invoicestatus"
   date          | "Date"      | true              | "date transactiondate paymentdate postingdate valuedate received"
-  payer         | "Payer"     | false             | "payer from name customer counterparty payee description"
-  reference     | "Reference" | false             | "reference ref memo details narrative description"
+  payer         | "Payer"     | false             | payer_headings
+  reference     | "Reference" | false             | "reference ref memo details narrative description transactiondescription"
   received      | "Amount"    | true              | "paidin moneyin credit creditamount deposit amount"
 }
 

@@ -46,6 +46,15 @@ test "with no header, no line is taken for one" {
   expect read_sheet("2027-02-01,Oak,A1,10\n{odd}").header is none
 }
 
+test "a Transaction Description is read as a Description is" {
+  others = each("Date,Amount", "Date,Amount,Payer", "Date,Amount,Memo", "Date,Amount,Name,Ref")
+  [long, short] = ["TRANSACTION DESCRIPTION", "Description"].map(it => {
+    read_sheet("{others},{it}").guess_columns(:receipts)
+  }) else panic("there are two")
+
+  expect long == short and long.has(:payer)
+}
+
 const other_dates: List<Text> = ["Date", "Invoice date", "Issued", "Date paid"]
 
 const due_dates: List<Text> = [
