@@ -270,3 +270,52 @@ test "a customer can be chosen, and a refusal read, on a phone" {
   change_customer(tab, "INV-2019", "Northgate Cycles")
   expect card_of(tab, "Northgate Cycles")[0] == "$2,674.60"
 }
+
+fn unmatch(tab: BrowserTab, payer: Str) {
+  show(tab, :receipts)
+  tab.click("More for the receipt from {payer}")
+  tab.click("Unmatch")
+}
+
+fn is_held(tab: BrowserTab, name: Str) -> Bool {
+  card_of(tab, name).last() == "On hold: may have paid $60.00"
+}
+
+test "a receipt that's unmatched, as the form advises, holds its invoice's new customer too" {
+  set_time_limit(120s)
+  tab = open_empty_books()
+  add_lines(tab, :invoices, ["A-101,Elm,2027-01-20,100", "A-102,Elm,2027-01-25,80"])
+  add_lines(tab, :receipts, ["2027-02-20,J Brown,,60"])
+  keep_on_account(tab, "J Brown", "$60.00", "Elm")
+  tab.click("Accept")
+  unmatch(tab, "J Brown")
+  tab.reload()
+  change_customer(tab, "A-101", "Ash")
+  expect is_held(tab, "Ash") and is_held(tab, "Elm")
+  open_account(tab, "Ash")
+  expect tab.is_disabled(css(".stages button", text: "Final notice")) and demand(tab) == []
+  tab.click("Close")
+
+  show(tab, :to_match)
+  expect tab.texts(css(".holds")) == ["Holding Ash and Elm"]
+  tab.click("Match by hand")
+  tab.type(role(:field, "Customer"), "as")
+  tab.click(role(:option, "Ash"))
+  tab.type("Apply to A-101", "60")
+  tab.click("Apply")
+  show(tab, :board)
+  expect not is_held(tab, "Ash") and not is_held(tab, "Elm")
+  move_card(tab, "Ash", :final_notice)
+  open_account(tab, "Ash")
+  expect demand(tab).last() == "$40.00"
+}
+
+// An earlier version wrote these, after Elm's $60 was taken off A-101 and that was given to Ash.
+const books_with_unmatched_receipt: Str = embed "books_with_unmatched_receipt.json"
+
+test "a receipt that an earlier version unmatched holds the new customer of a corrected invoice" {
+  set_time_limit(120s)
+  tab = open_tab("/")
+  tab.store(:unsent, "books", books_with_unmatched_receipt)
+  expect ["Ash", "Elm", "Oak"].map(name => is_held(tab, name)) == [true, true, false]
+}
