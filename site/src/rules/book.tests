@@ -1,3 +1,4 @@
+import json
 import ./helpers { acme, bill, birch, day, forgiven, pay, payment, reassign, small_book }
 import ./invoice { customer_id, invoice_id }
 import ./amounts { Amount, Money }
@@ -321,4 +322,52 @@ test "a receipt with a cent over holds both the old customer of its invoice and 
   expect not books.is_held(birch())
   reassign(edit books, "INV-101", "Birch Café")
   expect books.is_held(acme()) and books.is_held(birch())
+}
+
+type Firm = elm | oak | ash
+type Pick = Int where 1 <= it <= 2
+
+type Move =
+  | apply(receipt: Pick, invoice: Pick)
+  | unmatch(receipt: Pick)
+  | keep(receipt: Pick, Firm)
+  | give(invoice: Pick, Firm)
+
+fn make(edit ledger: Ledger, move: Move) {
+  match move {
+    :apply(id, number) => ledger.apply(id, helpers.share("{number}", 1))
+    :unmatch(id) => ledger.unmatch(id)
+    :keep(id, firm) => ledger.keep_on_account(id, customer_id(firm.name))
+    :give(number, firm) => ledger.reassign_invoice(invoice_id("{number}"), firm.name)
+  }
+}
+
+test "in any order of steps, an unmatched receipt holds whoever now has an invoice that it paid" (
+  moves: List<Move>,
+) {
+  // No name, number or sum is a clue to either receipt.
+  var books = Book()
+  books.change_ledger(day(0), it => {
+    for number in 1..=2 {
+      it.add_invoice(bill("{number}", "Elm", -9, 1000))
+      it.add_receipt(payment("", "", 100.50))
+    }
+  })
+
+  var paid = Set<(Pick, Pick)>(), involved = Set<(Pick, CustomerId)>()
+  for move in moves {
+    books.change_ledger(day(0), it => make(edit it, move)) catch _ { continue }
+    books = json.decode<Book>(json.encode(books))
+    if move is :apply(id, number) { paid.add((id, number)) }
+    for (id, number) in paid {
+      owner = books.ledger.invoices[invoice_id("{number}")].customer
+      involved.add((id, owner))
+      if books.ledger.receipts[id].is_unmatched() { expect books.is_held(owner) }
+    }
+
+    for firm in Firm.all.map(it => customer_id(it.name)) {
+      is_involved = involved.has((1, firm)) or involved.has((2, firm))
+      expect is_involved or books.is_held(firm) == books.ledger.has_credit(firm)
+    }
+  }
 }
