@@ -56,12 +56,10 @@ pub fn Book.is_held(self, customer: CustomerId) -> Bool {
   // A single cent of their own credit holds them.
   claim if @ledger.credit_cents(customer) > 0 { result }
 
-  // Whatever the clues say, a receipt that has paid any of their invoices is theirs.
+  // Whatever the clues say, a receipt that has ever paid any of their present invoices is theirs.
   claim every _, receipt in @ledger.receipts {
-    every share in receipt.shares {
-      if is_unaccounted_for(receipt) and @ledger.invoices[share.invoice].customer == customer {
-        result
-      }
+    every id, it in @ledger.invoices {
+      if is_unaccounted_for(receipt) and receipt.has_paid(id) and it.customer == customer { result }
     }
   }
 

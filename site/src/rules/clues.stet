@@ -9,6 +9,8 @@ import ./spelling { Name, tokens }
 pub data Clues {
   // The invoices that the receipt quotes, paid or not, in the order that it quotes them.
   quoted: List<Invoice>,
+  // Those whose invoices it has paid, and those who have those invoices now.
+  paid_for: List<CustomerId>,
   // The customers who have the payer's name.
   same_name: List<CustomerId>,
   // Those whose name is like it, or whose invoices this payer has paid before.
@@ -30,7 +32,7 @@ pub fn Unmatched.may_be_from(self, customer: CustomerId) -> Bool {
 
 // The strong clues, which nothing silences.
 pub fn Unmatched.is_tied_to(self, customer: CustomerId) -> Bool {
-  @receipt.customers.has(customer)
+  @clues.paid_for.has(customer)
     or @clues.same_name.has(customer)
     or @clues.quoted.any(invoice => invoice.customer == customer)
 }
@@ -46,6 +48,12 @@ pub spec fn has_name_of(ledger: Ledger, receipt: Receipt, customer: CustomerId) 
 pub spec fn has_number_of(ledger: Ledger, receipt: Receipt, invoice: Invoice) -> Bool {
   payment = receipt.payment
   quotes(ledger, payment.reference, invoice) or quotes(ledger, payment.payer, invoice)
+}
+
+// Whether it has paid an invoice that was this customer's at the time, or is now.
+pub spec fn has_paid_invoice_of(ledger: Ledger, receipt: Receipt, customer: CustomerId) -> Bool {
+  receipt.customers.has(customer)
+    or any id in receipt.former_invoices { ledger.invoices.get(id)?.customer == customer }
 }
 
 // The weaker clues: a similar name, an earlier payer, or the sum that's unapplied.
@@ -125,6 +133,12 @@ pub fn unmatched_receipts(ledger: Ledger) -> List<Unmatched> {
   claim every found in result {
     every _, it in ledger.invoices {
       if has_number_of(ledger, found.receipt, it) { found.clues.quoted.has(it) }
+    }
+  }
+
+  claim every found in result {
+    every id: CustomerId {
+      if has_paid_invoice_of(ledger, found.receipt, id) { found.clues.paid_for.has(id) }
     }
   }
 
@@ -307,6 +321,9 @@ fn Index.clues(self, ledger: Ledger, receipt: Receipt) -> Clues {
 
   claim every id: CustomerId { result.same_name.has(id) == has_name_of(ledger, receipt, id) }
   claim result.has_hints_of(ledger, receipt)
+  claim every id: CustomerId {
+    if has_paid_invoice_of(ledger, receipt, id) { result.paid_for.has(id) }
+  }
 
   payment = receipt.payment
 
@@ -318,6 +335,7 @@ fn Index.clues(self, ledger: Ledger, receipt: Receipt) -> Clues {
   same_name = @named(ledger, receipt)
   Clues {
     quoted: quoted.into_list(),
+    paid_for: customers_paid_for(ledger, receipt),
     like_name: @named_like(ledger, receipt),
     same_amount: @owing(ledger, receipt.unapplied.units),
     is_owed_by_payer: same_name.any(
@@ -325,6 +343,27 @@ fn Index.clues(self, ledger: Ledger, receipt: Receipt) -> Clues {
     ),
     same_name,
   }
+}
+
+fn customers_paid_for(ledger: Ledger, receipt: Receipt) -> List<CustomerId> {
+  claim every id: CustomerId {
+    if has_paid_invoice_of(ledger, receipt, id) { result.has(id) }
+  }
+
+  var found = receipt.customers
+  for id in receipt.former_invoices {
+    if ledger.invoices.get(id) is some(it) { found.push(it.customer) }
+  }
+
+  // An earlier version didn't note what it took a receipt off, so that may be any invoice that has
+  // left those customers.
+  if not found.is_empty() and receipt.shares.is_empty() and receipt.former_invoices.is_empty() {
+    for _, it in ledger.invoices {
+      if it.former_customer is some(was) and receipt.customers.has(was) { found.push(it.customer) }
+    }
+  }
+
+  found
 }
 
 fn Index.named(self, ledger: Ledger, receipt: Receipt) -> List<CustomerId> {

@@ -129,6 +129,14 @@ pub type Ledger {
       if @receipts.get(id) is some(now) { was.customers.all(it => now.customers.has(it)) }
     }
   }
+  // Nor does a receipt forget an invoice that it has paid.
+  claim every method {
+    every id, was in old @receipts {
+      every invoice: InvoiceId {
+        if was.has_paid(invoice) and @receipts.get(id) is some(now) { now.has_paid(invoice) }
+      }
+    }
+  }
   // A chase remembers receipts by their ids, so none is used again.
   claim every method {
     @next_receipt >= old @next_receipt

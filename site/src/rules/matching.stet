@@ -90,13 +90,7 @@ pub fn likeliest_customer(unmatched: Unmatched) -> CustomerId? {
   clues = unmatched.clues
   is_unnamed = clues.same_name.is_empty() and unmatched.receipt.shares.is_empty()
   quoted = clues.quoted.map(it => it.customer)
-  for named in [
-    clues.same_name,
-    quoted,
-    unmatched.receipt.customers,
-    clues.like_name,
-    clues.same_amount,
-  ] {
+  for named in [clues.same_name, quoted, clues.paid_for, clues.like_name, clues.same_amount] {
     first = named.first() else continue
     if named.all(it => it == first) and (is_unnamed or unmatched.is_tied_to(first)) { return first }
   }
@@ -120,7 +114,7 @@ fn choose_invoices(sum: Money, quoted: [Invoice], open: [Invoice]) -> (List<Invo
 fn doubts_about(unmatched: Unmatched, customer: CustomerId) -> List<Doubt> {
   clues = unmatched.clues
   by_name = if clues.same_name.is_empty() { clues.like_name } else { clues.same_name }
-  known = by_name + unmatched.receipt.customers
+  known = by_name + clues.paid_for
   var doubts = List<Doubt>()
   if known.is_empty() and clues.quoted.is_empty() { doubts.push(:unknown_payer) }
   if clues.quoted.any(it => it.customer != customer)

@@ -49,6 +49,8 @@ pub type Receipt {
   // Everyone whose invoices it has ever paid. A parent company may pay for several customers.
   pub readonly customers: List<CustomerId> = [],
   pub readonly shares: List<Share> = [],
+  // The invoices that it has been taken back off, which may have changed customer since.
+  pub readonly former_invoices: List<InvoiceId> = [],
   pub readonly unapplied: Money,
   pub readonly closing: Closing? = none,
   // This stays once the money is applied or refunded, to show where it went.
@@ -82,6 +84,11 @@ pub fn Receipt.is_credit(self) -> Bool {
 
 pub spec fn Receipt.cents_on_account_for(self, customer: CustomerId) -> Int {
   if @on_account?.customer == customer and @closing is none { @unapplied.units } else { 0 }
+}
+
+// Whether any of it has ever gone to this invoice.
+pub spec fn Receipt.has_paid(self, invoice: InvoiceId) -> Bool {
+  @former_invoices.has(invoice) or any share in @shares { share.invoice == invoice }
 }
 
 pub fn Receipt.apply(edit self, customer: CustomerId, share: Share) {
@@ -118,8 +125,8 @@ pub spec fn Receipt.has_followed(
   to: CustomerId,
 ) -> Bool {
   if was.shares.any(it => it.invoice == invoice) {
-    (@payment, @unapplied, @closing, @on_account)
-        == (was.payment, was.unapplied, was.closing, was.on_account)
+    (@payment, @former_invoices, @unapplied, @closing, @on_account)
+        == (was.payment, was.former_invoices, was.unapplied, was.closing, was.on_account)
       and @shares == was.shares.map(it => it.carried(invoice, from))
       and @customers.has(to)
       and was.customers.all(it => @customers.has(it))
@@ -135,6 +142,7 @@ pub fn Receipt.keep_for(edit self, customer: CustomerId) {
 }
 
 pub fn Receipt.reopen(edit self) {
+  @former_invoices = Set.of(@former_invoices + @shares.map(it => it.invoice)).into_list()
   @shares.clear()
   @unapplied = @payment.amount
   @closing = none
