@@ -319,3 +319,54 @@ test "a receipt that an earlier version unmatched holds the new customer of a co
   tab.store(:unsent, "books", books_with_unmatched_receipt)
   expect ["Ash", "Elm", "Oak"].map(name => is_held(tab, name)) == [true, true, false]
 }
+
+fn two_oaks() -> BrowserTab {
+  tab = open_empty_books()
+  add_lines(tab, :invoices, [
+    "A-101,Oak Joinery Ltd,2027-01-20,300",
+    "A-102,Oak Joinery,2027-01-20,75",
+  ])
+  tab
+}
+
+const stranded: Text = "That would leave its customer with credit and no unpaid invoice. "
+
+test "a customer's last unpaid invoice can't leave their credit note behind" {
+  set_time_limit(120s)
+  tab = two_oaks()
+  add_credit_note(tab, "CN-1,Oak Joinery,,-25")
+  saved = tab.stored(:unsent, "books")
+  begin(tab, "A-102", "Oak Joinery Ltd")
+  tab.click("Save")
+  expect refusal(tab)
+    == ["{stranded}Credit note CN-1 has $25.00 left: delete it, and paste it again afterwards."]
+  expect tab.stored(:unsent, "books") == saved
+
+  tab.reload()
+  show(tab, :credits)
+  tab.click("More for Credit note CN-1")
+  tab.click("Delete")
+  change_customer(tab, "A-102", "Oak Joinery Ltd")
+  tab.reload()
+  add_credit_note(tab, "CN-1,Oak Joinery Ltd,,-25")
+  tab.click("Accept")
+  show(tab, :board)
+  open_account(tab, "Oak Joinery Ltd")
+  expect demand(tab).last() == "$350.00"
+}
+
+test "nor can it leave their money on account, unless they have another invoice to pay" {
+  set_time_limit(120s)
+  tab = two_oaks()
+  add_lines(tab, :receipts, ["2027-02-20,J Brown,,25"])
+  keep_on_account(tab, "J Brown", "$25.00", "Oak Joinery")
+  begin(tab, "A-102", "Oak Joinery Ltd")
+  tab.click("Save")
+  expect refusal(tab)
+    == ["{stranded}Money on account from J Brown has $25.00 left: unmatch that receipt first."]
+
+  tab.reload()
+  add_lines(tab, :invoices, ["A-103,Oak Joinery,2027-06-01,10"])
+  change_customer(tab, "A-102", "Oak Joinery Ltd")
+  expect card_of(tab, "Oak Joinery Ltd")[0] == "$375.00"
+}
