@@ -428,6 +428,12 @@ pub fn Ledger.reassign_invoice(edit self, id: InvoiceId, name: Str) {
       and (was.customer == to or not old @has_credit_on(id)))
   claim if (old @invoices).get(id)?.customer == to { identical(self, old self) }
 
+  // Nobody's credit is left under a name that has nothing to pay, where it would hold no letter.
+  claim if (old @invoices).get(id) is some(was) and @invoices[id].customer != was.customer {
+    @credit_cents(was.customer) == 0
+      or any _, it in @invoices { it.customer == was.customer and it.cents_left() > 0 }
+  }
+
   // No address is changed, or handed on to a new customer.
   claim every customer, now in @customers {
     (old @customers).get(customer) == now
