@@ -407,6 +407,13 @@ spec fn Ledger.has_credit_on(self, id: InvoiceId) -> Bool {
     }
 }
 
+// Whether, without this invoice, the customer would have credit and no unpaid invoice.
+spec fn Ledger.would_strand_credit(self, id: InvoiceId, customer: CustomerId) -> Bool {
+  @credit_cents(customer) > 0 and every other, it in @invoices {
+    other == id or it.customer != customer or it.cents_left() == 0
+  }
+}
+
 // Gives an invoice, as it stands, to the customer with this name, who may be a new one.
 pub fn Ledger.reassign_invoice(edit self, id: InvoiceId, name: Str) {
   spec to = customer_id(name)
@@ -425,7 +432,8 @@ pub fn Ledger.reassign_invoice(edit self, id: InvoiceId, name: Str) {
   claim succeeds
     == ((old @invoices).get(id) is some(was)
       and not name.is_blank()
-      and (was.customer == to or not old @has_credit_on(id)))
+      and (was.customer == to
+        or not (old @has_credit_on(id) or old @would_strand_credit(id, was.customer))))
   claim if (old @invoices).get(id)?.customer == to { identical(self, old self) }
 
   // Nobody's credit is left under a name that has nothing to pay, where it would hold no letter.
@@ -466,6 +474,9 @@ pub fn Ledger.reassign_invoice(edit self, id: InvoiceId, name: Str) {
   }
 
   if @receipts.any((_, receipt) => receipt.pays_from_account(id)) { fail Refusal.account_cant_go }
+
+  owes_more = @invoices.any((other, it) => other != id and it.customer == from and it.is_open())
+  if @has_credit(from) and not owes_more { fail Refusal.strands_credit }
 
   _ = @customers.get_or_insert(customer, Customer { name: tidy(name) })
   follow_invoice(edit @receipts, id, from, customer)

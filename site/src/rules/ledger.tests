@@ -235,3 +235,30 @@ test "an invoice takes what a receipt paid before it was kept on account, and no
   expect books.credit_by_customer().values() == [30] and books.has_credit(helpers.acme())
   expect json.try_decode<Ledger>(json.encode(books)) == books
 }
+
+test "credit keeps a customer's invoice, paid or not, unless another is unpaid" (
+  is_note: Bool,
+  is_paid: Bool,
+) {
+  var books = small_ledger()
+  (birch, last) = (helpers.birch(), invoice_id("INV-201"))
+  if is_paid {
+    books.apply(books.add_receipt(payment("", "", 60)), share("INV-201", 60))
+  }
+
+  if is_note {
+    books.add_credit_note(rebate("CN-1", "Birch Café", 0.01))
+  } else {
+    books.keep_on_account(books.add_receipt(payment("", "", 0.01)), birch)
+  }
+
+  books.add_invoice(bill("INV-202", "Birch Café", 30, 5))
+  books.set_dispute(invoice_id("INV-202"), "Damaged")
+  all = books.write_off(forgiven("INV-202", 5))
+  expect books.reassign_invoice(last, "Ash") fails Refusal.strands_credit
+  books.reassign_invoice(last, "BIRCH CAFÉ")
+
+  // One that's disputed, and not due yet, is still unpaid.
+  books.reverse_write_off(all)
+  books.reassign_invoice(last, "Ash")
+}

@@ -17,6 +17,7 @@ pub table Refusal   | message: Str {
   blank_customer    | "The customer can't be blank."
   note_cant_go      | "A credit note is applied to it, and can't go to another customer. Take that back first."
   account_cant_go   | "Money on account is applied to it, and can't go to another customer. Unmatch that receipt first."
+  strands_credit    | "That would leave its customer with credit and no unpaid invoice."
   below_paid        | "The amount can't be less than what has been paid."
   below_settled     | "The amount can't be less than what has been received, credited and written off."
   nothing_overdue   | "This customer has nothing overdue to chase."

@@ -1,9 +1,11 @@
 import time { Date }
 import ../desk { money }
 import ../rules/amounts { Amount }
+import ../rules/credits { Credit }
 import ../rules/invoice { Invoice }
 import ../rules/refusal { Refusal }
 import ../screen
+import ./credit_menu { title_of }
 import ./customer_field { CustomerField }
 import ./form_dialog { FormDialog }
 
@@ -83,7 +85,25 @@ pub view AmendForm(invoice: Invoice) {
       "Full amount" <input inputmode="decimal" required autofocus value={edit @amount}/>
     </label>
     <label>"Due date" <input type="date" required value={edit @due}/></label>
-    if @refused is some(refusal) { <p class="alert danger" role="alert">{refusal.message}</p> }
+    if @refused is some(refusal) {
+      <p class="alert danger" role="alert">
+        {refusal.message}
+        if refusal == :strands_credit {
+          for credit in desk.credits.filter(it => it.customer == invoice.customer and it.left > 0) {
+            " {title_of(credit)} has {money(credit.left)} left: {way_to_move(credit)}."
+          }
+        }
+      </p>
+    }
     <p><button type="button" class="link" on.click={delete()}>"Delete this invoice"</button></p>
   </FormDialog>
+}
+
+fn way_to_move(credit: Credit) -> Str {
+  match credit.id {
+    :note(_) if credit.left < credit.amount() =>
+      "take it back, delete it, and paste it again afterwards"
+    :note(_) => "delete it, and paste it again afterwards"
+    :receipt(_) => "unmatch that receipt first"
+  }
 }
