@@ -3,6 +3,7 @@ import email { Email }
 import time { Date }
 import ../rules/amounts { Money }
 import ../rules/letterhead { Currency }
+import ../rules/spacing { tidy }
 import ../rules/spelling { tokens }
 
 // Each sign or code, with the currencies that it fits. "ca$" has to come before "a$", and that
@@ -15,13 +16,13 @@ const currency_marks: List<(Text, List<Currency>)> = [
   ("€", [:eur]), ("£", [:gbp]), ("₹", [:inr]),
 ]
 
-const spaces: List<Text> = [" ", "\u{a0}", "\u{202f}", "'", "’"]
+const apostrophes: List<Text> = ["'", "’"]
 
 // Reads 1,234.50, 1.234,50 or $1234.5. A minus sign or parentheses make it negative.
 pub fn read_money(cell: Str) -> Money? {
-  var text = cell.lower_ascii()
+  var text = tidy(cell).lower_ascii()
   for (mark, _) in currency_marks { text = text.replace(mark, "") }
-  for space in spaces { text = text.replace(space, " ") }
+  for mark in apostrophes { text = text.replace(mark, " ") }
 
   plain = text.trim()
   negated = plain.strip_prefix("(")?.strip_suffix(")") else plain.strip_prefix("-")

@@ -1,10 +1,11 @@
 // Decides what becomes of each pasted line. No line is dropped without a reason.
 import time { Date }
-import ../rules/invoice { InvoiceId, customer_id, invoice_id, tidy }
+import ../rules/invoice { InvoiceId, customer_id, invoice_id }
 import ../rules/ledger { Bill, Ledger, Rebate }
 import ../rules/letterhead { Currency }
 import ../rules/amounts { Amount, Money }
 import ../rules/receipt { Payment }
+import ../rules/spacing { Spellings, is_name_of, tidy }
 import ./cells { DateOrder, may_be_in, read_date, read_email, read_money }
 import ./repeats { Likeness, find_repeats }
 import ./sheet { Columns, Field, Kind, Row, Sheet }
@@ -85,7 +86,8 @@ pub fn Reading.outcomes(self, kind: Kind, ledger: Ledger, currency: Currency) ->
     }
   }
 
-  alone = @sheet.rows.map(row => @read_alone(row, kind, ledger))
+  spellings = Spellings(ledger)
+  alone = @sheet.rows.map(row => @read_alone(row, kind, ledger, spellings))
   repeats = find_repeats(alone.map(it => it.payment()), ledger)
   var seen = Seen {}, all = List<Outcome>()
   for at, row in @sheet.rows {
@@ -96,10 +98,10 @@ pub fn Reading.outcomes(self, kind: Kind, ledger: Ledger, currency: Currency) ->
 }
 
 // What a line says, before it's compared with the others or checked for being a repeat.
-fn Reading.read_alone(self, row: Row, kind: Kind, ledger: Ledger) -> Outcome {
+fn Reading.read_alone(self, row: Row, kind: Kind, ledger: Ledger, spellings: Spellings) -> Outcome {
   claim @allows(row, kind, result)
 
-  @read_row(row, kind, ledger) catch e { Outcome.problem(e.why) }
+  @read_row(row, kind, ledger, spellings) catch e { Outcome.problem(e.why) }
 }
 
 fn Reading.outcome(
@@ -229,20 +231,21 @@ pub fn Reading.cell(self, row: Row, field: Field) -> Text {
   tidy(row.cells.get(index) else return "")
 }
 
-fn Reading.read_row(self, row: Row, kind: Kind, ledger: Ledger) -> Outcome {
+fn Reading.read_row(self, row: Row, kind: Kind, ledger: Ledger, spellings: Spellings) -> Outcome {
   // A spreadsheet doesn't escape quotation marks, so two stray ones swallow the lines between them.
   if row.cells.any(it => it.has('\t') and it.has('\n')) {
     fail Unreadable { why: "A quotation mark has joined this line to the next. Remove it" }
   }
 
   match kind {
-    :invoices => @read_invoice(row, ledger)
+    :invoices => @read_invoice(row, ledger, spellings)
     :receipts => @read_receipt(row)
   }
 }
 
-fn Reading.read_invoice(self, row: Row, ledger: Ledger) -> Outcome {
-  (number, customer) = (@required(row, :number), @required(row, :customer))
+fn Reading.read_invoice(self, row: Row, ledger: Ledger, spellings: Spellings) -> Outcome {
+  number = spellings.number(@required(row, :number))
+  customer = spellings.name(@required(row, :customer))
   owed = @money(row, :owed)
   (written, address) = (@cell(row, :status), @cell(row, :email))
 
@@ -375,7 +378,7 @@ fn Seen.check_invoice(edit self, ledger: Ledger, bill: Bill) -> Outcome {
   }
 
   known = ledger.invoices.get(id) else return :invoice(bill)
-  agrees = known.customer == customer_id(bill.customer)
+  agrees = is_name_of(ledger, known.customer, bill.customer)
     and known.due == bill.due
     and (known.amount == bill.amount or known.balance() == bill.amount)
   repeated(agrees)
@@ -386,7 +389,7 @@ fn Seen.check_credit_note(edit self, ledger: Ledger, rebate: Rebate) -> Outcome 
   if not @numbers.add(id) { return :problem("An earlier line has the same number") }
   if ledger.invoices.has(id) { return :problem("An invoice in the books has that number") }
   known = ledger.credit_notes.get(id) else return :credit_note(rebate)
-  agrees = known.customer == customer_id(rebate.customer)
+  agrees = is_name_of(ledger, known.customer, rebate.customer)
     and (known.amount == rebate.amount or known.left == rebate.amount)
   repeated(agrees)
 }

@@ -148,11 +148,12 @@ test "no status changes an invoice that's in the books" (meaning: Meaning, spell
   for words in examples(meaning) {
     var books = small_ledger()
     written = spelled(words, spelling)
+    quoted = written.replace("\u{a0}", " ").replace("  ", " ")
     expected = match meaning {
       :no_debt => settled_here
       :set_aside => disputed_here
       :debt => "skipped: Already in the books"
-      :unknown => "problem: The status “{written.trim().replace("  ", " ")}” isn't known"
+      :unknown => "problem: The status “{quoted.trim()}” isn't known"
     }
 
     line = "INV-201,Birch Café,24/2/27,60,{written}"

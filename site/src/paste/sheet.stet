@@ -1,6 +1,6 @@
 // Splits pasted text into cells, and guesses what each column holds.
 import csv
-import ../rules/invoice { tidy }
+import ../rules/spacing { tidy }
 import ../rules/spelling { tokens }
 import ./cells { DateOrder, read_date, read_money }
 

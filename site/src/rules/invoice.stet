@@ -11,10 +11,9 @@ pub type InvoiceId = distinct Text
 pub fn customer_id(name: Str) -> CustomerId { CustomerId(key_of(name)) }
 pub fn invoice_id(number: Str) -> InvoiceId { InvoiceId(key_of(number)) }
 
-fn key_of(text: Str) -> Text { unicode.name_key(tidy(text)) }
-
-// Leaves one space between words, and none around them.
-pub fn tidy(text: Str) -> Text { text.words().list().join(" ") }
+// Saved ids were made this way, so it leaves unusual spaces in. What's pasted or typed has to go
+// through spacing.stet first.
+fn key_of(text: Str) -> Text { unicode.name_key(text.words().list().join(" ")) }
 
 pub data Invoice {
   key id: InvoiceId,

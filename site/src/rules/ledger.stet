@@ -2,10 +2,11 @@
 import json { Json }
 import time { Date }
 import ./credit_note { CreditNote, CreditNoteId }
-import ./invoice { CustomerId, Invoice, InvoiceId, customer_id, invoice_id, tidy }
+import ./invoice { CustomerId, Invoice, InvoiceId, customer_id, invoice_id }
 import ./amounts { Amount, Money }
 import ./receipt { Closing, Payment, Receipt, ReceiptId, Share }
 import ./refusal { Refusal }
+import ./spacing { spelled_as_in }
 import ./write_off { WriteOff, WriteOffId }
 
 pub data Customer { name: Text, email: Text = "" }
@@ -416,7 +417,7 @@ spec fn Ledger.would_strand_credit(self, id: InvoiceId, customer: CustomerId) ->
 
 // Gives an invoice, as it stands, to the customer with this name, who may be a new one.
 pub fn Ledger.reassign_invoice(edit self, id: InvoiceId, name: Str) {
-  spec to = customer_id(name)
+  spec to = customer_id(spelled_as_in(old self, name))
   claim keeps_other_invoices(old self, self, id)
   claim if succeeds and (old @invoices).get(id) is some(was) and was.customer != to {
     @invoices.get(id) == Invoice { ..was, customer: to, former_customer: was.customer }
@@ -465,7 +466,8 @@ pub fn Ledger.reassign_invoice(edit self, id: InvoiceId, name: Str) {
 
   from = copy (@invoices.get(id)?.customer else fail Refusal.gone)
   if name.is_blank() { fail Refusal.blank_customer }
-  customer = customer_id(name)
+  spelled = spelled_as_in(self, name)
+  customer = customer_id(spelled)
   if customer == from { return }
 
   // Credit can't follow the invoice, and taking it off would alter what's left to pay.
@@ -478,7 +480,7 @@ pub fn Ledger.reassign_invoice(edit self, id: InvoiceId, name: Str) {
   owes_more = @invoices.any((other, it) => other != id and it.customer == from and it.is_open())
   if @has_credit(from) and not owes_more { fail Refusal.strands_credit }
 
-  _ = @customers.get_or_insert(customer, Customer { name: tidy(name) })
+  _ = @customers.get_or_insert(customer, Customer { name: spelled })
   follow_invoice(edit @receipts, id, from, customer)
   @invoices[id] = Invoice { ..@invoices[id], customer, former_customer: from }
 }

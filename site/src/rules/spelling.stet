@@ -1,5 +1,6 @@
 // Recognizes names and invoice numbers after a payer, and then a bank, have mangled them.
 import text_search
+import ./spacing { is_gap }
 
 // Words that say nothing about which business is meant.
 const filler: List<Text> = [
@@ -20,7 +21,8 @@ fn kind_of(character: Char) -> Kind {
   match character {
     '0'..='9' => :digit
     '\u{2000}'..='\u{206f}' => :gap  // These are Unicode's dashes, quotes and spaces.
-    'a'..='z' | '\u{c0}'..='\u{10ffff}' => :letter
+    'a'..='z' => :letter
+    '\u{c0}'..='\u{10ffff}' if not is_gap(character) => :letter
     else => :gap
   }
 }

@@ -2,6 +2,7 @@ import text_search
 import widgets/combobox
 import ../desk
 import ../rules/invoice { CustomerId }
+import ../rules/spacing { tidy }
 
 // Where a new name is allowed, Enter keeps what's typed, so "Oak" isn't taken for "Oak Joinery".
 pub view CustomerField(
@@ -11,7 +12,8 @@ pub view CustomerField(
   on.choose: Text,
 ) {
   live names = choices.map(it => desk.books.ledger.name_of(it)).sorted()
-  live fitting = @names.filter(it => text_search.contains(it, name))
+  live typed = tidy(name)
+  live fitting = @names.filter(it => text_search.contains(tidy(it), @typed))
 
   <label>
     "Customer"

@@ -6,6 +6,7 @@ import ../rules/credits { Credit, apply_credit }
 import ../rules/invoice { CustomerId, Invoice, customer_id }
 import ../rules/matching { Waiting, likeliest_customer }
 import ../rules/receipt { Receipt, ReceiptId, Share }
+import ../rules/spacing { spelled_as_in }
 import ../screen
 import ./credit_menu { title_of }
 import ./customer_field { CustomerField }
@@ -25,6 +26,8 @@ fn Line.share(self) -> Share? {
   Share { invoice: @invoice.id, amount: try Amount.of(try @sum()) }
 }
 
+fn customer_named(typed: Str) -> CustomerId { customer_id(spelled_as_in(desk.books.ledger, typed)) }
+
 // A customer's open invoices, filled in with whatever was proposed for them.
 fn lines_for(customer: CustomerId, proposed: [Share]) -> List<Line> {
   desk.books.ledger.open_invoices(customer).map(invoice => {
@@ -40,13 +43,13 @@ pub view MatchForm(waiting: Waiting) {
     ""
   }
 
-  var lines = lines_for(customer_id(@name), waiting.proposal?.shares else [])
+  var lines = lines_for(customer_named(@name), waiting.proposal?.shares else [])
   live shares = @lines.filter_map(it => it.share())
   live left = waiting.unmatched.receipt.unapplied - @shares.sum(it => it.amount)
   live is_ready = not @shares.is_empty() and @left >= 0 and @lines.all(it => it.sum() is not none)
 
   fn choose(chosen: Text) {
-    @lines = lines_for(customer_id(chosen), waiting.proposal?.shares else [])
+    @lines = lines_for(customer_named(chosen), waiting.proposal?.shares else [])
     @name = chosen
   }
 
@@ -121,14 +124,14 @@ pub view OnAccountForm(id: ReceiptId, receipt: Receipt) {
   fn keep() {
     screen.submit(
       "Kept {money(receipt.unapplied)} on account.",
-      it => it.keep_on_account(id, customer_id(@name)),
+      it => it.keep_on_account(id, customer_named(@name)),
     )
   }
 
   <FormDialog
     title="Keep {money(receipt.unapplied)} from {receipt.payment.payer_name()} on account"
     submit="Keep it on account"
-    is_ready={@choices.has(customer_id(@name))}
+    is_ready={@choices.has(customer_named(@name))}
     on.submit={keep()}
   >
     <p class="muted">
