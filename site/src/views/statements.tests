@@ -118,3 +118,24 @@ test "an earlier version's receipt with no payer flags a line with its date and 
   paste_later(tab, [wording, "2027-02-21,OAK B-201,100", "2027-02-20,OAK B-201,101"])
   expect results(tab) == ["New", "New"]
 }
+
+test "money that the bank marks as going out isn't added" {
+  tab = open_empty_books()
+  paste(tab, :receipts, [
+    "Date,Description,Type,Amount",
+    "2027-02-20,RENT,DR,900",
+    "2027-02-21,POWER,debit,80",
+    "2027-02-22,ELM A-101,Credit,100",
+    "2027-02-23,OAK,Direct debit,50",
+    "2027-02-24,FEE,Debit,-5",
+  ])
+  expect results(tab) == [
+    "“DR” marks this as money going out",
+    "“debit” marks this as money going out",
+    "New",
+    "New",
+    "No money came in",
+  ]
+  expect tab.texts(css(".paste-summary"))
+    == ["2 new, totaling $150.00. 1 skipped. 2 can't be added."]
+}
