@@ -505,3 +505,52 @@ test "a credit note's amount is refused if a comma splits it, or it's too large"
     `CN-3,Ash,,"-1,250.00"`,
   ]) == [split_cell, "problem: The amount is too large", "credit: CN-3|Ash|1250.00"]
 }
+
+table TypeHeading | words: Str           | is_read: Bool {
+  short           | "Type"               | true
+  long            | " TRANSACTION TYPE " | true
+  other           | "Account type"       | false
+}
+
+table Mark | words: Str       | is_debit: Bool {
+  dr       | "DR"             | true
+  padded   | "\u{a0}dR "      | true
+  debit    | "Debit"          | true
+  capitals | "DEBIT"          | true
+  credit   | "CR"             | false
+  direct   | "Direct debit"   | false
+  reversed | "Debit reversal" | false
+  blank    | ""               | false
+}
+
+test "a line that would add a receipt is refused just when a Type cell says Debit or DR" (
+  columns: [(TypeHeading, Mark)],
+  pick: u8,
+  is_money_in: Bool,
+) {
+  place = Int(pick) % 4
+  sum = if is_money_in { "900.00" } else { "-900.00" }
+  lines: List<Text> = [
+    line_with(["Date", "Payer", "Amount"], place, columns.map(it => Text(it.0.words))),
+    line_with(["2027-02-20", "DR", sum], place, columns.map(it => Text(it.1.words))),
+  ]
+  expected: Text = if not is_money_in {
+    "skipped: No money came in"
+  } else if columns.first_where(it => it.0.is_read and it.1.is_debit) is some((_, mark)) {
+    "problem: “{mark.words.replace("\u{a0}", "").trim()}” marks this as money going out"
+  } else {
+    "2027-02-20|DR||900.00"
+  }
+
+  var books = Ledger()
+  expect paste(edit books, :receipts, lines) == [expected]
+}
+
+test "a Type of DR doesn't refuse an invoice, or a line that's already in the books" {
+  var books = Ledger()
+  books.add_receipt(payment("Rent", "", 900))
+  expect paste(edit books, :receipts, ["Date,Payer,Type,Amount", "1/3/27,Rent,DR,900"])
+    == ["skipped: Already in the books"]
+  expect paste(edit books, :invoices, ["Invoice,Customer,Due,Type,Amount", "A1,Ash,1/2/27,DR,10"])
+    == ["A1|Ash|2027-02-01|10.00|"]
+}
