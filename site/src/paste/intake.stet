@@ -62,12 +62,12 @@ spec fn Reading.allows(self, row: Row, kind: Kind, outcome: Outcome) -> Bool {
   }
 }
 
-// No sum is added if it's marked as another currency.
+// No sum is added if it's marked as another currency, or as money going out.
 spec fn Reading.may_add(self, row: Row, currency: Currency, outcome: Outcome) -> Bool {
   opaque
   match outcome {
     :invoice(_) | :credit_note(_) => may_be_in(currency, @cell(row, :owed))
-    :receipt(_) => may_be_in(currency, @cell(row, :received))
+    :receipt(_) => may_be_in(currency, @cell(row, :received)) and @sheet.debit_mark(row) is none
     :skipped(_) | :problem(_) => true
   }
 }
@@ -137,7 +137,13 @@ fn Reading.outcome(
       some(:doubtful) => :problem(
         "May be a receipt that's in the books. If it isn't, delete that one and paste both"
       )
-      none => if may_be_in(currency, @cell(row, :received)) { alone } else { not_in(currency) }
+      none => if @sheet.debit_mark(row) is some(mark) {
+        :problem("“{mark}” marks this as money going out")
+      } else if may_be_in(currency, @cell(row, :received)) {
+        alone
+      } else {
+        not_in(currency)
+      }
     }
     :skipped(_) | :problem(_) => alone
   }

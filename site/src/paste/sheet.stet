@@ -130,6 +130,18 @@ pub fn Sheet.guess_columns(self, kind: Kind) -> Columns {
   columns
 }
 
+// The cell that marks a line as money going out, for a bank that gives no minus signs.
+pub fn Sheet.debit_mark(self, row: Row) -> Text? {
+  for at, heading in try @header {
+    mark = tidy(try row.cells.get(at))
+    if mark.lower_ascii() is "debit" | "dr" and plain_heading(heading) is "type" | "transactiontype" {
+      return mark
+    }
+  }
+
+  none
+}
+
 fn speaks_of_status(heading: Str) -> Bool {
   lower = heading.lower_ascii()
   lower.contains("status") or lower.contains("paid") or lower.contains("disput")
