@@ -81,9 +81,10 @@ fn pair_off(
 // the wrong line would both lose a payment and count another twice.
 fn doubt_by_older(lines: [Payment?], older: [Payment], edit found: List<Likeness?>) {
   if older.is_empty() { return }
-  var words = Map<(Date, Amount), List<(Text, Text)>>()
+  var references = Map<(Date, Amount, Text), List<Text>>()
   for it in older {
-    words.get_or_insert((it.date, it.amount), []).push((words_of(it.payer), words_of(it.reference)))
+    key = (it.date, it.amount, words_of(it.payer))
+    references.get_or_insert(key, []).push(words_of(it.reference))
   }
 
   var doubted = Map<List<Text>, Int>()
@@ -91,11 +92,13 @@ fn doubt_by_older(lines: [Payment?], older: [Payment], edit found: List<Likeness
     if found[at] is not none { continue }
     payment = line else continue
     cells = payment.cells else continue
-    written = cells.map(it => words_of(it)) + [""]
+    written = Set.of(cells.map(it => words_of(it)) + [""])
     var fitting = 0
     for date in dates_in(cells) {
-      alike = words.get((date, payment.amount)) else continue
-      fitting += alike.count(((payer, reference)) => written.has(payer) and written.has(reference))
+      for payer in written {
+        alike = references.get((date, payment.amount, payer)) else continue
+        fitting += alike.count(it => written.has(it))
+      }
     }
 
     edit equal_lines = doubted.get_or_insert(cells, 0)
