@@ -35,27 +35,69 @@ fn details(payment: Payment, take payer: Text, take reference: Text) -> Key? {
   :details(payment.date, payment.amount, payer, reference)
 }
 
+// Whether a line may be skipped for this receipt. A date and an amount alone are never enough.
+spec fn is_repeat(line: Payment, receipt: Payment) -> Bool {
+  (payer, reference) = (words_of(line.payer), words_of(line.reference))
+  has_its_words = (payer != "" or reference != "")
+    and (payer, reference) == (words_of(receipt.payer), words_of(receipt.reference))
+  has_its_cells = line.cells is not none and line.cells == receipt.cells
+  (line.date, line.amount) == (receipt.date, receipt.amount) and (has_its_cells or has_its_words)
+}
+
+spec fn skips_only_repeats(found: [Likeness?], lines: [Payment?], ledger: Ledger) -> Bool {
+  found.size == lines.size and every at, line in lines {
+    if found[at] is some(:same_line) | some(:same_details) {
+      line is some(payment) and any _, it in ledger.receipts { is_repeat(payment, it.payment) }
+    }
+  }
+}
+
 // Gives none for each line that's new. `lines` has none for a line that isn't a payment.
 pub fn find_repeats(lines: [Payment?], ledger: Ledger) -> List<Likeness?> {
+  claim skips_only_repeats(result, lines, ledger)
+
   var found = List<Likeness?>.filled(lines.size, none)
-  var spare = ledger.receipts.map((_, it) => it.payment)
+  var spare = ledger.receipts.values().map(it => it.payment)
 
   // A receipt goes to its own line, wherever that is, before one that's only like it.
-  for likeness in Likeness.all { spare = pair_off(likeness, lines, spare, edit found) }
+  for likeness in Likeness.all {
+    invariant skips_only_repeats(found, lines, ledger)
+    invariant every payment in spare {
+      any _, it in ledger.receipts { it.payment == payment }
+    }
+
+    spare = pair_off(likeness, lines, spare, edit found)
+  }
 
   doubt_by_older(lines, spare.filter(it => it.cells is none), edit found)
   found
+}
+
+spec fn is_like_one(likeness: Likeness, line: Payment?, receipts: [Payment]) -> Bool {
+  line is some(payment)
+    and likeness.key(payment) is some(key)
+    and any it in receipts { likeness.key(it) == key }
 }
 
 // Gives each receipt the first line like it that has none yet, and returns those that are left.
 fn pair_off(
   likeness: Likeness,
   lines: [Payment?],
-  take receipts: List<Payment>,
+  receipts: [Payment],
   edit found: List<Likeness?>,
 ) -> List<Payment> {
+  require found.size == lines.size
+  claim found.size == lines.size
+  claim every it in result { receipts.has(it) }
+  claim every at, line in lines {
+    found[at] == (old found)[at]
+      or (found[at] == likeness and is_like_one(likeness, line, receipts))
+  }
+
   var waiting = Map<Key, List<Int>>()
   for at, line in reverse lines {
+    invariant has_keys_of(waiting, likeness, lines)
+
     if found[at] is none and line is some(payment) and likeness.key(payment) is some(key) {
       waiting.get_or_insert(key, []).push(at)
     }
@@ -63,7 +105,13 @@ fn pair_off(
 
   if waiting.is_empty() { return receipts }
   var spare = List<Payment>()
-  for receipt in take receipts {
+  for receipt in receipts {
+    invariant has_keys_of(waiting, likeness, lines)
+    invariant every at, line in lines {
+      found[at] == (old found)[at]
+        or (found[at] == likeness and is_like_one(likeness, line, receipts))
+    }
+
     if likeness.key(receipt) is some(key)
         and edit waiting.get(key) is some(alike)
         and alike.pop() is some(at) {
@@ -76,10 +124,22 @@ fn pair_off(
   spare
 }
 
+spec fn has_keys_of(waiting: Map<Key, List<Int>>, likeness: Likeness, lines: [Payment?]) -> Bool {
+  every key, places in waiting {
+    every at in places {
+      0 <= at < lines.size and lines[at] is some(it) and likeness.key(it) == key
+    }
+  }
+}
+
 // An earlier version kept no cells, so its receipt may have come from any line that has its amount,
 // and its date, payer and reference somewhere. It casts doubt on each different one, since picking
 // the wrong line would both lose a payment and count another twice.
 fn doubt_by_older(lines: [Payment?], older: [Payment], edit found: List<Likeness?>) {
+  require found.size == lines.size
+  claim found.size == lines.size
+  claim every at, it in found { it == (old found)[at] or it == :doubtful }
+
   if older.is_empty() { return }
   var references = Map<(Date, Amount, Text), List<Text>>()
   for it in older {

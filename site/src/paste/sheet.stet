@@ -134,7 +134,8 @@ pub fn Sheet.guess_columns(self, kind: Kind) -> Columns {
 pub fn Sheet.debit_mark(self, row: Row) -> Text? {
   for at, heading in try @header {
     mark = tidy(try row.cells.get(at))
-    if mark.lower_ascii() is "debit" | "dr" and plain_heading(heading) is "type" | "transactiontype" {
+    if mark.lower_ascii() is "debit" | "dr"
+        and plain_heading(heading) is "type" | "transactiontype" {
       return mark
     }
   }

@@ -97,7 +97,8 @@ pub view PasteForm(first_kind: Kind) {
         on.order={@all_picks.get_or_insert(@layout, Picks {}).order = value}
       />
       <StatusWarning headings={reading.sheet.unread_statuses(@kind, reading.columns)}/>
-      if @kind == :receipts and not (reading.columns.has(:payer) or reading.columns.has(:reference)) {
+      if @kind == :receipts
+          and not (reading.columns.has(:payer) or reading.columns.has(:reference)) {
         <p class="alert warning" role="alert">
           "Neither Payer nor Reference is being read. Someone who has paid may be chased. "
           "Choose a column that says who paid, or what for."
