@@ -2,6 +2,7 @@ import ../rules/book { Book }
 import ../rules/cards { cards }
 import ../rules/helpers { bill, day, rebate }
 import ../rules/ledger { Ledger }
+import ../rules/spacing { spelled_as_in }
 import ./intake { Reading, add_all }
 import ./sheet { Kind, read_sheet }
 
@@ -45,9 +46,8 @@ fn take_step(edit ledger: Ledger, step: Step, gap: Str) -> Text {
     :receipt(firm) => paste(edit ledger, :receipts, "1/2/27,{firm.written},,7".replace("~", gap))
     :give(number, firm) => {
       id = ledger.invoices.keys().get(number - 1) else return "No such invoice"
-      ledger.reassign_invoice(id, firm.written.replace("~", gap)) catch refusal {
-        return refusal.message
-      }
+      name = spelled_as_in(ledger, firm.written.replace("~", gap))
+      ledger.reassign_invoice(id, name) catch refusal { return refusal.message }
 
       "Saved"
     }

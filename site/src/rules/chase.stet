@@ -5,7 +5,6 @@ import ./invoice { CustomerId, Invoice, InvoiceId, customer_id }
 import ./ledger { Ledger, keeps_other_invoices }
 import ./amounts { Amount, Money }
 import ./receipt { Receipt, ReceiptId }
-import ./spacing { spelled_as_in }
 import ./write_off { Reason }
 
 // The board's columns. Each is harsher than the one before it.
@@ -111,8 +110,7 @@ pub proof fn reassigning_keeps_no_promise(
   claim is_old_customer or chase.new_cents(now, customer) == chase.new_cents(was, customer)
 
   if was.invoices.get(id)?.customer is some(from) and not identical(now, was) {
-    to = customer_id(spelled_as_in(was, name))
-    carried_money_counts_for_nobody(chase, customer, was, now, id, from, to)
+    carried_money_counts_for_nobody(chase, customer, was, now, id, from, customer_id(name))
   }
 }
 

@@ -6,7 +6,7 @@ import ./invoice { CustomerId, Invoice, InvoiceId, customer_id, invoice_id }
 import ./amounts { Amount, Money }
 import ./receipt { Closing, Payment, Receipt, ReceiptId, Share }
 import ./refusal { Refusal }
-import ./spacing { spelled_as_in }
+import ./spacing { tidy }
 import ./write_off { WriteOff, WriteOffId }
 
 pub data Customer { name: Text, email: Text = "" }
@@ -409,15 +409,20 @@ spec fn Ledger.has_credit_on(self, id: InvoiceId) -> Bool {
 }
 
 // Whether, without this invoice, the customer would have credit and no unpaid invoice.
-spec fn Ledger.would_strand_credit(self, id: InvoiceId, customer: CustomerId) -> Bool {
-  @credit_cents(customer) > 0 and every other, it in @invoices {
-    other == id or it.customer != customer or it.cents_left() == 0
-  }
+fn Ledger.strands_credit(self, id: InvoiceId, customer: CustomerId) -> Bool {
+  claim result
+    == (@credit_cents(customer) > 0 and every other, it in @invoices {
+      other == id or it.customer != customer or it.cents_left() == 0
+    })
+
+  @has_credit(customer)
+    and not @invoices.any((other, it) => other != id and it.customer == customer and it.is_open())
 }
 
-// Gives an invoice, as it stands, to the customer with this name, who may be a new one.
+// Gives an invoice, as it stands, to the customer with this name, who may be a new one. A name
+// that was typed has to go through `spelled_as_in` first.
 pub fn Ledger.reassign_invoice(edit self, id: InvoiceId, name: Str) {
-  spec to = customer_id(spelled_as_in(old self, name))
+  spec to = customer_id(name)
   claim keeps_other_invoices(old self, self, id)
   claim if succeeds and (old @invoices).get(id) is some(was) and was.customer != to {
     @invoices.get(id) == Invoice { ..was, customer: to, former_customer: was.customer }
@@ -434,7 +439,7 @@ pub fn Ledger.reassign_invoice(edit self, id: InvoiceId, name: Str) {
     == ((old @invoices).get(id) is some(was)
       and not name.is_blank()
       and (was.customer == to
-        or not (old @has_credit_on(id) or old @would_strand_credit(id, was.customer))))
+        or not (old @has_credit_on(id) or old @strands_credit(id, was.customer))))
   claim if (old @invoices).get(id)?.customer == to { identical(self, old self) }
 
   // Nobody's credit is left under a name that has nothing to pay, where it would hold no letter.
@@ -466,8 +471,7 @@ pub fn Ledger.reassign_invoice(edit self, id: InvoiceId, name: Str) {
 
   from = copy (@invoices.get(id)?.customer else fail Refusal.gone)
   if name.is_blank() { fail Refusal.blank_customer }
-  spelled = spelled_as_in(self, name)
-  customer = customer_id(spelled)
+  customer = customer_id(name)
   if customer == from { return }
 
   // Credit can't follow the invoice, and taking it off would alter what's left to pay.
@@ -477,10 +481,9 @@ pub fn Ledger.reassign_invoice(edit self, id: InvoiceId, name: Str) {
 
   if @receipts.any((_, receipt) => receipt.pays_from_account(id)) { fail Refusal.account_cant_go }
 
-  owes_more = @invoices.any((other, it) => other != id and it.customer == from and it.is_open())
-  if @has_credit(from) and not owes_more { fail Refusal.strands_credit }
+  if @strands_credit(id, from) { fail Refusal.strands_credit }
 
-  _ = @customers.get_or_insert(customer, Customer { name: spelled })
+  _ = @customers.get_or_insert(customer, Customer { name: tidy(name) })
   follow_invoice(edit @receipts, id, from, customer)
   @invoices[id] = Invoice { ..@invoices[id], customer, former_customer: from }
 }
@@ -494,6 +497,11 @@ fn follow_invoice(
   claim receipts.keys() == (old receipts).keys()
   claim every number, was in old receipts {
     receipts.get(number) is some(now) and now.has_followed(was, id, from, to)
+  }
+
+  claim every customer: CustomerId {
+    receipts.values().sum(it => it.cents_on_account_for(customer))
+      == (old receipts).values().sum(it => it.cents_on_account_for(customer))
   }
 
   claim every other: InvoiceId {

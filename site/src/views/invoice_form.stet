@@ -4,6 +4,7 @@ import ../rules/amounts { Amount }
 import ../rules/credits { Credit }
 import ../rules/invoice { Invoice }
 import ../rules/refusal { Refusal }
+import ../rules/spacing { spelled_as_in }
 import ../screen
 import ./credit_menu { title_of }
 import ./customer_field { CustomerField }
@@ -58,7 +59,7 @@ pub view AmendForm(invoice: Invoice) {
     (new_due, new_amount) = (@due else return, @amount else return)
     screen.try_submit("Saved {invoice.number}.", books => {
       books.change_ledger(desk.today, it => {
-        it.reassign_invoice(invoice.id, @name)
+        it.reassign_invoice(invoice.id, spelled_as_in(it, @name))
         it.amend_invoice(invoice.id, new_due, new_amount)
       })
     }) catch refusal {
