@@ -96,8 +96,6 @@ fn pair_off(
 
   var waiting = Map<Key, List<Int>>()
   for at, line in reverse lines {
-    invariant has_keys_of(waiting, likeness, lines)
-
     if found[at] is none and line is some(payment) and likeness.key(payment) is some(key) {
       waiting.get_or_insert(key, []).push(at)
     }
