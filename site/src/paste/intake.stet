@@ -88,7 +88,7 @@ pub fn Reading.outcomes(self, kind: Kind, ledger: Ledger, currency: Currency) ->
 
   spellings = Spellings(ledger)
   alone = @sheet.rows.map(row => @read_alone(row, kind, ledger, spellings))
-  repeats = find_repeats(alone.map(it => it.payment()), ledger)
+  repeats = @repeats(alone, ledger)
   var seen = Seen {}, all = List<Outcome>()
   for at, row in @sheet.rows {
     all.push(@outcome(row, kind, alone[at], repeats[at], ledger, currency, edit seen))
@@ -102,6 +102,19 @@ fn Reading.read_alone(self, row: Row, kind: Kind, ledger: Ledger, spellings: Spe
   claim @allows(row, kind, result)
 
   @read_row(row, kind, ledger, spellings) catch e { Outcome.problem(e.why) }
+}
+
+// Money that's marked as going out comes last, or it could take a payment's receipt, and that
+// payment would be added again.
+fn Reading.repeats(self, alone: [Outcome], ledger: Ledger) -> List<Likeness?> {
+  is_debit = @sheet.rows.map(row => @sheet.debit_mark(row) is not none)
+  order = List.filled_by(alone.size, at => at).sorted_by(at => is_debit[at])
+  var repeats = List<Likeness?>.filled(alone.size, none)
+  for place, found in find_repeats(order.map(at => alone[at].payment()), ledger) {
+    repeats[order[place]] = found
+  }
+
+  repeats
 }
 
 fn Reading.outcome(

@@ -554,3 +554,13 @@ test "a Type of DR doesn't refuse an invoice, or a line that's already in the bo
   expect paste(edit books, :invoices, ["Invoice,Customer,Due,Type,Amount", "A1,Ash,1/2/27,DR,10"])
     == ["A1|Ash|2027-02-01|10.00|"]
 }
+
+test "money that went out again doesn't take the receipt of the line that brought it in" {
+  var books = Ledger()
+  books.add_receipt(payment("Elm", "", 100))
+  expect paste(edit books, :receipts, [
+    "Date,Payer,Type,Amount",
+    "1/3/27,Elm,DR,100",
+    "1/3/27,Elm,CR,100",
+  ]) == ["problem: “DR” marks this as money going out", "skipped: Already in the books"]
+}
