@@ -1,5 +1,7 @@
 # Reviews
 
+Bugs 1, 2, 3, 5 and 7 have since been fixed, and questions 1 and 2 answered, as has the part of 6 about "DR". README.md has the rest among its limits.
+
 ## 8 January 2027, at 1238b42
 
 I read the code and its claims, and drove the built page in Chromium, set to US English. Each case below starts from empty books in US dollars on 1 March 2027.
