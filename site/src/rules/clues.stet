@@ -97,6 +97,12 @@ spec fn balance_of(invoices: [Invoice], customer: CustomerId) -> Int {
   invoices.filter(it => it.customer == customer).sum(it => it.balance().units)
 }
 
+proof fn balance_grows(invoices: [Invoice], at: Int, customer: CustomerId) {
+  require 0 <= at < invoices.size and invoices[at].customer == customer
+  claim balance_of(invoices[..at + 1], customer)
+    == balance_of(invoices[..at], customer) + invoices[at].balance().units
+}
+
 // Whether someone with the payer's very name has at least the unapplied sum left to pay.
 pub spec fn payer_owes_it(ledger: Ledger, receipt: Receipt) -> Bool {
   any id: CustomerId {
@@ -296,6 +302,8 @@ fn Index.add_amounts(edit self, oldest_first: [Invoice]) {
         and @has_amount(balance_of(oldest_first[..done + 1], it.customer), it.customer)
     }
 
+    // Without this lemma, the step below takes a long search.
+    proof balance_grows(oldest_first, at, invoice.customer)
     totals.get_or_insert(invoice.customer, 0) += invoice.balance().units
     prove totals[invoice.customer] == balance_of(oldest_first[..at + 1], invoice.customer)
     @add_amount(invoice.balance().units, invoice.customer)
