@@ -1,6 +1,6 @@
 import test_tabs { BrowserTab, css, open_tab, wait }
 import ./views/steps {
-  add_lines, card_of, come_back, demand, move_card, names_in, open_empty_books,
+  add_lines, card_of, come_back, demand, hold_on, move_card, names_in, open_empty_books,
 }
 
 with test_tabs
@@ -166,7 +166,7 @@ test "a match that's being typed doesn't spend another receipt that has taken it
   paste_receipt(second, "2027-03-01, NORTHGATE CYCLES, thanks, 215.00")
   first.click("Apply")
   steps.show(second, :board)
-  expect card_of(second, "Northgate Cycles").last() == "On hold: may have paid $215.00"
+  expect hold_on(second, "Northgate Cycles") == "may have paid $215.00"
 }
 
 table Edit | opener: Str        | field: Str                | saver: Str {

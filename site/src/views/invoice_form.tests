@@ -1,29 +1,11 @@
 import test_tabs { BrowserTab, css, open_tab, role }
 import ./steps {
-  add_credit_note, add_lines, card_of, demand, find_row, keep_on_account, move_card, names_in,
-  open_account, open_empty_books, paste, show, write_off,
+  add_credit_note, add_lines, begin_correction, card_of, change_customer, demand, find_row, hold_on,
+  keep_on_account, move_card, names_in, open_account, open_empty_books, paste, show, type_customer,
+  write_off,
 }
 
 with test_tabs
-
-// Opens the invoice's form from the Invoices list, and types a customer.
-fn begin(tab: BrowserTab, number: Str, name: Str) {
-  show(tab, :invoices)
-  tab.click("Edit {number}")
-  type_customer(tab, name)
-}
-
-// Leaving the field closes its list, which may be over the Save button.
-fn type_customer(tab: BrowserTab, name: Str) {
-  tab.type(role(:field, "Customer"), name)
-  tab.focus("Full amount")
-}
-
-fn change_customer(tab: BrowserTab, number: Str, name: Str) {
-  begin(tab, number, name)
-  tab.click("Save")
-  show(tab, :board)
-}
 
 fn refusal(tab: BrowserTab) -> List<Text> { tab.texts(css(".form-dialog [role=alert]")) }
 fn history(tab: BrowserTab) -> List<Text> { tab.texts(css(".history p")) }
@@ -179,14 +161,14 @@ test "the customer and the amount are saved together or not at all, and undone t
   set_time_limit(120s)
   tab = part_paid()
   saved = tab.stored(:unsent, "books")
-  begin(tab, "A-101", each("", "  "))
+  begin_correction(tab, "A-101", each("", "  "))
   tab.click("Save")
   expect refusal(tab) == ["The customer can't be blank."]
   type_customer(tab, "ELM")
   tab.click("Save")
   expect tab.count(css(".form-dialog")) == 0 and tab.stored(:unsent, "books") == saved
 
-  begin(tab, "A-101", "Ash")
+  begin_correction(tab, "A-101", "Ash")
   tab.type("Full amount", "29.99")
   tab.click("Save")
   expect refusal(tab) == ["The amount can't be less than what has been paid."]
@@ -232,7 +214,7 @@ test "the form says why an invoice with credit on it can't change customer" {
 
   tab.click("Accept")
   saved = tab.stored(:unsent, "books")
-  begin(tab, "A-101", "Ash")
+  begin_correction(tab, "A-101", "Ash")
   tab.type("Full amount", "90")
   tab.click("Save")
   expect refusal(tab)
@@ -247,7 +229,7 @@ test "the form says why an invoice with credit on it can't change customer" {
 test "an open form doesn't put back the customer that another tab has corrected" {
   set_time_limit(120s)
   (first, second) = (open_tab("/"), open_tab("/"))
-  begin(first, "INV-2050", "Northgate Cycles")
+  begin_correction(first, "INV-2050", "Northgate Cycles")
   change_customer(second, "INV-2050", "Ash")
   first.click("Save")
   expect refusal(first) == ["Another tab has changed that. Cancel, and open it again."]
@@ -277,10 +259,6 @@ fn unmatch(tab: BrowserTab, payer: Str) {
   tab.click("Unmatch")
 }
 
-fn is_held(tab: BrowserTab, name: Str) -> Bool {
-  card_of(tab, name).last() == "On hold: may have paid $60.00"
-}
-
 test "a receipt that's unmatched, as the form advises, holds its invoice's new customer too" {
   set_time_limit(120s)
   tab = open_empty_books()
@@ -291,7 +269,7 @@ test "a receipt that's unmatched, as the form advises, holds its invoice's new c
   unmatch(tab, "J Brown")
   tab.reload()
   change_customer(tab, "A-101", "Ash")
-  expect is_held(tab, "Ash") and is_held(tab, "Elm")
+  for name in ["Ash", "Elm"] { expect hold_on(tab, name) == "may have paid $60.00" }
   open_account(tab, "Ash")
   expect tab.is_disabled(css(".stages button", text: "Final notice")) and demand(tab) == []
   tab.click("Close")
@@ -304,7 +282,7 @@ test "a receipt that's unmatched, as the form advises, holds its invoice's new c
   tab.type("Apply to A-101", "60")
   tab.click("Apply")
   show(tab, :board)
-  expect not is_held(tab, "Ash") and not is_held(tab, "Elm")
+  for name in ["Ash", "Elm"] { expect hold_on(tab, name) is none }
   move_card(tab, "Ash", :final_notice)
   open_account(tab, "Ash")
   expect demand(tab).last() == "$40.00"
@@ -317,7 +295,8 @@ test "a receipt that an earlier version unmatched holds the new customer of a co
   set_time_limit(120s)
   tab = open_tab("/")
   tab.store(:unsent, "books", books_with_unmatched_receipt)
-  expect ["Ash", "Elm", "Oak"].map(name => is_held(tab, name)) == [true, true, false]
+  for name in ["Ash", "Elm"] { expect hold_on(tab, name) == "may have paid $60.00" }
+  expect hold_on(tab, "Oak") is none
 }
 
 fn two_oaks() -> BrowserTab {
@@ -336,7 +315,7 @@ test "a customer's last unpaid invoice can't leave their credit note behind" {
   tab = two_oaks()
   add_credit_note(tab, "CN-1,Oak Joinery,,-25")
   saved = tab.stored(:unsent, "books")
-  begin(tab, "A-102", "Oak Joinery Ltd")
+  begin_correction(tab, "A-102", "Oak Joinery Ltd")
   tab.click("Save")
   expect refusal(tab)
     == ["{stranded}Credit note CN-1 has $25.00 left: delete it, and paste it again afterwards."]
@@ -360,7 +339,7 @@ test "nor can it leave their money on account, unless they have another invoice 
   tab = two_oaks()
   add_lines(tab, :receipts, ["2027-02-20,J Brown,,25"])
   keep_on_account(tab, "J Brown", "$25.00", "Oak Joinery")
-  begin(tab, "A-102", "Oak Joinery Ltd")
+  begin_correction(tab, "A-102", "Oak Joinery Ltd")
   tab.click("Save")
   expect refusal(tab)
     == ["{stranded}Money on account from J Brown has $25.00 left: unmatch that receipt first."]

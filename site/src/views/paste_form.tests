@@ -1,5 +1,8 @@
 import test_tabs { BrowserTab, css, open_tab }
-import ./steps { card_of, demand, move_card, names_in, open_account, open_empty_books, paste, show }
+import ./steps {
+  card_of, demand, move_card, names_in, open_account, open_empty_books, paste, results, show,
+  warnings,
+}
 
 with test_tabs
 
@@ -226,8 +229,6 @@ fn paste_under(tab: BrowserTab, heading: Str) {
   ])
 }
 
-fn warnings(tab: BrowserTab) -> List<Text> { tab.texts(css("dialog .alert.warning")) }
-
 const risk = "Paid or disputed invoices may be chased. Choose a column for Status if it has words "
   + "such as Paid or Open. Otherwise, leave out what's been paid, and dispute invoices once "
   + "they're added."
@@ -439,10 +440,6 @@ test "a status in the Email column is refused until that column is chosen for St
   tab.click("Add 2 invoices")
   expect tab.texts(css(".set-aside li p"))[0] == "C-2 · $50.00"
   expect card_of(tab, "Elm") == ["$40.00", "40 days late · 1 invoice"]
-}
-
-fn results(tab: BrowserTab) -> List<Text> {
-  tab.texts(css("dialog td .danger, dialog td .success"))
 }
 
 test "an amount in another currency is refused" {

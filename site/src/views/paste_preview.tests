@@ -1,5 +1,7 @@
 import test_tabs { css, wait }
-import ./steps { add_lines, card_of, demand, open_account, open_empty_books, paste, show }
+import ./steps {
+  add_lines, card_of, demand, hold_on, open_account, open_empty_books, paste, results, show,
+}
 
 with test_tabs
 
@@ -49,7 +51,7 @@ test "a credit note's status, currency and number decide whether it's added" {
     "CN-5,Elm,,-€50,Open",
     "A-101,Elm,,-60,Open",
   ])
-  expect tab.texts(css("dialog td span")) == [
+  expect results(tab) == [
     "A credit note can't be added while it's disputed",
     "The amount isn't in USD. Check the currency in Settings",
     "An invoice in the books has that number",
@@ -61,7 +63,7 @@ test "a credit note's status, currency and number decide whether it's added" {
   tab.click("Add 2 credit notes")
   tab.click("Cancel")
   show(tab, :board)
-  expect card_of(tab, "Elm").last() == "On hold: has $30.00 of credit"
+  expect hold_on(tab, "Elm") == "has $30.00 of credit"
 }
 
 test "books with only a credit note show its total, and don't offer the sample in their place" {

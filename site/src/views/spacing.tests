@@ -1,20 +1,13 @@
 // Names and numbers with unusual spaces in them, which are written here as "~".
 import test_tabs { BrowserTab, css, open_tab, role }
-import ./steps { add_credit_note, add_lines, card_of, open_empty_books, paste, show }
+import ./steps {
+  add_credit_note, add_lines, card_of, change_customer, hold_on, open_empty_books, paste, results,
+  show,
+}
 
 with test_tabs
 
-fn results(tab: BrowserTab) -> List<Text> { tab.texts(css("dialog td span")) }
 fn card_sums(tab: BrowserTab) -> List<Text> { tab.texts(css(".customer-card .figure")) }
-
-fn change_customer(tab: BrowserTab, number: Str, name: Str) {
-  show(tab, :invoices)
-  tab.click("Edit {number}")
-  tab.type(role(:field, "Customer"), name)
-  tab.focus("Full amount")
-  tab.click("Save")
-  show(tab, :board)
-}
 
 test "a no-break space makes no second customer or invoice, and isn't a name" {
   set_time_limit(120s)
@@ -25,7 +18,7 @@ test "a no-break space makes no second customer or invoice, and isn't a name" {
   add_credit_note(tab, "CN-1,Oak~Joinery,,-25".replace("~", space))
   tab.reload()
   expect card_sums(tab) == ["$175.00"]
-  expect card_of(tab, "Oak Joinery").last() == "On hold: has $25.00 of credit"
+  expect hold_on(tab, "Oak Joinery") == "has $25.00 of credit"
 
   lines = "INV~101,Oak Joinery,2027-01-20,100\nINV 104,~,2027-01-20,30"
   paste(tab, :invoices, [lines.replace("~", space)])
@@ -92,7 +85,7 @@ test "a name or a number that an earlier version kept with a no-break space gets
   tab.press("enter")
   tab.click("Keep it on account")
   show(tab, :board)
-  expect card_of(tab, "Elm\u{a0}Farm").last() == "On hold: has $7.00 of credit"
+  expect hold_on(tab, "Elm\u{a0}Farm") == "has $7.00 of credit"
 }
 
 test "a twin keeps its invoice when the amount is corrected, and can give it to the other" {

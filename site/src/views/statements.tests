@@ -1,6 +1,6 @@
 // Pasting bank statements, with a reload between one and the next.
 import test_tabs { BrowserTab, css, open_tab, role }
-import ./steps { add_lines, card_of, open_empty_books, paste, show }
+import ./steps { add_lines, card_of, hold_on, open_empty_books, paste, results, show, warnings }
 
 with test_tabs
 
@@ -8,9 +8,6 @@ fn paste_later(tab: BrowserTab, lines: [Text]) {
   tab.reload()
   paste(tab, :receipts, lines)
 }
-
-// What the preview says of each line, with the problems first and the skipped lines last.
-fn results(tab: BrowserTab) -> List<Text> { tab.texts(css("dialog td span")) }
 
 const skipped: Text = "Already in the books"
 
@@ -52,8 +49,6 @@ fn elm_and_oak() -> BrowserTab {
   tab
 }
 
-fn warnings(tab: BrowserTab) -> List<Text> { tab.texts(css("dialog .alert.warning")) }
-
 test "two customers who pay one sum on one day both have it added" {
   set_time_limit(120s)
   header = "Transaction Date,Transaction Description,Debit Amount,Credit Amount,Balance"
@@ -73,7 +68,7 @@ test "two customers who pay one sum on one day both have it added" {
   tab.click("Add 1 receipt")
   expect tab.texts(css(".proposal li")) == ["B-201 in full $100.00"]
   show(tab, :board)
-  expect card_of(tab, "Oak").last() == "On hold: may have paid $100.00"
+  expect hold_on(tab, "Oak") == "may have paid $100.00"
 
   paste_later(tab, [header, elm, oak])
   expect results(tab) == [skipped, skipped]

@@ -30,6 +30,12 @@ pub fn add_lines(tab: BrowserTab, pasted_kind: Kind, lines: [Text]) {
   tab.click("Add {lines.size.with_noun(pasted_kind.name.trim_suffix("s"), pasted_kind.name)}")
 }
 
+// What the preview says of each line, with the problems first and the skipped lines last.
+pub fn results(tab: BrowserTab) -> List<Text> { tab.texts(css("dialog td span")) }
+
+// The warnings above the preview.
+pub fn warnings(tab: BrowserTab) -> List<Text> { tab.texts(css("dialog .alert.warning")) }
+
 pub fn names_in(tab: BrowserTab, stage: Stage) -> List<Text> {
   tab.texts(css(".lane[data-stage={stage.name}] h3"))
 }
@@ -37,6 +43,12 @@ pub fn names_in(tab: BrowserTab, stage: Stage) -> List<Text> {
 // The lines of a customer's card, after their name.
 pub fn card_of(tab: BrowserTab, name: Str) -> List<Text> {
   tab.texts(css(".customer-card[aria-label=\"{name}\"] > :not(header)"))
+}
+
+// Why a customer's card is on hold, if it is.
+pub fn hold_on(tab: BrowserTab, name: Str) -> Text? {
+  last = card_of(tab, name).last() else panic("{name} has no card")
+  Text(try last.strip_prefix("On hold: "))
 }
 
 // Moves a card and closes its letter, or for a promise, leaves the form open.
@@ -71,6 +83,25 @@ pub fn write_off(tab: BrowserTab, number: Str, amount: Str, reason: Reason) {
   tab.type("Amount", amount)
   tab.type("Reason", reason.name)
   tab.click("Write it off")
+}
+
+// Opens the invoice's form from the Invoices list, and types a customer.
+pub fn begin_correction(tab: BrowserTab, number: Str, name: Str) {
+  show(tab, :invoices)
+  tab.click("Edit {number}")
+  type_customer(tab, name)
+}
+
+// Leaving the field closes its list, which may be over the Save button.
+pub fn type_customer(tab: BrowserTab, name: Str) {
+  tab.type(role(:field, "Customer"), name)
+  tab.focus("Full amount")
+}
+
+pub fn change_customer(tab: BrowserTab, number: Str, name: Str) {
+  begin_correction(tab, number, name)
+  tab.click("Save")
+  show(tab, :board)
 }
 
 // Starts from the receipt's card, or its row in the Receipts list.

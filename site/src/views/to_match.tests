@@ -1,6 +1,6 @@
 import test_tabs { BrowserTab, css, open_tab, role }
 import ./steps {
-  add_lines, card_of, demand, names_in, on_receipt, open_account, open_empty_books, show,
+  add_lines, card_of, demand, hold_on, names_in, on_receipt, open_account, open_empty_books, show,
 }
 
 with test_tabs
@@ -98,7 +98,7 @@ fn pay_in_full(tab: BrowserTab, payer: Str, customer: Str, number: Str) {
 
 fn expect_held(tab: BrowserTab, name: Str, unmatched: Str) {
   show(tab, :board)
-  expect card_of(tab, name).last() == "On hold: may have paid {unmatched}"
+  expect hold_on(tab, name) == "may have paid {unmatched}"
   open_account(tab, name)
   expect tab.texts(css(".stamp")) == ["On hold"] and demand(tab) == []
   expect tab.texts(css(".stages button:enabled")) == ["Needs attention"]
