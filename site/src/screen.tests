@@ -1,6 +1,7 @@
 import test_tabs { BrowserTab, css, open_tab, wait }
 import ./views/steps {
-  add_lines, card_of, come_back, demand, hold_on, move_card, names_in, open_empty_books,
+  add_lines, card_of, come_back, demand, hold_on, move_card, names_in, on_receipt, open_empty_books,
+  paste,
 }
 
 with test_tabs
@@ -61,10 +62,8 @@ test "two tabs keep each other's moves, and Undo can't erase them" {
 }
 
 fn paste_receipt(tab: BrowserTab, line: Str) {
-  tab.click("Paste")
-  tab.click("These are receipts")
+  paste(tab, :receipts, [line])
   tab.click("Clear the sample first")  // This unticks it.
-  tab.paste("Rows", line)
   tab.click("Add 1 receipt")
 }
 
@@ -77,6 +76,16 @@ test "a receipt that another tab pastes refuses the promise that's being typed" 
   first.click("Cancel")
   expect names_in(first, :promised) == ["Tidewater Realty"]
   expect card_of(first, "Juniper Dental")[2] == "On hold: may have paid $0.01"
+}
+
+test "a receipt that's pasted in another tab withdraws a letter, and stops a move under way" {
+  (first, second) = (open_tab("/"), open_tab("/"))
+  steps.open_account(first, "Juniper Dental")
+  first.click(css(".stages button", text: "Promised to pay"))
+  paste_receipt(second, "2027-03-01, JUNIPER DENTAL, , 215")
+  first.click("Record the promise")
+  expect first.is_visible("This customer may already have paid. Match their receipt first.")
+  expect demand(first) == [] and names_in(first, :promised) == ["Tidewater Realty"]
 }
 
 test "a letter that's open follows another tab's dispute, and goes when it pastes a receipt" {
@@ -110,6 +119,15 @@ test "a promise that's paid and matched shows as kept, on the card and in the hi
   expect names_in(tab, :promised) == ["Tidewater Realty"]
   expect card_of(tab, "Northgate Cycles")
     == ["$534.60", "6 days late · 1 invoice", "Paid the $500.00 promised"]
+}
+
+test "the rest of a promised sum mends a broken promise" {
+  tab = open_tab("/")
+  paste_receipt(tab, "2027-02-26, Harbor Light Hotel, INV-2019, 1640")
+  tab.click("Accept 2 sure matches")
+  steps.show(tab, :board)
+  expect card_of(tab, "Harbor Light Hotel")
+    == ["$1,515.75", "44 days late · 1 invoice", "Paid the $2,640.00 promised"]
 }
 
 fn promise_100(tab: BrowserTab) {
@@ -160,7 +178,7 @@ test "a match that's being typed doesn't spend another receipt that has taken it
   (first, second) = (open_tab("/"), open_tab("/"))
   paste_receipt(second, "2027-03-01, JUNIPER DENTAL, thanks, 215.00")
   steps.show(first, :to_match)
-  first.click(steps.on_receipt("JUNIPER DENTAL", "Match by hand"))
+  first.click(on_receipt("JUNIPER DENTAL", "Match by hand"))
 
   second.click("Undo")
   paste_receipt(second, "2027-03-01, NORTHGATE CYCLES, thanks, 215.00")

@@ -289,7 +289,7 @@ test "a receipt that's unmatched, as the form advises, holds its invoice's new c
 }
 
 // An earlier version wrote these, after Elm's $60 was taken off A-101 and that was given to Ash.
-const books_with_unmatched_receipt: Str = embed "books_with_unmatched_receipt.json"
+const books_with_unmatched_receipt: Str = embed "../earlier_books/unmatched_receipt.json"
 
 test "a receipt that an earlier version unmatched holds the new customer of a corrected invoice" {
   set_time_limit(120s)

@@ -62,44 +62,6 @@ test "text that can't be split says so" {
   expect tab.has_text(css("dialog .alert"), "quotation mark") and tab.is_disabled("Add 0 invoices")
 }
 
-test "the rest of a promised sum mends a broken promise" {
-  tab = open_tab("/")
-  paste(tab, :receipts, ["2027-02-26, Harbor Light Hotel, INV-2019, 1640"])
-  tab.click("Clear the sample first")
-  tab.click("Add 1 receipt")
-  tab.click("Accept 2 sure matches")
-  show(tab, :board)
-  expect card_of(tab, "Harbor Light Hotel")
-    == ["$1,515.75", "44 days late · 1 invoice", "Paid the $2,640.00 promised"]
-}
-
-test "a receipt that's pasted in another tab withdraws a letter, and stops a move under way" {
-  (first, second) = (open_tab("/"), open_tab("/"))
-  open_account(first, "Juniper Dental")
-  first.click(css(".stages button", text: "Promised to pay"))
-  paste(second, :receipts, ["2027-03-01, JUNIPER DENTAL, , 215"])
-  second.click("Clear the sample first")
-  second.click("Add 1 receipt")
-  first.click("Record the promise")
-  expect first.is_visible("This customer may already have paid. Match their receipt first.")
-  expect demand(first) == [] and names_in(first, :promised) == ["Tidewater Realty"]
-}
-
-test "a long statement is shown a batch at a time, and accepted all at once" {
-  set_time_limit(120s)
-  tab = open_tab("/")
-  paste(tab, :invoices, List.filled_by(40, n => "{100 + n},Oak,2027-01-01,10"))
-  tab.click("Add 40 invoices")
-  paste(tab, :receipts, List.filled_by(39, n => "2027-02-01,Oak,{100 + n},10"))
-  tab.click("Add 39 receipts")
-  expect tab.count(css(".match")) == 30
-  tab.click("Show more of the other 9")
-  expect tab.count(css(".match")) == 39
-  tab.click("Accept 39 sure matches")
-  show(tab, :board)
-  expect card_of(tab, "Oak") == ["$10.00", "59 days late · 1 invoice"]
-}
-
 test "an odd email cell doesn't break the letter, or its link" {
   set_time_limit(120s)
   tab = open_tab("/")

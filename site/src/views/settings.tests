@@ -37,7 +37,7 @@ test "a backup brings back books that were erased" {
 
 // An earlier version wrote these. It went on chasing Oak for an invoice that had been put off, and
 // didn't count Ash's $120 toward their promise, since it's dated the day before.
-const older_books: Str = embed "older_books.json"
+const books_with_chases_left_open: Str = embed "../earlier_books/chases_left_open.json"
 
 fn open_saved_or_restored(text: Str) -> BrowserTab {
   tab = open_tab("/")
@@ -54,14 +54,14 @@ fn open_saved_or_restored(text: Str) -> BrowserTab {
 
 test "chases that an earlier version left open are over when its books are opened" {
   set_time_limit(120s)
-  later = come_back(open_saved_or_restored(older_books), days: 6)
+  later = come_back(open_saved_or_restored(books_with_chases_left_open), days: 6)
   expect card_of(later, "Ash")
     == ["$180.00", "46 days late · 1 invoice", "Paid the $100.00 promised"]
   expect names_in(later, :attention) == ["Ash", "Oak"]
 }
 
 // The last version without credit notes or write-offs wrote these.
-const books_before_credit: Str = embed "books_before_credit.json"
+const books_before_credit: Str = embed "../earlier_books/before_credit.json"
 
 test "books from before credit notes open with the same cards and letters" {
   set_time_limit(120s)

@@ -42,7 +42,7 @@ test "a name that's typed with a no-break space is the customer's who has a plai
 
 // An earlier version wrote these. Oak Joinery has INV 101 and INV~101, and Oak~Joinery has INV 102
 // and CN~1. Elm~Farm has had a letter for INV~103, and INV 104's customer is "~".
-const books_with_twins: Str = embed "books_with_twins.json"
+const books_with_twins: Str = embed "../earlier_books/twins.json"
 
 fn open_twins() -> BrowserTab {
   tab = open_tab("/")

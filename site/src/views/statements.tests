@@ -97,7 +97,7 @@ test "lines whose words aren't read are warned of, and are still told apart" {
 }
 
 // The last version that kept no cells wrote these, having added Elm's line under "Wording".
-const books_with_nameless_receipt: Str = embed "books_with_nameless_receipt.json"
+const books_with_nameless_receipt: Str = embed "../earlier_books/nameless_receipt.json"
 
 test "an earlier version's receipt with no payer flags a line with its date and amount" {
   set_time_limit(120s)

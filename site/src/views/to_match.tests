@@ -1,6 +1,7 @@
 import test_tabs { BrowserTab, css, open_tab, role }
 import ./steps {
-  add_lines, card_of, demand, hold_on, names_in, on_receipt, open_account, open_empty_books, show,
+  add_lines, card_of, demand, hold_on, names_in, on_receipt, open_account, open_empty_books, paste,
+  show,
 }
 
 with test_tabs
@@ -135,4 +136,19 @@ test "a paid-up customer's name doesn't hide another's payment" {
   tab.click("More for the receipt from BIRCH")
   tab.click("We refunded $60.00")
   expect demand(tab) == ["B-202", "Jan 20, 2027", "$60.00", "$60.00"]
+}
+
+test "a long statement is shown a batch at a time, and accepted all at once" {
+  set_time_limit(120s)
+  tab = open_tab("/")
+  paste(tab, :invoices, List.filled_by(40, n => "{100 + n},Oak,2027-01-01,10"))
+  tab.click("Add 40 invoices")
+  paste(tab, :receipts, List.filled_by(39, n => "2027-02-01,Oak,{100 + n},10"))
+  tab.click("Add 39 receipts")
+  expect tab.count(css(".match")) == 30
+  tab.click("Show more of the other 9")
+  expect tab.count(css(".match")) == 39
+  tab.click("Accept 39 sure matches")
+  show(tab, :board)
+  expect card_of(tab, "Oak") == ["$10.00", "59 days late · 1 invoice"]
 }
