@@ -2,21 +2,7 @@ import ../rules/book { Book }
 import ../rules/helpers { day, payment, share, small_ledger }
 import ../rules/letter { draft }
 import ./sheet { read_sheet }
-
-// Adds the text to the books, and describes what became of each line.
-fn paste(edit books: Ledger, kind: Kind, lines: [Text], currency: Currency = :usd) -> List<Text> {
-  pasted = read_sheet(lines.join("\n"))
-  reading = Reading { sheet: pasted, columns: pasted.guess_columns(kind), order: :day_first }
-  outcomes = reading.outcomes(kind, books, currency)
-  add_all(edit books, outcomes)
-  outcomes.map(outcome => match outcome {
-    :invoice(it) => "{it.number}|{it.customer}|{it.due}|{it.amount}|{it.email}"
-    :credit_note(it) => "credit: {it.number}|{it.customer}|{it.amount}"
-    :receipt(it) => "{it.date}|{it.payer}|{it.reference}|{it.amount}"
-    :skipped(why) => "skipped: {why}"
-    :problem(why) => "problem: {why}"
-  })
-}
+import ./steps { paste }
 
 test "columns are found by their headings, and the balance is preferred to the total" {
   var books = Ledger()

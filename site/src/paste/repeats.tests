@@ -2,8 +2,9 @@ import json
 import ../rules/ledger { Ledger }
 import ../rules/receipt { Payment, ReceiptId }
 import ./cells { DateOrder }
-import ./intake { Outcome, Reading, add_all }
+import ./intake { Outcome, Reading }
 import ./sheet { Columns, read_sheet }
+import ./steps { add_reading, guessed_reading }
 
 // Each has a date that reads both ways, three cells of words and two sums. They're different
 // payments, though their dates and sums overlap.
@@ -20,7 +21,7 @@ data Way { order: DateOrder, payer: Words?, reference: Words?, amount: Sum, sepa
 type Entries = List<Entry> where it.size <= 5
 type Step = paste(Entries, Way) | delete(Entry)
 
-fn paste(edit books: Ledger, entries: [Entry], way: Way) -> List<Outcome> {
+fn paste_entries(edit books: Ledger, entries: [Entry], way: Way) -> List<Outcome> {
   lines = entries.map(it => match way.separator {
     :comma => it.cells.replace("|", ",")
     :padded => it.cells.replace("|", " , ")
@@ -33,9 +34,7 @@ fn paste(edit books: Ledger, entries: [Entry], way: Way) -> List<Outcome> {
   if way.reference is some(at) { columns[:reference] = at }
   columns[:received] = way.amount
   reading = Reading { sheet: read_sheet(lines.join("\n")), columns, order: way.order }
-  outcomes = reading.outcomes(:receipts, books, :usd)
-  add_all(edit books, outcomes)
-  outcomes
+  add_reading(edit books, :receipts, reading)
 }
 
 test "however it's read, a statement adds just the lines that have no receipt yet" (
@@ -45,7 +44,7 @@ test "however it's read, a statement adds just the lines that have no receipt ye
   for step in steps {
     match step {
       :paste(entries, way) => {
-        outcomes = paste(edit books, entries, way)
+        outcomes = paste_entries(edit books, entries, way)
         for at, entry in entries {
           is_new = entries[..at].count(it => it == entry) >= made.count(it => it.0 == entry)
           expect outcomes[at].is_new() == is_new
@@ -71,8 +70,8 @@ test "a line that's pasted again is flagged just when its date or amount reads d
   second: Way,
 ) {
   var books = Ledger()
-  _ = paste(edit books, [entry], first)
-  again = paste(edit books, [entry], second)[0]
+  _ = paste_entries(edit books, [entry], first)
+  again = paste_entries(edit books, [entry], second)[0]
   if (first.order, first.amount) == (second.order, second.amount) {
     expect again is :skipped(_)
   } else {
@@ -97,10 +96,8 @@ test "a different line is skipped just when it has a receipt's payer and referen
   var books = Ledger(), outcomes = List<Outcome>()
   for at in [0, 2] {
     line = "2027-02-20,{cells[at].text},{cells[at + 1].text},100.00,90{at}.00"
-    pasted = read_sheet("Date,Payer,Reference,Amount,Balance\n{line}")
-    reading = Reading { sheet: pasted, columns: pasted.guess_columns(:receipts), order: :day_first }
-    outcomes = reading.outcomes(:receipts, books, :usd)
-    add_all(edit books, outcomes)
+    reading = guessed_reading(:receipts, ["Date,Payer,Reference,Amount,Balance", line])
+    outcomes = add_reading(edit books, :receipts, reading)
   }
 
   meanings = cells.map(it => it.meaning)
@@ -112,7 +109,7 @@ test "a different line is skipped just when it has a receipt's payer and referen
 // An earlier version kept what a line was read as, and not its cells.
 fn paste_in_earlier_version(entries: [Entry], way: Way) -> Ledger {
   var today = Ledger(), earlier = Ledger()
-  _ = paste(edit today, entries, way)
+  _ = paste_entries(edit today, entries, way)
   for _, it in today.receipts { earlier.add_receipt(Payment { ..it.payment, cells: none }) }
 
   earlier
@@ -125,7 +122,7 @@ test "an earlier version's line isn't added again, and no other is skipped for i
   second: Way,
 ) {
   var books = paste_in_earlier_version(had, first)
-  outcomes = paste(edit books, entries, Way { ..second, amount: first.amount })
+  outcomes = paste_entries(edit books, entries, Way { ..second, amount: first.amount })
   for entry in Entry.all {
     told = List
       .filled_by(entries.size, at => at)

@@ -3,8 +3,8 @@ import ../rules/cards { cards }
 import ../rules/helpers { bill, day, rebate }
 import ../rules/ledger { Ledger }
 import ../rules/spacing { spelled_as_in }
-import ./intake { Reading, add_all }
-import ./sheet { Kind, read_sheet }
+import ./sheet { Kind }
+import ./steps { add_reading, guessed_reading }
 
 // Unicode's spaces, those with no width, and runs of them.
 const gaps: List<Text> = [
@@ -25,12 +25,8 @@ table Firm | written: Str {
 
 type Step = invoice(Number, Firm) | note(Number, Firm) | receipt(Firm) | give(Number, Firm)
 
-fn paste(edit ledger: Ledger, kind: Kind, line: Str) -> Text {
-  pasted = read_sheet(line)
-  reading = Reading { sheet: pasted, columns: pasted.guess_columns(kind), order: :day_first }
-  outcomes = reading.outcomes(kind, ledger, :usd)
-  add_all(edit ledger, outcomes)
-  match outcomes[0] {
+fn paste_line(edit ledger: Ledger, kind: Kind, line: Str) -> Text {
+  match add_reading(edit ledger, kind, guessed_reading(kind, [line]))[0] {
     :skipped(why) | :problem(why) => why
     else => "New"
   }
@@ -40,10 +36,11 @@ fn paste(edit ledger: Ledger, kind: Kind, line: Str) -> Text {
 fn take_step(edit ledger: Ledger, step: Step, gap: Str) -> Text {
   match step {
     :invoice(number, firm) =>
-      paste(edit ledger, :invoices, "A~{number},{firm.written},1/2/27,10".replace("~", gap))
+      paste_line(edit ledger, :invoices, "A~{number},{firm.written},1/2/27,10".replace("~", gap))
     :note(number, firm) =>
-      paste(edit ledger, :invoices, "CN~{number},{firm.written},,-5".replace("~", gap))
-    :receipt(firm) => paste(edit ledger, :receipts, "1/2/27,{firm.written},,7".replace("~", gap))
+      paste_line(edit ledger, :invoices, "CN~{number},{firm.written},,-5".replace("~", gap))
+    :receipt(firm) =>
+      paste_line(edit ledger, :receipts, "1/2/27,{firm.written},,7".replace("~", gap))
     :give(number, firm) => {
       id = ledger.invoices.keys().get(number - 1) else return "No such invoice"
       name = spelled_as_in(ledger, firm.written.replace("~", gap))
