@@ -334,7 +334,27 @@ test "a customer's last unpaid invoice can't leave their credit note behind" {
   expect demand(tab).last() == "$350.00"
 }
 
-test "nor can it leave their money on account, unless they have another invoice to pay" {
+test "a credit note that's partly applied has to be taken back before it's deleted" {
+  set_time_limit(120s)
+  tab = open_empty_books()
+  add_lines(tab, :invoices, ["A-101,Elm,2027-01-10,20", "A-102,Elm,2027-01-20,100"])
+  add_credit_note(tab, "CN-1,Elm,,-50")
+  tab.click("Match by hand")
+  tab.type("Apply to A-102", "")
+  tab.click("Apply")
+  expect tab.texts(css(".slip p")) == ["$30.00", "left of $50.00", "Credit note CN-1"]
+  expect tab.texts(css(".holds")) == ["Holding Elm"]
+
+  begin_correction(tab, "A-102", "Ash")
+  tab.click("Save")
+  advice = "take it back, delete it, and paste it again afterwards"
+  expect refusal(tab) == ["{stranded}Credit note CN-1 has $30.00 left: {advice}."]
+  tab.click("Cancel")
+  show(tab, :board)
+  expect card_of(tab, "Elm")[0] == "$100.00" and hold_on(tab, "Elm") == "has $30.00 of credit"
+}
+
+test "an invoice can't leave money on account behind, unless there's another to pay" {
   set_time_limit(120s)
   tab = two_oaks()
   add_lines(tab, :receipts, ["2027-02-20,J Brown,,25"])

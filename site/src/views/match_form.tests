@@ -1,5 +1,7 @@
 import test_tabs { css, open_tab, role }
-import ./steps { card_of, on_receipt, show }
+import ./steps {
+  add_credit_note, add_lines, card_of, demand, on_receipt, open_account, open_empty_books, show,
+}
 
 with test_tabs
 
@@ -58,4 +60,27 @@ test "a receipt that another tab has spent meanwhile isn't applied, even in part
   first.click("Apply")
   expect first.is_visible("That's more than is left of the receipt.")
   expect first.texts(css(".slip .figure"))[1] == "$392.00"
+}
+
+test "a credit note is split by hand, with the same limits as a receipt" {
+  set_time_limit(120s)
+  tab = open_empty_books()
+  add_lines(tab, :invoices, ["A-101,Elm,2027-01-20,100", "A-102,Elm,2027-01-25,80"])
+  add_credit_note(tab, "CN-1,Elm,,-50")
+  tab.click("Match by hand")
+  expect (tab.value("Apply to A-101"), tab.value("Apply to A-102")) == ("50.00", "")
+  tab.type("Apply to A-102", "81")
+  expect tab.is_visible("Enter an amount up to $80.00.") and tab.is_disabled("Apply")
+  tab.type("Apply to A-101", "30")
+  tab.click("Fill A-102")
+  expect tab.value("Apply to A-102") == "20.00"
+  tab.click("Apply")
+
+  show(tab, :board)
+  open_account(tab, "Elm")
+  expect demand(tab) == [
+    "A-101 after $30.00 credited", "Jan 20, 2027", "$70.00",
+    "A-102 after $20.00 credited", "Jan 25, 2027", "$60.00",
+    "$130.00",
+  ]
 }

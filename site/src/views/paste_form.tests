@@ -157,6 +157,25 @@ test "a status that isn't known is refused, and keeps the form open" {
   expect card_of(tab, "Oak") == ["$20.00", "40 days late · 1 invoice"]
 }
 
+test "a line with several faults is given just the first" {
+  tab = open_empty_books()
+  paste_with_status(tab, [
+    "A-1,,soon,lots,Open",
+    "A-2,Elm,soon,lots,Maybe",
+    "A-3,Elm,soon,100,Maybe",
+    "A-4,Elm,soon,€100,Open",
+    "A-5,Elm,soon,€100,Paid",
+  ])
+  expect results(tab) == [
+    "The customer is missing",
+    "The amount can't be read",
+    "The status “Maybe” isn't known",
+    "The date can't be read",
+    "Nothing to pay",
+  ]
+  expect tab.texts(css(".paste-summary")) == ["0 new, totaling $0.00. 1 skipped. 4 can't be added."]
+}
+
 test "an invoice that arrives disputed is undone in one step, and survives a reload" {
   tab = open_empty_books()
   paste_with_status(tab, ["E-1,Yew,2027-01-20,500,in dispute", "E-2,Yew,2027-01-20,0,Archived"])

@@ -25,6 +25,19 @@ test "a no-break space makes no second customer or invoice, and isn't a name" {
   expect results(tab) == ["The customer is missing", "Already in the books"]
 }
 
+test "a hyphen makes a name another, unlike a space with no width, and neither alters a status" {
+  tab = open_empty_books()
+  paste(tab, :invoices, [
+    "Invoice,Customer,Due date,Amount,Status",
+    "A-1,Oak Joinery,2027-01-20,100,Past due",
+    "A-2,Oak-Joinery,2027-01-20,75,Past-due",
+    "A-3,Oak~Joinery,2027-01-20,20,Past~due".replace("~", "\u{200b}"),
+  ])
+  tab.click("Add 3 invoices")
+  expect tab.texts(css(".lane h3")) == ["Oak Joinery", "Oak-Joinery"]
+  expect card_sums(tab) == ["$120.00", "$75.00"]
+}
+
 test "a name that's typed with a no-break space is the customer's who has a plain one" {
   set_time_limit(120s)
   tab = open_empty_books()

@@ -11,6 +11,9 @@ fn paste_later(tab: BrowserTab, lines: [Text]) {
 
 const skipped: Text = "Already in the books"
 
+const doubtful: Text =
+  "May be a receipt that's in the books. If it isn't, delete that one and paste both"
+
 test "a payment whose date is now read the other way round is flagged, and not added" {
   set_time_limit(120s)
   tab = open_empty_books()
@@ -41,6 +44,30 @@ test "a payment is skipped though a column was chosen by hand the first time" {
   expect results(tab) == [skipped]
   paste_later(tab, [header, line, line])
   expect results(tab) == ["New", skipped]
+}
+
+test "in another layout a payment is skipped or flagged, and a debit is refused before its currency" {
+  set_time_limit(120s)
+  tab = open_empty_books()
+  add_lines(tab, :receipts, ["2027-02-20,Café Elm,A-101,100", "2027-02-21,Oak Joinery,,50"])
+  paste_later(tab, [
+    "Amount,Type,Reference,Payer,Date",
+    "100.00,CR,a 101,CAFE ELM,20 Feb 2027",
+    "50.00,CR,Joinery,Oak,21 Feb 2027",
+    "€900,DR,Rent,Ash,22 Feb 2027",
+  ])
+  expect results(tab) == [doubtful, "“DR” marks this as money going out", skipped]
+  expect tab.texts(css("dialog tbody tr > :first-child")) == ["3", "4", "2"]
+}
+
+test "a line with only a date and an amount is skipped just when it has the same cells" {
+  set_time_limit(120s)
+  tab = open_empty_books()
+  add_lines(tab, :receipts, ["2027-02-20,,,100"])
+  paste_later(tab, ["2027-02-20,,,100"])
+  expect results(tab) == [skipped]
+  paste_later(tab, ["2027-02-20,,,100.00"])
+  expect results(tab) == ["New"]
 }
 
 fn elm_and_oak() -> BrowserTab {
@@ -99,17 +126,18 @@ test "lines whose words aren't read are warned of, and are still told apart" {
 // The last version that kept no cells wrote these, having added Elm's line under "Wording".
 const books_with_nameless_receipt: Str = embed "../earlier_books/nameless_receipt.json"
 
-test "an earlier version's receipt with no payer flags a line with its date and amount" {
+test "an earlier version's receipt with no payer flags each line with its date and amount" {
   set_time_limit(120s)
   tab = open_tab("/")
   tab.store(:unsent, "books", books_with_nameless_receipt)
   for line in ["2027-02-20,ELM A-101,100", "2027-02-20,OAK B-201,100"] {
     paste_later(tab, [wording, line])
-    expect results(tab)
-      == ["May be a receipt that's in the books. If it isn't, delete that one and paste both"]
+    expect results(tab) == [doubtful]
     expect tab.is_disabled("Add 0 receipts")
   }
 
+  paste_later(tab, [wording, "2027-02-20,ELM A-101,100", "2027-02-20,OAK B-201,100"])
+  expect results(tab) == [doubtful, doubtful]
   paste_later(tab, [wording, "2027-02-21,OAK B-201,100", "2027-02-20,OAK B-201,101"])
   expect results(tab) == ["New", "New"]
 }

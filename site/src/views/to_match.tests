@@ -1,4 +1,4 @@
-import test_tabs { BrowserTab, css, open_tab, role }
+import test_tabs { BrowserTab, css, open_tab, role, wait }
 import ./steps {
   add_lines, card_of, demand, hold_on, names_in, on_receipt, open_account, open_empty_books, paste,
   show,
@@ -151,4 +151,18 @@ test "a long statement is shown a batch at a time, and accepted all at once" {
   tab.click("Accept 39 sure matches")
   show(tab, :board)
   expect card_of(tab, "Oak") == ["$10.00", "59 days late · 1 invoice"]
+}
+
+test "credit comes after the receipts, and counts toward the same batch" {
+  set_time_limit(120s)
+  tab = open_empty_books()
+  paste(tab, :invoices, ["A-101,Elm,2027-01-20,100", "CN-1,Elm,,-10", "CN-2,Elm,,-20"])
+  tab.click("Add 1 invoice and 2 credit notes")
+  wait(4s)  // The toast would cover the next form's button.
+  add_lines(tab, :receipts, List.filled_by(29, n => "2027-02-20,Stranger,,{n + 1}"))
+  strangers = List<Text>.filled(29, "Stranger")
+  expect tab.texts(css(".slip b")) == strangers + ["Credit note CN-1"]
+  tab.click("Show more of the other 1")
+  expect tab.texts(css(".slip b")) == strangers + ["Credit note CN-1", "Credit note CN-2"]
+  expect not tab.has_text(css(".to-match"), "Show more")
 }
