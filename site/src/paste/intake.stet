@@ -1,7 +1,7 @@
 // Decides what becomes of each pasted line. No line is dropped without a reason.
 import time { Date }
 import ../rules/invoice { InvoiceId, customer_id, invoice_id }
-import ../rules/ledger { Bill, Ledger, Rebate }
+import ../rules/ledger { Ledger, PastedCreditNote, PastedInvoice }
 import ../rules/letterhead { Currency }
 import ../rules/amounts { Amount, Money }
 import ../rules/receipt { Payment }
@@ -13,8 +13,8 @@ import ./status { Status, is_status_word, read_status }
 
 // A line that's skipped needs no attention, and one that's a problem does.
 pub type Outcome =
-  | invoice(Bill)
-  | credit_note(Rebate)
+  | invoice(PastedInvoice)
+  | credit_note(PastedCreditNote)
   | receipt(Payment)
   | skipped(Text)
   | problem(Text)
@@ -28,8 +28,8 @@ pub fn Outcome.is_new(self) -> Bool { self is :invoice(_) | :credit_note(_) | :r
 // The number that a line would take in the books.
 fn Outcome.number(self) -> InvoiceId? {
   match self {
-    :invoice(bill) => invoice_id(bill.number)
-    :credit_note(rebate) => invoice_id(rebate.number)
+    :invoice(invoice) => invoice_id(invoice.number)
+    :credit_note(note) => invoice_id(note.number)
     :receipt(_) | :skipped(_) | :problem(_) => none
   }
 }
@@ -50,13 +50,13 @@ spec fn Reading.allows(self, row: Row, kind: Kind, outcome: Outcome) -> Bool {
   // A line only becomes a debt if its status says that it's to be paid, or else as a disputed one.
   // Only a negative sum makes a credit note, and only a positive one makes a debt.
   match outcome {
-    :invoice(bill) => not has_stray_status
+    :invoice(invoice) => not has_stray_status
       and read_status(@cell(row, :status))
-        == (if bill.dispute is none { Status.to_be_paid } else { Status.disputed })
-      and read_money(@cell(row, :owed))?.units == bill.amount.units
-    :credit_note(rebate) => not has_stray_status
+        == (if invoice.dispute is none { Status.to_be_paid } else { Status.disputed })
+      and read_money(@cell(row, :owed))?.units == invoice.amount.units
+    :credit_note(note) => not has_stray_status
       and read_status(@cell(row, :status)) == :to_be_paid
-      and read_money(@cell(row, :owed))?.units == -rebate.amount.units
+      and read_money(@cell(row, :owed))?.units == -note.amount.units
     :receipt(_) | :skipped(_) => not has_stray_status
     :problem(_) => true
   }
@@ -132,15 +132,15 @@ fn Reading.outcome(
 
   // The currency only matters for a sum that isn't in the books yet.
   match alone {
-    :invoice(bill) => if ledger.has_number(invoice_id(bill.number))
+    :invoice(invoice) => if ledger.has_number(invoice_id(invoice.number))
         or may_be_in(currency, @cell(row, :owed)) {
-      seen.check_invoice(ledger, bill)
+      seen.check_invoice(ledger, invoice)
     } else {
       not_in(currency)
     }
-    :credit_note(rebate) => if ledger.has_number(invoice_id(rebate.number))
+    :credit_note(note) => if ledger.has_number(invoice_id(note.number))
         or may_be_in(currency, @cell(row, :owed)) {
-      seen.check_credit_note(ledger, rebate)
+      seen.check_credit_note(ledger, note)
     } else {
       not_in(currency)
     }
@@ -200,15 +200,18 @@ pub fn add_all(edit ledger: Ledger, outcomes: [Outcome]) {
   // Any other invoice comes from a line that was accepted, and is disputed if that line is.
   claim every id, added in ledger.invoices {
     (old ledger.invoices).has(id) or any outcome in outcomes {
-      outcome is :invoice(bill) and invoice_id(bill.number) == id and bill.dispute == added.dispute
+      outcome is :invoice(invoice)
+        and invoice_id(invoice.number) == id
+        and invoice.dispute == added.dispute
     }
   }
 
   // None of those lines is left out.
   claim if succeeds {
     every outcome in outcomes {
-      if outcome is :invoice(bill) {
-        ledger.invoices.get(invoice_id(bill.number)) is some(it) and it.dispute == bill.dispute
+      if outcome is :invoice(invoice) {
+        ledger.invoices.get(invoice_id(invoice.number)) is some(it)
+          and it.dispute == invoice.dispute
       }
     }
   }
@@ -227,18 +230,18 @@ pub fn add_all(edit ledger: Ledger, outcomes: [Outcome]) {
   // Nor is a credit note, which arrives with all of it left.
   claim if succeeds {
     every outcome in outcomes {
-      if outcome is :credit_note(rebate) {
-        ledger.credit_notes.get(invoice_id(rebate.number)) is some(it)
-          and it.customer == customer_id(rebate.customer)
-          and it.left == rebate.amount
+      if outcome is :credit_note(note) {
+        ledger.credit_notes.get(invoice_id(note.number)) is some(it)
+          and it.customer == customer_id(note.customer)
+          and it.left == note.amount
       }
     }
   }
 
   for outcome in outcomes {
     match outcome {
-      :invoice(bill) => ledger.add_invoice(bill)
-      :credit_note(rebate) => ledger.add_credit_note(rebate)
+      :invoice(invoice) => ledger.add_invoice(invoice)
+      :credit_note(note) => ledger.add_credit_note(note)
       :receipt(payment) => ledger.add_receipt(payment)
       :skipped(_) | :problem(_) => {}
     }
@@ -296,11 +299,11 @@ fn Reading.read_invoice(self, row: Row, ledger: Ledger, spellings: Spellings) ->
       return :problem("A credit note can't be added while it's disputed")
     }
 
-    return :credit_note(Rebate { number, customer, amount: as_amount(owed.abs()), email })
+    return :credit_note(PastedCreditNote { number, customer, amount: as_amount(owed.abs()), email })
   }
 
   dispute: Text? = if status == :disputed { "Marked as disputed in your list" } else { none }
-  :invoice(Bill {
+  :invoice(PastedInvoice {
     number,
     customer,
     due: @date(row, :due),
@@ -381,13 +384,13 @@ fn as_amount(money: Money) -> Amount {
 // Catches what's already in the books, so that pasting an export twice does no harm.
 type Seen { numbers: Set<InvoiceId> = Set() }
 
-fn Seen.check_invoice(edit self, ledger: Ledger, bill: Bill) -> Outcome {
-  id = invoice_id(bill.number)
+fn Seen.check_invoice(edit self, ledger: Ledger, invoice: PastedInvoice) -> Outcome {
+  id = invoice_id(invoice.number)
   is_first = @numbers.add(id)
   is_undisputed_debt = ledger.invoices.get(id) is some(it) and it.is_open() and not it.is_disputed()
 
   // This comes before any other difference, since it's what keeps the invoice out of a letter.
-  if bill.dispute is not none and is_undisputed_debt {
+  if invoice.dispute is not none and is_undisputed_debt {
     return :problem("Disputed here, but not in the books. Dispute it from Invoices")
   }
 
@@ -396,20 +399,20 @@ fn Seen.check_invoice(edit self, ledger: Ledger, bill: Bill) -> Outcome {
     return :problem("A credit note in the books has that number")
   }
 
-  known = ledger.invoices.get(id) else return :invoice(bill)
-  agrees = is_name_of(ledger, known.customer, bill.customer)
-    and known.due == bill.due
-    and (known.amount == bill.amount or known.balance() == bill.amount)
+  known = ledger.invoices.get(id) else return :invoice(invoice)
+  agrees = is_name_of(ledger, known.customer, invoice.customer)
+    and known.due == invoice.due
+    and (known.amount == invoice.amount or known.balance() == invoice.amount)
   repeated(agrees)
 }
 
-fn Seen.check_credit_note(edit self, ledger: Ledger, rebate: Rebate) -> Outcome {
-  id = invoice_id(rebate.number)
+fn Seen.check_credit_note(edit self, ledger: Ledger, note: PastedCreditNote) -> Outcome {
+  id = invoice_id(note.number)
   if not @numbers.add(id) { return :problem("An earlier line has the same number") }
   if ledger.invoices.has(id) { return :problem("An invoice in the books has that number") }
-  known = ledger.credit_notes.get(id) else return :credit_note(rebate)
-  agrees = is_name_of(ledger, known.customer, rebate.customer)
-    and (known.amount == rebate.amount or known.left == rebate.amount)
+  known = ledger.credit_notes.get(id) else return :credit_note(note)
+  agrees = is_name_of(ledger, known.customer, note.customer)
+    and (known.amount == note.amount or known.left == note.amount)
   repeated(agrees)
 }
 

@@ -16,16 +16,16 @@ type Key =
   | cells(List<Text>)
   | details(Date, Amount, payer: Text, reference: Text)
 
-fn words_of(text: Str) -> Text { tokens(text).join(" ") }
+fn plain_words(text: Str) -> Text { tokens(text).join(" ") }
 
 fn Likeness.key(self, payment: Payment) -> Key? {
   match self {
     :same_line => :line(try payment.cells, payment.date, payment.amount)
     :read_otherwise => :cells(try payment.cells)
-    :same_details => details(payment, words_of(payment.payer), words_of(payment.reference))
+    :same_details => details(payment, plain_words(payment.payer), plain_words(payment.reference))
 
     // "Oak Joinery" may be "Oak" with the reference "Joinery" in another layout, or another payer.
-    :doubtful => details(payment, words_of("{payment.payer} {payment.reference}"), "")
+    :doubtful => details(payment, plain_words("{payment.payer} {payment.reference}"), "")
   }
 }
 
@@ -37,9 +37,9 @@ fn details(payment: Payment, take payer: Text, take reference: Text) -> Key? {
 
 // Whether a line may be skipped for this receipt. A date and an amount alone are never enough.
 spec fn is_repeat(line: Payment, receipt: Payment) -> Bool {
-  (payer, reference) = (words_of(line.payer), words_of(line.reference))
+  (payer, reference) = (plain_words(line.payer), plain_words(line.reference))
   has_its_words = (payer != "" or reference != "")
-    and (payer, reference) == (words_of(receipt.payer), words_of(receipt.reference))
+    and (payer, reference) == (plain_words(receipt.payer), plain_words(receipt.reference))
   has_its_cells = line.cells is not none and line.cells == receipt.cells
   (line.date, line.amount) == (receipt.date, receipt.amount) and (has_its_cells or has_its_words)
 }
@@ -141,8 +141,8 @@ fn doubt_by_older(lines: [Payment?], older: [Payment], edit found: List<Likeness
   if older.is_empty() { return }
   var references = Map<(Date, Amount, Text), List<Text>>()
   for it in older {
-    key = (it.date, it.amount, words_of(it.payer))
-    references.get_or_insert(key, []).push(words_of(it.reference))
+    key = (it.date, it.amount, plain_words(it.payer))
+    references.get_or_insert(key, []).push(plain_words(it.reference))
   }
 
   var doubted = Map<List<Text>, Int>()
@@ -150,7 +150,7 @@ fn doubt_by_older(lines: [Payment?], older: [Payment], edit found: List<Likeness
     if found[at] is not none { continue }
     payment = line else continue
     cells = payment.cells else continue
-    written = Set.of(cells.map(it => words_of(it)) + [""])
+    written = Set.of(cells.map(it => plain_words(it)) + [""])
     var fitting = 0
     for date in dates_in(cells) {
       for payer in written {

@@ -1,6 +1,6 @@
 import ../rules/book { Book }
 import ../rules/cards { cards }
-import ../rules/helpers { bill, day, rebate }
+import ../rules/helpers { bill, day, pasted_note }
 import ../rules/ledger { Ledger }
 import ../rules/spacing { spelled_as_in }
 import ./sheet { Kind }
@@ -56,7 +56,7 @@ fn earlier_books(gap: Str) -> Ledger {
   var ledger = Ledger()
   ledger.add_invoice(bill("A{gap}1", "Oak{gap}Joinery", -28, 10))
   ledger.add_invoice(bill("B{gap}1", "Oak{gap}Joinery", -28, 20))
-  ledger.add_credit_note(rebate("CN{gap}1", "Elm{gap}Farm", 5))
+  ledger.add_credit_note(pasted_note("CN{gap}1", "Elm{gap}Farm", 5))
   ledger
 }
 

@@ -9,10 +9,12 @@ pub fn read_status(cell: Str) -> Status? { status_named(closed_up(cell)) }
 // A cell with only a dash in it is a blank.
 pub fn is_status_word(cell: Str) -> Bool { closed_up(cell) != "" and read_status(cell) is not none }
 
-fn closed_up(cell: Str) -> Text { unicode.split_where(cell, is_gap).join("").lower_ascii() }
+fn closed_up(cell: Str) -> Text {
+  unicode.split_where(cell, is_space_or_hyphen).join("").lower_ascii()
+}
 
 // A spreadsheet may have put a soft hyphen or a dash in place of a plain hyphen.
-fn is_gap(character: Char) -> Bool {
+fn is_space_or_hyphen(character: Char) -> Bool {
   character.is_space() or character is '-' | '\u{ad}' | '\u{2010}'..='\u{2015}'
 }
 

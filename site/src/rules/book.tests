@@ -179,7 +179,10 @@ test "a credit note doesn't keep a promise, and the history has all that becomes
   var books = small_book()
   id = invoice_id("CN-1")
   books.move(birch(), :promised, day(0), promise: Promise { amount: 20, pay_by: day(5) })
-  books.change_ledger(day(0), it => it.add_credit_note(helpers.rebate("CN-1", "Birch Café", 75)))
+  books.change_ledger(
+    day(0),
+    it => it.add_credit_note(helpers.pasted_note("CN-1", "Birch Café", 75)),
+  )
   books.change_ledger(day(0), it => it.apply_credit_note(id, helpers.share("INV-201", 50)))
   expect books.stage(birch(), day(5)) == :promised
   books.change_ledger(day(0), it => it.apply_credit_note(id, helpers.share("INV-201", 10)))
@@ -201,7 +204,7 @@ test "a cent of credit bars a harsher stage, for its own customer alone" (is_not
   var books = small_book()
   books.move(acme(), :called, day(0))
   books.change_ledger(day(0), it => if is_note {
-    it.add_credit_note(helpers.rebate("CN-1", "Acme Tools Ltd", 0.01))
+    it.add_credit_note(helpers.pasted_note("CN-1", "Acme Tools Ltd", 0.01))
   } else {
     it.keep_on_account(it.add_receipt(payment("Birch Café", "INV-201", 0.01)), acme())
   })

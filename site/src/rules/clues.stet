@@ -66,10 +66,10 @@ spec fn is_like(ledger: Ledger, receipt: Receipt, customer: CustomerId) -> Bool 
   (name, payment) = (Name(ledger.name_of(customer)), receipt.payment)
   name.shows_in(Name(payment.payer))
     or name.shows_in(Name(payment.reference))
-    or has_paid_for(ledger, tokens(payment.payer), customer)
+    or is_earlier_payer_for(ledger, tokens(payment.payer), customer)
 }
 
-spec fn has_paid_for(ledger: Ledger, payer: [Text], customer: CustomerId) -> Bool {
+spec fn is_earlier_payer_for(ledger: Ledger, payer: [Text], customer: CustomerId) -> Bool {
   opaque
   payer.size > 0 and any _, it in ledger.receipts {
     tokens(it.payment.payer) == payer
@@ -397,7 +397,7 @@ fn Index.named_like(self, ledger: Ledger, receipt: Receipt) -> List<CustomerId> 
   (payer, reference) = (Name(payment.payer), Name(payment.reference))
   paid_before = @by_earlier_payer.get(tokens(payment.payer)) else Set()
   prove every id: CustomerId {
-    if has_paid_for(ledger, tokens(payment.payer), id) { paid_before.has(id) }
+    if is_earlier_payer_for(ledger, tokens(payment.payer), id) { paid_before.has(id) }
   }
 
   var found = List<CustomerId>()

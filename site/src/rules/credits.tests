@@ -1,7 +1,9 @@
 import json
 import ./book { Book }
 import ./cards { cards }
-import ./helpers { acme, birch, day, forgiven, payment, rebate, share, small_book, small_ledger }
+import ./helpers {
+  acme, birch, day, forgiven, pasted_note, payment, share, small_book, small_ledger,
+}
 import ./invoice { invoice_id }
 import ./letter { draft }
 
@@ -9,14 +11,14 @@ test "credit is proposed for undisputed invoices, earliest due first, overdue or
   var books = small_ledger()
   books.set_dispute(invoice_id("INV-102"), "")
   books.write_off(forgiven("INV-101", 10))
-  books.add_credit_note(rebate("CN-1", "Acme Tools Ltd", 200))
+  books.add_credit_note(pasted_note("CN-1", "Acme Tools Ltd", 200))
   expect credits_in(books)[0].proposal(books)
     == [share("INV-101", 90), share("INV-103", 75.25), share("INV-104", 34.75)]
 }
 
 test "credit waits just while its own customer has something overdue" {
   var books = small_ledger()
-  books.add_credit_note(rebate("CN-1", "Birch Café", 5))
+  books.add_credit_note(pasted_note("CN-1", "Birch Café", 5))
   expect credits_waiting(books, day(-5)) == [] and credits_waiting(books, day(-4)).size == 1
   refund_credit(edit books, :note(invoice_id("CN-1")))
   expect credits_waiting(books, day(0)) == []
@@ -120,7 +122,7 @@ test "through any steps, the invoice, the card and the hold agree with a plain m
 ) {
   var books = small_book(), model = Model {}
   books.change_ledger(day(0), it => {
-    it.add_credit_note(rebate("CN-1", "Acme Tools Ltd", 50))
+    it.add_credit_note(pasted_note("CN-1", "Acme Tools Ltd", 50))
     it.add_receipt(payment("Acme Tools", "", 80))
   })
 

@@ -1,7 +1,7 @@
 import time { Date }
 import ./book { Book }
 import ./invoice { CustomerId, customer_id, invoice_id }
-import ./ledger { Bill, Ledger, Rebate }
+import ./ledger { Ledger, PastedCreditNote, PastedInvoice }
 import ./amounts { Amount }
 import ./receipt { Payment, Share }
 import ./write_off { Reason, WriteOff }
@@ -11,8 +11,8 @@ pub fn day(offset: Int) -> Date {
   Date { year: 2027, month: 3, day: 1 }.plus_days(offset) else panic("the offset is small")
 }
 
-pub fn bill(number: Str, customer: Str, due: Int, amount: Amount) -> Bill {
-  Bill { number, customer, due: day(due), amount }
+pub fn bill(number: Str, customer: Str, due: Int, amount: Amount) -> PastedInvoice {
+  PastedInvoice { number, customer, due: day(due), amount }
 }
 
 pub fn payment(payer: Str, reference: Str, amount: Amount, on_day: Int = 0) -> Payment {
@@ -21,8 +21,8 @@ pub fn payment(payer: Str, reference: Str, amount: Amount, on_day: Int = 0) -> P
 
 pub fn share(number: Str, amount: Amount) -> Share { Share { invoice: invoice_id(number), amount } }
 
-pub fn rebate(number: Str, customer: Str, amount: Amount) -> Rebate {
-  Rebate { number, customer, amount }
+pub fn pasted_note(number: Str, customer: Str, amount: Amount) -> PastedCreditNote {
+  PastedCreditNote { number, customer, amount }
 }
 
 pub fn forgiven(number: Str, amount: Amount, reason: Reason = :discount) -> WriteOff {

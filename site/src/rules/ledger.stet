@@ -12,7 +12,7 @@ import ./write_off { WriteOff, WriteOffId }
 pub data Customer { name: Text, email: Text = "" }
 
 // An invoice as it's pasted.
-pub data Bill {
+pub data PastedInvoice {
   number: Text,
   customer: Text,
   due: Date,
@@ -22,7 +22,7 @@ pub data Bill {
 }
 
 // A credit note as it's pasted, without its minus sign.
-pub data Rebate { number: Text, customer: Text, amount: Amount, email: Text = "" }
+pub data PastedCreditNote { number: Text, customer: Text, amount: Amount, email: Text = "" }
 
 pub type Ledger {
   pub readonly customers: Map<CustomerId, Customer> = Map(),
@@ -361,21 +361,21 @@ pub fn Ledger.set_email(edit self, customer: CustomerId, email: Str) {
 
 pub fn Ledger.has_number(self, id: InvoiceId) -> Bool { @invoices.has(id) or @credit_notes.has(id) }
 
-pub fn Ledger.add_invoice(edit self, bill: Bill) {
-  (id, customer) = (invoice_id(bill.number), customer_id(bill.customer))
+pub fn Ledger.add_invoice(edit self, pasted: PastedInvoice) {
+  (id, customer) = (invoice_id(pasted.number), customer_id(pasted.customer))
   if @has_number(id) { fail Refusal.duplicate_invoice }
 
   @invoices[id] = Invoice {
     id,
-    number: bill.number,
+    number: pasted.number,
     customer,
-    due: bill.due,
-    amount: bill.amount,
-    dispute: bill.dispute,
+    due: pasted.due,
+    amount: pasted.amount,
+    dispute: pasted.dispute,
   }
 
-  edit known = @customers.get_or_insert(customer, Customer { name: bill.customer })
-  if known.email.is_empty() { known.email = bill.email }
+  edit known = @customers.get_or_insert(customer, Customer { name: pasted.customer })
+  if known.email.is_empty() { known.email = pasted.email }
 }
 
 // Corrects an invoice, as after a slip or an extension.
@@ -654,22 +654,22 @@ pub fn Ledger.remove_receipt(edit self, id: ReceiptId) {
   _ = @receipts.swap_remove(id)
 }
 
-pub fn Ledger.add_credit_note(edit self, rebate: Rebate) {
+pub fn Ledger.add_credit_note(edit self, pasted: PastedCreditNote) {
   // It arrives with the whole of its amount left.
-  claim keeps_other_credit_notes(old self, self, invoice_id(rebate.number))
+  claim keeps_other_credit_notes(old self, self, invoice_id(pasted.number))
   claim if succeeds {
-    @credit_notes.get(invoice_id(rebate.number)) is some(added)
-      and added.customer == customer_id(rebate.customer)
-      and added.amount == rebate.amount
-      and added.left == rebate.amount
+    @credit_notes.get(invoice_id(pasted.number)) is some(added)
+      and added.customer == customer_id(pasted.customer)
+      and added.amount == pasted.amount
+      and added.left == pasted.amount
   }
 
-  (id, customer) = (invoice_id(rebate.number), customer_id(rebate.customer))
+  (id, customer) = (invoice_id(pasted.number), customer_id(pasted.customer))
   if @has_number(id) { fail Refusal.duplicate_invoice }
 
-  @credit_notes[id] = CreditNote(rebate.number, customer, rebate.amount)
-  edit known = @customers.get_or_insert(customer, Customer { name: rebate.customer })
-  if known.email.is_empty() { known.email = rebate.email }
+  @credit_notes[id] = CreditNote(pasted.number, customer, pasted.amount)
+  edit known = @customers.get_or_insert(customer, Customer { name: pasted.customer })
+  if known.email.is_empty() { known.email = pasted.email }
 }
 
 pub fn Ledger.apply_credit_note(edit self, id: CreditNoteId, share: Share) {

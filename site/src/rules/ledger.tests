@@ -1,4 +1,4 @@
-import ./helpers { bill, day, forgiven, payment, rebate, share, small_ledger }
+import ./helpers { bill, day, forgiven, pasted_note, payment, share, small_ledger }
 
 test "a lump payment is split over invoices, and the rest stays unapplied" {
   var books = small_ledger()
@@ -105,7 +105,7 @@ test "a write-off takes up what's left to pay, and only reversing it gives that 
 test "a credit note is split among its own customer's invoices, refunded and taken back" {
   var books = small_ledger()
   (id, first) = (invoice_id("CN-1"), invoice_id("INV-101"))
-  books.add_credit_note(rebate("CN-1", "ACME TOOLS LTD", 150))
+  books.add_credit_note(pasted_note("CN-1", "ACME TOOLS LTD", 150))
   books.set_dispute(first, "Damaged")
   expect books.apply_credit_note(id, share("INV-201", 1)) fails Refusal.other_customer
   expect books.apply_credit_note(id, share("INV-101", 100.01)) fails Refusal.over_invoice
@@ -130,15 +130,15 @@ test "a credit note is split among its own customer's invoices, refunded and tak
 
 test "a number isn't both an invoice's and a credit note's" {
   var books = small_ledger()
-  books.add_credit_note(rebate("CN-1", "Oak", 5))
-  expect books.add_credit_note(rebate("inv-101", "Oak", 5)) fails Refusal.duplicate_invoice
-  expect books.add_credit_note(rebate("cn-1", "Oak", 5)) fails Refusal.duplicate_invoice
+  books.add_credit_note(pasted_note("CN-1", "Oak", 5))
+  expect books.add_credit_note(pasted_note("inv-101", "Oak", 5)) fails Refusal.duplicate_invoice
+  expect books.add_credit_note(pasted_note("cn-1", "Oak", 5)) fails Refusal.duplicate_invoice
   expect books.add_invoice(bill("cn-1", "Oak", 0, 5)) fails Refusal.duplicate_invoice
 }
 
 test "saved credit notes and write-offs that don't add up aren't read" {
   var books = small_ledger()
-  books.add_credit_note(rebate("CN-1", "Birch Café", 25))
+  books.add_credit_note(pasted_note("CN-1", "Birch Café", 25))
   books.apply_credit_note(invoice_id("CN-1"), share("INV-201", 20))
   books.write_off(forgiven("INV-201", 7))
   saved = json.encode(books)
@@ -212,7 +212,7 @@ test "an invoice's new customer is named as in a paste, and isn't blank" {
 test "an invoice can't take a credit note to another customer" {
   var books = small_ledger()
   (id, first) = (invoice_id("CN-1"), invoice_id("INV-101"))
-  books.add_credit_note(rebate("CN-1", "Acme Tools Ltd", 50))
+  books.add_credit_note(pasted_note("CN-1", "Acme Tools Ltd", 50))
   books.apply_credit_note(id, share("INV-101", 0.01))
   expect books.reassign_invoice(first, "Ash") fails Refusal.note_cant_go
   books.reassign_invoice(first, "acme tools ltd")
@@ -247,7 +247,7 @@ test "credit keeps a customer's invoice, paid or not, unless another is unpaid" 
   }
 
   if is_note {
-    books.add_credit_note(rebate("CN-1", "Birch Café", 0.01))
+    books.add_credit_note(pasted_note("CN-1", "Birch Café", 0.01))
   } else {
     books.keep_on_account(books.add_receipt(payment("", "", 0.01)), birch)
   }

@@ -210,7 +210,7 @@ fn take_turn(edit books: Book, turn: Turn) {
     :credit(number) => {
       (note, name) = ("CN-{number}", books.ledger.name_of(owner_of(books, number)))
       books.change_ledger(day(0), it => {
-        it.add_credit_note(helpers.rebate(note, name, 5))
+        it.add_credit_note(helpers.pasted_note(note, name, 5))
         it.apply_credit_note(invoice_id(note), helpers.share("INV-{number}", 5))
       })
     }

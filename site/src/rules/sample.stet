@@ -3,7 +3,7 @@ import time { Date }
 import ./book { Book }
 import ./chase { Promise, Stage }
 import ./invoice { customer_id, invoice_id }
-import ./ledger { Bill, Ledger, Rebate }
+import ./ledger { Ledger, PastedCreditNote, PastedInvoice }
 import ./letter { mark_sent }
 import ./letterhead { Letterhead }
 import ./amounts { Amount }
@@ -133,7 +133,7 @@ fn play_out(today: Date) -> Book {
 fn add_invoices(edit ledger: Ledger, today: Date) {
   for (number, customer, due, amount) in invoices {
     email = "accounts@{tokens(customer)[0]}.example"
-    ledger.add_invoice(Bill {
+    ledger.add_invoice(PastedInvoice {
       number: "INV-{number}",
       customer,
       due: day(today, due),
@@ -157,13 +157,22 @@ fn add_write_off(edit ledger: Ledger, date: Date) {
 
 // One is used up, and the other is waiting for a dispute to be resolved.
 fn add_credit_notes(edit ledger: Ledger) {
-  ledger.add_credit_note(Rebate { number: "CN-31", customer: "Juniper Dental", amount: 25 })
+  ledger.add_credit_note(PastedCreditNote {
+    number: "CN-31",
+    customer: "Juniper Dental",
+    amount: 25,
+  })
+
   ledger.apply_credit_note(invoice_id("CN-31"), Share {
     invoice: invoice_id("INV-2045"),
     amount: 25,
   })
 
-  ledger.add_credit_note(Rebate { number: "CN-32", customer: "Saltmarsh Theater", amount: 338 })
+  ledger.add_credit_note(PastedCreditNote {
+    number: "CN-32",
+    customer: "Saltmarsh Theater",
+    amount: 338,
+  })
 }
 
 fn add_chases(edit books: Book, today: Date) {

@@ -8,13 +8,13 @@ import ./invoice { CustomerId, InvoiceId, customer_id, invoice_id }
 import ./ledger { Ledger }
 
 // The last three have no width.
-pub fn is_gap(character: Char) -> Bool {
+pub fn is_any_space(character: Char) -> Bool {
   character.is_space() or character is '\u{200b}' | '\u{2060}' | '\u{feff}'
 }
 
 // Leaves one plain space between words, and none around them.
 pub fn tidy(text: Str) -> Text {
-  unicode.split_where(text, is_gap).filter(it => not it.is_empty()).join(" ")
+  unicode.split_where(text, is_any_space).filter(it => not it.is_empty()).join(" ")
 }
 
 // What the books have with unusual spaces, under the id that it would have with plain ones.

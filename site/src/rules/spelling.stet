@@ -1,6 +1,6 @@
 // Recognizes names and invoice numbers after a payer, and then a bank, have mangled them.
 import text_search
-import ./spacing { is_gap }
+import ./spacing { is_any_space }
 
 // Words that say nothing about which business is meant.
 const filler: List<Text> = [
@@ -22,7 +22,7 @@ fn kind_of(character: Char) -> Kind {
     '0'..='9' => :digit
     '\u{2000}'..='\u{206f}' => :gap  // These are Unicode's dashes, quotes and spaces.
     'a'..='z' => :letter
-    '\u{c0}'..='\u{10ffff}' if not is_gap(character) => :letter
+    '\u{c0}'..='\u{10ffff}' if not is_any_space(character) => :letter
     else => :gap
   }
 }
@@ -88,7 +88,7 @@ pub type Name {
 
 // A name that's all filler, such as "The Limited", has nothing else to be known by.
 pub fn Name.new(text: Str) -> Name {
-  all = words_of(text)
+  all = name_words(text)
   keeps_all = all.all(word => filler.has(word))
   var words = List<Text>(), spellings: List<Text> = [""]
   for word in all {
@@ -105,7 +105,7 @@ pub fn Name.new(text: Str) -> Name {
 }
 
 // The text's tokens, but with initials such as "L.L.C." as the filler word that they spell.
-fn words_of(text: Str) -> List<Text> {
+fn name_words(text: Str) -> List<Text> {
   var words = List<Text>()
   for token in tokens(text) {
     words.push(token)
