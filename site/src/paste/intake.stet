@@ -1,11 +1,12 @@
 // Decides what becomes of each pasted line. No line is dropped without a reason.
 import time { Date }
-import ../rules/invoice { InvoiceId, customer_id, invoice_id }
+import ../rules/invoice { InvoiceId, invoice_id }
 import ../rules/ledger { Ledger, PastedCreditNote, PastedInvoice }
 import ../rules/letterhead { Currency }
 import ../rules/amounts { Amount, Money }
 import ../rules/receipt { Payment }
-import ../rules/spacing { Spellings, is_name_of, tidy }
+import ../rules/spacing { tidy }
+import ../rules/twins { Twins, is_name_of }
 import ./cells { DateOrder, may_be_in, read_date, read_email, read_money }
 import ./repeats { Likeness, find_repeats }
 import ./sheet { Columns, Field, Kind, Row, Sheet }
@@ -86,8 +87,8 @@ pub fn Reading.outcomes(self, kind: Kind, ledger: Ledger, currency: Currency) ->
     }
   }
 
-  spellings = Spellings(ledger)
-  alone = @sheet.rows.map(row => @read_alone(row, kind, ledger, spellings))
+  (numbers, names) = (Twins.of_numbers(ledger), Twins.of_names(ledger))
+  alone = @sheet.rows.map(row => @read_alone(row, kind, ledger, numbers, names))
   repeats = @repeats(alone, ledger)
   var seen = Seen {}, all = List<Outcome>()
   for at, row in @sheet.rows {
@@ -98,10 +99,17 @@ pub fn Reading.outcomes(self, kind: Kind, ledger: Ledger, currency: Currency) ->
 }
 
 // What a line says, before it's compared with the others or checked for being a repeat.
-fn Reading.read_alone(self, row: Row, kind: Kind, ledger: Ledger, spellings: Spellings) -> Outcome {
+fn Reading.read_alone(
+  self,
+  row: Row,
+  kind: Kind,
+  ledger: Ledger,
+  numbers: Twins,
+  names: Twins,
+) -> Outcome {
   claim @allows(row, kind, result)
 
-  @read_row(row, kind, ledger, spellings) catch e { Outcome.problem(e.why) }
+  @read_row(row, kind, ledger, numbers, names) catch e { Outcome.problem(e.why) }
 }
 
 // Money that's marked as going out comes last, or it could take a payment's receipt, and that
@@ -232,7 +240,7 @@ pub fn add_all(edit ledger: Ledger, outcomes: [Outcome]) {
     every outcome in outcomes {
       if outcome is :credit_note(note) {
         ledger.credit_notes.get(invoice_id(note.number)) is some(it)
-          and it.customer == customer_id(note.customer)
+          and it.customer == note.owner()
           and it.left == note.amount
       }
     }
@@ -253,21 +261,28 @@ pub fn Reading.cell(self, row: Row, field: Field) -> Text {
   tidy(row.cells.get(index) else return "")
 }
 
-fn Reading.read_row(self, row: Row, kind: Kind, ledger: Ledger, spellings: Spellings) -> Outcome {
+fn Reading.read_row(
+  self,
+  row: Row,
+  kind: Kind,
+  ledger: Ledger,
+  numbers: Twins,
+  names: Twins,
+) -> Outcome {
   // A spreadsheet doesn't escape quotation marks, so two stray ones swallow the lines between them.
   if row.cells.any(it => it.has('\t') and it.has('\n')) {
     fail Unreadable { why: "A quotation mark has joined this line to the next. Remove it" }
   }
 
   match kind {
-    :invoices => @read_invoice(row, ledger, spellings)
+    :invoices => @read_invoice(row, ledger, numbers, names)
     :receipts => @read_receipt(row)
   }
 }
 
-fn Reading.read_invoice(self, row: Row, ledger: Ledger, spellings: Spellings) -> Outcome {
-  number = spellings.number(@required(row, :number))
-  customer = spellings.name(@required(row, :customer))
+fn Reading.read_invoice(self, row: Row, ledger: Ledger, numbers: Twins, names: Twins) -> Outcome {
+  number = numbers.find(@required(row, :number))
+  customer = names.find(@required(row, :customer))
   owed = @money(row, :owed)
   (written, address) = (@cell(row, :status), @cell(row, :email))
 

@@ -1,6 +1,7 @@
 import ../rules/book { Book }
 import ../rules/helpers { day, payment, share, small_ledger }
 import ../rules/letter { draft }
+import ../rules/twins { customer_named }
 import ./sheet { read_sheet }
 import ./steps { paste }
 
@@ -120,7 +121,7 @@ test "a letter only asks for the lines that are to be paid" (drawn: [(Meaning, u
     var changed = books.ledger
     _ = paste(edit changed, :invoices, lines)
     books.set_ledger(changed, day(0))
-    demanded = draft(books, customer_id("Ash"), day(0))?.invoices else []
+    demanded = draft(books, customer_named(books.ledger, "Ash"), day(0))?.invoices else []
     expect demanded.map(it => it.number) == debts
     kept = books.ledger.invoices.values()
     expect kept.filter(it => it.is_disputed()).map(it => it.number) == disputes

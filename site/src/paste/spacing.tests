@@ -2,7 +2,7 @@ import ../rules/book { Book }
 import ../rules/cards { cards }
 import ../rules/helpers { bill, day, pasted_note }
 import ../rules/ledger { Ledger }
-import ../rules/spacing { spelled_as_in }
+import ../rules/twins { correct_customer }
 import ./sheet { Kind }
 import ./steps { add_reading, guessed_reading }
 
@@ -43,8 +43,8 @@ fn take_step(edit ledger: Ledger, step: Step, gap: Str) -> Text {
       paste_line(edit ledger, :receipts, "1/2/27,{firm.written},,7".replace("~", gap))
     :give(number, firm) => {
       id = ledger.invoices.keys().get(number - 1) else return "No such invoice"
-      name = spelled_as_in(ledger, firm.written.replace("~", gap))
-      ledger.reassign_invoice(id, name) catch refusal { return refusal.message }
+      name = firm.written.replace("~", gap)
+      correct_customer(edit ledger, id, name) catch refusal { return refusal.message }
 
       "Saved"
     }

@@ -8,12 +8,13 @@ import ./amounts { Amount, Money }
 pub type CustomerId = distinct Text
 pub type InvoiceId = distinct Text
 
-pub fn customer_id(name: Str) -> CustomerId { CustomerId(key_of(name)) }
+// Other folders ask twins.stet whom a name stands for.
+internal fn customer_id(name: Str) -> CustomerId { CustomerId(key_of(name)) }
+
 pub fn invoice_id(number: Str) -> InvoiceId { InvoiceId(key_of(number)) }
 
-// Saved ids were made this way, so it leaves unusual spaces in. What's pasted or typed has to go
-// through spacing.stet first.
-fn key_of(text: Str) -> Text { unicode.name_key(text.words().list().join(" ")) }
+// Saved ids were made this way, so it leaves unusual spaces in.
+internal fn key_of(text: Str) -> Text { unicode.name_key(text.words().list().join(" ")) }
 
 pub data Invoice {
   key id: InvoiceId,

@@ -24,6 +24,8 @@ pub data PastedInvoice {
 // A credit note as it's pasted, without its minus sign.
 pub data PastedCreditNote { number: Text, customer: Text, amount: Amount, email: Text = "" }
 
+pub fn PastedCreditNote.owner(self) -> CustomerId { customer_id(@customer) }
+
 pub type Ledger {
   pub readonly customers: Map<CustomerId, Customer> = Map(),
   pub readonly invoices: Map<InvoiceId, Invoice> = Map(),
@@ -419,9 +421,8 @@ fn Ledger.strands_credit(self, id: InvoiceId, customer: CustomerId) -> Bool {
     and not @invoices.any((other, it) => other != id and it.customer == customer and it.is_open())
 }
 
-// Gives an invoice, as it stands, to the customer with this name, who may be a new one. A name
-// that was typed has to go through `spelled_as_in` first.
-pub fn Ledger.reassign_invoice(edit self, id: InvoiceId, name: Str) {
+// Gives an invoice, as it stands, to the customer with this name, who may be a new one.
+internal fn Ledger.reassign_invoice(edit self, id: InvoiceId, name: Str) {
   spec to = customer_id(name)
   claim keeps_other_invoices(old self, self, id)
   claim if succeeds and (old @invoices).get(id) is some(was) and was.customer != to {

@@ -4,7 +4,7 @@ import ../rules/amounts { Amount }
 import ../rules/credits { Credit }
 import ../rules/invoice { Invoice }
 import ../rules/refusal { Refusal }
-import ../rules/spacing { spelled_as_in }
+import ../rules/twins { correct_customer }
 import ../screen
 import ./credit_menu { title_of }
 import ./customer_field { CustomerField }
@@ -59,7 +59,7 @@ pub view AmendForm(invoice: Invoice) {
     (new_due, new_amount) = (@due else return, @amount else return)
     screen.try_submit("Saved {invoice.number}.", books => {
       books.change_ledger(desk.today, it => {
-        it.reassign_invoice(invoice.id, spelled_as_in(it, @name))
+        correct_customer(edit it, invoice.id, @name)
         it.amend_invoice(invoice.id, new_due, new_amount)
       })
     }) catch refusal {

@@ -3,10 +3,10 @@ import ../desk { money }
 import ../paste/cells { read_money }
 import ../rules/amounts { Amount, Money }
 import ../rules/credits { Credit, apply_credit }
-import ../rules/invoice { CustomerId, Invoice, customer_id }
+import ../rules/invoice { CustomerId, Invoice }
 import ../rules/matching { Waiting, likeliest_customer }
 import ../rules/receipt { Receipt, ReceiptId, Share }
-import ../rules/spacing { spelled_as_in }
+import ../rules/twins
 import ../screen
 import ./credit_menu { title_of }
 import ./customer_field { CustomerField }
@@ -26,7 +26,7 @@ fn Line.share(self) -> Share? {
   Share { invoice: @invoice.id, amount: try Amount.of(try @sum()) }
 }
 
-fn customer_named(typed: Str) -> CustomerId { customer_id(spelled_as_in(desk.books.ledger, typed)) }
+fn customer_named(typed: Str) -> CustomerId { twins.customer_named(desk.books.ledger, typed) }
 
 // A customer's open invoices, filled in with whatever was proposed for them.
 fn lines_for(customer: CustomerId, proposed: [Share]) -> List<Line> {
