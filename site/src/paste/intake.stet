@@ -7,7 +7,7 @@ import ../rules/amounts { Amount, Money }
 import ../rules/receipt { Payment }
 import ../rules/spacing { tidy }
 import ../rules/twins { Twins, is_name_of }
-import ./cells { DateOrder, may_be_in, read_date, read_email, read_money }
+import ./cells { DateOrder, guess_order, may_be_in, read_date, read_email, read_money }
 import ./repeats { Likeness, find_repeats }
 import ./sheet { Columns, Field, Kind, Row, Sheet }
 import ./status { Status, is_status_word, read_status }
@@ -21,6 +21,23 @@ pub type Outcome =
   | problem(Text)
 
 pub data Reading { sheet: Sheet, columns: Columns, order: DateOrder }
+
+// The guesses that the bookkeeper has overruled.
+pub data Picks { columns: Map<Field, Int?> = Map(), order: DateOrder? = none }
+
+// Guesses the columns and the order of dates, except for those that have been picked. `usual` is
+// the order in which the bookkeeper writes dates.
+pub fn Reading.new(sheet: Sheet, kind: Kind, picks: Picks, usual: DateOrder) -> Reading {
+  var columns = sheet.guess_columns(kind)
+  for field, index in picks.columns {
+    if index is some(chosen) { columns[field] = chosen } else { _ = columns.swap_remove(field) }
+  }
+
+  var reading = Reading { sheet, columns, order: usual }
+  dates = sheet.rows.map(row => reading.cell(row, if columns.has(:due) { :due } else { :date }))
+  reading.order = picks.order else guess_order(dates, usual)
+  reading
+}
 
 type Unreadable { why: Text }
 

@@ -22,17 +22,17 @@ const payer_headings = """
   """
 
 // The headings that each field goes by, with the best first.
-pub table Field | label: Str  | is_required: Bool | headings: Str {
-  number        | "Invoice"   | true              | "invoicenumber invoiceno invoice number num no reference ref"
-  customer      | "Customer"  | true              | "customer customername client contactname contact company name"
-  due           | "Due date"  | true              | due_headings
-  owed          | "Amount"    | true              | owed_headings
-  email         | "Email"     | false             | "email emailaddress"
-  status        | "Status"    | false             | "status paymentstatus invoicestatus"
-  date          | "Date"      | true              | "date transactiondate paymentdate postingdate valuedate received"
-  payer         | "Payer"     | false             | payer_headings
-  reference     | "Reference" | false             | "reference ref memo details narrative description transactiondescription"
-  received      | "Amount"    | true              | "paidin moneyin credit creditamount deposit amount"
+pub table Field | label: Str  | headings: Str {
+  number        | "Invoice"   | "invoicenumber invoiceno invoice number num no reference ref"
+  customer      | "Customer"  | "customer customername client contactname contact company name"
+  due           | "Due date"  | due_headings
+  owed          | "Amount"    | owed_headings
+  email         | "Email"     | "email emailaddress"
+  status        | "Status"    | "status paymentstatus invoicestatus"
+  date          | "Date"      | "date transactiondate paymentdate postingdate valuedate received"
+  payer         | "Payer"     | payer_headings
+  reference     | "Reference" | "reference ref memo details narrative description transactiondescription"
+  received      | "Amount"    | "paidin moneyin credit creditamount deposit amount"
 }
 
 const known_headings: List<Text> =

@@ -1,6 +1,6 @@
 // Works out whose each unmatched receipt may be. It errs toward naming too many customers, since
 // a letter that waits a day does less harm than one to someone who has paid.
-import ./invoice { CustomerId, Invoice, customer_id }
+import ./invoice { CustomerId, Invoice, InvoiceId, customer_id }
 import ./ledger { Ledger }
 import ./numbers { Numbers, quotes }
 import ./receipt { Receipt, ReceiptId }
@@ -359,16 +359,20 @@ fn customers_paid_for(ledger: Ledger, receipt: Receipt) -> List<CustomerId> {
   }
 
   var found = receipt.customers
-  for id in receipt.former_invoices {
+  for id in invoices_once_paid(ledger, receipt) {
     if ledger.invoices.get(id) is some(it) { found.push(it.customer) }
   }
 
-  // An earlier version didn't note what it took a receipt off, so that may be any invoice that has
-  // left those customers.
-  if not found.is_empty() and receipt.shares.is_empty() and receipt.former_invoices.is_empty() {
-    for _, it in ledger.invoices {
-      if it.former_customer is some(was) and receipt.customers.has(was) { found.push(it.customer) }
-    }
+  found
+}
+
+// The invoices that a receipt may have been taken back off. An earlier version didn't note them, so
+// they may be any that have left the customers whom it paid for.
+fn invoices_once_paid(ledger: Ledger, receipt: Receipt) -> List<InvoiceId> {
+  if not receipt.was_unmatched_by_earlier_version() { return receipt.former_invoices }
+  var found = List<InvoiceId>()
+  for id, it in ledger.invoices {
+    if it.former_customer is some(was) and receipt.customers.has(was) { found.push(id) }
   }
 
   found

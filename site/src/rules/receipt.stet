@@ -91,6 +91,11 @@ pub spec fn Receipt.has_paid(self, invoice: InvoiceId) -> Bool {
   @former_invoices.has(invoice) or any share in @shares { share.invoice == invoice }
 }
 
+// Whether it has paid for someone, and yet knows of no invoice that it has paid.
+pub fn Receipt.was_unmatched_by_earlier_version(self) -> Bool {
+  not @customers.is_empty() and @shares.is_empty() and @former_invoices.is_empty()
+}
+
 pub fn Receipt.apply(edit self, customer: CustomerId, share: Share) {
   require share.amount <= @unapplied
 

@@ -3,8 +3,8 @@ import locale
 import uploads
 import widgets/toasts
 import ../desk
-import ../paste/cells { DateOrder, guess_order }
-import ../paste/intake { Reading, add_all }
+import ../paste/cells { DateOrder }
+import ../paste/intake { Picks, Reading, add_all }
 import ../paste/sheet { Field, Kind, Sheet, read_sheet }
 import ../rules/book { Book }
 import ../rules/sample { make_own }
@@ -17,8 +17,9 @@ table example(kind: Kind) -> Str {
   :receipts => "Date, Payer, Reference, Amount\n2027-02-03, ACME TOOLS, INV-1042, 1250.00"
 }
 
-// The guesses that the bookkeeper has overruled.
-data Picks { columns: Map<Field, Int?> = Map(), order: DateOrder? = none }
+fn usual_order() -> DateOrder {
+  if locale.is_month_first() { :month_first } else { :day_first }
+}
 
 pub view PasteForm(first_kind: Kind) {
   var kind = first_kind
@@ -30,7 +31,8 @@ pub view PasteForm(first_kind: Kind) {
 
   live pasted: Sheet? = read_sheet(@text) catch _ { none }
   live layout = (@kind, @pasted?.header else List<Text>())
-  live reading = @pasted.map(it => read(it, @kind, @all_picks.get(@layout) else Picks {}))
+  live picks = @all_picks.get(@layout) else Picks {}
+  live reading = @pasted.map(it => Reading(it, @kind, @picks, usual_order()))
   live starts_afresh = desk.books.is_sample and @clears_sample
   live target = if @starts_afresh { Book() } else { desk.books }
   live outcomes = @reading?.outcomes(@kind, @target.ledger, desk.books.letterhead.currency) else []
@@ -96,14 +98,8 @@ pub view PasteForm(first_kind: Kind) {
         on.column={@all_picks.get_or_insert(@layout, Picks {}).columns[value.0] = value.1}
         on.order={@all_picks.get_or_insert(@layout, Picks {}).order = value}
       />
-      <StatusWarning headings={reading.sheet.unread_statuses(@kind, reading.columns)}/>
-      if @kind == :receipts
-          and not (reading.columns.has(:payer) or reading.columns.has(:reference)) {
-        <p class="alert warning" role="alert">
-          "Neither Payer nor Reference is being read. Someone who has paid may be chased. "
-          "Choose a column that says who paid, or what for."
-        </p>
-      }
+      <StatusWarning kind={@kind} reading={reading}/>
+      <PayerWarning kind={@kind} reading={reading}/>
       <Preview reading={reading} outcomes={@outcomes}/>
     } else if @pasted is none {
       <p class="alert danger">
@@ -119,19 +115,6 @@ pub view PasteForm(first_kind: Kind) {
       <label><input type="checkbox" checked={edit @clears_sample}/>"Clear the sample first"</label>
     }
   </FormDialog>
-}
-
-fn read(pasted: Sheet, kind: Kind, picks: Picks) -> Reading {
-  var columns = pasted.guess_columns(kind)
-  for field, index in picks.columns {
-    if index is some(chosen) { columns[field] = chosen } else { _ = columns.swap_remove(field) }
-  }
-
-  usual: DateOrder = if locale.is_month_first() { :month_first } else { :day_first }
-  var reading = Reading { sheet: pasted, columns, order: usual }
-  dates = pasted.rows.map(row => reading.cell(row, if columns.has(:due) { :due } else { :date }))
-  reading.order = picks.order else guess_order(dates, usual)
-  reading
 }
 
 view Choices(kind: Kind, reading: Reading, on.column: (Field, Int?), on.order: DateOrder) {
@@ -160,7 +143,8 @@ view Choices(kind: Kind, reading: Reading, on.column: (Field, Int?), on.order: D
   </div>
 }
 
-view StatusWarning(headings: [Text]) {
+view StatusWarning(kind: Kind, reading: Reading) {
+  headings = reading.sheet.unread_statuses(kind, reading.columns)
   quoted = locale.list(headings.map(it => "“{it.trim()}”"))
   verb = if headings.size == 1 { "isn't" } else { "aren't" }
 
@@ -169,6 +153,15 @@ view StatusWarning(headings: [Text]) {
       "{quoted} {verb} being read. "
       "Paid or disputed invoices may be chased. Choose a column for Status if it has words such as "
       "Paid or Open. Otherwise, leave out what's been paid, and dispute invoices once they're added."
+    </p>
+  }
+}
+
+view PayerWarning(kind: Kind, reading: Reading) {
+  if kind == :receipts and not (reading.columns.has(:payer) or reading.columns.has(:reference)) {
+    <p class="alert warning" role="alert">
+      "Neither Payer nor Reference is being read. Someone who has paid may be chased. "
+      "Choose a column that says who paid, or what for."
     </p>
   }
 }
