@@ -8,7 +8,7 @@ import ../rules/receipt { Payment }
 import ../rules/spacing { tidy }
 import ../rules/twins { Twins, is_name_of }
 import ./cells { DateOrder, guess_order, may_be_in, read_date, read_email, read_money }
-import ./repeats { Likeness, find_repeats }
+import ./repeats { BankLine, Likeness, find_repeats }
 import ./sheet { Columns, Field, Kind, Row, Sheet }
 import ./status { Status, is_status_word, read_status }
 
@@ -106,7 +106,9 @@ pub fn Reading.outcomes(self, kind: Kind, ledger: Ledger, currency: Currency) ->
 
   (numbers, names) = (Twins.of_numbers(ledger), Twins.of_names(ledger))
   alone = @sheet.rows.map(row => @read_alone(row, kind, ledger, numbers, names))
-  repeats = @repeats(alone, ledger)
+  lines = List.filled_by(alone.size, at => alone[at].payment()
+    .map(it => BankLine { payment: it, debit_mark: @sheet.debit_mark(@sheet.rows[at]) }))
+  repeats = find_repeats(lines, ledger)
   var seen = Seen {}, all = List<Outcome>()
   for at, row in @sheet.rows {
     all.push(@outcome(row, kind, alone[at], repeats[at], ledger, currency, edit seen))
@@ -127,19 +129,6 @@ fn Reading.read_alone(
   claim @allows(row, kind, result)
 
   @read_row(row, kind, ledger, numbers, names) catch e { Outcome.problem(e.why) }
-}
-
-// Money that's marked as going out comes last, or it could take a payment's receipt, and that
-// payment would be added again.
-fn Reading.repeats(self, alone: [Outcome], ledger: Ledger) -> List<Likeness?> {
-  is_debit = @sheet.rows.map(row => @sheet.debit_mark(row) is not none)
-  order = List.filled_by(alone.size, at => at).sorted_by(at => is_debit[at])
-  var repeats = List<Likeness?>.filled(alone.size, none)
-  for place, found in find_repeats(order.map(at => alone[at].payment()), ledger) {
-    repeats[order[place]] = found
-  }
-
-  repeats
 }
 
 fn Reading.outcome(

@@ -7,6 +7,9 @@ import ../rules/receipt { Payment }
 import ../rules/spelling { tokens }
 import ./cells { DateOrder, read_date }
 
+// A line with a sum above zero. A bank that gives no minus signs may mark it as money going out.
+pub data BankLine { payment: Payment, debit_mark: Text? }
+
 // How a line is like a receipt, with the surest first.
 pub type Likeness = same_line | read_otherwise | same_details | doubtful
 
@@ -44,16 +47,17 @@ spec fn is_repeat(line: Payment, receipt: Payment) -> Bool {
   (line.date, line.amount) == (receipt.date, receipt.amount) and (has_its_cells or has_its_words)
 }
 
-spec fn skips_only_repeats(found: [Likeness?], lines: [Payment?], ledger: Ledger) -> Bool {
+spec fn skips_only_repeats(found: [Likeness?], lines: [BankLine?], ledger: Ledger) -> Bool {
   found.size == lines.size and every at, line in lines {
     if found[at] is some(:same_line) | some(:same_details) {
-      line is some(payment) and any _, it in ledger.receipts { is_repeat(payment, it.payment) }
+      line is some(known) and any _, it in ledger.receipts { is_repeat(known.payment, it.payment) }
     }
   }
 }
 
-// Gives none for each line that's new. `lines` has none for a line that isn't a payment.
-pub fn find_repeats(lines: [Payment?], ledger: Ledger) -> List<Likeness?> {
+// Gives none for each line that's new. `lines` has none where no money came in, or it can't be
+// read.
+pub fn find_repeats(lines: [BankLine?], ledger: Ledger) -> List<Likeness?> {
   claim skips_only_repeats(result, lines, ledger)
 
   var found = List<Likeness?>.filled(lines.size, none)
@@ -73,16 +77,16 @@ pub fn find_repeats(lines: [Payment?], ledger: Ledger) -> List<Likeness?> {
   found
 }
 
-spec fn is_like_one(likeness: Likeness, line: Payment?, receipts: [Payment]) -> Bool {
-  line is some(payment)
-    and likeness.key(payment) is some(key)
+spec fn is_like_one(likeness: Likeness, line: BankLine?, receipts: [Payment]) -> Bool {
+  line is some(known)
+    and likeness.key(known.payment) is some(key)
     and any it in receipts { likeness.key(it) == key }
 }
 
-// Gives each receipt the first line like it that has none yet, and returns those that are left.
+// Gives each receipt the next line that's waiting for one like it, and returns those that are left.
 fn pair_off(
   likeness: Likeness,
-  lines: [Payment?],
+  lines: [BankLine?],
   receipts: [Payment],
   edit found: List<Likeness?>,
 ) -> List<Payment> {
@@ -94,13 +98,7 @@ fn pair_off(
       or (found[at] == likeness and is_like_one(likeness, line, receipts))
   }
 
-  var waiting = Map<Key, List<Int>>()
-  for at, line in reverse lines {
-    if found[at] is none and line is some(payment) and likeness.key(payment) is some(key) {
-      waiting.get_or_insert(key, []).push(at)
-    }
-  }
-
+  var waiting = queues(likeness, lines, found)
   if waiting.is_empty() { return receipts }
   var spare = List<Payment>()
   for receipt in receipts {
@@ -122,10 +120,31 @@ fn pair_off(
   spare
 }
 
-spec fn has_keys_of(waiting: Map<Key, List<Int>>, likeness: Likeness, lines: [Payment?]) -> Bool {
+// The places of the lines that have no receipt yet, with the next to be given one last. A debit
+// waits behind the others, or it could take a payment's receipt, and that would be added again.
+fn queues(likeness: Likeness, lines: [BankLine?], found: [Likeness?]) -> Map<Key, List<Int>> {
+  require found.size == lines.size
+  claim has_keys_of(result, likeness, lines)
+
+  var waiting = Map<Key, List<Int>>()
+  for are_debits in [true, false] {
+    for at, line in reverse lines {
+      if found[at] is none
+          and line is some(it)
+          and (it.debit_mark is not none) == are_debits
+          and likeness.key(it.payment) is some(key) {
+        waiting.get_or_insert(key, []).push(at)
+      }
+    }
+  }
+
+  waiting
+}
+
+spec fn has_keys_of(waiting: Map<Key, List<Int>>, likeness: Likeness, lines: [BankLine?]) -> Bool {
   every key, places in waiting {
     every at in places {
-      0 <= at < lines.size and lines[at] is some(it) and likeness.key(it) == key
+      0 <= at < lines.size and lines[at] is some(it) and likeness.key(it.payment) == key
     }
   }
 }
@@ -133,7 +152,7 @@ spec fn has_keys_of(waiting: Map<Key, List<Int>>, likeness: Likeness, lines: [Pa
 // An earlier version kept no cells, so its receipt may have come from any line that has its amount,
 // and its date, payer and reference somewhere. It casts doubt on each different one, since picking
 // the wrong line would both lose a payment and count another twice.
-fn doubt_by_older(lines: [Payment?], older: [Payment], edit found: List<Likeness?>) {
+fn doubt_by_older(lines: [BankLine?], older: [Payment], edit found: List<Likeness?>) {
   require found.size == lines.size
   claim found.size == lines.size
   claim every at, it in found { it == (old found)[at] or it == :doubtful }
@@ -148,7 +167,7 @@ fn doubt_by_older(lines: [Payment?], older: [Payment], edit found: List<Likeness
   var doubted = Map<List<Text>, Int>()
   for at, line in lines {
     if found[at] is not none { continue }
-    payment = line else continue
+    payment = (line else continue).payment
     cells = payment.cells else continue
     written = Set.of(cells.map(it => plain_words(it)) + [""])
     var fitting = 0
