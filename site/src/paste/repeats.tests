@@ -2,7 +2,8 @@ import json
 import ../rules/ledger { Ledger }
 import ../rules/receipt { Payment, ReceiptId }
 import ./cells { DateOrder }
-import ./intake { Outcome, Reading }
+import ./outcome { Outcome }
+import ./reading { Reading }
 import ./sheet { Columns, read_sheet }
 import ./steps { add_reading, guessed_reading }
 

@@ -1,7 +1,9 @@
 // What the tests of pasting share.
 import ../rules/ledger { Ledger }
 import ../rules/letterhead { Currency }
-import ./intake { Outcome, Reading, add_all }
+import ./intake { add_all, judge }
+import ./outcome { Outcome }
+import ./reading { Reading }
 import ./sheet { Kind, read_sheet }
 
 // Reads the lines by the columns that are guessed, with dates day first.
@@ -17,7 +19,7 @@ pub fn add_reading(
   reading: Reading,
   currency: Currency = :usd,
 ) -> List<Outcome> {
-  outcomes = reading.outcomes(kind, books, currency)
+  outcomes = judge(reading, kind, books, currency)
   add_all(edit books, outcomes)
   outcomes
 }

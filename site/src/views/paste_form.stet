@@ -4,7 +4,8 @@ import uploads
 import widgets/toasts
 import ../desk
 import ../paste/cells { DateOrder }
-import ../paste/intake { Picks, Reading, add_all }
+import ../paste/intake { add_all, judge }
+import ../paste/reading { Picks, Reading }
 import ../paste/sheet { Field, Kind, Sheet, read_sheet }
 import ../rules/book { Book }
 import ../rules/sample { make_own }
@@ -35,7 +36,8 @@ pub view PasteForm(first_kind: Kind) {
   live reading = @pasted.map(it => Reading(it, @kind, @picks, usual_order()))
   live starts_afresh = desk.books.is_sample and @clears_sample
   live target = if @starts_afresh { Book() } else { desk.books }
-  live outcomes = @reading?.outcomes(@kind, @target.ledger, desk.books.letterhead.currency) else []
+  live outcomes =
+    @reading.map(it => judge(it, @kind, @target.ledger, desk.books.letterhead.currency)) else []
   live what = additions(@kind, @outcomes)
 
   action open_file(file: File) {

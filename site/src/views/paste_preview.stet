@@ -2,7 +2,8 @@ import fields
 import locale
 import extra/data_table { column }
 import ../desk { money }
-import ../paste/intake { Outcome, Reading }
+import ../paste/outcome { Outcome }
+import ../paste/reading { Reading }
 import ../paste/sheet { Kind, Row }
 import ../rules/amounts { Money }
 
