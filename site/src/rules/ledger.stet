@@ -26,6 +26,8 @@ pub data PastedCreditNote { number: Text, customer: Text, amount: Amount, email:
 
 pub fn PastedCreditNote.owner(self) -> CustomerId { customer_id(@customer) }
 
+// A claim about every method says what a change leaves alone, and covers any method that's added
+// later. Each exception has claims of its own.
 pub type Ledger {
   pub readonly customers: Map<CustomerId, Customer> = Map(),
   pub readonly invoices: Map<InvoiceId, Invoice> = Map(),
@@ -35,8 +37,46 @@ pub type Ledger {
   next_receipt: ReceiptId = 1,
   next_write_off: WriteOffId = 1,
 }
+  // A refused change changes nothing.
+  claim every method {
+    if fails { identical(self, old self) }
+  }
+
+  // Customers
+
+  // Whoever is invoiced keeps the name that a receipt is compared with.
+  claim every method {
+    every id, was in old @customers { @customers.get(id)?.name == was.name }
+  }
+  claim every method {
+    every id, it in @invoices {
+      (old @invoices).get(id)?.customer == it.customer or @customers.has(it.customer)
+    }
+  }
+
+  // Invoices
+
   claim every id, invoice in @invoices { invoice.id == id }
-  claim every id, _ in @receipts { id < @next_receipt }
+  // Its dispute, its terms and its customer each change in only one way.
+  claim every method except [set_dispute] {
+    every id, was in old @invoices {
+      if @invoices.get(id) is some(now) { now.dispute == was.dispute }
+    }
+  }
+  claim every method except [amend_invoice, remove_invoice] {
+    every id, was in old @invoices {
+      @invoices.get(id) is some(now)
+        and (now.number, now.due, now.amount) == (was.number, was.due, was.amount)
+    }
+  }
+  claim every method except [reassign_invoice] {
+    every id, was in old @invoices {
+      if @invoices.get(id) is some(now) { now.customer == was.customer }
+    }
+  }
+
+  // Receipts: where their money is
+
   // What an invoice shows as paid is just what the receipts have applied to it.
   claim every id, invoice in @invoices {
     invoice.paid.units
@@ -56,69 +96,24 @@ pub type Ledger {
       }
     }
   }
-  // What an invoice shows as credited is just what the credit notes have applied to it.
-  claim every id, invoice in @invoices {
-    invoice.credited.units
-      == @credit_notes.values().sum(note => note.shares.sum(share => share.cents_for(id)))
-  }
-  // A credit note only goes to its own customer's invoices.
-  claim every _, note in @credit_notes {
-    every share in note.shares {
-      @invoices.get(share.invoice) is some(invoice) and invoice.customer == note.customer
-    }
-  }
-  // No number is both an invoice's and a credit note's.
-  claim every id, _ in @credit_notes { not @invoices.has(id) }
-  // What an invoice shows as written off is just the sum of its write-offs.
-  claim every id, invoice in @invoices {
-    invoice.written_off.units == @write_offs.values().sum(it => it.cents_for(id))
-  }
-  claim every id, it in @write_offs { id < @next_write_off and @invoices.has(it.invoice) }
-  // The rest say what a change leaves alone, and cover any method that's added later. Each
-  // exception has claims of its own.
-  claim every method {
-    if fails { identical(self, old self) }
-  }
-  claim every method except [set_dispute] {
-    every id, was in old @invoices {
-      if @invoices.get(id) is some(now) { now.dispute == was.dispute }
-    }
-  }
-  claim every method except [amend_invoice, remove_invoice] {
-    every id, was in old @invoices {
-      @invoices.get(id) is some(now)
-        and (now.number, now.due, now.amount) == (was.number, was.due, was.amount)
-    }
-  }
-  claim every method except [reassign_invoice] {
-    every id, was in old @invoices {
-      if @invoices.get(id) is some(now) { now.customer == was.customer }
-    }
-  }
-  // Whoever is invoiced keeps the name that a receipt is compared with.
-  claim every method {
-    every id, was in old @customers { @customers.get(id)?.name == was.name }
-  }
-  claim every method {
-    every id, it in @invoices {
-      (old @invoices).get(id)?.customer == it.customer or @customers.has(it.customer)
-    }
-  }
-  // Nothing alters what the bank said: a receipt's amount, date, payer or reference.
-  claim every method {
-    every id, was in old @receipts {
-      if @receipts.get(id) is some(now) { now.payment == was.payment }
-    }
-  }
+
+  // Receipts: what a change leaves alone
+
+  // Only these methods touch a receipt, so a credit note or a write-off is never a payment.
   claim every method except [
     reassign_invoice,
+    add_receipt,
     apply,
     close_receipt,
     keep_on_account,
     unmatch,
     remove_receipt,
-  ] {
-    every id, was in old @receipts { @receipts.get(id) == was }
+  ] { identical(@receipts, old @receipts) }
+  // Nothing alters what the bank said: a receipt's amount, date, payer or reference.
+  claim every method {
+    every id, was in old @receipts {
+      if @receipts.get(id) is some(now) { now.payment == was.payment }
+    }
   }
   // No hold is lifted on the side, by closing a receipt or by forgetting whom it has paid for.
   claim every method except [reassign_invoice, close_receipt] {
@@ -145,16 +140,23 @@ pub type Ledger {
     @next_receipt >= old @next_receipt
       and every id, _ in @receipts { (old @receipts).has(id) or id >= old @next_receipt }
   }
-  // Nothing that's done with a credit note or a write-off is a payment.
-  claim every method except [
-    reassign_invoice,
-    add_receipt,
-    apply,
-    close_receipt,
-    keep_on_account,
-    unmatch,
-    remove_receipt,
-  ] { identical(@receipts, old @receipts) }
+  claim every id, _ in @receipts { id < @next_receipt }
+
+  // Credit notes
+
+  // What an invoice shows as credited is just what the credit notes have applied to it.
+  claim every id, invoice in @invoices {
+    invoice.credited.units
+      == @credit_notes.values().sum(note => note.shares.sum(share => share.cents_for(id)))
+  }
+  // A credit note only goes to its own customer's invoices.
+  claim every _, note in @credit_notes {
+    every share in note.shares {
+      @invoices.get(share.invoice) is some(invoice) and invoice.customer == note.customer
+    }
+  }
+  // No number is both an invoice's and a credit note's.
+  claim every id, _ in @credit_notes { not @invoices.has(id) }
   // Nothing alters what a credit note says, and only its own methods alter where it went.
   claim every method except [remove_credit_note] {
     every id, was in old @credit_notes {
@@ -170,6 +172,14 @@ pub type Ledger {
   ] {
     every id, was in old @credit_notes { @credit_notes.get(id) == was }
   }
+
+  // Write-offs
+
+  // What an invoice shows as written off is just the sum of its write-offs.
+  claim every id, invoice in @invoices {
+    invoice.written_off.units == @write_offs.values().sum(it => it.cents_for(id))
+  }
+  claim every id, it in @write_offs { id < @next_write_off and @invoices.has(it.invoice) }
   // Nothing alters a write-off but reversing it.
   claim every method except [write_off, reverse_write_off] {
     identical(@write_offs, old @write_offs)
