@@ -3,7 +3,6 @@ import widgets/toasts
 import ./desk
 import ./paste/sheet { Kind }
 import ./rules/book { Book }
-import ./rules/chase { Promise, Stage }
 import ./rules/credits { Credit, credits_in }
 import ./rules/invoice { CustomerId, Invoice }
 import ./rules/ledger { Ledger }
@@ -11,6 +10,7 @@ import ./rules/letterhead { Letterhead }
 import ./rules/matching { Waiting }
 import ./rules/receipt { Receipt, ReceiptId }
 import ./rules/refusal { Refusal }
+import ./rules/stage { Promise, Stage }
 
 pub table Tab | label: Str | pastes: Kind {
   board       | "Board"    | :invoices

@@ -1,7 +1,7 @@
 // Finds what a change to the ledger did that wasn't a payment, for the customers' histories.
 import ./amounts { Money }
-import ./chase { Event, NoteStep }
 import ./credit_note { CreditNote }
+import ./history { Event, NoteStep }
 import ./invoice { CustomerId }
 import ./ledger { Ledger }
 

@@ -2,13 +2,15 @@
 import json { Json }
 import time { Date }
 import ./adjustments { adjustments }
-import ./chase { Chase, Entry, Event, Promise, Stage }
+import ./chase { Chase }
 import ./clues { has_name_of, has_number_of, hints_at, payer_owes_it, unmatched_receipts }
+import ./history { Entry, Event }
 import ./invoice { CustomerId }
 import ./ledger { Ledger }
 import ./letterhead { Letterhead }
 import ./receipt { Receipt }
 import ./refusal { Refusal }
+import ./stage { Promise, Stage }
 
 pub type Book {
   // This has no default, so that just any JSON file can't be restored as empty books.

@@ -1,12 +1,12 @@
 // What the board shows: a card for each customer who's overdue, and the totals above them.
 import time { Date }
 import ./book { Book }
-import ./chase { Promise, Stage }
 import ./clues { Unmatched, unmatched_receipts }
 import ./invoice { CustomerId, Invoice }
 import ./ledger { Ledger }
 import ./letter { sent_on }
 import ./amounts { Money }
+import ./stage { Promise, Stage }
 
 pub type Standing = waiting(Promise, unpaid: Money) | broken(Promise, unpaid: Money) | kept(Promise)
 

@@ -1,22 +1,14 @@
-// How far one customer has been chased, and what has happened so far.
+// How far one customer has been chased, and when that chase is over.
 import json { Json }
 import time { Date }
+import ./history { Event }
 import ./invoice { CustomerId, Invoice, InvoiceId, customer_id }
 import ./ledger { Ledger, keeps_other_invoices }
-import ./amounts { Amount, Money }
+import ./amounts { Money }
 import ./receipt { Receipt, ReceiptId }
-import ./write_off { Reason }
+import ./stage { Promise, Stage }
 
-// The board's columns. Each is harsher than the one before it.
-pub table Stage | harshness: Int | label: Str {
-  attention     | 0              | "Needs attention"
-  reminded      | 1              | "Reminded"
-  called        | 2              | "Called"
-  promised      | 3              | "Promised to pay"
-  final_notice  | 4              | "Final notice"
-}
-
-pub data Promise { amount: Amount, pay_by: Date }
+part chase/promise_proofs
 
 pub data Chase {
   stage: Stage,
@@ -30,29 +22,6 @@ pub data Chase {
 
 pub Chase is Json
 
-// What can happen to a credit note.
-pub type NoteStep = added | applied | refunded | taken_back | deleted
-
-pub type Event =
-  | moved(Stage)
-  | promised(Promise)
-  | promise_kept(Promise)
-  | promise_broken(Promise)
-  | cleared
-  | put_off
-  | payment_unmatched
-  | letter_sent(title: Text, total: Money, numbers: List<Text>)
-  | note(Text)
-  | credit_note(number: Text, amount: Money, step: NoteStep)
-  | written_off(number: Text, amount: Money, reason: Reason)
-  | write_off_reversed(number: Text, amount: Money, reason: Reason)
-  | reassigned(number: Text, from: CustomerId, to: CustomerId)
-  | ended_after_reassigning
-
-pub data Entry { date: Date, event: Event }
-
-pub Entry is Json
-
 // The cents that receipts have put on this customer's invoices, leaving out those that were paying
 // them at the last move, and what came over with an invoice. This and the other spec functions say
 // what the rules are, and only claims use them.
@@ -64,116 +33,6 @@ pub spec fn Chase.new_cents(self, ledger: Ledger, customer: CustomerId) -> Int {
 
 pub spec fn Chase.is_kept(self, ledger: Ledger, customer: CustomerId) -> Bool {
   @promise is some(promise) and @new_cents(ledger, customer) >= promise.amount.units
-}
-
-// Whatever else differs between two ledgers, a promise is kept in both or in neither so long as
-// they have the same receipts, and no invoice has become another customer's.
-pub proof fn only_money_keeps_a_promise(
-  chase: Chase,
-  customer: CustomerId,
-  was: Ledger,
-  now: Ledger,
-) {
-  require identical(now.receipts, was.receipts)
-  require every id, it in was.invoices {
-    if now.invoices.get(id) is some(later) { later.customer == it.customer }
-  }
-
-  claim chase.is_kept(now, customer) == chase.is_kept(was, customer)
-
-  prove every _, it in was.receipts {
-    now.cents_matched_for(it, customer) == was.cents_matched_for(it, customer)
-  }
-}
-
-// Only the claim below uses this, which can't itself make a change.
-fn reassigned(was: Ledger, id: InvoiceId, name: Str) -> Ledger? {
-  var now = was
-  now.reassign_invoice(id, name) catch _ { return none }
-  now
-}
-
-// Correcting an invoice's customer brings nobody nearer to keeping a promise, and can only set back
-// its old customer.
-pub proof fn reassigning_keeps_no_promise(
-  chase: Chase,
-  customer: CustomerId,
-  was: Ledger,
-  now: Ledger,
-  id: InvoiceId,
-  name: Str,
-) {
-  require identical(reassigned(was, id, name), some(now))
-
-  spec is_old_customer = was.invoices.get(id)?.customer == customer
-  claim chase.new_cents(now, customer) <= chase.new_cents(was, customer)
-  claim is_old_customer or chase.new_cents(now, customer) == chase.new_cents(was, customer)
-
-  if was.invoices.get(id)?.customer is some(from) and not identical(now, was) {
-    carried_money_counts_for_nobody(chase, customer, was, now, id, from, customer_id(name))
-  }
-}
-
-proof fn carried_money_counts_for_nobody(
-  chase: Chase,
-  customer: CustomerId,
-  was: Ledger,
-  now: Ledger,
-  id: InvoiceId,
-  from: CustomerId,
-  to: CustomerId,
-) {
-  require was.invoices.get(id)?.customer == from
-  require keeps_other_invoices(was, now, id)
-  require now.receipts.keys() == was.receipts.keys()
-  require every number, it in was.receipts {
-    now.receipts.get(number) is some(later) and later.has_followed(it, id, from, to)
-  }
-
-  claim chase.new_cents(now, customer) <= chase.new_cents(was, customer)
-  claim customer == from or chase.new_cents(now, customer) == chase.new_cents(was, customer)
-
-  prove every number, it in was.receipts {
-    after = now.cents_matched_for(now.receipts[number], customer)
-    before = was.cents_matched_for(it, customer)
-    after <= before and (customer == from or after == before)
-  } by {
-    carried_shares_count_for_nobody(customer, was, now, it, now.receipts[number], id, from, to)
-  }
-
-  numbers = was.receipts.keys().filter(it => not chase.earlier_receipts.has(it))
-  prove chase.new_cents(was, customer)
-    == numbers.sum(it => was.cents_matched_for(was.receipts[it], customer))
-  prove chase.new_cents(now, customer)
-    == numbers.sum(it => now.cents_matched_for(now.receipts[it], customer))
-}
-
-proof fn carried_shares_count_for_nobody(
-  customer: CustomerId,
-  was: Ledger,
-  now: Ledger,
-  earlier: Receipt,
-  later: Receipt,
-  id: InvoiceId,
-  from: CustomerId,
-  to: CustomerId,
-) {
-  require was.invoices.get(id)?.customer == from and keeps_other_invoices(was, now, id)
-  require later.has_followed(earlier, id, from, to)
-
-  spec before = was.cents_matched_for(earlier, customer)
-  claim now.cents_matched_for(later, customer) <= before
-  claim customer == from or now.cents_matched_for(later, customer) == before
-
-  prove now.cents_matched_for(later, customer) == earlier.shares.sum(it => {
-    if it.invoice != id
-        and it.carried_from is none
-        and was.invoices.get(it.invoice)?.customer == customer {
-      it.amount.units
-    } else {
-      0
-    }
-  })
 }
 
 // Something that it was about is still this customer's, and overdue.

@@ -2,10 +2,10 @@
 // shown, so it can't go on listing an invoice that has since been paid or disputed.
 import time { Date }
 import ./book { Book }
-import ./chase { Stage }
 import ./invoice { CustomerId, Invoice, invoice_id }
 import ./amounts { Money }
 import ./refusal { Refusal }
+import ./stage { Stage }
 
 pub type Occasion =
   | statement

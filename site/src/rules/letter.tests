@@ -1,11 +1,11 @@
 import json
 import messages { Intl }
 import ./cards { cards }
-import ./chase { Promise, Stage }
 import ./helpers { acme, birch, day, pay, payment, small_book }
 import ./invoice { customer_id, invoice_id }
 import ./letterhead { Letterhead }
 import ./matching { waiting_receipts }
+import ./stage { Promise, Stage }
 import ./wording
 
 fn drafted(books: Book, on_day: Int) -> Letter {

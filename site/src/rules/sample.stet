@@ -1,7 +1,6 @@
 // A print shop's books, partway through a month of chasing. Its days count from today.
 import time { Date }
 import ./book { Book }
-import ./chase { Promise, Stage }
 import ./invoice { customer_id, invoice_id }
 import ./ledger { Ledger, PastedCreditNote, PastedInvoice }
 import ./letter { mark_sent }
@@ -9,6 +8,7 @@ import ./letterhead { Letterhead }
 import ./amounts { Amount }
 import ./receipt { Payment, Share }
 import ./spelling { tokens }
+import ./stage { Promise, Stage }
 import ./write_off { WriteOff }
 
 const print_shop = Letterhead {

@@ -2,8 +2,8 @@ import icons { Icon }
 import widgets/dialog
 import ../desk
 import ../rules/cards { Card }
-import ../rules/chase { Stage }
 import ../rules/invoice { CustomerId }
+import ../rules/stage { Stage }
 import ../screen
 import ./credits { CustomerCredits }
 import ./history { History }

@@ -3,8 +3,8 @@ import extra/sortable
 import widgets/toasts
 import ../desk { money }
 import ../rules/cards { disputed_invoices }
-import ../rules/chase { Stage }
 import ../rules/invoice { CustomerId }
+import ../rules/stage { Stage }
 import ../screen
 import ./card { CustomerCard }
 import ./invoice_form { DisputeButton }

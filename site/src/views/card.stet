@@ -3,7 +3,7 @@ import locale
 import widgets/menus
 import ../desk { money }
 import ../rules/cards { Card, Standing, age_of }
-import ../rules/chase { Stage }
+import ../rules/stage { Stage }
 import ../screen
 
 pub view CustomerCard(card: Card) {

@@ -1,7 +1,8 @@
 import locale
 import ../desk { money }
-import ../rules/chase { Event, Promise }
+import ../rules/history { Event }
 import ../rules/invoice { CustomerId }
+import ../rules/stage { Promise }
 import ../screen
 
 // An account closes at a click beside it, so the notes that are being typed are kept out here.

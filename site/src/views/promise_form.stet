@@ -1,7 +1,7 @@
 import ../desk { money }
-import ../rules/chase { Promise }
 import ../rules/invoice { CustomerId }
 import ../rules/amounts { Amount }
+import ../rules/stage { Promise }
 import ../screen
 import ./form_dialog { FormDialog }
 

@@ -1,7 +1,7 @@
 // What the page tests share. They all start from the sample, on 1 March 2027.
 import test_tabs { BrowserTab, css, open_tab, role, wait }
 import ../paste/sheet { Kind }
-import ../rules/chase { Stage }
+import ../rules/stage { Stage }
 import ../rules/write_off { Reason }
 import ../screen { Tab }
 
