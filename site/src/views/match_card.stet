@@ -20,10 +20,16 @@ table tone(confidence: Confidence) -> Literal {
 // An unmatched receipt, beside what it probably pays.
 pub view MatchCard(waiting: Waiting) {
   receipt = waiting.unmatched.receipt
+  payment = receipt.payment
   held = desk.board.filter(it => waiting.unmatched.may_be_from(it.customer)).map(it => it.name)
 
-  <article class="match" aria-label="Receipt from {receipt.payment.payer_name()}">
-    <Slip receipt={receipt}/>
+  <article class="match" aria-label="Receipt from {payment.payer_name()}">
+    <Slip left={receipt.unapplied} whole={payment.amount} title={payment.payer_name()}>
+      <p class="muted">
+        {locale.date(payment.date)}
+        if payment.reference != "" { " · “{payment.reference}”" }
+      </p>
+    </Slip>
     <div class="proposal">
       if waiting.proposal is some(proposal) {
         <Proposed proposal={proposal} receipt={receipt}/>
@@ -35,20 +41,14 @@ pub view MatchCard(waiting: Waiting) {
         <p class="muted">"Nothing on it points to one customer with an invoice to pay."</p>
       }
     </div>
-    <footer class="row">
-      if not held.is_empty() {
-        <p class="holds warning"><Icon name={icons.hand}/>" Holding {locale.list(held)}"</p>
-      }
-      <div class="row end">
-        <ReceiptMenu id={waiting.unmatched.id} receipt={receipt}/>
-        <button on.click={screen.open(:matching(waiting))}>"Match by hand"</button>
-        if waiting.proposal is not none {
-          <button class="accept green" on.click={accept([waiting])}>
-            <Icon name={icons.check}/>"Accept"
-          </button>
-        }
-      </div>
-    </footer>
+    <Footer
+      held={held}
+      can_accept={waiting.proposal is not none}
+      on.by_hand={screen.open(:matching(waiting))}
+      on.accept={accept([waiting])}
+    >
+      <ReceiptMenu id={waiting.unmatched.id} receipt={receipt}/>
+    </Footer>
   </article>
 }
 
@@ -90,39 +90,43 @@ pub view CreditCard(credit: Credit) {
   name = desk.books.ledger.name_of(credit.customer)
 
   <article class="match" aria-label={title_of(credit)}>
-    <div class="slip">
-      <p class="figure">{money(credit.left)}</p>
-      if credit.left < credit.amount() { <p class="muted">"left of {money(credit.amount())}"</p> }
-      <p><b>{title_of(credit)}</b></p>
-    </div>
+    <Slip left={credit.left} whole={credit.amount()} title={title_of(credit)}/>
     <div class="proposal">
       <p><b>"{name} "</b><span class="badge">"Credit"</span></p>
       <p class="muted">"This goes to their undisputed invoices, earliest due first."</p>
       <Shares shares={@shares} available={credit.left} surplus="Stays as credit"/>
     </div>
-    <footer class="row">
-      <p class="holds warning"><Icon name={icons.hand}/>" Holding {name}"</p>
-      <div class="row end">
-        <CreditMenu credit={credit}/>
-        <button on.click={screen.open(:credit(credit))}>"Match by hand"</button>
-        <button class="accept green" on.click={apply()}><Icon name={icons.check}/>"Accept"</button>
-      </div>
-    </footer>
+    <Footer held={[name]} on.by_hand={screen.open(:credit(credit))} on.accept={apply()}>
+      <CreditMenu credit={credit}/>
+    </Footer>
   </article>
 }
 
-view Slip(receipt: Receipt) {
-  payment = receipt.payment
-
+view Slip(left: Money, whole: Money, title: Str, children: view()) {
   <div class="slip">
-    <p class="figure">{money(receipt.unapplied)}</p>
-    if not receipt.shares.is_empty() { <p class="muted">"left of {money(payment.amount)}"</p> }
-    <p><b>{payment.payer_name()}</b></p>
-    <p class="muted">
-      {locale.date(payment.date)}
-      if payment.reference != "" { " · “{payment.reference}”" }
-    </p>
+    <p class="figure">{money(left)}</p>
+    if left < whole { <p class="muted">"left of {money(whole)}"</p> }
+    <p><b>{title}</b></p>
+    children()
   </div>
+}
+
+// `held` has the names of those who are on hold for it, and `children` is its menu.
+view Footer(held: [Text], can_accept: Bool = true, on.by_hand, on.accept, children: view()) {
+  <footer class="row">
+    if not held.is_empty() {
+      <p class="holds warning"><Icon name={icons.hand}/>" Holding {locale.list(held)}"</p>
+    }
+    <div class="row end">
+      children()
+      <button on.click={on.by_hand()}>"Match by hand"</button>
+      if can_accept {
+        <button class="accept green" on.click={on.accept()}>
+          <Icon name={icons.check}/>"Accept"
+        </button>
+      }
+    </div>
+  </footer>
 }
 
 view Proposed(proposal: Proposal, receipt: Receipt) {
