@@ -56,7 +56,8 @@ pub fn close_form() { @form = none }
 pub fn open_account(customer: CustomerId) { @account = customer }
 pub fn close_account() { @account = none }
 
-// Makes a form's change, and closes the form unless that's refused.
+// Makes a form's change, and closes the form unless that's refused. These three match desk's
+// try_change, change and change_ledger.
 pub fn try_submit(done: Str, make: fn(edit Book) fails Refusal) {
   desk.try_change(done, books => {
     if @form is some(form) and form.is_stale(books) { fail Refusal.changed }
@@ -67,12 +68,12 @@ pub fn try_submit(done: Str, make: fn(edit Book) fails Refusal) {
 }
 
 // The same, for a form that doesn't show a refusal itself.
-pub fn submit_books(done: Str, make: fn(edit Book) fails Refusal) {
+pub fn submit(done: Str, make: fn(edit Book) fails Refusal) {
   try_submit(done, make) catch refusal { toasts.show(refusal.message, kind: :warning) }
 }
 
-pub fn submit(done: Str, make: fn(edit Ledger) fails Refusal) {
-  submit_books(done, it => it.change_ledger(desk.today, make))
+pub fn submit_ledger(done: Str, make: fn(edit Ledger) fails Refusal) {
+  submit(done, it => it.change_ledger(desk.today, make))
 }
 
 // Moves a card, or first asks for what the move needs.

@@ -38,7 +38,10 @@ pub view DisputeForm(invoice: Invoice) {
   var reason = ""
 
   fn set_aside() {
-    screen.submit("Set {invoice.number} aside.", it => it.set_dispute(invoice.id, @reason.trim()))
+    screen.submit_ledger(
+      "Set {invoice.number} aside.",
+      it => it.set_dispute(invoice.id, @reason.trim()),
+    )
   }
 
   <FormDialog title="{invoice.number} is disputed" submit="Set it aside" on.submit={set_aside()}>
@@ -68,7 +71,7 @@ pub view AmendForm(invoice: Invoice) {
   }
 
   fn delete() {
-    screen.submit("Deleted {invoice.number}.", it => it.remove_invoice(invoice.id))
+    screen.submit_ledger("Deleted {invoice.number}.", it => it.remove_invoice(invoice.id))
   }
 
   <FormDialog title="Correct {invoice.number}" submit="Save" on.submit={save()}>

@@ -27,7 +27,7 @@ pub view MatchForm(waiting: Waiting) {
   }
 
   fn apply(shares: [Share]) {
-    screen.submit("Applied the receipt.", ledger => {
+    screen.submit_ledger("Applied the receipt.", ledger => {
       for share in shares { ledger.apply(waiting.unmatched.id, share) }
     })
   }
@@ -58,7 +58,7 @@ pub view CreditForm(credit: Credit) {
   var lines = lines_for(credit.customer, credit.proposal(desk.books.ledger))
 
   fn apply(shares: [Share]) {
-    screen.submit("Applied the credit.", it => apply_credit(edit it, credit.id, shares))
+    screen.submit_ledger("Applied the credit.", it => apply_credit(edit it, credit.id, shares))
   }
 
   <SplitForm
@@ -86,7 +86,7 @@ pub view OnAccountForm(id: ReceiptId, receipt: Receipt) {
   live choices = desk.books.ledger.account_holders()
 
   fn keep() {
-    screen.submit(
+    screen.submit_ledger(
       "Kept {money(receipt.unapplied)} on account.",
       it => it.keep_on_account(id, customer_named(@name)),
     )

@@ -15,7 +15,7 @@ pub view Settings(first_letterhead: Letterhead) {
   var from = first_letterhead
 
   fn save() {
-    screen.submit_books("Saved your details.", it => it.letterhead = @from)
+    screen.submit("Saved your details.", it => it.letterhead = @from)
   }
 
   <FormDialog title="Settings" submit="Save" on.submit={save()}>

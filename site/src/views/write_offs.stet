@@ -13,7 +13,9 @@ pub view WriteOffForm(invoice: Invoice) {
   fn save() {
     sum = @amount else return
     made = WriteOff { invoice: invoice.id, amount: sum, reason: @reason, date: desk.today }
-    screen.submit("Wrote off {money(sum)} of {invoice.number}.", it => { it.write_off(made) })
+    screen.submit_ledger("Wrote off {money(sum)} of {invoice.number}.", it => {
+      it.write_off(made)
+    })
   }
 
   <FormDialog title="Write off {invoice.number}" submit="Write it off" on.submit={save()}>
