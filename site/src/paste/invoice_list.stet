@@ -5,7 +5,7 @@ import ../rules/ledger { Ledger, PastedCreditNote, PastedInvoice }
 import ../rules/letterhead { Currency }
 import ../rules/twins { Twins, is_name_of }
 import ./cells { may_be_in, read_email }
-import ./outcome { Outcome, already_in_books, not_in }
+import ./outcome { Outcome, already_in_books, is_allowed, may_add, not_in }
 import ./reading { Reading, Unreadable, as_amount, require_one_line }
 import ./sheet { Row }
 import ./status { is_status_word, read_status }
@@ -15,11 +15,16 @@ type Line = unreadable(why: Text) | settled(InvoiceId) | open(InvoiceId, Item)
 type Item = invoice(PastedInvoice) | credit_note(PastedCreditNote)
 
 pub fn judge_invoice_list(reading: Reading, ledger: Ledger, currency: Currency) -> List<Outcome> {
+  claim result.size == reading.sheet.rows.size
+  claim every at, row in reading.sheet.rows {
+    is_allowed(reading, row, :invoices, result[at]) and may_add(reading, row, currency, result[at])
+  }
+
   (numbers, names) = (Twins.of_numbers(ledger), Twins.of_names(ledger))
   var taken = Set<InvoiceId>(), all = List<Outcome>()
-  for row in reading.sheet.rows {
+  for at, row in reading.sheet.rows {
     line = read_line(reading, row, numbers, names) catch e { Line.unreadable(e.why) }
-    all.push(match line {
+    outcome: Outcome = match line {
       :unreadable(why) => :problem(why)
       :settled(id) => compare_settled(ledger, id)
 
@@ -28,7 +33,10 @@ pub fn judge_invoice_list(reading: Reading, ledger: Ledger, currency: Currency) 
         if not ledger.has_number(id) and not may_be_in(currency, reading.cell(row, :owed)) =>
           not_in(currency)
       :open(id, item) => compare_open(ledger, id, item, edit taken)
-    })
+    }
+
+    prove is_allowed(reading, row, :invoices, outcome) and may_add(reading, row, currency, outcome)
+    all.push(outcome)
   }
 
   flag_contradictions(all, reading.sheet.rows.map(row => invoice_id(reading.cell(row, :number))))

@@ -4,7 +4,7 @@ import ../rules/ledger { Ledger }
 import ../rules/letterhead { Currency }
 import ../rules/receipt { Payment }
 import ./cells { may_be_in }
-import ./outcome { Outcome, already_in_books, not_in }
+import ./outcome { Outcome, already_in_books, is_allowed, may_add, not_in }
 import ./reading { Reading, as_amount, require_one_line }
 import ./repeats { BankLine, Likeness, find_repeats }
 import ./sheet { Row }
@@ -13,11 +13,16 @@ import ./sheet { Row }
 type Line = unreadable(why: Text) | no_money_in | sum(BankLine)
 
 pub fn judge_statement(reading: Reading, ledger: Ledger, currency: Currency) -> List<Outcome> {
+  claim result.size == reading.sheet.rows.size
+  claim every at, row in reading.sheet.rows {
+    is_allowed(reading, row, :receipts, result[at]) and may_add(reading, row, currency, result[at])
+  }
+
   lines = reading.sheet.rows.map(row => read_line(reading, row) catch e { Line.unreadable(e.why) })
   repeats = find_repeats(lines.map(it => it.bank_line()), ledger)
   var all = List<Outcome>()
   for at, row in reading.sheet.rows {
-    all.push(match lines[at] {
+    outcome: Outcome = match lines[at] {
       :unreadable(why) => :problem(why)
       :no_money_in => :skipped("No money came in")
       :sum(line) => if repeats[at] is some(likeness) {
@@ -29,7 +34,10 @@ pub fn judge_statement(reading: Reading, ledger: Ledger, currency: Currency) -> 
       } else {
         :receipt(line.payment)
       }
-    })
+    }
+
+    prove is_allowed(reading, row, :receipts, outcome) and may_add(reading, row, currency, outcome)
+    all.push(outcome)
   }
 
   all

@@ -358,17 +358,15 @@ fn customers_paid_for(ledger: Ledger, receipt: Receipt) -> List<CustomerId> {
     if has_paid_invoice_of(ledger, receipt, id) { result.has(id) }
   }
 
-  var found = receipt.customers
-  for id in invoices_once_paid(ledger, receipt) {
-    if ledger.invoices.get(id) is some(it) { found.push(it.customer) }
-  }
-
-  found
+  receipt.customers
+    + invoices_once_paid(ledger, receipt).filter_map(id => ledger.invoices.get(id)?.customer)
 }
 
 // The invoices that a receipt may have been taken back off. An earlier version didn't note them, so
 // they may be any that have left the customers whom it paid for.
 fn invoices_once_paid(ledger: Ledger, receipt: Receipt) -> List<InvoiceId> {
+  claim every id in receipt.former_invoices { result.has(id) }
+
   if not receipt.was_unmatched_by_earlier_version() { return receipt.former_invoices }
   var found = List<InvoiceId>()
   for id, it in ledger.invoices {
