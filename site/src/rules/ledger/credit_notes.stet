@@ -4,7 +4,8 @@ part of ledger
 // A credit note as it's pasted, without its minus sign.
 pub data PastedCreditNote { number: Text, customer: Text, amount: Amount, email: Text = "" }
 
-pub fn PastedCreditNote.owner(self) -> CustomerId { customer_id(@customer) }
+// Whose it will be, for claims in other folders.
+pub spec fn PastedCreditNote.owner(self) -> CustomerId { customer_id(@customer) }
 
 pub fn Ledger.add_credit_note(edit self, pasted: PastedCreditNote) {
   // It arrives with the whole of its amount left.
