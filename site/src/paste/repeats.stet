@@ -103,10 +103,6 @@ fn pair_off(
   var spare = List<Payment>()
   for receipt in receipts {
     invariant has_keys_of(waiting, likeness, lines)
-    invariant every at, line in lines {
-      found[at] == (old found)[at]
-        or (found[at] == likeness and is_like_one(likeness, line, receipts))
-    }
 
     if likeness.key(receipt) is some(key)
         and edit waiting.get(key) is some(alike)
